@@ -1,0 +1,35 @@
+// scores --listen HOST:PORT [--data DIR]
+//
+// A play-by-play score server for a baseball tournament. README.md describes its protocol.
+import cli
+import net
+import system
+import tasks
+import server/listener
+import server/state_machine
+import ./talk
+import ./tournament { Games }
+
+data Options is cli.Cli {
+  listen: net.Address,  // where scorers and subscribers connect
+  data: cli.File?,      // the folder that holds the games (data by default)
+}
+
+fn run_listener(address: net.Address) {
+  has_listened = listener.serve(
+    address.host,
+    address.port,
+    talk.options,
+    port => Console.line("listening on {address.line_with_port(port)}"),
+    connection => talk.handle_connection(edit connection),
+    talk.send_goodbye,
+  )
+  if not has_listened { tasks.quit(1) }
+}
+
+fn main() {
+  system.private_file_modes()  // so that this machine's other users can't read what it saves
+  options = cli.read<Options>("scores")
+  folder: Path = options.data?.path() else "data"
+  with Games = state_machine.new() { tournament.run(folder, () => run_listener(options.listen)) }
+}

@@ -7,14 +7,15 @@ pub type GameId = Text where 1 <= it.size <= 64
 
 // ## From a client
 
-pub type Request = new_game(NewGame)
+pub type Request = sign_in(SignIn) | new_game(NewGame)
 pub Request is Json { tag = :member("type") }
 
+pub data SignIn { token: Text }
 pub data NewGame is Bytes { game: GameId, teams: Teams }
 
 // ## From the server
 
-pub type Message = ok(Confirmation) | error(Rejection)
+pub type Message = signed_in | ok(Confirmation) | error(Rejection)
 pub Message is Json { tag = :member("type") }
 
 pub data Confirmation { game: GameId }
@@ -23,6 +24,8 @@ pub data Rejection { reason: Refusal, detail: Text? = none }
 
 pub type Refusal =
   | bad_request
+  | bad_token
+  | not_signed_in
   | game_exists
   | too_many_games
   | unavailable      // Nothing was done, and the request can be sent again later.

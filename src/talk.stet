@@ -3,10 +3,12 @@ import error
 import json
 import net
 import tasks
+import server/auth_throttle
+import server/config
 import server/listener
 import server/state_machine
-import ./protocol { Confirmation, Message, Refusal, Request, rejection }
-import ./tournament { Games }
+import ./protocol { Confirmation, Message, Refusal, Rejection, Request, rejection }
+import ./tournament { Command, Games }
 
 const max_line_size = 64 << 10
 
@@ -17,33 +19,56 @@ pub const options: listener.Options = listener.Options {
   limits: tasks.Limits { cpu: :per_slice(10s), memory: 16 << 20 },
 }
 
-pub fn handle_connection(edit connection: listener.Connection) {
+// What the server knows about one client.
+type Session { is_scorer: Bool = false }
+
+pub fn handle_connection(edit connection: listener.Connection, tokens: config.Tokens) {
+  var session = Session {}
   loop {
     connection.mark_idle()  // A shutdown doesn't wait for a connection that is between requests.
     line = connection.read_line(max_line_size)
-
-    // A bad line closes the connection, since the client may be speaking some other protocol.
-    request = json.decode_strict<Request>(line) catch e {
-      return connection.send(rejection(:bad_request, e.public_message()).line())
+    reply = session.respond(edit connection, tokens, line) catch e {
+      match e {
+        json.Error(mistake) => rejection(:bad_request, mistake.public_message())
+        Refusal(reason) => rejection(reason)
+        error.Error(failure) => {
+          Log.line("can't reach the saved games: {failure}")
+          rejection(if failure.had_no_effect() { :unavailable } else { :outcome_unknown })
+        }
+      }
     }
 
-    connection.send(respond(request).line())
+    connection.send(reply.line())
+
+    // Such a client may be speaking some other protocol, or guessing at tokens.
+    if reply is :error(Rejection { reason: :bad_request | :bad_token, .. }) { return }
   }
 }
 
-fn respond(request: Request) -> Message {
-  :new_game(new_game) = request
-  game = state_machine.execute(Games, :create(new_game)) catch e {
-    return match e {
-      Refusal(reason) => rejection(reason)
-      error.Error(failure) => {
-        Log.line("can't reach the saved games: {failure}")
-        rejection(if failure.had_no_effect() { :unavailable } else { :outcome_unknown })
+fn Session.respond(
+  edit self,
+  edit connection: listener.Connection,
+  tokens: config.Tokens,
+  line: [u8],
+) -> Message {
+  match json.decode_strict<Request>(line) {
+    :sign_in(request) => {
+      match auth_throttle.verify_token_text(connection.socket, request.token, tokens) {
+        :valid(_) => @is_scorer = true
+        :invalid => fail Refusal.bad_token
+        :try_later => fail Refusal.unavailable
       }
-    }
-  }
 
-  :ok(Confirmation { game })
+      connection.idle_timeout = forever  // A rain delay shouldn't sign a scorer out.
+      :signed_in
+    }
+    :new_game(request) => @execute(:create(request))
+  }
+}
+
+fn Session.execute(self, take command: Command) -> Message {
+  if not @is_scorer { fail Refusal.not_signed_in }
+  :ok(Confirmation { game: state_machine.execute(Games, command) })
 }
 
 // The listener calls this whenever a connection ends, unless handle_connection returned normally.

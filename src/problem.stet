@@ -2,12 +2,18 @@
 import json { Json }
 
 pub type Problem =
-  | base_empty        // It moves a runner from a base that nobody is on.
-  | base_taken        // It leaves two runners on one base.
-  | passes_runner     // It takes a runner past the one ahead.
-  | runs_backward     // It takes a runner back to an earlier base.
-  | not_forced        // It forces out a runner who didn't have to run.
-  | too_many_outs     // It would make a fourth out.
-  | run_on_third_out  // It scores a run, though the third out is a force or the batter.
+  | game_over          // It comes after the end of the game.
+  | half_over          // It belongs to a half-inning that has ended.
+  | turn_over          // It belongs to a batter whose turn has ended.
+  | no_such_slot       // It names a slot beyond the end of the lineup.
+  | batter_cannot_run  // It sends the batter somewhere that its event doesn't allow.
+  | dead_ball          // It moves a runner on a foul, a substitution or an ending.
+  | base_empty         // It moves a runner from a base that nobody is on.
+  | base_taken         // It leaves two runners on one base.
+  | passes_runner      // It takes a runner past the one ahead.
+  | runs_backward      // It takes a runner back to an earlier base.
+  | not_forced         // It forces out a runner who didn't have to run.
+  | too_many_outs      // It would make a fourth out.
+  | run_on_third_out   // It scores a run, though the third out is a force or the batter.
 
 pub Problem is Json

@@ -11,4 +11,20 @@ pub type Lineup = List<Name> where 1 <= it.size <= max_lineup_size
 pub type Slot = Int where 1 <= it <= max_lineup_size
 
 pub data Team { name: Name, lineup: Lineup }
-pub data Teams is Json, Bytes { away: Team, home: Team }
+
+pub fn Team.slot_after(self, slot: Slot) -> Slot {
+  if slot < @lineup.size { slot + 1 } else { 1 }
+}
+
+pub type Side = away | home
+
+pub data PerSide<T> { away: T, home: T }
+
+pub PerSide<T: Json> is Json
+pub PerSide<T: Bytes<For>> is Bytes
+
+pub fn PerSide.of(self, side: Side) -> edit T {
+  if side is :away { @away } else { @home }
+}
+
+pub type Teams = PerSide<Team>

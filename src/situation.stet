@@ -1,0 +1,119 @@
+// Where a game stands between two plays, and the rules of baseball that take it to the next.
+import json { Json }
+import ./plays { Event, Half, Inning, Play, half_number, last_inning }
+import ./problem { Problem }
+import ./runners { Bases, Destination, Moves }
+import ./teams { PerSide, Slot, Teams }
+
+pub data Count is Json { balls: Int, strikes: Int } where 0 <= balls <= 3 and 0 <= strikes <= 2
+
+const no_count = Count { balls: 0, strikes: 0 }
+
+type Outs = Int where 0 <= it <= 3
+
+pub type Situation {
+  pub readonly inning: Inning = 1,
+  pub readonly half: Half = :top,
+  pub readonly outs: Outs = 0,
+  pub readonly count: Count = no_count,
+  pub readonly bases: Bases = Bases {},
+  pub readonly is_final: Bool = false,
+  due_up: PerSide<Slot> = PerSide<Slot> { away: 1, home: 1 },
+}
+
+pub fn Situation.new() -> Situation { Situation {} }
+
+pub fn Situation.batter(self) -> Slot { @due_up.of(@half.batting) }
+
+// What a possible play leads to, and the runs and outs that it's credited with.
+pub data Outcome { next: Situation, runs: Size, outs: Size }
+
+// Fails if the play isn't possible in this situation.
+pub fn Situation.after(self, teams: Teams, play: Play) -> Outcome {
+  if @is_final { fail Problem.game_over }
+  if half_number(play.inning, play.half) != half_number(@inning, @half) { fail Problem.half_over }
+  if play.batter != @batter() { fail Problem.turn_over }
+
+  var next = self
+  moves = all_moves(self, play)
+  advance = runners.advance(@bases, play.batter, moves, 3 - @outs)
+  next.bases = advance.bases
+  next.outs += advance.outs
+  if moves.batter is none {
+    next.count = @count.after(play.event)
+  } else {
+    next.count = no_count
+    next.due_up.of(@half.batting) = teams.of(@half.batting).slot_after(play.batter)
+  }
+
+  if play.event is :substitution(change) and change.slot > teams.of(change.team).lineup.size {
+    fail Problem.no_such_slot
+  }
+
+  if play.event is :end_game { next.is_final = true }
+  if play.event is :end_half or next.outs == 3 { next.change_sides() }
+  Outcome { next, runs: advance.runs, outs: advance.outs }
+}
+
+// A batter whose turn was cut short leads off that team's next half.
+fn Situation.change_sides(edit self) {
+  @count = no_count
+  @bases = Bases {}
+  if @half is :bottom and @inning == last_inning {
+    @is_final = true
+    return
+  }
+
+  if @half is :bottom { @inning += 1 }
+  @half = if @half is :top { :bottom } else { :top }
+  @outs = 0
+}
+
+// The count after an event that doesn't end the batter's turn.
+fn Count.after(self, event: Event) -> Count {
+  match event {
+    :ball if @balls < 3 => Count { ..self, balls: @balls + 1 }
+    :strike | :foul if @strikes < 2 => Count { ..self, strikes: @strikes + 1 }
+    else => self
+  }
+}
+
+// Where an event puts the batter, or none if the batter's turn goes on.
+fn batter_result(event: Event, count: Count) -> Destination? {
+  match event {
+    :ball => if count.balls == 3 { :first } else { none }
+    :strike => if count.strikes == 2 { :forced_out } else { none }
+    :single | :walk | :hit_by_pitch | :reached_on_error | :fielders_choice => :first
+    :double => :second
+    :triple => :third
+    :home_run => :home
+    :out => :forced_out
+    :foul | :advance | :substitution(_) | :end_half | :end_game => none
+  }
+}
+
+// The moves that the scorer gave, and those that the rules require. No other runner moves.
+fn all_moves(now: Situation, play: Play) -> Moves {
+  earned = batter_result(play.event, now.count)
+  if play.runners.batter is some(to) and not can_batter_go(now, play.event, earned, to) {
+    fail Problem.batter_cannot_run
+  }
+
+  moves = Moves { ..play.runners, batter: play.runners.batter else earned }
+  match play.event {
+    :ball | :walk | :hit_by_pitch if earned is not none => moves.with_forced_runners(now.bases)
+    :home_run => moves.with_everyone_scoring(now.bases)
+    :foul | :substitution(_) | :end_half | :end_game if moves != Moves {} => fail Problem.dead_ball
+    else => moves
+  }
+}
+
+// A batter who earns a base may run on, or be tagged out trying. One who strikes out may run if the
+// catcher drops the ball, when first base is open or there are two outs.
+fn can_batter_go(now: Situation, event: Event, earned: Destination?, to: Destination) -> Bool {
+  result = earned else return false
+  if to == result { return true }
+  earned_base =
+    result.base else return event is :strike and (now.bases.first is none or now.outs == 2)
+  to is :out or (to.base is some(base) and base > earned_base)
+}

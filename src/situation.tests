@@ -1,0 +1,81 @@
+import ./plays { Substitution }
+import ./samples { owls_and_foxes, top }
+
+// Applies an event to whoever is at bat.
+fn Situation.then(self, event: Event, runners: Moves = Moves {}) -> Outcome {
+  @after(owls_and_foxes(), Play { inning: @inning, half: @half, batter: @batter(), event, runners })
+}
+
+fn after_events(events: [Event]) -> Situation {
+  var now = Situation()
+  for event in events { now = now.then(event).next }
+  now
+}
+
+test "a foul is a strike, but never the third" {
+  expect after_events([:foul, :ball, :strike, :foul, :foul]).count == Count { balls: 1, strikes: 2 }
+}
+
+test "three strikes are an out, and four balls are a walk" {
+  now = after_events([:strike, :ball, :strike, :strike, :ball, :ball, :ball, :ball])
+  expect now.outs == 1 and now.bases == Bases { first: 2 }
+  expect now.batter() == 3 and now.count == no_count
+}
+
+test "with the bases loaded, a walk forces in a run and a home run scores four" {
+  loaded = after_events([:walk, :hit_by_pitch, :walk])
+  expect loaded.then(:walk).runs == 1
+  expect loaded.then(:ball).runs == 0
+  expect loaded.then(:home_run).runs == 4 and loaded.then(:home_run).next.bases == Bases {}
+}
+
+test "a batter may go further than a hit, but not less far" {
+  start = Situation()
+  expect start.then(:triple).next.bases == Bases { third: 1 }
+  expect start.then(:single, Moves { batter: :second }).next.bases == Bases { second: 1 }
+  expect start.then(:double, Moves { batter: :out }).outs == 1
+  expect start.then(:double, Moves { batter: :first }) fails :batter_cannot_run
+  expect start.then(each(Event.ball, :out), Moves { batter: :first }) fails :batter_cannot_run
+}
+
+test "a batter may run on a dropped third strike, if first is open or there are two outs" {
+  run = Moves { batter: :first }
+  expect after_events([:strike, :strike]).then(:strike, run).next.bases == Bases { first: 1 }
+
+  both_run = Moves { ..run, first: :second }
+  expect after_events([:walk, :out, :foul, :foul]).then(:strike, both_run) fails :batter_cannot_run
+  expect after_events([:walk, :out, :out, :foul, :foul]).then(:strike, both_run).outs == 0
+}
+
+test "runners may steal on a pitch, but not on a foul" {
+  now = after_events([:single])
+  expect now.then(:ball, Moves { first: :second }).next.bases == Bases { second: 1 }
+  expect now.then(:foul, Moves { first: :second }) fails :dead_ball
+}
+
+test "the sides change after three outs, and each team goes on through its order" {
+  now = after_events([:out, :double, :out, :out])
+  expect now.half is :bottom and now.outs == 0 and now.bases == Bases {} and now.batter() == 1
+
+  later = after_events([:out, :out, :out, :single, :end_half])
+  expect later.inning == 2 and later.half is :top and later.batter() == 4
+}
+
+test "a batter leads off again if a runner makes the third out" {
+  now = after_events([:out, :out, :single, :ball]).then(:advance, Moves { first: :out }).next
+  again = now.then(:end_half).next
+  expect again.batter() == 4 and again.count == no_count
+}
+
+test "a play is refused once its turn, its half or the game is over" {
+  teams = owls_and_foxes()
+  expect after_events([:out]).after(teams, top(1, 1, :ball)) fails :turn_over
+  expect after_events([:end_half]).after(teams, top(1, 1, :ball)) fails :half_over
+  expect after_events([:end_game]).then(:ball) fails :game_over
+  expect after_events(List.filled(2 * 99 * 3, Event.out)).then(:ball) fails :game_over
+}
+
+test "a substitute has to take a slot in the lineup" {
+  substitution = Substitution { team: :home, slot: 5, player: "Kit" }
+  expect Situation().then(:substitution(substitution)) fails :no_such_slot
+}

@@ -15,5 +15,10 @@ pub type Problem =
   | not_forced         // It forces out a runner who didn't have to run.
   | too_many_outs      // It would make a fourth out.
   | run_on_third_out   // It scores a run, though the third out is a force or the batter.
+  | half_unfinished    // The half-inning before it never ended.
+  | turn_missing       // Another batter was due up, whose turn never ended.
 
 pub Problem is Json
+
+// A gap means that something is missing before a play. The play itself is possible, so it counts.
+pub fn Problem.is_gap(self) -> Bool { self is :half_unfinished | :turn_missing }

@@ -3,7 +3,7 @@ import json { Json }
 import ./plays { Event, Half, Inning, Play, half_number, last_inning }
 import ./problem { Problem }
 import ./runners { Bases, Destination, Moves }
-import ./teams { PerSide, Slot, Teams }
+import ./teams { PerSide, Slot, Team, Teams }
 
 pub data Count is Json { balls: Int, strikes: Int } where 0 <= balls <= 3 and 0 <= strikes <= 2
 
@@ -26,24 +26,25 @@ pub fn Situation.new() -> Situation { Situation {} }
 pub fn Situation.batter(self) -> Slot { @due_up.of(@half.batting) }
 
 // What a possible play leads to, and the runs and outs that it's credited with.
-pub data Outcome { next: Situation, runs: Size, outs: Size }
+pub data Outcome { next: Situation, runs: Size, outs: Size, gap: Problem? }
 
 // Fails if the play isn't possible in this situation.
 pub fn Situation.after(self, teams: Teams, play: Play) -> Outcome {
   if @is_final { fail Problem.game_over }
-  if half_number(play.inning, play.half) != half_number(@inning, @half) { fail Problem.half_over }
-  if play.batter != @batter() { fail Problem.turn_over }
 
   var next = self
-  moves = all_moves(self, play)
-  advance = runners.advance(@bases, play.batter, moves, 3 - @outs)
+  half_gap = next.go_to_half(play.inning, play.half)
+  turn_gap = next.go_to_batter(teams.of(play.half.batting), play.batter)
+
+  moves = all_moves(next, play)
+  advance = runners.advance(next.bases, play.batter, moves, 3 - next.outs)
   next.bases = advance.bases
   next.outs += advance.outs
   if moves.batter is none {
-    next.count = @count.after(play.event)
+    next.count = next.count.after(play.event)
   } else {
     next.count = no_count
-    next.due_up.of(@half.batting) = teams.of(@half.batting).slot_after(play.batter)
+    next.due_up.of(play.half.batting) = teams.of(play.half.batting).slot_after(play.batter)
   }
 
   if play.event is :substitution(change) and change.slot > teams.of(change.team).lineup.size {
@@ -52,7 +53,27 @@ pub fn Situation.after(self, teams: Teams, play: Play) -> Outcome {
 
   if play.event is :end_game { next.is_final = true }
   if play.event is :end_half or next.outs == 3 { next.change_sides() }
-  Outcome { next, runs: advance.runs, outs: advance.outs }
+  Outcome { next, runs: advance.runs, outs: advance.outs, gap: half_gap else turn_gap }
+}
+
+// A later half-inning starts the same way however this one ended. So going on to it guesses at
+// nothing, and keeps one missing out from wiping the rest of the game off the scoreboard.
+fn Situation.go_to_half(edit self, inning: Inning, half: Half) -> Problem? {
+  halves_ahead = half_number(inning, half) - half_number(@inning, @half)
+  if halves_ahead < 0 { fail Problem.half_over }
+  if halves_ahead == 0 { return none }
+  self = Situation { inning, half, due_up: @due_up }
+  :half_unfinished
+}
+
+// The order goes round, so any slot is still to come except the one that has just batted.
+fn Situation.go_to_batter(edit self, team: Team, batter: Slot) -> Problem? {
+  if batter > team.lineup.size { fail Problem.no_such_slot }
+  if batter == @batter() { return none }
+  if team.slot_after(batter) == @batter() { fail Problem.turn_over }
+  @due_up.of(@half.batting) = batter
+  @count = no_count
+  :turn_missing
 }
 
 // A batter whose turn was cut short leads off that team's next half.

@@ -1,0 +1,61 @@
+import ./plays { Substitution }
+import ./runners { Bases, Moves }
+import ./samples { bottom, owls_and_foxes, top }
+
+fn sheet_of(plays: [Play]) -> Scoresheet { replay(owls_and_foxes(), plays) }
+
+fn Scoresheet.flags(self) -> List<Problem?> { @entries.map(entry => entry.flag) }
+
+test "runs go in the line score of the team and the inning that scored them" {
+  sheet = sheet_of([
+    top(1, 1, :double),
+    top(1, 2, :home_run),
+    top(1, 3, :end_half),
+    bottom(1, 1, :home_run),
+    bottom(1, 2, :end_half),
+    top(2, 3, :home_run),
+    top(2, 4, :end_half),
+    bottom(2, 2, :end_game),
+  ])
+  expect sheet.line_score == LineScore { away: [2, 1], home: [1] }
+  expect sheet.score() == PerSide<Int> { away: 3, home: 1 }
+  expect sheet.entries.map(entry => entry.runs) == [0, 2, 0, 1, 0, 1, 0, 0]
+  expect sheet.situation.is_final
+}
+
+test "a substitute takes a slot in either lineup" {
+  substitution = Substitution { team: :home, slot: 2, player: "Kit" }
+  sheet = sheet_of([top(1, 1, :substitution(substitution))])
+  expect sheet.teams.home.lineup == ["Wes", "Kit", "Yan", "Zoe"]
+  expect sheet.teams.away == owls_and_foxes().away
+}
+
+test "a run from an empty base is flagged, and doesn't count" {
+  sheet = sheet_of([top(1, 1, :single), top(1, 2, :advance, Moves { third: :home })])
+  expect sheet.flags() == [none, :base_empty]
+  expect sheet.score().away == 0 and sheet.situation.bases == Bases { first: 1 }
+}
+
+test "plays after the third out aren't given to the other team" {
+  outs = [top(1, 1, :out), top(1, 2, :out), top(1, 3, :out)]
+  sheet = sheet_of(outs + [top(1, 4, :home_run), top(1, 1, :out), bottom(1, 1, :single)])
+  expect sheet.flags() == [none, none, none, :half_over, :half_over, none]
+  expect sheet.line_score == LineScore { away: [0], home: [0] }
+}
+
+test "a half that lacks an out is flagged once, and later innings still count" {
+  sheet = sheet_of([top(1, 1, :triple), bottom(2, 1, :home_run), bottom(2, 2, :out)])
+  expect sheet.flags() == [none, :half_unfinished, none]
+  expect sheet.line_score == LineScore { away: [0], home: [0, 1] }
+  expect sheet.situation.outs == 1
+}
+
+test "a hit stays with its batter when the turn before it never ended" {
+  sheet = sheet_of([top(1, 1, :ball), top(1, 2, :strike), top(1, 2, :single)])
+  expect sheet.flags() == [none, :turn_missing, none]
+  expect sheet.situation.bases == Bases { first: 2 } and sheet.situation.batter() == 3
+}
+
+test "a batter has to be in the lineup" {
+  expect sheet_of([top(1, 5, :ball)]).flags() == [:no_such_slot]
+}

@@ -1,11 +1,16 @@
 // These tests run the real main on a simulated network, disk and clock.
-import server/scenarios { power_loss, start, write_bytes }
+import json
+import server/scenarios { kill, power_loss, send_sigterm, start, write_bytes }
+import ./plays { Play }
+import ./protocol { NewPlay, Request }
+import ./samples { top }
 
 const owls = `{"name":"Owls","lineup":["Ann","Bo","Cy","Di"]}`
 const foxes = `{"name":"Foxes","lineup":["Wes","Xia","Yan","Zoe"]}`
 const new_game = `{"type":"new_game","game":"g","teams":{"away":` + owls + `,"home":` + foxes + "}}"
 const token = "0123456789abcdef"
 const sign_in_request = `{"type":"sign_in","token":"` + token + `"}`
+const get_plays = `{"type":"get_plays","game":"g"}`
 
 fn with_server(scene: fn()) {
   scenarios.run(main, settings: ["--listen", "127.0.0.1:8090", "SCORER_TOKENS=ann:{token}"], scene)
@@ -20,17 +25,32 @@ fn sign_in(connection: Str) {
   expect send(connection, sign_in_request) == `{"type":"signed_in"}`
 }
 
+// Starts the server with a new game, and the scorers "ann" and "bo" signed in.
+fn with_game(scene: fn()) {
+  with_server(() => {
+    for scorer in ["ann", "bo"] { sign_in(scorer) }
+    expect send("ann", new_game) == ok(0)
+    scene()
+  })
+}
+
+fn play_request(version: Size, play: Play) -> Text {
+  json.encode(Request.play(NewPlay { game: "g", version, play }))
+}
+
+fn ok(version: Size) -> Text { `{"type":"ok","game":"g","version":` + "{version}}" }
+
 fn refusal(reason: Str) -> Text { `{"type":"error","reason":"` + reason + `"}` }
 
 test "a game outlasts a power failure, and its name can't be given to another" with scenarios {
   with_server(() => {
     sign_in("ann")
-    expect send("ann", new_game) == `{"type":"ok","game":"g"}`
+    expect send("ann", new_game) == ok(0)
     power_loss()
     start([])
     sign_in("bo")
     expect send("bo", new_game.replace("Owls", "Bats")) == refusal("game_exists")
-    expect send("bo", new_game) == `{"type":"ok","game":"g"}`
+    expect send("bo", new_game) == ok(0)
   })
 }
 
@@ -45,10 +65,44 @@ test "a line that isn't a request closes the connection" with scenarios {
 
 test "only a client with a scorer's token can score" with scenarios {
   with_server(() => {
-    expect send("parent", new_game) == refusal("not_signed_in")
+    for request in [new_game, play_request(0, top(1, 1, :ball)), get_plays] {
+      expect send("parent", request) == refusal("not_signed_in")
+    }
 
     guess = sign_in_request.replace("abc", "cba")
     reply = write_bytes("parent", "{guess}\n{new_game}\n", 1s)
     expect reply.bytes() == refusal("bad_token") + "\n" and reply.is_closed()
+  })
+}
+
+test "plays are listed with their runs and outs, however the server was stopped" with scenarios {
+  with_game(() => {
+    home_run = `{"inning":1,"half":"top","batter":1,"event":"home_run"`
+    expect send("ann", `{"type":"play","game":"g","version":0,"play":` + home_run + "}}") == ok(1)
+
+    match each(0..3) {
+      0 => kill()
+      1 => power_loss()
+      else => send_sigterm()
+    }
+
+    start([])
+    sign_in("cy")
+    expect send("cy", get_plays)
+      == `{"type":"plays","game":"g","version":1,"plays":[{"play":`
+        + home_run
+        + `,"runners":{}},"runs":1,"outs":0}]}`
+    expect send("cy", play_request(1, top(1, 2, :out))) == ok(2)
+  })
+}
+
+test "a refused play gets its reason, and the connection stays open" with scenarios {
+  with_game(() => {
+    expect send("ann", play_request(0, top(1, 2, :out)))
+      == `{"type":"error","reason":"impossible","problem":"turn_missing"}`
+    expect send("ann", play_request(7, top(1, 1, :out))) == refusal("stale")
+    for request in [play_request(0, top(1, 1, :out)), get_plays] {
+      expect send("ann", request.replace(`"g"`, `"h"`)) == refusal("no_such_game")
+    }
   })
 }

@@ -6,9 +6,9 @@ import tasks
 import server/auth_throttle
 import server/config
 import server/listener
-import server/state_machine
-import ./protocol { Confirmation, Message, Refusal, Rejection, Request, rejection }
-import ./tournament { Command, Games }
+import ./protocol { Message, Request }
+import ./rejection { Reason, Rejection }
+import ./tournament { Command }
 
 const max_line_size = 64 << 10
 
@@ -29,11 +29,11 @@ pub fn handle_connection(edit connection: listener.Connection, tokens: config.To
     line = connection.read_line(max_line_size)
     reply = session.respond(edit connection, tokens, line) catch e {
       match e {
-        json.Error(mistake) => rejection(:bad_request, mistake.public_message())
-        Refusal(reason) => rejection(reason)
+        json.Error(mistake) => error_message(:bad_request, mistake.public_message())
+        Rejection(why) => :error(why)
         error.Error(failure) => {
           Log.line("can't reach the saved games: {failure}")
-          rejection(if failure.had_no_effect() { :unavailable } else { :outcome_unknown })
+          error_message(if failure.had_no_effect() { :unavailable } else { :outcome_unknown })
         }
       }
     }
@@ -55,27 +55,40 @@ fn Session.respond(
     :sign_in(request) => {
       match auth_throttle.verify_token_text(connection.socket, request.token, tokens) {
         :valid(_) => @is_scorer = true
-        :invalid => fail Refusal.bad_token
-        :try_later => fail Refusal.unavailable
+        :invalid => fail Rejection { reason: :bad_token }
+        :try_later => fail Rejection { reason: :unavailable }
       }
 
       connection.idle_timeout = forever  // A rain delay shouldn't sign a scorer out.
       :signed_in
     }
-    :new_game(request) => @execute(:create(request))
+    :new_game(request) => @execute(:create(request.game, request.teams))
+    :play(request) => @execute(:submit(request.game, request.version, :append(request.play)))
+    :get_plays(request) => {
+      @check_is_scorer()
+      :plays(tournament.play_list(request.game))
+    }
   }
 }
 
 fn Session.execute(self, take command: Command) -> Message {
-  if not @is_scorer { fail Refusal.not_signed_in }
-  :ok(Confirmation { game: state_machine.execute(Games, command) })
+  @check_is_scorer()
+  :ok(tournament.execute(command))
+}
+
+fn Session.check_is_scorer(self) {
+  if not @is_scorer { fail Rejection { reason: :not_signed_in } }
+}
+
+fn error_message(reason: Reason, take detail: Text? = none) -> Message {
+  :error(Rejection { reason, detail })
 }
 
 // The listener calls this whenever a connection ends, unless handle_connection returned normally.
 pub fn send_goodbye(socket: net.Conn, reason: listener.EndReason) {
   match reason {
-    :full => _ = Net.write(socket, rejection(:server_full).line())
-    :too_long => _ = Net.write(socket, rejection(:bad_request, "the line is too long").line())
+    :full => _ = Net.write(socket, error_message(:server_full).line())
+    :too_long => _ = Net.write(socket, error_message(:bad_request, "the line is too long").line())
     :draining | :idle | :stopped(_) | :closed | :aborted => {}
   }
 }

@@ -2,35 +2,66 @@
 import bytes { Bytes }
 import error
 import server/state_machine
-import ./protocol { GameId, NewGame, Refusal }
+import ./game { Change, Game, SavedGame }
+import ./protocol { Confirmation, GameId, PlayList }
+import ./rejection { Rejection }
 import ./teams { Teams }
 
 const max_games = 10_000
 
-pub type Tournament { games: Map<GameId, Teams> = Map() }
-Tournament is Bytes
+pub type Tournament { games: Map<GameId, Game> = Map() }
 
-pub type Command = create(NewGame)
-pub Command is Bytes
+pub data GameRow is Bytes { id: GameId, saved: SavedGame }
 
-pub shared port Games = state_machine.Machine<Tournament, Command, GameId, GameId, Refusal, Teams?>
+pub Tournament is state_machine.InRows {
+  Row = GameRow
 
-// Creating the same game again does nothing, so that a backup scorer or a retry can send it too.
-fn Tournament.create(edit self, id: GameId, teams: Teams) {
-  if @games.get(id) is some(existing) {
-    if existing != teams { fail Refusal.game_exists }
-    return
+  fn each_row(self, save: fn(take GameRow)) {
+    for id, each in @games { save(GameRow { id, saved: each.save() }) }
   }
 
-  if @games.size >= max_games { fail Refusal.too_many_games }
-  @games[id] = teams
+  fn restore(edit self, row: GameRow) { @games[row.id] = game.restore(row.saved) }
 }
 
-fn execute(edit tournament: Tournament, command: Command) -> GameId {
-  :create(request) = command
-  tournament.create(request.game, request.teams)
-  request.game
+pub type Command = create(GameId, Teams) | submit(GameId, version: Size, Change)
+pub Command is Bytes
+
+pub shared port Games =
+  state_machine.Machine<Tournament, Command, GameId, Confirmation, Rejection, PlayList?>
+
+// ## Rules
+
+fn Tournament.execute(edit self, command: Command) -> Confirmation {
+  match command {
+    :create(id, teams) => @create(id, teams)
+    :submit(id, version, change) => @submit(id, version, change)
+  }
 }
+
+// Creating the same game again does nothing, so that a backup scorer or a retry can send it too.
+fn Tournament.create(edit self, id: GameId, teams: Teams) -> Confirmation {
+  if @games.get(id) is some(existing) {
+    if existing.starters != teams { fail Rejection { reason: :game_exists } }
+  } else {
+    if @games.size >= max_games { fail Rejection { reason: :too_many_games } }
+    @games[id] = Game(teams)
+  }
+
+  Confirmation { game: id, version: 0 }
+}
+
+fn Tournament.submit(edit self, id: GameId, version: Size, change: Change) -> Confirmation {
+  edit found = @games.get(id) else fail Rejection { reason: :no_such_game }
+  found.submit(version, change)
+  Confirmation { game: id, version: version + 1 }
+}
+
+fn Tournament.look_up(self, id: GameId) -> PlayList? {
+  found = try @games.get(id)
+  PlayList { game: id, version: found.version(), plays: found.sheet.entries }
+}
+
+// ## Access
 
 // Loads the games that are saved in `folder`, and provides them for as long as `serve` runs.
 pub fn run(folder: Path, serve: concurrent fn() fails error.Error) {
@@ -38,8 +69,15 @@ pub fn run(folder: Path, serve: concurrent fn() fails error.Error) {
     Games,
     folder,
     () => Tournament {},
-    execute: execute,
-    look_up: (tournament, id) => tournament.games.get(id),
-    serve: serve,
+    execute: Tournament.execute,
+    look_up: Tournament.look_up,
+    serve,
   )
+}
+
+// Returns once the command is on disk.
+pub fn execute(take command: Command) -> Confirmation { state_machine.execute(Games, command) }
+
+pub fn play_list(id: GameId) -> PlayList {
+  state_machine.look_up(Games, id) else fail Rejection { reason: :no_such_game }
 }

@@ -1,0 +1,19 @@
+// Why a request wasn't carried out.
+import json { Json }
+import ./problem { Problem }
+
+pub type Reason =
+  | bad_request
+  | bad_token
+  | not_signed_in
+  | no_such_game
+  | game_exists  // There's a game with that id, between other teams.
+  | stale        // The game isn't at the version that the scorer named.
+  | impossible   // The play doesn't fit where it was put, and `problem` says why.
+  | too_many_games
+  | too_many_changes
+  | server_full
+  | unavailable      // Nothing was done, and the request can be sent again later.
+  | outcome_unknown  // The change may have been saved.
+
+pub data Rejection is Json { reason: Reason, problem: Problem? = none, detail: Text? = none }

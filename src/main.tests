@@ -1,7 +1,8 @@
 // These tests run the real main on a simulated network, disk and clock.
 import json
-import server/scenarios { kill, power_loss, send_sigterm, start, write_bytes }
-import ./plays { Play }
+import tasks
+import server/scenarios { kill, power_loss, send_sigterm, set_disk_fault, start, wait, write_bytes }
+import ./plays { Play, Substitution }
 import ./protocol { NewPlay, Request }
 import ./samples { top }
 
@@ -10,6 +11,7 @@ const foxes = `{"name":"Foxes","lineup":["Wes","Xia","Yan","Zoe"]}`
 const new_game = `{"type":"new_game","game":"g","teams":{"away":` + owls + `,"home":` + foxes + "}}"
 const token = "0123456789abcdef"
 const sign_in_request = `{"type":"sign_in","token":"` + token + `"}`
+const subscribe = `{"type":"subscribe","game":"g"}`
 const get_plays = `{"type":"get_plays","game":"g"}`
 
 fn with_server(scene: fn()) {
@@ -19,6 +21,10 @@ fn with_server(scene: fn()) {
 // Sends a line on the named connection, which stays open, and returns what arrives in answer.
 fn send(connection: Str, line: Str) -> Text {
   write_bytes(connection, "{line}\n", 10s).bytes().utf8_lossy().trim_end()
+}
+
+fn receive(connection: Str) -> Text {
+  write_bytes(connection, "", 1s).bytes().utf8_lossy().trim_end()
 }
 
 fn sign_in(connection: Str) {
@@ -39,6 +45,8 @@ fn play_request(version: Size, play: Play) -> Text {
 }
 
 fn ok(version: Size) -> Text { `{"type":"ok","game":"g","version":` + "{version}}" }
+
+fn delta(changes: Str) -> Text { `{"type":"delta","game":"g","changes":{` + changes + "}}" }
 
 fn refusal(reason: Str) -> Text { `{"type":"error","reason":"` + reason + `"}` }
 
@@ -104,5 +112,65 @@ test "a refused play gets its reason, and the connection stays open" with scenar
     for request in [play_request(0, top(1, 1, :out)), get_plays] {
       expect send("ann", request.replace(`"g"`, `"h"`)) == refusal("no_such_game")
     }
+  })
+}
+
+test "a subscriber gets the whole state, and then only what changes" with scenarios {
+  with_game(() => {
+    expect send("phone", subscribe)
+      == `{"type":"state","game":"g","state":{"version":0,"teams":{"away":`
+        + owls
+        + `,"home":`
+        + foxes
+        + `},"inning":1,"half":"top","outs":0,"count":{"balls":0,"strikes":0},`
+        + `"batter":{"slot":1,"name":"Ann"},"runners":{},"line_score":{"away":[],"home":[]},`
+        + `"score":{"away":0,"home":0},"flagged_plays":0,"is_final":false}}`
+
+    _ = send("ann", play_request(0, top(1, 1, :double)))
+    expect receive("phone") == delta(
+      `"version":1,"batter":{"slot":2,"name":"Bo"},`
+        + `"runners":{"second":{"slot":1,"name":"Ann"}},"line_score":{"away":[0],"home":[]}`
+    )
+
+    wait(2h)  // A rain delay doesn't disconnect anyone.
+    _ = send("ann", play_request(1, top(1, 2, :ball)))
+    expect receive("phone") == delta(`"version":2,"count":{"balls":1,"strikes":0}`)
+
+    pinch_runner = Substitution { team: :away, slot: 1, player: "Kit" }
+    _ = send("ann", play_request(2, top(1, 2, :substitution(pinch_runner))))
+    expect receive("phone").contains(`"runners":{"second":{"slot":1,"name":"Kit"}}`)
+
+    _ = send("ann", play_request(3, top(1, 2, :home_run)))
+    expect receive("phone")
+      .contains(`"runners":{},"line_score":{"away":[2],"home":[]},"score":{"away":2,"home":0}`)
+  })
+}
+
+test "a subscriber hears only of the game that it last subscribed to" with scenarios {
+  with_game(() => {
+    other_game = subscribe.replace(`"g"`, `"h"`)
+    expect send("phone", other_game) == refusal("no_such_game")
+    _ = send("ann", new_game.replace(`"g"`, `"h"`))
+    for request in [subscribe, other_game] {
+      expect send("phone", request).starts_with(`{"type":"state"`)
+    }
+
+    expect send("ann", play_request(0, top(1, 1, :ball))) == ok(1)
+    expect receive("phone") == ""
+  })
+}
+
+test "a subscriber isn't shown a play that couldn't be saved" with scenarios {
+  with_game(() => {
+    _ = send("phone", subscribe)
+    set_disk_fault(:full)
+    expect send("ann", play_request(0, top(1, 1, :home_run))) == refusal("unavailable")
+    expect receive("phone") == ""
+
+    set_disk_fault(:ok)
+    wait(5s)
+    expect send("ann", play_request(0, top(1, 1, :out))) == ok(1)
+    expect receive("phone")
+      .starts_with(`{"type":"delta","game":"g","changes":{"version":1,"outs":1,`)
   })
 }

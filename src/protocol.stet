@@ -1,5 +1,6 @@
 // What crosses the network. Each message is one line of JSON, whose "type" says what it is.
 import json { Json }
+import ./board { Board, Delta }
 import ./plays { Play }
 import ./rejection { Rejection }
 import ./scoresheet { Entry }
@@ -9,7 +10,13 @@ pub type GameId = Text where 1 <= it.size <= 64
 
 // ## From a client
 
-pub type Request = sign_in(SignIn) | new_game(NewGame) | play(NewPlay) | get_plays(WhichGame)
+pub type Request =
+  | subscribe(WhichGame)
+  | sign_in(SignIn)
+  | new_game(NewGame)
+  | play(NewPlay)
+  | get_plays(WhichGame)
+
 pub Request is Json { tag = :member("type") }
 
 pub data SignIn { token: Text }
@@ -19,8 +26,18 @@ pub data NewPlay { game: GameId, version: Size, play: Play }
 
 // ## From the server
 
-pub type Message = signed_in | ok(Confirmation) | plays(PlayList) | error(Rejection)
+pub type Message =
+  | state(WholeState)
+  | delta(Update)
+  | signed_in
+  | ok(Confirmation)
+  | plays(PlayList)
+  | error(Rejection)
+
 pub Message is Json { tag = :member("type") }
+
+pub data WholeState { game: GameId, state: Board }
+pub data Update { game: GameId, changes: Delta }
 
 // `version` is the one that the request produced.
 pub data Confirmation { game: GameId, version: Size }

@@ -1,4 +1,5 @@
-// Handles one connection: it reads each request, and sends the reply.
+// Handles one connection: it answers each request, and between requests it pushes the changes to
+// the game that the client has subscribed to.
 import error
 import json
 import net
@@ -8,6 +9,7 @@ import server/config
 import server/listener
 import ./protocol { Message, Request }
 import ./rejection { Reason, Rejection }
+import ./subscription { Subscription }
 import ./tournament { Command }
 
 const max_line_size = 64 << 10
@@ -16,17 +18,23 @@ pub const options: listener.Options = listener.Options {
   request_read_timeout: 30s,
   shutdown_timeout: 4s,
   files_per_connection: 0,
+  memory_per_connection: 2 * max_line_size,
   limits: tasks.Limits { cpu: :per_slice(10s), memory: 16 << 20 },
 }
 
 // What the server knows about one client.
-type Session { is_scorer: Bool = false }
+type Session { is_scorer: Bool = false, subscription: Subscription? = none }
 
 pub fn handle_connection(edit connection: listener.Connection, tokens: config.Tokens) {
   var session = Session {}
   loop {
-    connection.mark_idle()  // A shutdown doesn't wait for a connection that is between requests.
-    line = connection.read_line(max_line_size)
+    line = session.next_line(edit connection) catch e {
+      if e is listener.EndReason(reason) { fail reason }
+
+      // Closing tells the subscriber that its state may be out of date.
+      return connection.send(error_message(:unavailable).line())
+    }
+
     reply = session.respond(edit connection, tokens, line) catch e {
       match e {
         json.Error(mistake) => error_message(:bad_request, mistake.public_message())
@@ -45,6 +53,24 @@ pub fn handle_connection(edit connection: listener.Connection, tokens: config.To
   }
 }
 
+fn Session.next_line(edit self, edit connection: listener.Connection) -> List<u8> {
+  edit subscription = @subscription else {
+    connection.mark_idle()  // A shutdown doesn't wait for a connection that is between requests.
+    return connection.read_line(max_line_size)
+  }
+
+  changed = tournament.on_change(subscription.game)
+  loop {
+    // The watch begins before the look-up, so a change during that or the send isn't missed.
+    return changed.watch(watch => {
+      current = tournament.current_board(subscription.game)
+      if subscription.catch_up(current) is some(delta) { connection.send(delta.line()) }
+      connection.mark_idle()
+      connection.read_line_or(max_line_size, changed, () => watch.was_woken())
+    }) else continue
+  }
+}
+
 fn Session.respond(
   edit self,
   edit connection: listener.Connection,
@@ -52,6 +78,12 @@ fn Session.respond(
   line: [u8],
 ) -> Message {
   match json.decode_strict<Request>(line) {
+    :subscribe(request) => {
+      subscription = Subscription(request.game, tournament.current_board(request.game))
+      @subscription = subscription
+      connection.idle_timeout = forever  // A subscriber only listens. Keepalive drops a dead one.
+      subscription.whole_state()
+    }
     :sign_in(request) => {
       match auth_throttle.verify_token_text(connection.socket, request.token, tokens) {
         :valid(_) => @is_scorer = true

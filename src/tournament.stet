@@ -1,7 +1,9 @@
 // All of the games. Each command is logged before it's answered, and a restart runs the log again.
 import bytes { Bytes }
 import error
+import tasks
 import server/state_machine
+import ./board { Board }
 import ./game { Change, Game, SavedGame }
 import ./protocol { Confirmation, GameId, PlayList }
 import ./rejection { Rejection }
@@ -26,8 +28,12 @@ pub Tournament is state_machine.InRows {
 pub type Command = create(GameId, Teams) | submit(GameId, version: Size, Change)
 pub Command is Bytes
 
+pub data Query { game: GameId, wants: Wanted }
+pub type Wanted = board | plays
+pub type Found = board(Board) | plays(PlayList)
+
 pub shared port Games =
-  state_machine.Machine<Tournament, Command, GameId, Confirmation, Rejection, PlayList?>
+  state_machine.Machine<Tournament, Command, Query, Confirmation, Rejection, Found?>
 
 // ## Rules
 
@@ -56,10 +62,17 @@ fn Tournament.submit(edit self, id: GameId, version: Size, change: Change) -> Co
   Confirmation { game: id, version: version + 1 }
 }
 
-fn Tournament.look_up(self, id: GameId) -> PlayList? {
-  found = try @games.get(id)
-  PlayList { game: id, version: found.version(), plays: found.sheet.entries }
+fn Tournament.look_up(self, query: Query) -> Found? {
+  found = try @games.get(query.game)
+  match query.wants {
+    :board => :board(Board.of(found))
+    :plays =>
+      :plays(PlayList { game: query.game, version: found.version(), plays: found.sheet.entries })
+  }
 }
+
+fn game_changed_by(answer: Confirmation) -> List<Text> { [answer.game] }
+fn game_read_by(query: Query) -> Text? { query.game }
 
 // ## Access
 
@@ -72,12 +85,31 @@ pub fn run(folder: Path, serve: concurrent fn() fails error.Error) {
     execute: Tournament.execute,
     look_up: Tournament.look_up,
     serve,
+    keys: state_machine.Keys<Query, Confirmation> {
+      changed_by: game_changed_by,
+      read_by: game_read_by,
+    },
   )
 }
 
 // Returns once the command is on disk.
 pub fn execute(take command: Command) -> Confirmation { state_machine.execute(Games, command) }
 
-pub fn play_list(id: GameId) -> PlayList {
-  state_machine.look_up(Games, id) else fail Rejection { reason: :no_such_game }
+pub fn current_board(id: GameId) -> Board {
+  :board(found) = look_up(id, :board) else panic("the answer fits the query")
+  found
 }
+
+pub fn play_list(id: GameId) -> PlayList {
+  :plays(found) = look_up(id, :plays) else panic("the answer fits the query")
+  found
+}
+
+// Reports only what's on disk, so nobody sees a play that a power failure could take back.
+fn look_up(id: GameId, wants: Wanted) -> Found {
+  state_machine.look_up(Games, Query { game: id, wants })
+    else fail Rejection { reason: :no_such_game }
+}
+
+// Is woken by each command that may have changed this game.
+pub fn on_change(id: GameId) -> tasks.Notify { state_machine.on_change(id) }

@@ -1,0 +1,88 @@
+// What a subscriber sees of a game, and the changes that take it from one state to another.
+import json { Json }
+import ./game { Game }
+import ./plays { Half, Inning }
+import ./scoresheet { LineScore }
+import ./situation { Count }
+import ./teams { Name, PerSide, Slot, Team, Teams }
+
+pub data Player { slot: Slot, name: Name }
+pub data Runners { first: Player? = none, second: Player? = none, third: Player? = none }
+
+pub data Board is Json {
+  version: Size,
+  teams: Teams,
+  inning: Inning,
+  half: Half,
+  outs: Size,
+  count: Count,
+  batter: Player,
+  runners: Runners,
+  line_score: LineScore,
+  score: PerSide<Int>,
+  flagged_plays: Size,
+  is_final: Bool,
+}
+
+pub fn Board.of(game: Game) -> Board {
+  sheet = game.sheet
+  now = sheet.situation
+  batting = sheet.teams.of(now.half.batting)
+  Board {
+    version: game.version(),
+    teams: sheet.teams,
+    inning: now.inning,
+    half: now.half,
+    outs: now.outs,
+    count: now.count,
+    batter: player(batting, now.batter()),
+    runners: Runners {
+      first: now.bases.first.map(slot => player(batting, slot)),
+      second: now.bases.second.map(slot => player(batting, slot)),
+      third: now.bases.third.map(slot => player(batting, slot)),
+    },
+    line_score: sheet.line_score,
+    score: sheet.score(),
+    flagged_plays: sheet.entries.count(entry => entry.flag is not none),
+    is_final: now.is_final,
+  }
+}
+
+fn player(team: Team, slot: Slot) -> Player { Player { slot, name: team.lineup[slot - 1] } }
+
+// The fields of a Board that have changed. Each one replaces the old value whole.
+pub data Delta is Json {
+  version: Size? = none,
+  teams: Teams? = none,
+  inning: Inning? = none,
+  half: Half? = none,
+  outs: Size? = none,
+  count: Count? = none,
+  batter: Player? = none,
+  runners: Runners? = none,
+  line_score: LineScore? = none,
+  score: PerSide<Int>? = none,
+  flagged_plays: Size? = none,
+  is_final: Bool? = none,
+}
+
+pub fn Board.changes_to(self, next: Board) -> Delta {
+  Delta {
+    version: if_changed(@version, next.version),
+    teams: if_changed(@teams, next.teams),
+    inning: if_changed(@inning, next.inning),
+    half: if_changed(@half, next.half),
+    outs: if_changed(@outs, next.outs),
+    count: if_changed(@count, next.count),
+    batter: if_changed(@batter, next.batter),
+    runners: if_changed(@runners, next.runners),
+    line_score: if_changed(@line_score, next.line_score),
+    score: if_changed(@score, next.score),
+    flagged_plays: if_changed(@flagged_plays, next.flagged_plays),
+    is_final: if_changed(@is_final, next.is_final),
+  }
+}
+
+fn if_changed<T: Equal + Copy>(before: T, after: T) -> T? {
+  if before == after { none } else { after }
+}

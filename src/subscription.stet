@@ -1,0 +1,22 @@
+// One client's view of one game. It remembers the state that the client has, and sends what differs
+// from that. So a slow client skips ahead, and nothing piles up for it.
+import ./board { Board }
+import ./protocol { GameId, Message, Update, WholeState }
+
+pub type Subscription { pub readonly game: GameId, sent: Board }
+
+pub fn Subscription.new(game: GameId, current: Board) -> Subscription {
+  Subscription { game, sent: current }
+}
+
+pub fn Subscription.whole_state(self) -> Message {
+  :state(WholeState { game: @game, state: @sent })
+}
+
+// Returns the message that brings the client up to date, if it isn't already.
+pub fn Subscription.catch_up(edit self, take current: Board) -> Message? {
+  if current == @sent { return none }
+  changes = @sent.changes_to(current)
+  @sent = current
+  :delta(Update { game: @game, changes })
+}

@@ -7,7 +7,15 @@ import ./teams { Teams }
 
 const max_changes = 5_000  // A nine-inning game takes about 400.
 
-pub type Change = append(Play)
+// A play's number is its position in the list, counting from 1.
+pub type PlayNumber = Int where it >= 1
+
+pub type Change =
+  | append(Play)
+  | correct(PlayNumber, Play)
+  | insert(PlayNumber, Play)  // The new play takes this number, and later ones move up.
+  | remove(PlayNumber)
+
 pub Change is Bytes
 
 pub type Game {
@@ -40,14 +48,39 @@ pub fn Game.submit(edit self, version: Size, change: Change) {
   if @changes.size >= max_changes { fail Rejection { reason: :too_many_changes } }
 
   // Every change replays the whole game, which takes microseconds, so there's only one path.
-  :append(play) = change
-  plays = @plays + [play]
+  var plays = @plays
+  written = edit_plays(edit plays, change)
   sheet = replay(@starters, plays)
-  if sheet.entries[plays.size - 1].flag is some(problem) {
+
+  // The play that the scorer wrote has to fit. Later ones that no longer do are only flagged.
+  if written is some(index) and sheet.entries[index].flag is some(problem) {
     fail Rejection { reason: :impossible, problem }
   }
 
   @plays = plays
   @sheet = sheet
   @changes.push(change)
+}
+
+// Returns the index of the play that the change wrote, if it wrote one.
+fn edit_plays(edit plays: List<Play>, change: Change) -> Int? {
+  match change {
+    :append(play) => {
+      plays.push(play)
+      plays.size - 1
+    }
+    :correct(number, play) if number <= plays.size => {
+      plays[number - 1] = play
+      number - 1
+    }
+    :insert(number, play) if number <= plays.size + 1 => {
+      plays.insert(number - 1, play)
+      number - 1
+    }
+    :remove(number) if number <= plays.size => {
+      _ = plays.remove(number - 1)
+      none
+    }
+    :correct(_, _) | :insert(_, _) | :remove(_) => fail Rejection { reason: :no_such_play }
+  }
 }

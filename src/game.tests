@@ -1,10 +1,66 @@
-import ./runners { Moves }
+import ./problem { Problem }
+import ./runners { Bases, Moves }
 import ./samples { bottom, owls_and_foxes, top }
 
 fn game_of(plays: [Play]) -> Game {
   var game = Game(owls_and_foxes())
   for play in plays { _ = game.submit(game.version(), :append(play)) }
   game
+}
+
+fn Game.flags(self) -> List<Problem?> { @sheet.entries.map(entry => entry.flag) }
+
+// Ann doubles and goes to third on Bo's single. Then she scores on Cy's, and Di is out.
+fn rally() -> Game {
+  game_of([
+    top(1, 1, :double),
+    top(1, 2, :single, Moves { second: :third }),
+    top(1, 3, :single, Moves { first: :second, third: :home }),
+    top(1, 4, :out),
+  ])
+}
+
+test "a single that becomes a fielder's choice flags the run that depended on it" {
+  var game = rally()
+  _ = game.submit(4, :correct(2, top(1, 2, :fielders_choice, Moves { second: :out })))
+  expect game.flags() == [none, none, :base_empty, :turn_missing]
+  expect game.sheet.score().away == 0 and game.sheet.situation.outs == 2
+
+  _ = game.submit(5, :correct(3, top(1, 3, :single, Moves { first: :second })))
+  expect game.flags() == [none, none, none, none]
+  expect game.sheet.situation.bases == Bases { first: 3, second: 2 }
+}
+
+test "taking a correction back restores the plays that it flagged" {
+  var game = rally()
+  _ = game.submit(4, :correct(1, top(1, 1, :out)))
+  _ = game.submit(5, :correct(1, top(1, 1, :double)))
+  expect game.sheet == rally().sheet
+}
+
+test "a missed play can be inserted, and an extra one removed" {
+  var game = game_of([top(1, 1, :single), top(1, 2, :home_run)])
+  _ = game.submit(2, :insert(2, top(1, 2, :advance, Moves { first: :out })))
+  expect game.sheet.score().away == 1 and game.sheet.situation.outs == 1
+
+  _ = game.submit(3, :remove(2))
+  expect game.sheet.score().away == 2 and game.sheet.situation.outs == 0
+}
+
+test "a correction has to name a play, and to fit there" {
+  var game = rally()
+  ball = top(1, 1, :ball)
+  expect game.submit(
+    4,
+    each(Change.correct(5, ball), :insert(6, ball), :remove(5)),
+  ) fails Rejection { reason: :no_such_play, .. }
+  expect game.submit(4, each(Change.correct(2, ball), :insert(2, ball))) fails Rejection {
+    reason: :impossible,
+    problem: :turn_over,
+    ..,
+  }
+
+  expect game == rally()
 }
 
 test "a new play that doesn't fit is refused, and changes nothing" {

@@ -4,6 +4,7 @@ import tasks
 import server/scenarios { kill, power_loss, send_sigterm, set_disk_fault, start, wait, write_bytes }
 import ./plays { Play, Substitution }
 import ./protocol { NewPlay, Request }
+import ./runners { Moves }
 import ./samples { top }
 
 const owls = `{"name":"Owls","lineup":["Ann","Bo","Cy","Di"]}`
@@ -44,7 +45,9 @@ fn play_request(version: Size, play: Play) -> Text {
   json.encode(Request.play(NewPlay { game: "g", version, play }))
 }
 
-fn ok(version: Size) -> Text { `{"type":"ok","game":"g","version":` + "{version}}" }
+fn ok(version: Size) -> Text {
+  `{"type":"ok","game":"g","version":` + "{version}" + `,"flags":[]}`
+}
 
 fn delta(changes: Str) -> Text { `{"type":"delta","game":"g","changes":{` + changes + "}}" }
 
@@ -172,5 +175,29 @@ test "a subscriber isn't shown a play that couldn't be saved" with scenarios {
     expect send("ann", play_request(0, top(1, 1, :out))) == ok(1)
     expect receive("phone")
       .starts_with(`{"type":"delta","game":"g","changes":{"version":1,"outs":1,`)
+  })
+}
+
+test "a correction reaches subscribers, and the scorer is told what it flagged" with scenarios {
+  with_game(() => {
+    _ = send("ann", play_request(0, top(1, 1, :triple)))
+    _ = send("ann", play_request(1, top(1, 2, :advance, Moves { third: :home })))
+    _ = send("phone", subscribe)
+
+    double = `"play":{"inning":1,"half":"top","batter":1,"event":"double"}}`
+    expect send("bo", `{"type":"correct","game":"g","version":2,"number":1,` + double)
+      == `{"type":"ok","game":"g","version":3,"flags":[{"number":2,"problem":"base_empty"}]}`
+    expect receive("phone") == delta(
+      `"version":3,"runners":{"second":{"slot":1,"name":"Ann"}},`
+        + `"line_score":{"away":[0],"home":[]},"score":{"away":0,"home":0},"flagged_plays":1`
+    )
+
+    steal =
+      `"play":{"inning":1,"half":"top","batter":2,"event":"advance","runners":{"second":"third"}}}`
+    expect send("bo", `{"type":"insert","game":"g","version":3,"number":2,` + steal) == ok(4)
+    expect receive("phone").contains(`"score":{"away":1,"home":0},"flagged_plays":0`)
+
+    expect send("bo", `{"type":"remove","game":"g","version":4,"number":3}`) == ok(5)
+    expect receive("phone").contains(`"runners":{"third":{"slot":1,"name":"Ann"}}`)
   })
 }

@@ -1,7 +1,9 @@
 // What crosses the network. Each message is one line of JSON, whose "type" says what it is.
 import json { Json }
 import ./board { Board, Delta }
+import ./game { PlayNumber }
 import ./plays { Play }
+import ./problem { Problem }
 import ./rejection { Rejection }
 import ./scoresheet { Entry }
 import ./teams { Teams }
@@ -15,6 +17,9 @@ pub type Request =
   | sign_in(SignIn)
   | new_game(NewGame)
   | play(NewPlay)
+  | correct(PlayAt)
+  | insert(PlayAt)
+  | remove(WhichPlay)
   | get_plays(WhichGame)
 
 pub Request is Json { tag = :member("type") }
@@ -23,6 +28,8 @@ pub data SignIn { token: Text }
 pub data WhichGame { game: GameId }
 pub data NewGame { game: GameId, teams: Teams }
 pub data NewPlay { game: GameId, version: Size, play: Play }
+pub data PlayAt { game: GameId, version: Size, number: PlayNumber, play: Play }
+pub data WhichPlay { game: GameId, version: Size, number: PlayNumber }
 
 // ## From the server
 
@@ -39,8 +46,10 @@ pub Message is Json { tag = :member("type") }
 pub data WholeState { game: GameId, state: Board }
 pub data Update { game: GameId, changes: Delta }
 
-// `version` is the one that the request produced.
-pub data Confirmation { game: GameId, version: Size }
+// `version` is the one that the request produced, and `flags` lists all of the game's flagged
+// plays.
+pub data Confirmation { game: GameId, version: Size, flags: List<Flag> }
+pub data Flag { number: PlayNumber, problem: Problem }
 
 pub data PlayList { game: GameId, version: Size, plays: List<Entry> }
 

@@ -7,6 +7,7 @@ pub type Reason =
   | bad_token
   | not_signed_in
   | no_such_game
+  | no_such_play
   | game_exists  // There's a game with that id, between other teams.
   | stale        // The game isn't at the version that the scorer named.
   | impossible   // The play doesn't fit where it was put, and `problem` says why.

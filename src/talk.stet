@@ -7,7 +7,7 @@ import tasks
 import server/auth_throttle
 import server/config
 import server/listener
-import ./protocol { Message, Request }
+import ./protocol { Message, NewGame, NewPlay, PlayAt, Request, WhichPlay }
 import ./rejection { Reason, Rejection }
 import ./subscription { Subscription }
 import ./tournament { Command }
@@ -94,8 +94,14 @@ fn Session.respond(
       connection.idle_timeout = forever  // A rain delay shouldn't sign a scorer out.
       :signed_in
     }
-    :new_game(request) => @execute(:create(request.game, request.teams))
-    :play(request) => @execute(:submit(request.game, request.version, :append(request.play)))
+    :new_game(NewGame { game, teams }) => @execute(:create(game, teams))
+    :play(NewPlay { game, version, play }) => @execute(:submit(game, version, :append(play)))
+    :correct(PlayAt { game, version, number, play }) =>
+      @execute(:submit(game, version, :correct(number, play)))
+    :insert(PlayAt { game, version, number, play }) =>
+      @execute(:submit(game, version, :insert(number, play)))
+    :remove(WhichPlay { game, version, number }) =>
+      @execute(:submit(game, version, :remove(number)))
     :get_plays(request) => {
       @check_is_scorer()
       :plays(tournament.play_list(request.game))

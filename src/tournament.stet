@@ -5,7 +5,7 @@ import tasks
 import server/state_machine
 import ./board { Board }
 import ./game { Change, Game, SavedGame }
-import ./protocol { Confirmation, GameId, PlayList }
+import ./protocol { Confirmation, Flag, GameId, PlayList }
 import ./rejection { Rejection }
 import ./teams { Teams }
 
@@ -53,13 +53,22 @@ fn Tournament.create(edit self, id: GameId, teams: Teams) -> Confirmation {
     @games[id] = Game(teams)
   }
 
-  Confirmation { game: id, version: 0 }
+  @confirmation(id, 0)
 }
 
 fn Tournament.submit(edit self, id: GameId, version: Size, change: Change) -> Confirmation {
   edit found = @games.get(id) else fail Rejection { reason: :no_such_game }
   found.submit(version, change)
-  Confirmation { game: id, version: version + 1 }
+  @confirmation(id, version + 1)
+}
+
+fn Tournament.confirmation(self, id: GameId, version: Size) -> Confirmation {
+  var flags = List<Flag>()
+  for index, entry in @games[id].sheet.entries {
+    if entry.flag is some(problem) { flags.push(Flag { number: index + 1, problem }) }
+  }
+
+  Confirmation { game: id, version, flags }
 }
 
 fn Tournament.look_up(self, query: Query) -> Found? {

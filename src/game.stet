@@ -42,8 +42,13 @@ pub fn restore(saved: SavedGame) -> Game {
 // The number of changes so far.
 pub fn Game.version(self) -> Size { @changes.size }
 
+// A `repeat` is a change that was already made at that version, by the other scorer or by an
+// earlier try whose reply was lost.
+pub type Receipt = recorded | repeat
+
 // Makes a change for a scorer who last saw the game at `version`.
-pub fn Game.submit(edit self, version: Size, change: Change) {
+pub fn Game.submit(edit self, version: Size, change: Change) -> Receipt {
+  if version < @version() and @changes[version] == change { return :repeat }
   if version != @version() { fail Rejection { reason: :stale } }
   if @changes.size >= max_changes { fail Rejection { reason: :too_many_changes } }
 
@@ -60,6 +65,7 @@ pub fn Game.submit(edit self, version: Size, change: Change) {
   @plays = plays
   @sheet = sheet
   @changes.push(change)
+  :recorded
 }
 
 // Returns the index of the play that the change wrote, if it wrote one.

@@ -86,6 +86,16 @@ test "a play for any version but the current one is refused" {
   expect game.submit(each(0, 2), :append(top(1, 1, :strike))) fails Rejection { reason: :stale, .. }
 }
 
+test "a change that's sent again counts once, even after later changes" {
+  var game = rally()
+  expect game.submit(4, :remove(4)) == :recorded
+  expect game.submit(5, :remove(3)) == :recorded
+  before = copy game
+  expect game.submit(4, :remove(4)) == :repeat
+  expect game.submit(0, :append(top(1, 1, :double))) == :repeat
+  expect game == before
+}
+
 test "a game takes only so many changes" {
   foul = top(1, 1, :foul)
   changes = List.filled(max_changes - 1, Change.append(foul))

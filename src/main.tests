@@ -1,9 +1,10 @@
 // These tests run the real main on a simulated network, disk and clock.
+import concurrency_check
 import json
 import tasks
 import server/scenarios { kill, power_loss, send_sigterm, set_disk_fault, start, wait, write_bytes }
-import ./plays { Play, Substitution }
-import ./protocol { NewPlay, Request }
+import ./plays { Event, Play, Substitution }
+import ./protocol { Message, NewPlay, PlayAt, Request, WhichPlay }
 import ./runners { Moves }
 import ./samples { top }
 
@@ -46,8 +47,10 @@ fn play_request(version: Size, play: Play) -> Text {
 }
 
 fn ok(version: Size) -> Text {
-  `{"type":"ok","game":"g","version":` + "{version}" + `,"flags":[]}`
+  `{"type":"ok","game":"g","version":` + "{version}" + `,"is_repeat":false,"flags":[]}`
 }
+
+fn repeated(version: Size) -> Text { ok(version).replace("false", "true") }
 
 fn delta(changes: Str) -> Text { `{"type":"delta","game":"g","changes":{` + changes + "}}" }
 
@@ -61,7 +64,7 @@ test "a game outlasts a power failure, and its name can't be given to another" w
     start([])
     sign_in("bo")
     expect send("bo", new_game.replace("Owls", "Bats")) == refusal("game_exists")
-    expect send("bo", new_game) == ok(0)
+    expect send("bo", new_game) == repeated(0)
   })
 }
 
@@ -186,7 +189,7 @@ test "a correction reaches subscribers, and the scorer is told what it flagged" 
 
     double = `"play":{"inning":1,"half":"top","batter":1,"event":"double"}}`
     expect send("bo", `{"type":"correct","game":"g","version":2,"number":1,` + double)
-      == `{"type":"ok","game":"g","version":3,"flags":[{"number":2,"problem":"base_empty"}]}`
+      == `{"type":"ok","game":"g","version":3,"is_repeat":false,"flags":[{"number":2,"problem":"base_empty"}]}`
     expect receive("phone") == delta(
       `"version":3,"runners":{"second":{"slot":1,"name":"Ann"}},`
         + `"line_score":{"away":[0],"home":[]},"score":{"away":0,"home":0},"flagged_plays":1`
@@ -199,5 +202,93 @@ test "a correction reaches subscribers, and the scorer is told what it flagged" 
 
     expect send("bo", `{"type":"remove","game":"g","version":4,"number":3}`) == ok(5)
     expect receive("phone").contains(`"runners":{"third":{"slot":1,"name":"Ann"}}`)
+  })
+}
+
+// ## Scorers whose messages cross
+
+test "when both scorers send a play at once, it counts once" with scenarios {
+  with_game(() => {
+    request = play_request(0, top(1, 1, :home_run))
+    replies = simulate(only: [], () => tasks.map(["ann", "bo"], scorer => send(scorer, request)))
+    expect replies.sorted() == [ok(1), repeated(1)]
+    expect send("phone", subscribe).contains(`"score":{"away":1,"home":0}`)
+  })
+}
+
+test "when they disagree, one is recorded and the other is told" with scenarios {
+  with_game(() => {
+    (hit, miss) = simulate(
+      only: [],
+      () => tasks.all(
+        () => send("ann", play_request(0, top(1, 1, :home_run))),
+        () => send("bo", play_request(0, top(1, 1, :out))),
+      ),
+    )
+    expect [hit, miss].sorted() == [refusal("stale"), ok(1)]
+    expect send("phone", subscribe).contains(if hit == ok(1) { `"outs":0` } else { `"outs":1` })
+  })
+}
+
+// With so few versions, the scorers often name the same one, and the first batter stays at bat.
+type EarlyVersion = Int where 0 <= it <= 2
+type Edit = add_ball | add_foul | make_first_a_foul | remove_first
+type Step = write(EarlyVersion, Edit) | read
+type Steps = List<Step> where it.size <= 4
+
+data Ledger { edits: List<Edit> = [], pitches: List<Event> = [] }
+
+fn Step.request(self) -> Text {
+  :write(version, change) = self else return get_plays
+  foul = top(1, 1, :foul)
+  match change {
+    :add_ball => play_request(version, top(1, 1, :ball))
+    :add_foul => play_request(version, foul)
+    :make_first_a_foul =>
+      json.encode(Request.correct(PlayAt { game: "g", version, number: 1, play: foul }))
+    :remove_first => json.encode(Request.remove(WhichPlay { game: "g", version, number: 1 }))
+  }
+}
+
+// Takes one step, and returns whether that explains the reply.
+fn Ledger.explains(edit self, step: Step, reply: Str) -> Bool {
+  :write(version, change) = step
+    else return json.try_decode<Message>(reply) is some(:plays(list))
+      and list.version == @edits.size
+      and list.plays.map(entry => entry.play.event) == @pitches
+
+  if @edits.get(version) == change { return reply == repeated(version + 1) }
+  if version != @edits.size { return reply == refusal("stale") }
+  match change {
+    :add_ball => @pitches.push(:ball)
+    :add_foul => @pitches.push(:foul)
+    :make_first_a_foul | :remove_first if @pitches.is_empty() =>
+      return reply == refusal("no_such_play")
+    :make_first_a_foul => @pitches[0] = :foul
+    :remove_first => _ = @pitches.remove(0)
+  }
+
+  @edits.push(change)
+  reply == ok(version + 1)
+}
+
+test "racing scorers get the replies of some order of their requests" (ann: Steps, bo: Steps)
+    with scenarios {
+  with_game(() => {
+    pace = concurrency_check.Timing { gaps: [0s, 1ms, 150ms] }
+    calls = concurrency_check.merge(tasks.map([("ann", ann), ("bo", bo)], ((scorer, steps)) => {
+      all_steps = [Step.write(0, :add_ball)] + steps + [Step.read]
+      all_steps.map(
+        step => concurrency_check.call(step, pace, sent => send(scorer, sent.request()))
+      )
+    }))
+
+    expect calls.all(call => call.result is not none)
+    violation = concurrency_check.find_violation(
+      Ledger {},
+      calls,
+      (ledger, call) => ledger.explains(call.request, call.result else ""),
+    )
+    expect violation is none
   })
 }

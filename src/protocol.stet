@@ -48,7 +48,7 @@ pub data Update { game: GameId, changes: Delta }
 
 // `version` is the one that the request produced, and `flags` lists all of the game's flagged
 // plays.
-pub data Confirmation { game: GameId, version: Size, flags: List<Flag> }
+pub data Confirmation { game: GameId, version: Size, is_repeat: Bool, flags: List<Flag> }
 pub data Flag { number: PlayNumber, problem: Problem }
 
 pub data PlayList { game: GameId, version: Size, plays: List<Entry> }

@@ -15,6 +15,6 @@ pub type Reason =
   | too_many_changes
   | server_full
   | unavailable      // Nothing was done, and the request can be sent again later.
-  | outcome_unknown  // The change may have been saved.
+  | outcome_unknown  // The change may have been saved. It's safe to send it again.
 
 pub data Rejection is Json { reason: Reason, problem: Problem? = none, detail: Text? = none }

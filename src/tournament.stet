@@ -4,7 +4,7 @@ import error
 import tasks
 import server/state_machine
 import ./board { Board }
-import ./game { Change, Game, SavedGame }
+import ./game { Change, Game, Receipt, SavedGame }
 import ./protocol { Confirmation, Flag, GameId, PlayList }
 import ./rejection { Rejection }
 import ./teams { Teams }
@@ -48,27 +48,27 @@ fn Tournament.execute(edit self, command: Command) -> Confirmation {
 fn Tournament.create(edit self, id: GameId, teams: Teams) -> Confirmation {
   if @games.get(id) is some(existing) {
     if existing.starters != teams { fail Rejection { reason: :game_exists } }
-  } else {
-    if @games.size >= max_games { fail Rejection { reason: :too_many_games } }
-    @games[id] = Game(teams)
+    return @confirmation(id, 0, :repeat)
   }
 
-  @confirmation(id, 0)
+  if @games.size >= max_games { fail Rejection { reason: :too_many_games } }
+  @games[id] = Game(teams)
+  @confirmation(id, 0, :recorded)
 }
 
 fn Tournament.submit(edit self, id: GameId, version: Size, change: Change) -> Confirmation {
   edit found = @games.get(id) else fail Rejection { reason: :no_such_game }
-  found.submit(version, change)
-  @confirmation(id, version + 1)
+  receipt = found.submit(version, change)
+  @confirmation(id, version + 1, receipt)
 }
 
-fn Tournament.confirmation(self, id: GameId, version: Size) -> Confirmation {
+fn Tournament.confirmation(self, id: GameId, version: Size, receipt: Receipt) -> Confirmation {
   var flags = List<Flag>()
   for index, entry in @games[id].sheet.entries {
     if entry.flag is some(problem) { flags.push(Flag { number: index + 1, problem }) }
   }
 
-  Confirmation { game: id, version, flags }
+  Confirmation { game: id, version, is_repeat: receipt is :repeat, flags }
 }
 
 fn Tournament.look_up(self, query: Query) -> Found? {

@@ -1,0 +1,137 @@
+// Scripted scorers and subscribers, which come and go while the real main runs.
+import fake_net
+import json
+import system { FakeDisk, FakeEnv }
+import test_peers { Client, Step, with_peers }
+import ./board { Board }
+import ./game { Change, Game }
+import ./main
+import ./protocol { Message, NewGame, NewPlay, PlayAt, Request, SignIn, WhichGame, WhichPlay }
+import ./runners { Moves }
+import ./samples { bottom, owls_and_foxes, top }
+
+const port = 8090
+const token = "0123456789abcdef"
+
+fn server_settings() -> FakeEnv {
+  FakeEnv {
+    vars: Map.of_pairs([("SCORER_TOKENS", "ann:{token}")]),
+    arguments: ["--listen", "127.0.0.1:{port}"],
+  }
+}
+
+with fake_net, Env = server_settings(), Fs, Disk, FileInfo, FileControl = FakeDisk.new()
+
+fn story() -> List<Change> {
+  [
+    :append(top(1, 1, :double)),
+    :append(top(1, 2, :ball)),
+    :append(top(1, 2, :single, Moves { second: :third })),
+    :append(top(1, 3, :out, Moves { third: :home })),
+    :append(top(1, 4, :out, Moves { first: :out })),
+    :append(bottom(1, 1, :home_run)),
+    :correct(3, top(1, 2, :fielders_choice, Moves { second: :out })),
+    :append(bottom(1, 2, :strike)),
+    :correct(4, top(1, 3, :out)),
+    :correct(5, top(1, 4, :out)),
+    :remove(2),
+    :insert(1, top(1, 1, :foul)),
+  ]
+}
+
+fn say(after_ms: Int, request: Request) -> Step {
+  test_peers.send(after_ms, json.encode(request) + "\n")
+}
+
+fn submit(after_ms: Int, version: Size) -> Step {
+  game = "g"
+  say(after_ms, match story()[version] {
+    :append(play) => :play(NewPlay { game, version, play })
+    :correct(number, play) => :correct(PlayAt { game, version, number, play })
+    :insert(number, play) => :insert(PlayAt { game, version, number, play })
+    :remove(number) => :remove(WhichPlay { game, version, number })
+  })
+}
+
+fn join_as_scorer(after_ms: Int) -> List<Step> {
+  [Step { after_ms, action: :dial(port) }, say(0, :sign_in(SignIn { token }))]
+}
+
+fn join_as_subscriber(after_ms: Int) -> List<Step> {
+  [Step { after_ms, action: :dial(port) }, say(0, :subscribe(WhichGame { game: "g" }))]
+}
+
+// A change is made each second. Ann's tablet drops out before she has her reply to the sixth, and
+// Bo goes on from there. She comes back, sends that one again, and makes the last three.
+fn scorers() -> List<Client> {
+  ann = join_as_scorer(500)
+    + [say(0, :new_game(NewGame { game: "g", teams: owls_and_foxes() }))]
+    + List.filled_by(6, version => submit(1000, version))
+    + [Step { action: :reset }]
+    + join_as_scorer(3500)
+    + [submit(0, 5)]
+    + List.filled_by(3, i => submit(1000, 9 + i))
+  bo = join_as_scorer(5600) + List.filled_by(4, i => submit(1000, 5 + i))
+  [Client { name: "ann", steps: ann }, Client { name: "bo", steps: bo }]
+}
+
+fn subscribers() -> List<Client> {
+  drop_out = Step { after_ms: 3000, action: :reset }
+  trickle = Step { action: :limit_reads(100, 1000) }
+  [
+    Client { name: "scoreboard", steps: join_as_subscriber(1000) },
+    Client {
+      name: "phone",
+      steps: join_as_subscriber(2000) + [drop_out] + join_as_subscriber(3000),
+    },
+    Client { name: "overlay", steps: join_as_subscriber(1000) + [trickle] },
+  ]
+}
+
+fn board_at(version: Int) -> Board {
+  var game = Game(owls_and_foxes())
+  for change in story()[..version] { _ = game.submit(game.version(), change) }
+  Board.of(game)
+}
+
+// A state as a client in any language would keep it: the JSON of each field, by its name.
+type Fields = Map<Text, json.RawJson>
+
+fn overwrite(edit state: Fields, line: [u8]) {
+  message = json.parse(line)
+  is_whole = message.at("type").text() == "state"
+  if is_whole { state.clear() }
+  for name, value in message.at(if is_whole { "state" } else { "changes" }).decode<Fields>() {
+    state[name] = value
+  }
+}
+
+test "subscribers stay right while scorers correct, and while anyone drops out and rejoins" {
+  var states = Map<Text, Fields>(), seen = Map<Text, List<Board>>(), replies = List<Message?>()
+  outcome = with_peers(2m, [], scorers() + subscribers(), (event, received) => {
+    while test_peers.read_line(edit received) is some(line) {
+      if event.peer is "ann" | "bo" {
+        replies.push(json.try_decode<Message>(line.utf8_lossy()))
+        continue
+      }
+
+      edit state = states.get_or_insert(event.peer, Map())
+      overwrite(edit state, line) catch e { panic("a subscriber got a bad line: {e}") }
+      board = json.try_decode<Board>(json.encode(state)) else panic("that isn't a whole state")
+      seen.get_or_insert(event.peer, []).push(board)
+    }
+
+    []
+  }, main.main)
+
+  expect outcome.unfinished_steps.is_empty()
+  expect replies.all(reply => reply is some(:signed_in | :ok(_)))
+  for subscriber in subscribers() {
+    boards = seen[subscriber.name]
+    for board in boards { expect board == board_at(board.version) }
+    expect boards.last()?.version == story().size
+  }
+
+  expect seen["scoreboard"].size == story().size + 1
+  expect seen["scoreboard"].any(board => board.flagged_plays > 0)
+}

@@ -2,11 +2,14 @@
 import concurrency_check
 import json
 import tasks
-import server/scenarios { kill, power_loss, send_sigterm, set_disk_fault, start, wait, write_bytes }
+import server/scenarios {
+  checkpoint, kill, power_loss, send_sigterm, set_disk_fault, start, wait, write_bytes,
+}
 import ./plays { Event, Play, Substitution }
-import ./protocol { Message, NewPlay, PlayAt, Request, WhichPlay }
+import ./protocol { Message, NewGame, NewPlay, PlayAt, Request, WhichPlay }
 import ./runners { Moves }
 import ./samples { top }
+import ./teams { Name, Team, Teams }
 
 const owls = `{"name":"Owls","lineup":["Ann","Bo","Cy","Di"]}`
 const foxes = `{"name":"Foxes","lineup":["Wes","Xia","Yan","Zoe"]}`
@@ -290,5 +293,84 @@ test "racing scorers get the replies of some order of their requests" (ann: Step
       (ledger, call) => ledger.explains(call.request, call.result else ""),
     )
     expect violation is none
+  })
+}
+
+// ## Slow clients and failures
+
+test "a subscriber that stops reading holds nobody up, and then skips ahead" with scenarios {
+  with_server(() => {
+    // With teams this large, a dozen substitutions fill the subscriber's socket.
+    team = Team { name: "Giants", lineup: List.filled<Name>(40, "n".repeat(64)) }
+    teams = Teams { away: team, home: team }
+    sign_in("ann")
+    expect send("ann", json.encode(Request.new_game(NewGame { game: "g", teams }))) == ok(0)
+    for subscriber in ["stalled", "reading"] { _ = send(subscriber, subscribe) }
+
+    for version in 0..40 {
+      substitution = Substitution { team: :away, slot: 1, player: "sub {version + 1}" }
+      expect send("ann", play_request(version, top(1, 1, :substitution(substitution))))
+        == ok(version + 1)
+      expect receive("reading").contains(`"version":` + "{version + 1},")
+    }
+
+    deltas = receive("stalled").lines().map(line => copy line)
+    expect deltas.size < 20
+    expect deltas.last() is some(last) and last.contains(`"batter":{"slot":1,"name":"sub 40"}`)
+  })
+}
+
+test "a shutdown doesn't wait for subscribers" with scenarios {
+  with_game(() => {
+    _ = send("phone", subscribe)
+    since = checkpoint()
+    send_sigterm()
+    expect since.exit_codes() == [0]
+    expect checkpoint().at - since.at < 1000
+  })
+}
+
+// This runs many times, with a crash, a power loss, a full disk or a failed sync at each write.
+test "whatever fails, a change that anyone was told of is kept, and a retry counts once"
+    with scenarios {
+  with_game(() => {
+    expect send("ann", play_request(0, top(1, 1, :triple))) == ok(1)
+    _ = send("phone", subscribe)
+    request = each(
+      play_request(1, top(1, 2, :single, Moves { third: :home })),
+      json.encode(Request.correct(PlayAt {
+        game: "g",
+        version: 1,
+        number: 1,
+        play: top(1, 1, :home_run),
+      })),
+    )
+    (reply, pushed) = simulate(() => tasks.all(() => send("ann", request), () => receive("phone")))
+
+    power_loss()
+    start([])
+    sign_in("cy")
+    retry = send("cy", request)
+    if reply == ok(2) or pushed.contains("delta") {
+      expect retry == repeated(2)
+    } else {
+      expect retry == ok(2) or retry == repeated(2)
+    }
+
+    state = send("scoreboard", subscribe)
+    expect state.contains(`"version":2,`) and state.contains(`"score":{"away":1,"home":0}`)
+  })
+}
+
+test "whatever fails, a subscriber that's still connected ends up with the current state"
+    with scenarios {
+  with_game(() => {
+    _ = send("phone", subscribe)
+    _ = simulate(() => send("ann", play_request(0, top(1, 1, :home_run))))
+
+    wait(1m)
+    pushed = write_bytes("phone", "", 1s)
+    has_run = send("scoreboard", subscribe).contains(`"score":{"away":1,`)
+    expect pushed.is_closed() or pushed.bytes().contains(`"score":{"away":1,`) == has_run
   })
 }

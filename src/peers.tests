@@ -3,6 +3,7 @@ import fake_net
 import json
 import system { FakeDisk, FakeEnv }
 import test_peers { Client, Step, with_peers }
+import server/fakes
 import ./board { Board }
 import ./game { Change, Game }
 import ./main
@@ -20,7 +21,10 @@ fn server_settings() -> FakeEnv {
   }
 }
 
-with fake_net, Env = server_settings(), Fs, Disk, FileInfo, FileControl = FakeDisk.new()
+with fake_net,
+  Env = server_settings(),
+  Signal = fakes.FakeSignal { at_ms: 60_000 },
+  Fs, Disk, FileInfo, FileControl = FakeDisk.new()
 
 fn story() -> List<Change> {
   [
@@ -124,7 +128,7 @@ test "subscribers stay right while scorers correct, and while anyone drops out a
     []
   }, main.main)
 
-  expect outcome.unfinished_steps.is_empty()
+  expect outcome.result == 0 and outcome.unfinished_steps.is_empty()
   expect replies.all(reply => reply is some(:signed_in | :ok(_)))
   for subscriber in subscribers() {
     boards = seen[subscriber.name]

@@ -33,6 +33,20 @@ data Runner { slot: Slot, from: Int, to: Destination }
 // Moves the runners exactly as `moves` says, or fails if that can't have happened. The bases are
 // left empty if the play makes the last of the `outs_left`.
 pub fn advance(bases: Bases, batter: Slot, moves: Moves, outs_left: Size) -> Advance {
+  claim if succeeds { result.outs <= outs_left }
+
+  // Nobody scores or is put out from an empty base, and until the half ends, nobody disappears.
+  claim if succeeds { moves.are_from(bases) }
+  claim if succeeds { result.runs == moves.count_to(:home) }
+  claim if succeeds {
+    result.outs == moves.count_to(:out) + moves.count_to(:forced_out)
+  }
+
+  claim if succeeds and result.outs < outs_left {
+    result.bases.size() + result.runs + result.outs
+      == bases.size() + one_if(moves.batter is not none)
+  }
+
   runners = list_runners(bases, batter, moves)
   runs = runners.count(runner => runner.to is :home)
   outs = runners.count(runner => runner.to is :out | :forced_out)
@@ -58,6 +72,8 @@ pub fn advance(bases: Bases, batter: Slot, moves: Moves, outs_left: Size) -> Adv
   first = occupant(:first, runners)
   second = occupant(:second, runners)
   third = occupant(:third, runners)
+  prove runners.size == bases.size() + one_if(moves.batter is not none)
+  proof everyone_ends_somewhere(runners)
   Advance { bases: Bases { first, second, third }, runs, outs }
 }
 
@@ -97,6 +113,10 @@ fn passes_another(runner: Runner, runners: [Runner]) -> Bool {
 }
 
 fn occupant(base: Destination, runners: [Runner]) -> Slot? {
+  claim if succeeds {
+    one_if(result is not none) == runners.count(runner => runner.to == base)
+  }
+
   if runners.count(runner => runner.to == base) > 1 { fail Problem.base_taken }
   runners.first_where(runner => runner.to == base)?.slot
 }
@@ -120,4 +140,33 @@ pub fn Moves.with_everyone_scoring(self, bases: Bases) -> Moves {
   if bases.second is not none { moves.second = @second else :home }
   if bases.third is not none { moves.third = @third else :home }
   moves
+}
+
+// ## Terms for claims
+
+spec fn one_if(condition: Bool) -> Int {
+  if condition { 1 } else { 0 }
+}
+
+pub spec fn Bases.size(self) -> Int {
+  one_if(@first is not none) + one_if(@second is not none) + one_if(@third is not none)
+}
+
+spec fn Moves.count_to(self, to: Destination) -> Int {
+  one_if(@batter == to) + one_if(@first == to) + one_if(@second == to) + one_if(@third == to)
+}
+
+pub spec fn Moves.are_from(self, bases: Bases) -> Bool {
+  (@first is none or bases.first is not none)
+    and (@second is none or bases.second is not none)
+    and (@third is none or bases.third is not none)
+}
+
+proof fn everyone_ends_somewhere(runners: [Runner]) {
+  claim runners.size
+    == runners.count(runner => runner.to == :first)
+      + runners.count(runner => runner.to == :second)
+      + runners.count(runner => runner.to == :third)
+      + runners.count(runner => runner.to is :home)
+      + runners.count(runner => runner.to is :out | :forced_out)
 }

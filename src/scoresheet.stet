@@ -1,6 +1,6 @@
 // What a list of plays adds up to. The only way to make a Scoresheet is to replay from the start.
 import json { Json }
-import ./plays { Play }
+import ./plays { Half, Play, half_number }
 import ./problem { Problem }
 import ./situation { Situation }
 import ./teams { PerSide, Teams }
@@ -17,14 +17,48 @@ pub type Scoresheet {
   pub readonly line_score: LineScore = LineScore { away: [], home: [] },
   pub readonly entries: List<Entry> = [],
 }
+  // Each team's score is the sum of the runs that are credited to its plays.
+  claim @line_score.away.sum() == runs_in(@entries, :top)
+  claim @line_score.home.sum() == runs_in(@entries, :bottom)
+
+  // No half-inning records more than three outs.
+  claim every number: Int { outs_in(@entries, number) <= 3 }
+
+  // The outs on the scoreboard are those of the current half's plays, and later halves have none.
+  claim outs_in(@entries, half_number(@situation.inning, @situation.half)) == @situation.outs
+  claim every number: Int {
+    if number > half_number(@situation.inning, @situation.half) { outs_in(@entries, number) == 0 }
+  }
+
+pub spec fn runs_in(entries: [Entry], half: Half) -> Int {
+  entries.sum(entry => if entry.play.half == half { entry.runs } else { 0 })
+}
+
+spec fn outs_in(entries: [Entry], number: Int) -> Int {
+  entries.sum(entry => if half_number(entry.play.inning, entry.play.half) == number {
+    entry.outs
+  } else {
+    0
+  })
+}
 
 pub fn replay(starters: Teams, plays: [Play]) -> Scoresheet {
+  // No play is dropped or rewritten, even if it's flagged.
+  claim result.entries.map(entry => entry.play) == plays
+
   var sheet = Scoresheet { teams: starters }
   for play in plays { sheet.add(play) }
   sheet
 }
 
 fn Scoresheet.add(edit self, play: Play) {
+  claim @entries.last() is some(entry) and entry.play == play and @entries == old @entries + [entry]
+
+  // A play that isn't possible is credited with nothing, and leaves the game as it was.
+  claim if @entries.last() is some(entry) and entry.flag is some(problem) and not problem.is_gap() {
+    entry.runs == 0 and entry.outs == 0 and self == Scoresheet { ..old self, entries: @entries }
+  }
+
   outcome = @situation.after(@teams, play) catch problem {
     @entries.push(Entry { play, runs: 0, outs: 0, flag: problem })
     return

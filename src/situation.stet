@@ -30,6 +30,26 @@ pub data Outcome { next: Situation, runs: Size, outs: Size, gap: Problem? }
 
 // Fails if the play isn't possible in this situation.
 pub fn Situation.after(self, teams: Teams, play: Play) -> Outcome {
+  spec now = half_number(@inning, @half)
+  spec played_in = half_number(play.inning, play.half)
+  spec outs_before = if played_in == now { @outs } else { 0 }
+  spec bases_before = if played_in == now { @bases } else { Bases {} }
+
+  // The game never goes back to an earlier half, and a half's outs add up to three at most.
+  claim if succeeds { now <= played_in and outs_before + result.outs <= 3 }
+  claim if succeeds {
+    if half_number(result.next.inning, result.next.half) == played_in {
+      result.next.outs == outs_before + result.outs
+    } else {
+      half_number(result.next.inning, result.next.half) == played_in + 1 and result.next.outs == 0
+    }
+  }
+
+  // Every run and every out is the batter, or a runner who was on base.
+  claim if succeeds { play.runners.are_from(bases_before) }
+  claim if succeeds { result.runs + result.outs <= bases_before.size() + 1 }
+  claim if succeeds and play.event is :substitution(_) | :end_game { result.runs == 0 }
+
   if @is_final { fail Problem.game_over }
 
   var next = self

@@ -2,7 +2,7 @@
 import json { Json }
 import ./game { Game }
 import ./plays { Half, Inning }
-import ./scoresheet { LineScore }
+import ./scoresheet { LineScore, runs_in }
 import ./situation { Count }
 import ./teams { Name, PerSide, Slot, Team, Teams }
 
@@ -25,6 +25,10 @@ pub data Board is Json {
 }
 
 pub fn Board.of(game: Game) -> Board {
+  claim result.score.away == runs_in(game.sheet.entries, :top)
+  claim result.score.home == runs_in(game.sheet.entries, :bottom)
+  claim result.outs <= 3
+
   sheet = game.sheet
   now = sheet.situation
   batting = sheet.teams.of(now.half.batting)
@@ -66,7 +70,27 @@ pub data Delta is Json {
   is_final: Bool? = none,
 }
 
+// What a subscriber does with a Delta.
+pub spec fn Board.after(self, changes: Delta) -> Board {
+  Board {
+    version: changes.version else @version,
+    teams: changes.teams else @teams,
+    inning: changes.inning else @inning,
+    half: changes.half else @half,
+    outs: changes.outs else @outs,
+    count: changes.count else @count,
+    batter: changes.batter else @batter,
+    runners: changes.runners else @runners,
+    line_score: changes.line_score else @line_score,
+    score: changes.score else @score,
+    flagged_plays: changes.flagged_plays else @flagged_plays,
+    is_final: changes.is_final else @is_final,
+  }
+}
+
 pub fn Board.changes_to(self, next: Board) -> Delta {
+  claim @after(result) == next
+
   Delta {
     version: if_changed(@version, next.version),
     teams: if_changed(@teams, next.teams),

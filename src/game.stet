@@ -24,6 +24,8 @@ pub type Game {
   pub readonly changes: List<Change>,
   pub readonly sheet: Scoresheet,
 }
+  // After any correction, the state is what replaying the corrected plays from the start gives.
+  claim @sheet == replay(@starters, @plays)
 
 // What a snapshot keeps of a game. The scoresheet is worked out again.
 pub data SavedGame is Bytes { starters: Teams, plays: List<Play>, changes: List<Change> }
@@ -35,6 +37,8 @@ pub fn Game.save(self) -> SavedGame {
 }
 
 pub fn restore(saved: SavedGame) -> Game {
+  claim result.save() == saved
+
   SavedGame { starters, plays, changes } = saved
   Game { starters, plays, changes, sheet: replay(starters, plays) }
 }
@@ -48,6 +52,20 @@ pub type Receipt = recorded | repeat
 
 // Makes a change for a scorer who last saw the game at `version`.
 pub fn Game.submit(edit self, version: Size, change: Change) -> Receipt {
+  spec is_recorded = succeeds and result is :recorded
+
+  // A change lands only on the version that its scorer named, and does just what it says.
+  claim if is_recorded {
+    version == old @version()
+      and @changes == old @changes + [change]
+      and @plays == corrected(old @plays, change)
+      and @starters == old @starters
+  }
+
+  // Anything else leaves the game as it was, and only a change that was made is called a repeat.
+  claim if not is_recorded { self == old self }
+  claim (succeeds and result is :repeat) == ((old @changes).get(version) == change)
+
   if version < @version() and @changes[version] == change { return :repeat }
   if version != @version() { fail Rejection { reason: :stale } }
   if @changes.size >= max_changes { fail Rejection { reason: :too_many_changes } }
@@ -66,6 +84,17 @@ pub fn Game.submit(edit self, version: Size, change: Change) -> Receipt {
   @sheet = sheet
   @changes.push(change)
   :recorded
+}
+
+spec fn corrected(plays: [Play], change: Change) -> [Play] {
+  match change {
+    :append(play) => plays + [play]
+    :correct(number, play) if number <= plays.size => plays[..number - 1] + [play] + plays[number..]
+    :insert(number, play) if number <= plays.size + 1 =>
+      plays[..number - 1] + [play] + plays[number - 1..]
+    :remove(number) if number <= plays.size => plays[..number - 1] + plays[number..]
+    else => plays
+  }
 }
 
 // Returns the index of the play that the change wrote, if it wrote one.

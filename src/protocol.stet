@@ -53,4 +53,9 @@ pub data Flag { number: PlayNumber, problem: Problem }
 
 pub data PlayList { game: GameId, version: Size, plays: List<Entry> }
 
-pub fn Message.line(self) -> Text { json.encode(self) + "\n" }
+pub fn Message.line(self) -> Text {
+  // A client reads back exactly the message that was meant.
+  claim json.try_decode<Message>(result) == self
+
+  json.encode(self) + "\n"
+}

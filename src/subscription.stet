@@ -10,11 +10,21 @@ pub fn Subscription.new(game: GameId, current: Board) -> Subscription {
 }
 
 pub fn Subscription.whole_state(self) -> Message {
+  claim result is :state(whole) and whole.state == @sent
+
   :state(WholeState { game: @game, state: @sent })
 }
 
 // Returns the message that brings the client up to date, if it isn't already.
 pub fn Subscription.catch_up(edit self, take current: Board) -> Message? {
+  // Applying the changes to the client's previous state gives the current one.
+  claim @sent == old current and @game == old @game
+  claim match result {
+    some(:delta(update)) => (old @sent).after(update.changes) == old current
+    some(_) => false
+    none => old @sent == old current
+  }
+
   if current == @sent { return none }
   changes = @sent.changes_to(current)
   @sent = current

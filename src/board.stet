@@ -1,4 +1,6 @@
 // What a subscriber sees of a game, and the changes that take it from one state to another.
+must only panic explicitly
+
 import json { Json }
 import ./game { Game }
 import ./plays { Half, Inning }
@@ -52,7 +54,11 @@ pub fn Board.of(game: Game) -> Board {
   }
 }
 
-fn player(team: Team, slot: Slot) -> Player { Player { slot, name: team.lineup[slot - 1] } }
+fn player(team: Team, slot: Slot) -> Player {
+  require slot <= team.lineup.size
+
+  Player { slot, name: team.lineup[slot - 1] }
+}
 
 // The fields of a Board that have changed. Each one replaces the old value whole.
 pub data Delta is Json {

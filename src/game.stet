@@ -1,4 +1,6 @@
 // One game: its list of plays, and the changes that scorers have made to that list.
+must only panic explicitly
+
 import bytes { Bytes }
 import ./plays { Play }
 import ./rejection { Rejection }

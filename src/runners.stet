@@ -1,4 +1,6 @@
 // The runners on base, and where one play takes them.
+must only panic explicitly
+
 import bytes { Bytes }
 import json { Json }
 import ./problem { Problem }
@@ -45,6 +47,10 @@ pub fn advance(bases: Bases, batter: Slot, moves: Moves, outs_left: Size) -> Adv
   claim if succeeds and result.outs < outs_left {
     result.bases.size() + result.runs + result.outs
       == bases.size() + one_if(moves.batter is not none)
+  }
+
+  claim every size: Int {
+    if succeeds and batter <= size and bases.are_within(size) { result.bases.are_within(size) }
   }
 
   runners = list_runners(bases, batter, moves)
@@ -150,6 +156,12 @@ spec fn one_if(condition: Bool) -> Int {
 
 pub spec fn Bases.size(self) -> Int {
   one_if(@first is not none) + one_if(@second is not none) + one_if(@third is not none)
+}
+
+pub spec fn Bases.are_within(self, lineup_size: Int) -> Bool {
+  (@first else 0) <= lineup_size
+    and (@second else 0) <= lineup_size
+    and (@third else 0) <= lineup_size
 }
 
 spec fn Moves.count_to(self, to: Destination) -> Int {

@@ -1,6 +1,8 @@
 // What a list of plays adds up to. The only way to make a Scoresheet is to replay from the start.
+must only panic explicitly
+
 import json { Json }
-import ./plays { Half, Play, half_number }
+import ./plays { Half, Play, half_number, last_inning }
 import ./problem { Problem }
 import ./situation { Situation }
 import ./teams { PerSide, Teams }
@@ -9,7 +11,8 @@ import ./teams { PerSide, Teams }
 pub data Entry is Json { play: Play, runs: Size, outs: Size, flag: Problem? }
 
 // Each team's runs in each inning that it has batted in.
-pub type LineScore = PerSide<List<Size>>
+pub type LineScore = PerSide<Innings>
+pub type Innings = List<Size> where it.size <= last_inning
 
 pub type Scoresheet {
   pub readonly teams: Teams,  // These have the substitutes in their lineups.
@@ -29,6 +32,10 @@ pub type Scoresheet {
   claim every number: Int {
     if number > half_number(@situation.inning, @situation.half) { outs_in(@entries, number) == 0 }
   }
+
+  // These show that the score can't overflow, and that every slot on the field has a name.
+  claim max(@line_score.away.sum(), @line_score.home.sum()) <= 4 * @entries.size
+  claim @situation.fits(@teams)
 
 pub spec fn runs_in(entries: [Entry], half: Half) -> Int {
   entries.sum(entry => if entry.play.half == half { entry.runs } else { 0 })

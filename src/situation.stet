@@ -1,4 +1,6 @@
 // Where a game stands between two plays, and the rules of baseball that take it to the next.
+must only panic explicitly
+
 import json { Json }
 import ./plays { Event, Half, Inning, Play, half_number, last_inning }
 import ./problem { Problem }
@@ -25,6 +27,13 @@ pub fn Situation.new() -> Situation { Situation {} }
 
 pub fn Situation.batter(self) -> Slot { @due_up.of(@half.batting) }
 
+// Whether every slot that this names is in its team's lineup.
+pub spec fn Situation.fits(self, teams: Teams) -> Bool {
+  @due_up.away <= teams.away.lineup.size
+    and @due_up.home <= teams.home.lineup.size
+    and @bases.are_within(teams.of(@half.batting).lineup.size)
+}
+
 // What a possible play leads to, and the runs and outs that it's credited with.
 pub data Outcome { next: Situation, runs: Size, outs: Size, gap: Problem? }
 
@@ -49,6 +58,8 @@ pub fn Situation.after(self, teams: Teams, play: Play) -> Outcome {
   claim if succeeds { play.runners.are_from(bases_before) }
   claim if succeeds { result.runs + result.outs <= bases_before.size() + 1 }
   claim if succeeds and play.event is :substitution(_) | :end_game { result.runs == 0 }
+
+  claim if succeeds and @fits(teams) { result.next.fits(teams) }
 
   if @is_final { fail Problem.game_over }
 

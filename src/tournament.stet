@@ -1,4 +1,7 @@
 // All of the games. Each command is logged before it's answered, and a restart runs the log again.
+// A panic in a command would end the server, and again at each restart.
+must only panic explicitly
+
 import bytes { Bytes }
 import error
 import tasks
@@ -48,23 +51,23 @@ fn Tournament.execute(edit self, command: Command) -> Confirmation {
 fn Tournament.create(edit self, id: GameId, teams: Teams) -> Confirmation {
   if @games.get(id) is some(existing) {
     if existing.starters != teams { fail Rejection { reason: :game_exists } }
-    return @confirmation(id, 0, :repeat)
+    return confirmation(id, existing, 0, :repeat)
   }
 
   if @games.size >= max_games { fail Rejection { reason: :too_many_games } }
   @games[id] = Game(teams)
-  @confirmation(id, 0, :recorded)
+  confirmation(id, @games[id], 0, :recorded)
 }
 
 fn Tournament.submit(edit self, id: GameId, version: Size, change: Change) -> Confirmation {
   edit found = @games.get(id) else fail Rejection { reason: :no_such_game }
   receipt = found.submit(version, change)
-  @confirmation(id, version + 1, receipt)
+  confirmation(id, found, version + 1, receipt)
 }
 
-fn Tournament.confirmation(self, id: GameId, version: Size, receipt: Receipt) -> Confirmation {
+fn confirmation(id: GameId, current: Game, version: Size, receipt: Receipt) -> Confirmation {
   var flags = List<Flag>()
-  for index, entry in @games[id].sheet.entries {
+  for index, entry in current.sheet.entries {
     if entry.flag is some(problem) { flags.push(Flag { number: index + 1, problem }) }
   }
 

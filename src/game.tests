@@ -1,3 +1,5 @@
+import random
+import ./plays { Event }
 import ./problem { Problem }
 import ./runners { Bases, Moves }
 import ./samples { bottom, owls_and_foxes, top }
@@ -102,4 +104,79 @@ test "a game takes only so many changes" {
   var game = restore(SavedGame { starters: owls_and_foxes(), plays: [], changes })
   expect game.submit(max_changes - 1, :append(foul)) succeeds
   expect game.submit(max_changes, :append(foul)) fails Rejection { reason: :too_many_changes, .. }
+}
+
+// ## Generated games
+
+// Generated Moves are nearly all impossible, so these are some that often aren't.
+table Running | moves: Moves {
+  nobody      | Moves {}
+  steal       | Moves { first: :second }
+  caught      | Moves { first: :out }
+  force       | Moves { first: :forced_out }
+  from_second | Moves { second: :home }
+  from_third  | Moves { third: :home }
+}
+
+table Kind | event: Event {
+  ball     | :ball
+  strike   | :strike
+  single   | :single
+  double   | :double
+  walk     | :walk
+  homer    | :home_run
+  out      | :out
+}
+
+data Mistake { place: u8, fix: Fix }
+type Fix = correct(Kind, Running) | insert(Kind, Running) | remove
+
+fn Game.next_play(self, kind: Kind, running: Running) -> Play {
+  now = @sheet.situation
+  Play {
+    inning: now.inning,
+    half: now.half,
+    batter: now.batter(),
+    event: kind.event,
+    runners: running.moves,
+  }
+}
+
+fn Mistake.change(self, plays: [Play]) -> Change {
+  index = @place % plays.size
+  match @fix {
+    :correct(kind, running) =>
+      :correct(index + 1, Play { ..plays[index], event: kind.event, runners: running.moves })
+    :insert(kind, running) =>
+      :insert(index + 1, Play { ..plays[index], event: kind.event, runners: running.moves })
+    :remove => :remove(index + 1)
+  }
+}
+
+test "a corrected game is the game that a scorer without mistakes would have entered" (
+  seed: u32,
+  mistakes: List<Mistake>,
+) {
+  var game = Game(owls_and_foxes()), rng = random.new(seed)
+  while game.plays.size < 40 {
+    play =
+      game.next_play(Kind.all[rng.below(Kind.all.size)], Running.all[rng.below(Running.all.size)])
+    _ = game.submit(game.version(), :append(play)) catch e { expect e.reason is :impossible }
+  }
+
+  for mistake in mistakes.first_items(20) {
+    _ = game.submit(game.version(), mistake.change(game.plays)) catch e {
+      expect e.reason is :impossible
+    }
+
+    // Up to the first flag, a scorer could have entered these plays one by one.
+    clean = game.sheet.entries.find_where(entry => entry.flag is not none) else game.plays.size
+    expect game_of(game.plays[..clean]).sheet.entries == game.sheet.entries[..clean]
+
+    // The plays that were flagged as impossible might as well not be there.
+    counted = game.sheet.entries.filter(entry => entry.flag?.is_gap() else true)
+    without = replay(owls_and_foxes(), counted.map(entry => entry.play))
+    expect without.entries == counted and without.situation == game.sheet.situation
+    expect without.line_score == game.sheet.line_score
+  }
 }

@@ -1,0 +1,143 @@
+#!/usr/bin/env python3
+"""Runs the built server on real sockets, with a crowd of subscribers, the largest game and
+tournament that it allows, a kill and a clean stop. The test runner sets PROGRAM and PORT."""
+import json
+import os
+import socket
+import subprocess
+import time
+
+PORT = int(os.environ["PORT"])
+TOKEN = "0123456789abcdef"
+SUBSCRIBERS = 300
+MAX_CHANGES = 5000
+MAX_GAMES = 10_000
+
+
+def start_server():
+    command = [os.environ["PROGRAM"], "--listen", f"127.0.0.1:{PORT}"]
+    environment = {**os.environ, "SCORER_TOKENS": f"ann:{TOKEN}"}
+    server = subprocess.Popen(command, env=environment, stdout=subprocess.PIPE)
+    assert server.stdout.readline().startswith(b"listening on")
+    return server
+
+
+class Client:
+    def __init__(self):
+        self.socket = socket.create_connection(("127.0.0.1", PORT), timeout=60)
+        self.lines = self.socket.makefile("rb")
+
+    def send(self, **request):
+        self.socket.sendall(json.dumps(request).encode() + b"\n")
+
+    def receive(self):
+        return json.loads(self.lines.readline())
+
+    def ask(self, **request):
+        self.send(**request)
+        return self.receive()
+
+
+def scorer():
+    client = Client()
+    assert client.ask(type="sign_in", token=TOKEN) == {"type": "signed_in"}
+    return client
+
+
+def state_of(game):
+    return Client().ask(type="subscribe", game=game)["state"]
+
+
+def new_game(client, game, lineup):
+    teams = {side: {"name": side, "lineup": lineup} for side in ["away", "home"]}
+    assert client.ask(type="new_game", game=game, teams=teams)["type"] == "ok"
+
+
+def nine_innings():
+    """Each half has a home run and three strikeouts."""
+    for inning in range(1, 10):
+        for half in ["top", "bottom"]:
+            for turn, events in enumerate([["ball", "home_run"]] + [["strike"] * 3] * 3):
+                batter = (4 * (inning - 1) + turn) % 9 + 1
+                for event in events:
+                    yield {"inning": inning, "half": half, "batter": batter, "event": event}
+
+
+def a_crowd_follows_a_game():
+    ann = scorer()
+    new_game(ann, "final", [f"Player {n}" for n in range(1, 10)])
+    crowd = [Client() for _ in range(SUBSCRIBERS)]
+    states = [client.ask(type="subscribe", game="final")["state"] for client in crowd]
+
+    plays = list(nine_innings())
+    for version, play in enumerate(plays):
+        assert ann.ask(type="play", game="final", version=version, play=play)["flags"] == []
+    triple = {**plays[1], "event": "triple"}
+    reply = ann.ask(type="correct", game="final", version=len(plays), number=2, play=triple)
+
+    current = state_of("final")
+    assert current["version"] == reply["version"] and current["score"] == {"away": 8, "home": 9}
+    for client, state in zip(crowd, states):
+        while state["version"] < current["version"]:
+            state.update(client.receive()["changes"])
+        assert state == current
+
+
+def the_largest_game_is_corrected_and_listed():
+    ann = scorer()
+    name = "\x01" * 64  # This is the longest that a name can be in JSON.
+    new_game(ann, "longest", [name] * 40)
+    box = {"inning": 1, "half": "top", "batter": 1}
+    play = {**box, "event": {"substitution": {"team": "home", "slot": 40, "player": name}}}
+
+    # Sending a batch at a time is safe here, since there's no other scorer.
+    for batch in range(0, MAX_CHANGES - 1, 100):
+        versions = range(batch, min(batch + 100, MAX_CHANGES - 1))
+        for version in versions:
+            ann.send(type="play", game="longest", version=version, play=play)
+        for version in versions:
+            assert ann.receive()["version"] == version + 1
+
+    ending = {**box, "event": "end_game"}
+    reply = ann.ask(type="correct", game="longest", version=MAX_CHANGES - 1, number=1, play=ending)
+    assert len(reply["flags"]) == MAX_CHANGES - 2
+    assert len(ann.ask(type="get_plays", game="longest")["plays"]) == MAX_CHANGES - 1
+    reply = ann.ask(type="remove", game="longest", version=MAX_CHANGES, number=1)
+    assert reply["reason"] == "too_many_changes"
+
+
+def the_tournament_fills_up():
+    ann = scorer()
+    for number in range(2, MAX_GAMES):  # There are two games already.
+        new_game(ann, f"game {number}", [f"Player {n}" for n in range(1, 10)])
+    team = {"name": "Late", "lineup": ["Ann"]}
+    reply = ann.ask(type="new_game", game="one more", teams={"away": team, "home": team})
+    assert reply["reason"] == "too_many_games"
+
+
+def timed(step):
+    began = time.monotonic()
+    result = step()
+    print(f"{step.__name__}: {time.monotonic() - began:.1f} s")
+    return result
+
+
+server = start_server()
+try:
+    timed(a_crowd_follows_a_game)
+    timed(the_largest_game_is_corrected_and_listed)
+    timed(the_tournament_fills_up)
+    before = [state_of("final"), state_of("longest")]
+
+    server.kill()
+    server.wait()
+    server = timed(start_server)
+    assert [state_of("final"), state_of("longest")] == before
+
+    server.terminate()
+    assert server.wait(30) == 0
+    server = timed(start_server)
+    assert [state_of("final"), state_of("longest")] == before
+finally:
+    server.kill()
+    server.wait()

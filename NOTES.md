@@ -1,5 +1,11 @@
 # Notes
 
+## Open questions about the spec
+- **What should a flagged play do to the ones after it?** Here it's skipped whole, and the rest still count if they're possible. The next batter's first play, or the next half's, may then get a flag too (`turn_missing` or `half_unfinished`), which only marks the gap. The alternative is to freeze the scoreboard at the first flag.
+- **When is a game over?** Amateur games have time limits and mercy rules, so only `end_game` ends one, or the end of the 99th inning. There's no automatic walk-off.
+- **Who may score?** Anyone with a token may score any game, and anyone at all may subscribe, which shows the players' names.
+- **Which scorer wins a disagreement?** The one whose message arrives first. Neither is the primary.
+
 ## Rules that must always hold
 1. **My scoreboard is right.** Applying the changes that I received to my previous state gives the server's current state.
 2. **A correction leaves no trace of the mistake.** The game is then as if the corrected plays had been entered from the start.
@@ -8,3 +14,18 @@
 5. **Nothing is guessed.** A play that's no longer possible is kept and flagged, and adds no run or out.
 6. **A play that both scorers send counts once,** and a change lands only on the version of the game that its scorer named.
 7. **A play that the server confirmed is never lost,** and a restart resumes every game where it was.
+
+## Other rules that a user would notice
+- A play that a scorer adds, inserts or corrects is refused if it would be flagged itself, so mend flags from the earliest on.
+- A flagged play counts again as soon as a correction makes it possible. So correct or remove it, and don't enter it a second time.
+- A run is refused or flagged if its play ends the half with only force outs or the batter's. If there's also a tag, the scorer's word that the runner got home is taken.
+- After a correction, a move from a base applies to whoever is on that base now.
+- A batter may run on a third strike only if first base is open or there are two outs.
+- A batter whose turn is cut short by the end of a half leads off the team's next, with a new count.
+- A half-inning enters the line score at its first play other than a substitution or `end_game`.
+- Substitutions aren't checked against re-entry rules, and a short lineup's batter may still be on base.
+- A repeat's reply has the version that the change first produced, and the game's flags as they are now.
+- Sending `new_game` again with the same teams is a repeat. A game is never deleted.
+- A connection follows one game, the last that it subscribed to.
+- The server closes a connection after `bad_request` or `bad_token`, and a subscriber's after `unavailable` if it can't read the game. It also drops a client that reads nothing for a minute while output is waiting, or is silent for a minute before it signs in or subscribes.
+- The limits are 10,000 games, 5,000 changes to a game, 40 players in a lineup, 64 bytes for a name or a game's id, and 64 KB for a request.

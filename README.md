@@ -1,2 +1,74 @@
 # Play-by-play score server
-A TCP server for an amateur baseball tournament, as SPEC.md describes.
+A TCP server for an amateur baseball tournament. Scorers push plays, and subscribers get a game's whole state and then only its changes. When a scorer corrects an earlier play, the game is replayed from the start, and later plays that are no longer possible are flagged. Every game resumes after a restart.
+
+## Running it
+    stet build
+    SCORER_TOKENS=ann:0123456789abcdef tmp/main --listen 127.0.0.1:9000 --data data
+
+`SCORER_TOKENS` has a `name:token` pair for each scorer, with commas between them. Make each token from 16 random bytes. There's no TLS, so on a public network put the server behind a proxy that adds it. Stop the server with SIGTERM before you upgrade it, since a new build won't run the log that another left in a crash.
+
+## The protocol
+Each message is one line of JSON, and each request gets one reply. Here a scorer who also subscribes enters a triple and a run, and then decides that the triple was a double:
+
+    > {"type":"sign_in","token":"0123456789abcdef"}
+    < {"type":"signed_in"}
+    > {"type":"new_game","game":"g","teams":{"away":{"name":"Owls","lineup":["Ann","Bo","Cy"]},"home":{"name":"Foxes","lineup":["Xia","Yan","Zoe"]}}}
+    < {"type":"ok","game":"g","version":0,"is_repeat":false,"flags":[]}
+    > {"type":"play","game":"g","version":0,"play":{"inning":1,"half":"top","batter":1,"event":"triple"}}
+    < {"type":"ok","game":"g","version":1,"is_repeat":false,"flags":[]}
+    > {"type":"play","game":"g","version":1,"play":{"inning":1,"half":"top","batter":2,"event":"ball","runners":{"third":"home"}}}
+    < {"type":"ok","game":"g","version":2,"is_repeat":false,"flags":[]}
+    > {"type":"subscribe","game":"g"}
+    < {"type":"state","game":"g","state":{"version":2,"teams":{"away":{"name":"Owls","lineup":["Ann","Bo","Cy"]},"home":{"name":"Foxes","lineup":["Xia","Yan","Zoe"]}},"inning":1,"half":"top","outs":0,"count":{"balls":1,"strikes":0},"batter":{"slot":2,"name":"Bo"},"runners":{},"line_score":{"away":[1],"home":[]},"score":{"away":1,"home":0},"flagged_plays":0,"is_final":false}}
+    > {"type":"correct","game":"g","version":2,"number":1,"play":{"inning":1,"half":"top","batter":1,"event":"double"}}
+    < {"type":"ok","game":"g","version":3,"is_repeat":false,"flags":[{"number":2,"problem":"base_empty"}]}
+    < {"type":"delta","game":"g","changes":{"version":3,"count":{"balls":0,"strikes":0},"runners":{"second":{"slot":1,"name":"Ann"}},"line_score":{"away":[0],"home":[]},"score":{"away":0,"home":0},"flagged_plays":1}}
+
+| Request | Its other fields | What it does |
+|-|-|-|
+| `subscribe` | `game` | Sends the `state`, and then a `delta` whenever it changes |
+| `sign_in` | `token` | Allows the requests below |
+| `new_game` | `game`, `teams` | Creates a game |
+| `play` | `game`, `version`, `play` | Adds a play at the end |
+| `correct` | `game`, `version`, `number`, `play` | Replaces a play |
+| `insert` | `game`, `version`, `number`, `play` | Adds a missed play, which takes that number |
+| `remove` | `game`, `version`, `number` | Removes a play |
+| `get_plays` | `game` | Sends the `version` and the `plays` in order, each with its `runs`, `outs` and any `flag` |
+
+**Subscribers** apply a delta by replacing each field of the state that's in `changes`. One that falls behind gets a single delta for several versions. After a disconnection, subscribe again.
+
+**Scorers** name the `version` of the game that they last saw, and wait for each reply before they send the next change. A change is on disk before it's confirmed. If that same change was already made at that version, by the backup scorer or by a try whose reply was lost, the reply is `ok` with `is_repeat`. If another was made, it's the error `stale`, so look at the plays before you try again. A play's `number` is its position in the list, from 1.
+
+**A play** gives its `inning`, its `half` (`top` or `bottom`), the lineup slot of the `batter` who was up, and an `event`:
+- A pitch is `ball`, `strike` or `foul`. Ball four is a walk, and strike three is an out.
+- A turn at bat also ends with `single`, `double`, `triple`, `home_run`, `walk`, `hit_by_pitch`, `reached_on_error`, `fielders_choice` or `out`.
+- `advance` moves only runners, as in a steal.
+- `{"substitution":{"team":"home","slot":2,"player":"Kit"}}` replaces a player, even one who's at bat or on base.
+- `end_half` ends a half-inning early, as at a run limit, and `end_game` ends the game.
+
+Its `runners` say where the runner from `first`, `second` or `third` went, and where the `batter` went if the event doesn't say it all. Each goes to `first`, `second`, `third` or `home`, or is `out` or `forced_out`. A runner who isn't named stays, unless a walk or a hit batter forces a move, or it's a home run.
+
+**Errors** look like `{"type":"error","reason":"impossible","problem":"base_empty"}`. src/rejection.stet lists the reasons, and src/problem.stet explains each problem that a play can be refused or flagged for.
+
+## What's proved
+- A delta turns the state that its subscriber was last sent into the state that it was made from, and every message reads back from its JSON unchanged. That a delta is sent after every change is only tested.
+- A game's state always equals a replay of its current plays from the start, and a correction makes exactly the edit that it names. Replaying drops and rewrites no play.
+- No half-inning's plays add up to more than three outs.
+- Each team's score is the sum of the runs credited to its plays.
+- A play that moves a runner from an empty base never counts, and one that's flagged as impossible changes nothing.
+- A change is recorded only at the version that it names. One that's refused or repeated leaves the game as it was.
+- Nothing in a game's rules can overflow or index out of range.
+
+## What's only tested
+- The other rules of baseball, including which plays are possible, who bats next, and which inning's column a run goes in.
+- That requests reach the right game, and that only a scorer who has signed in can change it.
+- That racing scorers get the replies of some order of their requests.
+- That subscribers stay right while clients stall, drop out and rejoin.
+- That confirmed changes survive a kill, a power failure and a failing disk.
+- The largest game and tournament, and 300 subscribers, on the built server.
+
+## The code
+- **plays**, **teams** and **problem** are the vocabulary. **runners** and **situation** apply one play, and **scoresheet** replays a list of them.
+- **game** makes scorers' changes, and **tournament** keeps the games on disk.
+- **board** and **subscription** work out what a subscriber is sent.
+- **protocol** and **rejection** define the messages, and **talk** handles a connection.

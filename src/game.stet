@@ -72,7 +72,7 @@ pub fn Game.submit(edit self, version: Size, change: Change) -> Receipt {
   if version != @version() { fail Rejection { reason: :stale } }
   if @changes.size >= max_changes { fail Rejection { reason: :too_many_changes } }
 
-  // Every change replays the whole game, which takes microseconds, so there's only one path.
+  // Every change replays the whole game, which takes under a millisecond, so there's only one path.
   var plays = @plays
   written = edit_plays(edit plays, change)
   sheet = replay(@starters, plays)

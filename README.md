@@ -61,7 +61,7 @@ Its `runners` say where the runner from `first`, `second` or `third` went, and w
 
 ## What's only tested
 - The other rules of baseball, including which plays are possible, who bats next, and which inning's column a run goes in.
-- That requests reach the right game, and that only a scorer who has signed in can change it.
+- That a valid change is accepted and reaches the right game, and that only a scorer who has signed in can change it.
 - That racing scorers get the replies of some order of their requests.
 - That subscribers stay right while clients stall, drop out and rejoin.
 - That confirmed changes survive a kill, a power failure and a failing disk.

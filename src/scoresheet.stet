@@ -66,6 +66,11 @@ fn Scoresheet.add(edit self, play: Play) {
     entry.runs == 0 and entry.outs == 0 and self == Scoresheet { ..old self, entries: @entries }
   }
 
+  // A play that moves a runner from an empty base is always flagged as impossible.
+  claim if not play.runners.are_from(old @situation.bases) {
+    @entries.last()?.flag is some(problem) and not problem.is_gap()
+  }
+
   outcome = @situation.after(@teams, play) catch problem {
     @entries.push(Entry { play, runs: 0, outs: 0, flag: problem })
     return

@@ -155,6 +155,19 @@ test "a subscriber gets the whole state, and then only what changes" with scenar
   })
 }
 
+test "a subscriber learns that the game has ended, and that a correction reopened it"
+    with scenarios {
+  with_game(() => {
+    _ = send("phone", subscribe)
+    expect send("ann", play_request(0, top(1, 1, :end_game))) == ok(1)
+    expect receive("phone") == delta(`"version":1,"is_final":true`)
+    expect send("latecomer", subscribe).ends_with(`"is_final":true}}`)
+
+    expect send("ann", `{"type":"remove","game":"g","version":1,"number":1}`) == ok(2)
+    expect receive("phone") == delta(`"version":2,"is_final":false`)
+  })
+}
+
 test "a subscriber hears only of the game that it last subscribed to" with scenarios {
   with_game(() => {
     other_game = subscribe.replace(`"g"`, `"h"`)

@@ -1,6 +1,7 @@
 import ./plays { Substitution }
 import ./runners { Bases, Moves }
 import ./samples { bottom, owls_and_foxes, top }
+import ./situation { Count }
 
 fn sheet_of(plays: [Play]) -> Scoresheet { replay(owls_and_foxes(), plays) }
 
@@ -48,6 +49,25 @@ test "a half that lacks an out is flagged once, and later innings still count" {
   expect sheet.flags() == [none, :half_unfinished, none]
   expect sheet.line_score == LineScore { away: [0], home: [0, 1] }
   expect sheet.situation.outs == 1
+}
+
+test "both teams keep their places in the order after a half that never ended" {
+  sheet = sheet_of([
+    top(1, 1, :single),
+    top(1, 2, :end_half),
+    bottom(1, 1, :single),
+    top(2, 2, :single),
+    top(2, 3, :end_half),
+  ])
+  expect sheet.flags() == [none, none, none, :half_unfinished, none]
+  expect sheet.situation.half is :bottom and sheet.situation.batter() == 2
+}
+
+test "a batter doesn't inherit the count of a turn that never ended" {
+  two_strikes = [top(1, 1, :ball), top(1, 1, :strike), top(1, 1, :strike)]
+  sheet = sheet_of(two_strikes + [top(1, 2, :strike)])
+  expect sheet.flags() == [none, none, none, :turn_missing]
+  expect sheet.situation.outs == 0 and sheet.situation.count == Count { balls: 0, strikes: 1 }
 }
 
 test "a hit stays with its batter when the turn before it never ended" {

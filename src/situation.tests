@@ -29,6 +29,25 @@ test "with the bases loaded, a walk forces in a run and a home run scores four" 
   expect loaded.then(:home_run).runs == 4 and loaded.then(:home_run).next.bases == Bases {}
 }
 
+test "ball four forces the runners along, just as a walk does" {
+  full_count = [Event.ball, :strike, :ball, :foul, :ball]
+  walk = each(Event.ball, :walk, :hit_by_pitch)
+
+  loaded = after_events([Event.walk, :walk, :walk] + full_count).then(walk)
+  expect loaded.runs == 1 and loaded.next.bases == Bases { first: 4, second: 3, third: 2 }
+
+  corners = after_events([Event.triple, :walk] + full_count).then(walk)
+  expect corners.runs == 0 and corners.next.bases == Bases { first: 3, second: 2, third: 1 }
+}
+
+test "each way of reaching base puts the batter on the base that it earns" {
+  start = Situation()
+  to_first = each(Event.single, :walk, :hit_by_pitch, :reached_on_error, :fielders_choice)
+  expect start.then(to_first).next.bases == Bases { first: 1 }
+  expect start.then(to_first, Moves { batter: :first }) == start.then(to_first)
+  expect start.then(:double).next.bases == Bases { second: 1 }
+}
+
 test "a batter may go further than a hit, but not less far" {
   start = Situation()
   expect start.then(:triple).next.bases == Bases { third: 1 }

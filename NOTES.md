@@ -18,7 +18,7 @@
 ## Other rules that a user would notice
 - A play that a scorer adds, inserts or corrects is refused if it would be flagged itself, so mend flags from the earliest on.
 - A flagged play counts again as soon as a correction makes it possible. So correct or remove it, and don't enter it a second time.
-- A run is refused or flagged if its play ends the half with only force outs or the batter's. If there's also a tag, the scorer's word that the runner got home is taken.
+- On a play that makes the third out, a run is refused or flagged unless someone behind that runner was tagged `out`. Then the scorer's word that the runner got home first is taken. A batter who never reaches first is `forced_out`, which isn't a tag.
 - After a correction, a move from a base applies to whoever is on that base now.
 - A batter may run on a third strike only if first base is open or there are two outs.
 - A batter whose turn is cut short by the end of a half leads off the team's next, with a new count.

@@ -33,6 +33,22 @@ test "a single that becomes a fielder's choice flags the run that depended on it
   expect game.sheet.situation.bases == Bases { first: 3, second: 2 }
 }
 
+test "a run is flagged when a correction makes the runner ahead of it the third out" {
+  // With one out, Cy is thrown out at home on Ann's single, and Di scores behind him.
+  var game = game_of([
+    top(1, 1, :out),
+    top(1, 2, :home_run),
+    top(1, 3, :triple),
+    top(1, 4, :double),
+    top(1, 1, :single, Moves { second: :home, third: :out }),
+  ])
+  expect game.sheet.score().away == 2
+
+  _ = game.submit(5, :correct(2, top(1, 2, :out)))
+  expect game.sheet.score().away == 0
+  expect game.flags() == [none, none, none, none, :run_on_third_out]
+}
+
 test "taking a correction back restores the plays that it flagged" {
   var game = rally()
   _ = game.submit(4, :correct(1, top(1, 1, :out)))

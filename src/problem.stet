@@ -14,7 +14,7 @@ pub type Problem =
   | runs_backward      // It takes a runner back to an earlier base.
   | not_forced         // It forces out a runner who didn't have to run.
   | too_many_outs      // It would make a fourth out.
-  | run_on_third_out   // It scores a run, though the third out is a force or the batter.
+  | run_on_third_out   // It scores a run, though the third out isn't a tag of someone behind it.
   | half_unfinished    // The half-inning before it never ended.
   | turn_missing       // Another batter was due up, whose turn never ended.
 

@@ -63,8 +63,9 @@ pub fn advance(bases: Bases, batter: Slot, moves: Moves, outs_left: Size) -> Adv
   }
 
   if outs == outs_left {
-    // If any out was a tag, only the scorer knows whether the run came before the third out.
-    if runs > 0 and not runners.any(runner => runner.to is :out) { fail Problem.run_on_third_out }
+    if runners.any(runner => runner.to is :home and not is_ahead_of_a_tag(runner, runners)) {
+      fail Problem.run_on_third_out
+    }
 
     // It doesn't matter where the others were left, but none can have been passed for a run.
     if runners.any(runner => runner.to is :home and passes_another(runner, runners)) {
@@ -111,6 +112,12 @@ fn runs_backward(runner: Runner) -> Bool { runner.to.base is some(base) and base
 // A runner has to run when the batter does, and every base between them was taken.
 fn is_forced(runner: Runner, runners: [Runner]) -> Bool {
   runners.count(other => other.from < runner.from) == runner.from
+}
+
+// A run can beat the third out only if that's a tag of someone behind. Only the scorer knows if it
+// did.
+fn is_ahead_of_a_tag(runner: Runner, runners: [Runner]) -> Bool {
+  runners.any(other => other.from < runner.from and other.to is :out)
 }
 
 fn passes_another(runner: Runner, runners: [Runner]) -> Bool {

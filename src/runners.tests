@@ -28,6 +28,15 @@ test "a run counts with the third out only if that could have been a tag" {
   expect advance(corners, 3, Moves { batter: :out, first: :home }, 1) fails :passes_runner
 }
 
+test "nobody scores behind the runner who makes the third out" {
+  expect advance(corners, 3, Moves { first: :home, third: :out }, 2).runs == 1
+  expect advance(corners, 3, Moves { first: :home, third: :out }, 1) fails :run_on_third_out
+
+  // The runner from third gets home in time, but the batter can't have.
+  home_run = Moves { batter: :home, first: :out, third: :home }
+  expect advance(corners, 3, home_run, 1) fails :run_on_third_out
+}
+
 test "after the third out, the other runners needn't be placed" {
   expect advance(loaded, 4, Moves { batter: :first, third: :forced_out }, 1)
     == Advance { bases: Bases {}, runs: 0, outs: 1 }

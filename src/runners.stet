@@ -40,9 +40,7 @@ pub fn advance(bases: Bases, batter: Slot, moves: Moves, outs_left: Size) -> Adv
   // Nobody scores or is put out from an empty base, and until the half ends, nobody disappears.
   claim if succeeds { moves.are_from(bases) }
   claim if succeeds { result.runs == moves.count_to(:home) }
-  claim if succeeds {
-    result.outs == moves.count_to(:out) + moves.count_to(:forced_out)
-  }
+  claim if succeeds { result.outs == moves.outs() }
 
   claim if succeeds and result.outs < outs_left {
     result.bases.size() + result.runs + result.outs
@@ -51,6 +49,17 @@ pub fn advance(bases: Bases, batter: Slot, moves: Moves, outs_left: Size) -> Adv
 
   claim every size: Int {
     if succeeds and batter <= size and bases.are_within(size) { result.bases.are_within(size) }
+  }
+
+  // The moves are refused just when something is wrong with them, and that is the reason given.
+  claim if fails problem { moves.have_problem(bases, outs_left, problem) }
+  claim every problem: Problem {
+    if succeeds { not moves.have_problem(bases, outs_left, problem) }
+  }
+
+  // Each player ends up where the moves say, unless the half is over.
+  claim if succeeds {
+    result.bases == if result.outs < outs_left { bases.after(batter, moves) } else { Bases {} }
   }
 
   runners = list_runners(bases, batter, moves)
@@ -62,6 +71,8 @@ pub fn advance(bases: Bases, batter: Slot, moves: Moves, outs_left: Size) -> Adv
     fail Problem.not_forced
   }
 
+  prove not moves.have_problem(bases, outs_left, :not_forced)
+  prove not moves.have_problem(bases, outs_left, :runs_backward)
   if outs == outs_left {
     if runners.any(runner => runner.to is :home and not is_ahead_of_a_tag(runner, runners)) {
       fail Problem.run_on_third_out
@@ -76,9 +87,11 @@ pub fn advance(bases: Bases, batter: Slot, moves: Moves, outs_left: Size) -> Adv
   }
 
   if runners.any(runner => passes_another(runner, runners)) { fail Problem.passes_runner }
+  prove not moves.have_problem(bases, outs_left, :passes_runner)
   first = occupant(:first, runners)
   second = occupant(:second, runners)
   third = occupant(:third, runners)
+  prove not moves.have_problem(bases, outs_left, :base_taken)
   prove runners.size == bases.size() + one_if(moves.batter is not none)
   proof everyone_ends_somewhere(runners)
   Advance { bases: Bases { first, second, third }, runs, outs }
@@ -171,7 +184,7 @@ pub spec fn Bases.are_within(self, lineup_size: Int) -> Bool {
     and (@third else 0) <= lineup_size
 }
 
-spec fn Moves.count_to(self, to: Destination) -> Int {
+pub spec fn Moves.count_to(self, to: Destination) -> Int {
   one_if(@batter == to) + one_if(@first == to) + one_if(@second == to) + one_if(@third == to)
 }
 
@@ -179,6 +192,72 @@ pub spec fn Moves.are_from(self, bases: Bases) -> Bool {
   (@first is none or bases.first is not none)
     and (@second is none or bases.second is not none)
     and (@third is none or bases.third is not none)
+}
+
+pub spec fn Moves.outs(self) -> Int { @count_to(:out) + @count_to(:forced_out) }
+
+// The same moves, with each runner who stayed named too.
+spec fn Moves.in_full(self, bases: Bases) -> Moves {
+  Moves {
+    batter: @batter,
+    first: if bases.first is none { none } else { @first else :first },
+    second: if bases.second is none { none } else { @second else :second },
+    third: if bases.third is none { none } else { @third else :third },
+  }
+}
+
+pub spec fn Bases.after(self, batter: Slot, moves: Moves) -> Bases {
+  Bases {
+    first: @who_reaches(:first, batter, moves.in_full(self)),
+    second: @who_reaches(:second, batter, moves.in_full(self)),
+    third: @who_reaches(:third, batter, moves.in_full(self)),
+  }
+}
+
+spec fn Bases.who_reaches(self, base: Destination, batter: Slot, moves: Moves) -> Slot? {
+  if moves.batter == base { return batter }
+  if moves.first == base { return @first }
+  if moves.second == base { return @second }
+  if moves.third == base { @third } else { none }
+}
+
+// What each problem with a play's moves means.
+pub spec fn Moves.have_problem(self, bases: Bases, outs_left: Int, problem: Problem) -> Bool {
+  all = @in_full(bases)
+  Moves { batter, first, second, third } = all
+  ends_half = @outs() == outs_left
+  match problem {
+    :base_empty => not @are_from(bases)
+    :too_many_outs => @outs() > outs_left
+    :runs_backward => second == :first or third == :first or third == :second
+    :not_forced => (first == :forced_out and batter is none)
+      or (second == :forced_out and (batter is none or first is none))
+      or (third == :forced_out and (batter is none or first is none or second is none))
+    :run_on_third_out => ends_half
+      and (batter == :home
+        or (first == :home and batter != :out)
+        or (second == :home and batter != :out and first != :out)
+        or (third == :home and batter != :out and first != :out and second != :out))
+    :passes_runner => passes(batter, first, ends_half)
+      or passes(batter, second, ends_half)
+      or passes(batter, third, ends_half)
+      or passes(first, second, ends_half)
+      or passes(first, third, ends_half)
+      or passes(second, third, ends_half)
+    :base_taken => not ends_half
+      and (all.count_to(:first) > 1 or all.count_to(:second) > 1 or all.count_to(:third) > 1)
+    else => false
+  }
+}
+
+// When a play ends the half, it only matters who was passed for a run.
+spec fn passes(behind: Destination?, ahead: Destination?, ends_half: Bool) -> Bool {
+  match behind {
+    some(:home) => ahead is some(:first | :second | :third)
+    some(:third) => not ends_half and ahead is some(:first | :second)
+    some(:second) => not ends_half and ahead is some(:first)
+    else => false
+  }
 }
 
 proof fn everyone_ends_somewhere(runners: [Runner]) {

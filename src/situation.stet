@@ -4,8 +4,9 @@ must only panic explicitly
 import json { Json }
 import ./plays { Event, Half, Inning, Play, half_number, last_inning }
 import ./problem { Problem }
+import ./rulebook { State }
 import ./runners { Bases, Destination, Moves }
-import ./teams { PerSide, Slot, Team, Teams }
+import ./teams { PerSide, Side, Slot, Team, Teams }
 
 pub data Count is Json { balls: Int, strikes: Int } where 0 <= balls <= 3 and 0 <= strikes <= 2
 
@@ -34,6 +35,21 @@ pub spec fn Situation.fits(self, teams: Teams) -> Bool {
     and @bases.are_within(teams.of(@half.batting).lineup.size)
 }
 
+// This situation in the rulebook's terms.
+pub spec fn Situation.state(self) -> State {
+  State {
+    inning: @inning,
+    half: @half,
+    outs: @outs,
+    balls: @count.balls,
+    strikes: @count.strikes,
+    bases: @bases,
+    away_batter: @due_up.away,
+    home_batter: @due_up.home,
+    is_final: @is_final,
+  }
+}
+
 // What a possible play leads to, and the runs and outs that it's credited with.
 pub data Outcome { next: Situation, runs: Size, outs: Size, gap: Problem? }
 
@@ -60,6 +76,39 @@ pub fn Situation.after(self, teams: Teams, play: Play) -> Outcome {
   claim if succeeds and play.event is :substitution(_) | :end_game { result.runs == 0 }
 
   claim if succeeds and @fits(teams) { result.next.fits(teams) }
+
+  // A play is refused just when the rulebook finds a problem with it, and that is the reason given.
+  claim if fails problem { @state().has_problem(teams, play, problem) }
+  claim every problem: Problem {
+    if succeeds { not @state().has_problem(teams, play, problem) }
+  }
+
+  // Its runs are the players who reached home, and its outs are those who were put out.
+  claim if succeeds { result.runs == @state().moves_on(play).count_to(:home) }
+  claim if succeeds { result.outs == @state().moves_on(play).outs() }
+  claim if succeeds { result.gap == @state().gap_before(play) }
+  claim if succeeds { result.next.state() == @state().after(teams, play) }
+
+  // Whatever the rulebook says, a scorer is never stuck. The next pitch can always be entered.
+  spec is_plain = played_in == now and play.batter == @batter() and play.runners == Moves {}
+  claim if is_plain and @fits(teams) and not @is_final and @outs < 3 {
+    succeeds or play.event is not :ball | :strike | :foul | :walk | :home_run | :out | :end_game
+  }
+
+  // No team bats on with three outs, and none loses its place in the order while it's in the field.
+  claim if succeeds { result.next.outs < 3 or result.next.is_final }
+  spec fielding = if play.half is :top { Side.home } else { Side.away }
+  claim if succeeds { result.next.due_up.of(fielding) == @due_up.of(fielding) }
+
+  // The only runs that the scorer needn't name are a home run's, and one that's forced in.
+  claim if succeeds and is_plain {
+    result.runs == match play.event {
+      :home_run => @bases.size() + 1
+      :walk | :hit_by_pitch if @bases.size() == 3 => 1
+      :ball if @count.balls == 3 and @bases.size() == 3 => 1
+      else => 0
+    }
+  }
 
   if @is_final { fail Problem.game_over }
 

@@ -174,3 +174,31 @@ spec fn State.after_half(self) -> State {
   if @inning == last_inning { return State { ..cleared, is_final: true } }
   State { ..cleared, inning: @inning + 1, half: :top, outs: 0 }
 }
+
+// ## A list of plays
+
+// The lineups and the state that some plays have led to.
+pub spec data Standing { teams: Teams, state: State }
+
+pub spec fn Standing.allows(self, play: Play) -> Bool {
+  every problem: Problem { not @state.has_problem(@teams, play, problem) }
+}
+
+// A play that isn't possible is skipped whole.
+pub spec fn Standing.after(self, play: Play) -> Standing {
+  if not @allows(play) { return self }
+  var teams = @teams
+  if play.event is :substitution(change) and change.slot <= lineup_size(teams, change.team) {
+    match change.team {
+      :away => teams.away.lineup[change.slot - 1] = change.player
+      :home => teams.home.lineup[change.slot - 1] = change.player
+    }
+  }
+
+  Standing { teams, state: @state.after(@teams, play) }
+}
+
+pub spec fn standing_after(starters: Teams, plays: [Play]) -> Standing {
+  last = plays.last() else return Standing { teams: starters, state: State {} }
+  standing_after(starters, plays[..plays.size - 1]).after(last)
+}

@@ -4,6 +4,7 @@ must only panic explicitly
 import json { Json }
 import ./plays { Half, Play, half_number, last_inning }
 import ./problem { Problem }
+import ./rulebook { Standing, standing_after }
 import ./situation { Situation }
 import ./teams { PerSide, Teams }
 
@@ -49,17 +50,53 @@ spec fn outs_in(entries: [Entry], number: Int) -> Int {
   })
 }
 
+pub spec fn Scoresheet.standing(self) -> Standing {
+  Standing { teams: @teams, state: @situation.state() }
+}
+
+// Whether this says just what the rulebook does about its play, when that comes after `before`.
+pub spec fn Entry.is_right(self, before: Standing) -> Bool {
+  moves = before.state.moves_on(@play)
+  if before.allows(@play) {
+    @runs == moves.count_to(:home)
+      and @outs == moves.outs()
+      and @flag == before.state.gap_before(@play)
+  } else {
+    @runs == 0
+      and @outs == 0
+      and @flag is some(problem)
+      and before.state.has_problem(before.teams, @play, problem)
+  }
+}
+
 pub fn replay(starters: Teams, plays: [Play]) -> Scoresheet {
   // No play is dropped or rewritten, even if it's flagged.
   claim result.entries.map(entry => entry.play) == plays
 
+  // The game stands where the rulebook says, and each play's runs are those who reached home on it.
+  claim result.standing() == standing_after(starters, plays)
+  claim every index, entry in result.entries {
+    entry.is_right(standing_after(starters, plays[..index]))
+  }
+
   var sheet = Scoresheet { teams: starters }
-  for play in plays { sheet.add(play) }
+  for done, play in plays {
+    invariant sheet.entries.map(entry => entry.play) == plays[..done]
+    invariant sheet.standing() == standing_after(starters, plays[..done])
+    invariant every index, entry in sheet.entries {
+      entry.is_right(standing_after(starters, plays[..index]))
+    }
+
+    sheet.add(play)
+  }
+
   sheet
 }
 
 fn Scoresheet.add(edit self, play: Play) {
   claim @entries.last() is some(entry) and entry.play == play and @entries == old @entries + [entry]
+  claim @entries.last() is some(entry) and entry.is_right(old @standing())
+  claim @standing() == (old @standing()).after(play)
 
   // A play that isn't possible is credited with nothing, and leaves the game as it was.
   claim if @entries.last() is some(entry) and entry.flag is some(problem) and not problem.is_gap() {

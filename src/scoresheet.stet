@@ -2,7 +2,7 @@
 must only panic explicitly
 
 import json { Json }
-import ./plays { Half, Play, half_number, last_inning }
+import ./plays { Half, Inning, Play, half_number, last_inning }
 import ./problem { Problem }
 import ./rulebook { Standing, standing_after }
 import ./situation { Situation }
@@ -25,6 +25,16 @@ pub type Scoresheet {
   claim @line_score.away.sum() == runs_in(@entries, :top)
   claim @line_score.home.sum() == runs_in(@entries, :bottom)
 
+  // Each run is in the column of its inning, and the columns go as far as the team has batted.
+  claim every inning: Inning {
+    (@line_score.away.get(inning - 1) else 0) == runs_in_inning(@entries, inning, :top)
+  }
+  claim every inning: Inning {
+    (@line_score.home.get(inning - 1) else 0) == runs_in_inning(@entries, inning, :bottom)
+  }
+  claim @line_score.away.size == last_inning_batted(@entries, :top)
+  claim @line_score.home.size == last_inning_batted(@entries, :bottom)
+
   // No half-inning records more than three outs.
   claim every number: Int { outs_in(@entries, number) <= 3 }
 
@@ -40,6 +50,25 @@ pub type Scoresheet {
 
 pub spec fn runs_in(entries: [Entry], half: Half) -> Int {
   entries.sum(entry => if entry.play.half == half { entry.runs } else { 0 })
+}
+
+spec fn runs_in_inning(entries: [Entry], inning: Int, half: Half) -> Int {
+  entries.sum(entry => if entry.play.inning == inning and entry.play.half == half {
+    entry.runs
+  } else {
+    0
+  })
+}
+
+spec fn last_inning_batted(entries: [Entry], half: Half) -> Int {
+  last = entries.last() else return 0
+  before = last_inning_batted(entries[..entries.size - 1], half)
+  counts = last.flag is none | some(:half_unfinished | :turn_missing)
+  if counts and last.play.half == half and last.play.event is not :substitution(_) | :end_game {
+    max(before, last.play.inning)
+  } else {
+    before
+  }
 }
 
 spec fn outs_in(entries: [Entry], number: Int) -> Int {
@@ -125,6 +154,13 @@ fn Scoresheet.add(edit self, play: Play) {
     innings.grow_to(play.inning, 0)
     innings[play.inning - 1] += outcome.runs
   }
+
+  // These facts make the proofs of the score much quicker.
+  prove outcome.runs <= 4
+  prove @line_score.away.sum()
+    == (old @line_score).away.sum() + if play.half is :top { outcome.runs } else { 0 }
+  prove @line_score.home.sum()
+    == (old @line_score).home.sum() + if play.half is :bottom { outcome.runs } else { 0 }
 }
 
 pub fn Scoresheet.score(self) -> PerSide<Int> {

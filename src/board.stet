@@ -4,6 +4,7 @@ must only panic explicitly
 import json { Json }
 import ./game { Game }
 import ./plays { Half, Inning }
+import ./rulebook { standing_after }
 import ./scoresheet { LineScore, runs_in }
 import ./situation { Count }
 import ./teams { Name, PerSide, Slot, Team, Teams }
@@ -30,6 +31,7 @@ pub fn Board.of(game: Game) -> Board {
   claim result.score.away == runs_in(game.sheet.entries, :top)
   claim result.score.home == runs_in(game.sheet.entries, :bottom)
   claim result.outs <= 3
+  claim result.shows(game)
 
   sheet = game.sheet
   now = sheet.situation
@@ -52,6 +54,34 @@ pub fn Board.of(game: Game) -> Board {
     flagged_plays: sheet.entries.count(entry => entry.flag is not none),
     is_final: now.is_final,
   }
+}
+
+// Whether every field is what the game's plays lead to, by the rulebook.
+pub spec fn Board.shows(self, game: Game) -> Bool {
+  standing = standing_after(game.starters, game.plays)
+  now = standing.state
+  batting = if now.half is :top { standing.teams.away } else { standing.teams.home }
+  @version == game.changes.size
+    and @teams == standing.teams
+    and @inning == now.inning
+    and @half == now.half
+    and @outs == now.outs
+    and @count.balls == now.balls
+    and @count.strikes == now.strikes
+    and is_player(@batter, batting, now.batter())
+    and is_player(@runners.first, batting, now.bases.first)
+    and is_player(@runners.second, batting, now.bases.second)
+    and is_player(@runners.third, batting, now.bases.third)
+    and @line_score == game.sheet.line_score
+    and @score.away == runs_in(game.sheet.entries, :top)
+    and @score.home == runs_in(game.sheet.entries, :bottom)
+    and @flagged_plays == game.sheet.entries.count(entry => entry.flag is not none)
+    and @is_final == now.is_final
+}
+
+spec fn is_player(shown: Player?, team: Team, slot: Int?) -> Bool {
+  number = slot else return shown is none
+  shown is some(who) and who.slot == number and team.lineup.get(number - 1) == who.name
 }
 
 fn player(team: Team, slot: Slot) -> Player {
@@ -94,8 +124,24 @@ pub spec fn Board.after(self, changes: Delta) -> Board {
   }
 }
 
+pub spec fn Delta.repeats_part_of(self, board: Board) -> Bool {
+  @version == board.version
+    or @teams == board.teams
+    or @inning == board.inning
+    or @half == board.half
+    or @outs == board.outs
+    or @count == board.count
+    or @batter == board.batter
+    or @runners == board.runners
+    or @line_score == board.line_score
+    or @score == board.score
+    or @flagged_plays == board.flagged_plays
+    or @is_final == board.is_final
+}
+
 pub fn Board.changes_to(self, next: Board) -> Delta {
   claim @after(result) == next
+  claim not result.repeats_part_of(self)
 
   Delta {
     version: if_changed(@version, next.version),

@@ -6,11 +6,13 @@ import ./protocol { GameId, Message, Update, WholeState }
 pub type Subscription { pub readonly game: GameId, sent: Board }
 
 pub fn Subscription.new(game: GameId, current: Board) -> Subscription {
+  claim result.game == game and result.sent == current
+
   Subscription { game, sent: current }
 }
 
 pub fn Subscription.whole_state(self) -> Message {
-  claim result is :state(whole) and whole.state == @sent
+  claim result is :state(whole) and whole.game == @game and whole.state == @sent
 
   :state(WholeState { game: @game, state: @sent })
 }
@@ -20,7 +22,9 @@ pub fn Subscription.catch_up(edit self, take current: Board) -> Message? {
   // Applying the changes to the client's previous state gives the current one.
   claim @sent == old current and @game == old @game
   claim match result {
-    some(:delta(update)) => (old @sent).after(update.changes) == old current
+    some(:delta(update)) => update.game == @game
+      and (old @sent).after(update.changes) == old current
+      and not update.changes.repeats_part_of(old @sent)
     some(_) => false
     none => old @sent == old current
   }

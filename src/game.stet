@@ -4,6 +4,7 @@ must only panic explicitly
 import bytes { Bytes }
 import ./plays { Play }
 import ./rejection { Rejection }
+import ./rulebook { standing_after }
 import ./scoresheet { Scoresheet, replay }
 import ./teams { Teams }
 
@@ -32,9 +33,15 @@ pub type Game {
 // What a snapshot keeps of a game. The scoresheet is worked out again.
 pub data SavedGame is Bytes { starters: Teams, plays: List<Play>, changes: List<Change> }
 
-pub fn Game.new(starters: Teams) -> Game { restore(SavedGame { starters, plays: [], changes: [] }) }
+pub fn Game.new(starters: Teams) -> Game {
+  claim result.starters == starters and result.plays.is_empty() and result.changes.is_empty()
+
+  restore(SavedGame { starters, plays: [], changes: [] })
+}
 
 pub fn Game.save(self) -> SavedGame {
+  claim restore(result) == self
+
   SavedGame { starters: @starters, plays: @plays, changes: @changes }
 }
 
@@ -68,6 +75,11 @@ pub fn Game.submit(edit self, version: Size, change: Change) -> Receipt {
   claim if not is_recorded { self == old self }
   claim (succeeds and result is :repeat) == ((old @changes).get(version) == change)
 
+  // A change is accepted just when it's for the current version, and fits where it's put.
+  claim is_recorded
+    == (version == old @version() and version < 5_000 and (old self).has_place_for(change))
+  claim if fails why { (why.reason is :stale) == (version != old @version()) }
+
   if version < @version() and @changes[version] == change { return :repeat }
   if version != @version() { fail Rejection { reason: :stale } }
   if @changes.size >= max_changes { fail Rejection { reason: :too_many_changes } }
@@ -86,6 +98,22 @@ pub fn Game.submit(edit self, version: Size, change: Change) -> Receipt {
   @sheet = sheet
   @changes.push(change)
   :recorded
+}
+
+pub spec fn Game.has_place_for(self, change: Change) -> Bool {
+  match change {
+    :append(play) => @can_follow(@plays.size, play)
+    :correct(number, play) => number <= @plays.size and @can_follow(number - 1, play)
+    :insert(number, play) => @can_follow(number - 1, play)
+    :remove(number) => number <= @plays.size
+  }
+}
+
+// Whether a play would get no flag if it came after the first `count` plays.
+spec fn Game.can_follow(self, count: Int, play: Play) -> Bool {
+  if not (0 <= count <= @plays.size) { return false }
+  before = standing_after(@starters, @plays[..count])
+  before.allows(play) and before.state.gap_before(play) is none
 }
 
 spec fn corrected(plays: [Play], change: Change) -> [Play] {

@@ -116,7 +116,7 @@ spec fn Game.can_follow(self, count: Int, play: Play) -> Bool {
   before.allows(play) and before.state.gap_before(play) is none
 }
 
-spec fn corrected(plays: [Play], change: Change) -> [Play] {
+pub spec fn corrected(plays: [Play], change: Change) -> [Play] {
   match change {
     :append(play) => plays + [play]
     :correct(number, play) if number <= plays.size => plays[..number - 1] + [play] + plays[number..]

@@ -7,9 +7,10 @@ import error
 import tasks
 import server/state_machine
 import ./board { Board }
-import ./game { Change, Game, Receipt, SavedGame }
+import ./game { Change, Game, Receipt, SavedGame, corrected }
 import ./protocol { Confirmation, Flag, GameId, PlayList }
 import ./rejection { Rejection }
+import ./scoresheet { Entry }
 import ./teams { Teams }
 
 const max_games = 10_000
@@ -25,7 +26,12 @@ pub Tournament is state_machine.InRows {
     for id, each in @games { save(GameRow { id, saved: each.save() }) }
   }
 
-  fn restore(edit self, row: GameRow) { @games[row.id] = game.restore(row.saved) }
+  fn restore(edit self, row: GameRow) {
+    claim @games.get(row.id)?.save() == row.saved
+    claim @differs_only_in(row.id, old self)
+
+    @games[row.id] = game.restore(row.saved)
+  }
 }
 
 pub type Command = create(GameId, Teams) | submit(GameId, version: Size, Change)
@@ -41,6 +47,27 @@ pub shared port Games =
 // ## Rules
 
 fn Tournament.execute(edit self, command: Command) -> Confirmation {
+  spec named = command.game()
+  spec earlier = (old @games).get(named)
+
+  // A command touches only the game that it names, and a refusal or a repeat touches nothing.
+  claim @differs_only_in(named, old self)
+  claim if fails or result.is_repeat { @games.get(named) == earlier }
+
+  // The scorer is told `ok` only if the game has that change at that version.
+  claim if succeeds {
+    @games.get(named) is some(now) and confirms(result, command, now)
+  }
+
+  claim if succeeds and not result.is_repeat {
+    @games.get(named) is some(now) and command.leads_from(earlier, now)
+  }
+
+  claim if (old self).has_place_for(command) { succeeds and not result.is_repeat }
+
+  // A change that was already made is confirmed again, so it's safe to send it twice.
+  claim if earlier is some(found) and command.is_in(found) { succeeds and result.is_repeat }
+
   match command {
     :create(id, teams) => @create(id, teams)
     :submit(id, version, change) => @submit(id, version, change)
@@ -68,6 +95,8 @@ fn Tournament.submit(edit self, id: GameId, version: Size, change: Change) -> Co
 fn confirmation(id: GameId, current: Game, version: Size, receipt: Receipt) -> Confirmation {
   var flags = List<Flag>()
   for index, entry in current.sheet.entries {
+    invariant lists_flags(flags, current.sheet.entries[..index])
+
     if entry.flag is some(problem) { flags.push(Flag { number: index + 1, problem }) }
   }
 
@@ -75,6 +104,15 @@ fn confirmation(id: GameId, current: Game, version: Size, receipt: Receipt) -> C
 }
 
 fn Tournament.look_up(self, query: Query) -> Found? {
+  claim match @games.get(query.game) {
+    none => result is none
+    some(asked) if query.wants is :board => result is some(:board(shown)) and shown.shows(asked)
+    some(asked) => result is some(:plays(list))
+      and list.game == query.game
+      and list.version == asked.changes.size
+      and list.plays == asked.sheet.entries
+  }
+
   found = try @games.get(query.game)
   match query.wants {
     :board => :board(Board.of(found))
@@ -125,3 +163,61 @@ fn look_up(id: GameId, wants: Wanted) -> Found {
 
 // Is woken by each command that may have changed this game.
 pub fn on_change(id: GameId) -> tasks.Notify { state_machine.on_change(id) }
+
+// ## Terms for claims
+
+spec fn Command.game(self) -> GameId {
+  match self {
+    :create(id, _) | :submit(id, _, _) => id
+  }
+}
+
+spec fn Tournament.differs_only_in(self, id: GameId, before: Tournament) -> Bool {
+  every other: GameId { other == id or @games.get(other) == before.games.get(other) }
+}
+
+spec fn Tournament.has_place_for(self, command: Command) -> Bool {
+  match command {
+    :create(id, _) => not @games.has(id) and @games.size < 10_000
+    :submit(id, version, change) => @games.get(id) is some(found)
+      and version == found.changes.size
+      and version < 5_000
+      and found.has_place_for(change)
+  }
+}
+
+spec fn Command.is_in(self, found: Game) -> Bool {
+  match self {
+    :create(_, teams) => found.starters == teams
+    :submit(_, version, change) => found.changes.get(version) == change
+  }
+}
+
+spec fn Command.leads_from(self, earlier: Game?, now: Game) -> Bool {
+  match self {
+    :create(_, _) => earlier is none and now.plays.is_empty() and now.changes.is_empty()
+    :submit(_, version, change) => earlier is some(before)
+      and version == before.changes.size
+      and now.starters == before.starters
+      and now.changes == before.changes + [change]
+      and now.plays == corrected(before.plays, change)
+  }
+}
+
+spec fn confirms(answer: Confirmation, command: Command, now: Game) -> Bool {
+  produced = if command is :submit(_, version, _) { version + 1 } else { 0 }
+  command.is_in(now)
+    and answer.game == command.game()
+    and answer.version == produced
+    and lists_flags(answer.flags, now.sheet.entries)
+}
+
+// Whether `flags` has each flagged play's number and problem, in order, and nothing else.
+spec fn lists_flags(flags: [Flag], entries: [Entry]) -> Bool {
+  entry = entries.last() else return flags.is_empty()
+  problem = entry.flag else return lists_flags(flags, entries[..entries.size - 1])
+  flag = flags.last() else return false
+  flag.number == entries.size
+    and flag.problem == problem
+    and lists_flags(flags[..flags.size - 1], entries[..entries.size - 1])
+}

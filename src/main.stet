@@ -12,6 +12,10 @@ import server/state_machine
 import ./talk
 import ./tournament { Games }
 
+// Every command comes through a connection, whose claims say who may send one.
+claim never uses state_machine.call_all except [tournament.execute]
+claim never uses tournament.execute except [talk.handle_connection]
+
 data Options is cli.Cli {
   listen: net.Address,  // where scorers and subscribers connect
   data: cli.File?,      // the folder that holds the games (data by default)

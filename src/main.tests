@@ -3,10 +3,11 @@ import concurrency_check
 import json
 import tasks
 import server/scenarios {
-  checkpoint, kill, power_loss, send_sigterm, set_disk_fault, start, wait, write_bytes,
+  checkpoint, count_writes_containing, kill, power_loss, send_sigterm, server_log, set_disk_fault,
+  start, wait, write_bytes,
 }
 import ./plays { Event, Play, Substitution }
-import ./protocol { Message, NewGame, NewPlay, PlayAt, Request, WhichPlay }
+import ./protocol { Message, NewGame, NewPlay, PlayAt, Request, WhichGame, WhichPlay }
 import ./runners { Moves }
 import ./samples { top }
 import ./teams { Name, Team, Teams }
@@ -89,6 +90,36 @@ test "only a client with a scorer's token can score" with scenarios {
     guess = sign_in_request.replace("abc", "cba")
     reply = write_bytes("parent", "{guess}\n{new_game}\n", 1s)
     expect reply.bytes() == refusal("bad_token") + "\n" and reply.is_closed()
+  })
+}
+
+test "a scorer's sign-in lets no other connection change or list a game" with scenarios {
+  with_game(() => {
+    ball = top(1, 1, :ball)
+    expect send("ann", play_request(0, ball)) == ok(1)
+    _ = send("parent", subscribe)
+    requests = [
+      Request.play(NewPlay { game: "g", version: 1, play: ball }),
+      :correct(PlayAt { game: "g", version: 1, number: 1, play: ball }),
+      :insert(PlayAt { game: "g", version: 1, number: 1, play: ball }),
+      :remove(WhichPlay { game: "g", version: 1, number: 1 }),
+      :get_plays(WhichGame { game: "g" }),
+    ]
+    for request in requests {
+      expect send("parent", json.encode(request)) == refusal("not_signed_in")
+    }
+
+    expect send("ann", play_request(1, ball)) == ok(2)
+  })
+}
+
+test "a token is never logged or saved, even from a request that was refused" with scenarios {
+  with_game(() => {
+    expect send("typo", sign_in_request.replace(token, "{token}x")) == refusal("bad_token")
+    expect send("garbled", sign_in_request.replace("token", "tokn")).contains("bad_request")
+    send_sigterm()
+    expect not server_log(0).any(line => line.contains(token))
+    expect count_writes_containing(token) == 0 and count_writes_containing("Owls") > 0
   })
 }
 

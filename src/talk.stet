@@ -26,8 +26,22 @@ pub const options: listener.Options = listener.Options {
 type Session { is_scorer: Bool = false, subscription: Subscription? = none }
 
 pub fn handle_connection(edit connection: listener.Connection, tokens: config.Tokens) {
+  // Nothing is changed or listed until this connection has shown a scorer's token.
+  claim before tournament.execute(_) { has_signed_in(tokens) }
+  claim before tournament.play_list(_) { has_signed_in(tokens) }
+
+  // The command that's carried out is the one that the client has just asked for.
+  claim before tournament.execute(command) {
+    last json.decode_strict<Request> returned request and asks_for(request, command)
+  }
+
+  // `tokens` holds only hashes, and a connection can't read the tokens themselves.
+  claim never uses settings
+
   var session = Session {}
   loop {
+    invariant if session.is_scorer { has_signed_in(tokens) }
+
     line = session.next_line(edit connection) catch e {
       if e is listener.EndReason(reason) { fail reason }
 
@@ -128,5 +142,26 @@ pub fn send_goodbye(socket: net.Conn, reason: listener.EndReason) {
     :full => _ = Net.write(socket, error_message(:server_full).line())
     :too_long => _ = Net.write(socket, error_message(:bad_request, "the line is too long").line())
     :draining | :idle | :stopped(_) | :closed | :aborted => {}
+  }
+}
+
+// ## Terms for claims
+
+spec fn has_signed_in(tokens: config.Tokens) -> Bool {
+  any auth_throttle.verify_token_text(_, _, accepted) returned :valid(_) {
+    identical(accepted, tokens)
+  }
+}
+
+spec fn asks_for(request: Request, command: Command) -> Bool {
+  match request {
+    :new_game(asked) => command == :create(asked.game, asked.teams)
+    :play(asked) => command == :submit(asked.game, asked.version, :append(asked.play))
+    :correct(asked) =>
+      command == :submit(asked.game, asked.version, :correct(asked.number, asked.play))
+    :insert(asked) =>
+      command == :submit(asked.game, asked.version, :insert(asked.number, asked.play))
+    :remove(asked) => command == :submit(asked.game, asked.version, :remove(asked.number))
+    :subscribe(_) | :sign_in(_) | :get_plays(_) => false
   }
 }

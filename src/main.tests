@@ -144,6 +144,55 @@ test "plays are listed with their runs and outs, however the server was stopped"
   })
 }
 
+// The first stop leaves a snapshot, so after a crash the games come from both that and the log.
+test "every game resumes with its corrections, flags and repeats" with scenarios {
+  with_game(() => {
+    substitute = Substitution { team: :away, slot: 1, player: "Kit" }
+    changes = [
+      play_request(0, top(1, 1, :triple)),
+      play_request(1, top(1, 2, :substitution(substitute))),
+      play_request(2, top(1, 2, :ball, Moves { third: :home })),
+      json.encode(Request.correct(PlayAt {
+        game: "g",
+        version: 3,
+        number: 1,
+        play: top(1, 1, :double),
+      })),
+    ]
+    for change in changes { _ = send("ann", change) }
+    expect send("ann", for_game("h", new_game)) == for_game("h", ok(0))
+    send_sigterm()
+
+    start([])
+    sign_in("cy")
+    expect send("cy", for_game("h", changes[0])) == for_game("h", ok(1))
+    expect send("cy", for_game("i", new_game)) == for_game("i", ok(0))
+    before = all_games("cy")
+    match each(0..3) {
+      0 => kill()
+      1 => power_loss()
+      else => send_sigterm()
+    }
+
+    start([])
+    sign_in("di")
+    expect all_games("di") == before
+    flags = `[{"number":3,"problem":"base_empty"}]`
+    expect send("di", new_game) == repeated(0).replace("[]", flags)
+    for version, change in changes {
+      expect send("di", change) == repeated(version + 1).replace("[]", flags)
+    }
+  })
+}
+
+fn for_game(id: Str, message: Str) -> Text { message.replace(`"game":"g"`, `"game":"` + id + `"`) }
+
+fn all_games(scorer: Str) -> List<Text> {
+  ["g", "h", "i"].flat_map(
+    id => [subscribe, get_plays].map(request => send(scorer, for_game(id, request)))
+  )
+}
+
 test "a refused play gets its reason, and the connection stays open" with scenarios {
   with_game(() => {
     expect send("ann", play_request(0, top(1, 2, :out)))
@@ -361,6 +410,53 @@ test "a subscriber that stops reading holds nobody up, and then skips ahead" wit
     deltas = receive("stalled").lines().map(line => copy line)
     expect deltas.size < 20
     expect deltas.last() is some(last) and last.contains(`"batter":{"slot":1,"name":"sub 40"}`)
+  })
+}
+
+test "a subscriber hears of a play only once a slow disk has it, and misses none meanwhile"
+    with scenarios {
+  with_game(() => {
+    _ = send("phone", subscribe)
+    set_disk_fault(:slow(5s))
+    _ = write_bytes("ann", play_request(0, top(1, 1, :ball)) + "\n", 1s)
+    _ = write_bytes("bo", play_request(1, top(1, 1, :strike)) + "\n", 1s)
+    expect receive("phone") == ""
+
+    wait(20s)
+    expect receive("ann") == ok(1) and receive("bo") == ok(2)
+    expect receive("phone").ends_with(`"version":2,"count":{"balls":1,"strikes":1}}}`)
+  })
+}
+
+test "a scorer isn't told that nothing was done when a change may have been saved" with scenarios {
+  with_game(() => {
+    _ = send("phone", subscribe)
+    request = play_request(0, top(1, 1, :home_run))
+    set_disk_fault(:error)
+    expect write_bytes("ann", "{request}\n", 2m).bytes().utf8_lossy()
+      == refusal("outcome_unknown") + "\n"
+
+    // The subscriber can't be told what's so, and is sent away rather than left out of date.
+    pushed = write_bytes("phone", "", 2m)
+    expect pushed.bytes() == refusal("unavailable") + "\n" and pushed.is_closed()
+  })
+}
+
+test "a subscriber that's partway through a request still gets its changes" with scenarios {
+  with_game(() => {
+    _ = send("phone", subscribe)
+    _ = write_bytes("phone", subscribe[..10], 1s)
+    expect send("ann", play_request(0, top(1, 1, :end_game))) == ok(1)
+    expect receive("phone") == delta(`"version":1,"is_final":true`)
+    expect send("phone", subscribe[10..]).starts_with(`{"type":"state"`)
+  })
+}
+
+test "a client that neither signs in nor subscribes is dropped after a minute" with scenarios {
+  with_server(() => {
+    expect send("stranger", get_plays) == refusal("not_signed_in")
+    expect not write_bytes("stranger", "", 55s).is_closed()
+    expect write_bytes("stranger", "", 10s).is_closed()
   })
 }
 

@@ -111,7 +111,11 @@ pub fn replay(starters: Teams, plays: [Play]) -> Scoresheet {
   var sheet = Scoresheet { teams: starters }
   for done, play in plays {
     invariant sheet.entries.map(entry => entry.play) == plays[..done]
+
+    // The sheet keeps step with the rulebook, so each play is judged in the right state.
     invariant sheet.standing() == standing_after(starters, plays[..done])
+
+    // A later play never alters an earlier entry.
     invariant every index, entry in sheet.entries {
       entry.is_right(standing_after(starters, plays[..index]))
     }

@@ -40,6 +40,7 @@ pub fn handle_connection(edit connection: listener.Connection, tokens: config.To
 
   var session = Session {}
   loop {
+    // Only a valid token makes a session a scorer's.
     invariant if session.is_scorer { has_signed_in(tokens) }
 
     line = session.next_line(edit connection) catch e {

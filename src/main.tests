@@ -428,6 +428,19 @@ test "a subscriber hears of a play only once a slow disk has it, and misses none
   })
 }
 
+test "nobody is shown a game or a list of plays that isn't on disk yet" with scenarios {
+  with_game(() => {
+    (change, question) = each(
+      (for_game("h", new_game), for_game("h", subscribe)),
+      (play_request(0, top(1, 1, :ball)), subscribe),
+      (play_request(0, top(1, 1, :ball)), get_plays),
+    )
+    set_disk_fault(:slow(1m))
+    expect send("ann", change) == ""
+    expect send("bo", question) == ""
+  })
+}
+
 test "a scorer isn't told that nothing was done when a change may have been saved" with scenarios {
   with_game(() => {
     _ = send("phone", subscribe)

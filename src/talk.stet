@@ -30,9 +30,15 @@ pub fn handle_connection(edit connection: listener.Connection, tokens: config.To
   claim before tournament.execute(_) { has_signed_in(tokens) }
   claim before tournament.play_list(_) { has_signed_in(tokens) }
 
-  // The command that's carried out is the one that the client has just asked for.
+  // What's carried out or listed is what the client has just asked for.
   claim before tournament.execute(command) {
     last json.decode_strict<Request> returned request and asks_for(request, command)
+  }
+
+  claim before tournament.play_list(id) {
+    last json.decode_strict<Request> returned request
+      and request is :get_plays(asked)
+      and asked.game == id
   }
 
   // `tokens` holds only hashes, and a connection can't read the tokens themselves.
@@ -69,6 +75,11 @@ pub fn handle_connection(edit connection: listener.Connection, tokens: config.To
 }
 
 fn Session.next_line(edit self, edit connection: listener.Connection) -> List<u8> {
+  // A delta is made from the board that was last read, which is that of the subscriber's game.
+  claim before Subscription.catch_up(following, board) {
+    last tournament.current_board(id) returned found and id == following.game and found == board
+  }
+
   edit subscription = @subscription else {
     connection.mark_idle()  // A shutdown doesn't wait for a connection that is between requests.
     return connection.read_line(max_line_size)
@@ -92,6 +103,11 @@ fn Session.respond(
   tokens: config.Tokens,
   line: [u8],
 ) -> Message {
+  // A scorer is told `ok` only if the saved games said so.
+  claim if succeeds and result is :ok(confirmation) {
+    last tournament.execute returned answer and answer == confirmation
+  }
+
   match json.decode_strict<Request>(line) {
     :subscribe(request) => {
       subscription = Subscription(request.game, tournament.current_board(request.game))

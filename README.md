@@ -51,24 +51,44 @@ Its `runners` say where the runner from `first`, `second` or `third` went, and w
 **Errors** look like `{"type":"error","reason":"impossible","problem":"base_empty"}`. src/rejection.stet lists the reasons, and src/problem.stet explains each problem that a play can be refused or flagged for.
 
 ## What's proved
-- A delta turns the state that its subscriber was last sent into the state that it was made from, and every message reads back from its JSON unchanged. That a delta is sent after every change is only tested.
+**The game.** "The rulebook" is src/rulebook.stet and the terms at the end of src/runners.stet, which state the rules of baseball apart from the code. The proofs show that the two agree, and not that the rulebook is right.
 - A game's state always equals a replay of its current plays from the start, and a correction makes exactly the edit that it names. Replaying drops and rewrites no play.
-- No half-inning's plays add up to more than three outs.
-- Each team's score is the sum of the runs credited to its plays.
-- A play that moves a runner from an empty base never counts, and one that's flagged as impossible changes nothing.
-- A change is recorded only at the version that it names. One that's refused or repeated leaves the game as it was.
+- A play is flagged just when the rulebook finds a problem with it, and the flag names a problem that it has. One that's flagged as impossible changes nothing.
+- A play's `runs` are the players who reached home on it, and its `outs` are those who were put out.
+- The inning, outs, count, batter, runners, lineups and `is_final` on a board are those that the rulebook gives for the game's plays. Its version and its number of flagged plays are the game's.
+- Each team's score is the sum of the runs credited to its plays, and each run is in its own inning's column.
+
+These hold whatever the rulebook says:
+- No half-inning's plays add up to more than three outs, and no team bats on with three.
+- A play that moves a runner from an empty base never counts.
+- A play with no flag that names no runners scores only by a home run, or by a walk or a hit batter with the bases loaded.
+- Until the game ends, a plain pitch to the batter who's up is always a possible play.
+- A team keeps its place in the order while it's in the field.
 - Nothing in a game's rules can overflow or index out of range.
 
+**Scorers.** These stop at the calls to server/state_machine, which carries commands and keeps them on disk, at the library's check of a token, and where a reply is sent.
+- Nothing is changed or listed for a connection until it has shown a valid token, and then only what it has just asked for. A connection's code can't read the setting that holds the tokens.
+- A change is recorded just when it names the current version, fits where it's put and is within the limit on changes. It touches no other game, and one that's refused or repeated leaves its own as it was.
+- An `ok` means that the game has that change at that version, and lists exactly the game's flags. A change that was already made is always answered as a repeat.
+- A game that's restored from what was saved of it is the same game.
+
+**Subscribers.** These stop once a message is made. Sending it is only tested.
+- A delta turns the state that its subscriber was last sent into the board that was just read for its game, and has no field that didn't change.
+- Every message reads back from its JSON unchanged.
+
 ## What's only tested
-- The other rules of baseball, including which plays are possible, who bats next, and which inning's column a run goes in.
-- That a valid change is accepted and reaches the right game, and that only a scorer who has signed in can change it.
+- That the rulebook is baseball, by example plays, and which problem is named when a play has several.
+- That a delta is sent after every change, and that subscribers stay right while clients stall, drop out and rejoin.
+- That a snapshot has every game, that confirmed changes survive a kill, a power failure and a failing disk, and that nobody is shown a change before it's on disk.
 - That racing scorers get the replies of some order of their requests.
-- That subscribers stay right while clients stall, drop out and rejoin.
-- That confirmed changes survive a kill, a power failure and a failing disk.
+- That a scorer's token is accepted, that a wrong one isn't, and that none is logged or saved.
+- The protocol's names and limits, and the reasons for a refusal other than `stale`.
 - The largest game and tournament, and 300 subscribers, on the built server.
 
+That the saved games answer a query with the kind of result that it asked for is checked on every call. Nothing tests the reply `server_full`, the `unavailable` that follows many wrong tokens, or the dropping of a client that reads nothing for a minute.
+
 ## The code
-- **plays**, **teams** and **problem** are the vocabulary. **runners** and **situation** apply one play, and **scoresheet** replays a list of them.
+- **plays**, **teams** and **problem** are the vocabulary. **runners** and **situation** apply one play, and **scoresheet** replays a list of them. **rulebook** says what they should do, for their claims.
 - **game** makes scorers' changes, and **tournament** keeps the games on disk.
 - **board** and **subscription** work out what a subscriber is sent.
 - **protocol** and **rejection** define the messages, and **talk** handles a connection.

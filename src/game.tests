@@ -49,6 +49,20 @@ test "a run is flagged when a correction makes the runner ahead of it the third 
   expect game.flags() == [none, none, none, none, :run_on_third_out]
 }
 
+test "a run on a hit batter is flagged when a correction means that it wasn't forced in" {
+  var game = game_of([
+    top(1, 1, :triple),
+    top(1, 2, :walk),
+    top(1, 3, :walk),
+    top(1, 4, :hit_by_pitch, Moves { third: :home }),
+  ])
+  expect game.sheet.score().away == 1
+
+  _ = game.submit(4, :correct(3, top(1, 3, :out)))
+  expect game.sheet.score().away == 0
+  expect game.flags() == [none, none, none, :dead_ball]
+}
+
 test "taking a correction back restores the plays that it flagged" {
   var game = rally()
   _ = game.submit(4, :correct(1, top(1, 1, :out)))

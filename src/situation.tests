@@ -72,6 +72,23 @@ test "runners may steal on a pitch, but not on a foul" {
   expect now.then(:foul, Moves { first: :second }) fails :dead_ball
 }
 
+test "runners may take an extra base on a walk, but not on a hit batter" {
+  corners = after_events([:triple, :walk])
+  extra =
+    each(Moves { third: :home }, Moves { first: :out }, Moves { batter: :second, first: :out })
+  expect corners.then(:walk, extra) succeeds
+  expect corners.then(:hit_by_pitch, extra) fails :dead_ball
+}
+
+test "on a dead ball, a scorer may name where the runners are bound to be" {
+  corners = after_events([:triple, :walk])
+  forced = Moves { batter: :first, first: :second, third: :third }
+  expect corners.then(:hit_by_pitch, forced) == corners.then(:hit_by_pitch)
+
+  event = each(Event.foul, :end_half, :end_game)
+  expect corners.then(event, Moves { first: :first, third: :third }) == corners.then(event)
+}
+
 test "the sides change after three outs, and each team goes on through its order" {
   now = after_events([:out, :double, :out, :out])
   expect now.half is :bottom and now.outs == 0 and now.bases == Bases {} and now.batter() == 1

@@ -131,6 +131,16 @@ spec fn State.lets_batter_go(self, event: Event, to: Destination) -> Bool {
   }
 }
 
+// Whether everyone that the scorer named would have ended up there anyway.
+spec fn State.names_only_awards(self, play: Play) -> Bool {
+  Moves { batter, first, second, third } = play.runners
+  awarded = @moves_on(Play { ..play, runners: Moves {} })
+  (batter is none or batter == awarded.batter)
+    and (first is none or first == (awarded.first else :first))
+    and (second is none or second == (awarded.second else :second))
+    and (third is none or third == (awarded.third else :third))
+}
+
 // What each problem that makes a play impossible means.
 pub spec fn State.has_problem(self, teams: Teams, play: Play, problem: Problem) -> Bool {
   now = @found_by(play)
@@ -143,8 +153,8 @@ pub spec fn State.has_problem(self, teams: Teams, play: Play, problem: Problem) 
     :no_such_slot => play.batter > batters(teams, play.half)
       or (play.event is :substitution(change) and change.slot > lineup_size(teams, change.team))
     :batter_cannot_run => play.runners.batter is some(to) and not now.lets_batter_go(play.event, to)
-    :dead_ball => play.event is :foul | :substitution(_) | :end_half | :end_game
-      and play.runners != Moves {}
+    :dead_ball => play.event is :foul | :hit_by_pitch | :substitution(_) | :end_half | :end_game
+      and not @names_only_awards(play)
     else => @moves_on(play).have_problem(now.bases, 3 - now.outs, problem)
   }
 }

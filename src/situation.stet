@@ -110,6 +110,11 @@ pub fn Situation.after(self, teams: Teams, play: Play) -> Outcome {
     }
   }
 
+  // Whatever the scorer names, a dead ball puts nobody out, and scores only a run that's forced in.
+  spec is_dead = play.event is :foul | :hit_by_pitch | :substitution(_) | :end_half | :end_game
+  spec forced_in = if play.event is :hit_by_pitch and bases_before.size() == 3 { 1 } else { 0 }
+  claim if succeeds and is_dead { result.outs == 0 and result.runs == forced_in }
+
   if @is_final { fail Problem.game_over }
 
   var next = self

@@ -168,6 +168,15 @@ pub fn Moves.with_everyone_scoring(self, bases: Bases) -> Moves {
   moves
 }
 
+// Leaves out each runner who is named only as staying.
+pub fn Moves.without_stays(self) -> Moves {
+  var moves = self
+  if @first == :first { moves.first = none }
+  if @second == :second { moves.second = none }
+  if @third == :third { moves.third = none }
+  moves
+}
+
 // ## Terms for claims
 
 spec fn one_if(condition: Bool) -> Int {

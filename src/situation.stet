@@ -205,13 +205,22 @@ fn all_moves(now: Situation, play: Play) -> Moves {
     fail Problem.batter_cannot_run
   }
 
-  moves = Moves { ..play.runners, batter: play.runners.batter else earned }
-  match play.event {
-    :ball | :walk | :hit_by_pitch if earned is not none => moves.with_forced_runners(now.bases)
-    :home_run => moves.with_everyone_scoring(now.bases)
-    :foul | :substitution(_) | :end_half | :end_game if moves != Moves {} => fail Problem.dead_ball
-    else => moves
+  named = Moves { ..play.runners, batter: play.runners.batter else earned }
+  moves = match play.event {
+    :ball | :walk | :hit_by_pitch if earned is not none => named.with_forced_runners(now.bases)
+    :home_run => named.with_everyone_scoring(now.bases)
+    else => named
   }
+
+  // On a dead ball, everyone goes just where the rules send them.
+  awarded = match play.event {
+    :hit_by_pitch => Moves { batter: earned }.with_forced_runners(now.bases)
+    :foul | :substitution(_) | :end_half | :end_game => Moves {}
+    else => return moves
+  }
+
+  if moves.without_stays() != awarded { fail Problem.dead_ball }
+  moves
 }
 
 // A batter who earns a base may run on, or be tagged out trying. One who strikes out may run if the

@@ -63,6 +63,13 @@ test "a run on a hit batter is flagged when a correction means that it wasn't fo
   expect game.flags() == [none, none, none, :dead_ball]
 }
 
+test "a batter who's out stretching a hit is flagged when a correction puts a runner in the way" {
+  var game =
+    game_of([top(1, 1, :out), top(1, 2, each(Event.double, :triple), Moves { batter: :out })])
+  _ = game.submit(2, :correct(1, top(1, 1, :single)))
+  expect game.flags() == [none, :passes_runner]
+}
+
 test "taking a correction back restores the plays that it flagged" {
   var game = rally()
   _ = game.submit(4, :correct(1, top(1, 1, :out)))

@@ -57,6 +57,21 @@ test "a batter may go further than a hit, but not less far" {
   expect start.then(each(Event.ball, :out), Moves { batter: :first }) fails :batter_cannot_run
 }
 
+test "a batter who's tagged out has still reached the base that the hit earned" {
+  on_first = after_events([:single])
+  tagged = Moves { batter: :out }
+  expect on_first.then(:triple, Moves { ..tagged, first: :second }) fails :passes_runner
+  expect on_first.then(:home_run, Moves { ..tagged, first: :third }) fails :passes_runner
+
+  // The batter may be out for sharing a base, or for passing a runner beyond the one that's earned.
+  expect on_first.then(:double, Moves { ..tagged, first: :second }).next.bases
+    == Bases { second: 1 }
+  expect on_first.then(:single, tagged).next.bases == Bases { first: 1 }
+
+  // After the third out, the runner needn't be placed.
+  expect after_events([:out, :out, :single]).then(:double, tagged).next.half is :bottom
+}
+
 test "a batter may run on a dropped third strike, if first is open or there are two outs" {
   run = Moves { batter: :first }
   expect after_events([:strike, :strike]).then(:strike, run).next.bases == Bases { first: 1 }

@@ -141,6 +141,17 @@ spec fn State.names_only_awards(self, play: Play) -> Bool {
     and (third is none or third == (awarded.third else :third))
 }
 
+// Whether the batter is out after a hit, with a runner left on a base that the hit went beyond.
+spec fn State.is_tagged_beyond_a_runner(self, play: Play) -> Bool {
+  now = @found_by(play)
+  moves = @moves_on(play)
+  if moves.batter != :out or now.outs + moves.outs() >= 3 { return false }
+  Bases { first, second, third } = now.bases.after(play.batter, moves)
+  (first is not none and play.event is :double | :triple | :home_run)
+    or (second is not none and play.event is :triple | :home_run)
+    or (third is not none and play.event is :home_run)
+}
+
 // What each problem that makes a play impossible means.
 pub spec fn State.has_problem(self, teams: Teams, play: Play, problem: Problem) -> Bool {
   now = @found_by(play)
@@ -155,6 +166,7 @@ pub spec fn State.has_problem(self, teams: Teams, play: Play, problem: Problem) 
     :batter_cannot_run => play.runners.batter is some(to) and not now.lets_batter_go(play.event, to)
     :dead_ball => play.event is :foul | :hit_by_pitch | :substitution(_) | :end_half | :end_game
       and not @names_only_awards(play)
+    :passes_runner if @is_tagged_beyond_a_runner(play) => true
     else => @moves_on(play).have_problem(now.bases, 3 - now.outs, problem)
   }
 }

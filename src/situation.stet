@@ -115,6 +115,16 @@ pub fn Situation.after(self, teams: Teams, play: Play) -> Outcome {
   spec forced_in = if play.event is :hit_by_pitch and bases_before.size() == 3 { 1 } else { 0 }
   claim if succeeds and is_dead { result.outs == 0 and result.runs == forced_in }
 
+  // Whatever becomes of the batter, a hit leaves nobody on a base that it went beyond.
+  claim if succeeds {
+    match play.event {
+      :double => result.next.bases.first is none
+      :triple => result.next.bases.first is none and result.next.bases.second is none
+      :home_run => result.next.bases == Bases {}
+      else => true
+    }
+  }
+
   if @is_final { fail Problem.game_over }
 
   var next = self

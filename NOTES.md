@@ -20,6 +20,7 @@
 - A flagged play counts again as soon as a correction makes it possible. So correct or remove it, and don't enter it a second time.
 - On a play that makes the third out, a run is refused or flagged unless someone behind that runner was tagged `out`. Then the scorer's word that the runner got home first is taken. A batter who never reaches first is `forced_out`, which isn't a tag.
 - The ball is dead on a foul, a hit batter, a substitution and an ending. Nobody is put out, and only a hit batter and the runners who are forced along move.
+- A batter who's tagged `out` after a hit had reached the base that the hit earned, so no runner can be left behind that base.
 - After a correction, a move from a base applies to whoever is on that base now.
 - A play for the slot just before the one that's due up is `turn_over`, even if that slot hasn't batted yet. Any other slot's is `turn_missing`.
 - A batter may run on a third strike only if first base is open or there are two outs.

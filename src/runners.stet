@@ -9,6 +9,12 @@ import ./teams { Slot }
 // A runner is known by a slot in the batting order, so a pinch runner takes over with the slot.
 pub data Bases { first: Slot? = none, second: Slot? = none, third: Slot? = none }
 
+pub fn Bases.has_runner_before(self, base: Int) -> Bool {
+  (@first is not none and base > 1)
+    or (@second is not none and base > 2)
+    or (@third is not none and base > 3)
+}
+
 // Where a runner is after a play. `forced_out` also covers a batter who doesn't reach first.
 pub table Destination | base: Int? {
   first               | 1

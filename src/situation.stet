@@ -133,6 +133,13 @@ pub fn Situation.after(self, teams: Teams, play: Play) -> Outcome {
 
   moves = all_moves(next, play)
   advance = runners.advance(next.bases, play.batter, moves, 3 - next.outs)
+
+  // A batter who's tagged out had still reached the base that the hit earned.
+  if batter_result(play.event, next.count)?.base is some(earned)
+      and advance.bases.has_runner_before(earned) {
+    fail Problem.passes_runner
+  }
+
   next.bases = advance.bases
   next.outs += advance.outs
   if moves.batter is none {

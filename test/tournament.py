@@ -1,8 +1,10 @@
 #!/usr/bin/env python3
 """Runs the built server on real sockets, with a crowd of subscribers, the largest game and
-tournament that it allows, a kill and a clean stop. The test runner sets PROGRAM and PORT."""
+tournament that it allows, a kill, a clean stop and more clients than fit. The test runner sets
+PROGRAM and PORT."""
 import json
 import os
+import resource
 import socket
 import subprocess
 import time
@@ -12,14 +14,20 @@ TOKEN = "0123456789abcdef"
 SUBSCRIBERS = 300
 MAX_CHANGES = 5000
 MAX_GAMES = 10_000
+FEW_FILES = 256  # A server that may open only this many files has room for 160 connections.
+SERVER_FULL = {"type": "error", "reason": "server_full"}
 
 
-def start_server():
+def start_server(set_limits=None):
     command = [os.environ["PROGRAM"], "--listen", f"127.0.0.1:{PORT}"]
     environment = {**os.environ, "SCORER_TOKENS": f"ann:{TOKEN}"}
-    server = subprocess.Popen(command, env=environment, stdout=subprocess.PIPE)
+    server = subprocess.Popen(command, env=environment, stdout=subprocess.PIPE, preexec_fn=set_limits)
     assert server.stdout.readline().startswith(b"listening on")
     return server
+
+
+def start_small_server():
+    return start_server(lambda: resource.setrlimit(resource.RLIMIT_NOFILE, (FEW_FILES, FEW_FILES)))
 
 
 class Client:
@@ -115,6 +123,25 @@ def the_tournament_fills_up():
     assert reply["reason"] == "too_many_games"
 
 
+def fill_server(**request):
+    """Returns the clients that stayed connected after that request, until one was turned away."""
+    crowd = []
+    for _ in range(FEW_FILES):
+        client = Client()
+        if client.ask(**request) == SERVER_FULL:
+            return crowd
+        crowd.append(client)
+    raise AssertionError("the server never filled up")
+
+
+def a_scorer_gets_in_past_a_full_house():
+    crowd = fill_server(type="subscribe", game="final")
+    version = scorer().ask(type="get_plays", game="final")["version"]
+    assert scorer().ask(type="remove", game="final", version=version, number=1)["type"] == "ok"
+    for client in crowd:
+        assert client.receive()["changes"]["version"] == version + 1
+
+
 def timed(step):
     began = time.monotonic()
     result = step()
@@ -138,6 +165,11 @@ try:
     assert server.wait(30) == 0
     server = timed(start_server)
     assert [state_of("final"), state_of("longest")] == before
+
+    server.kill()
+    server.wait()
+    server = start_small_server()
+    timed(a_scorer_gets_in_past_a_full_house)
 finally:
     server.kill()
     server.wait()

@@ -45,6 +45,11 @@ class Client:
         self.send(**request)
         return self.receive()
 
+    def leave(self):
+        """Returns once the server has closed its end too."""
+        self.socket.shutdown(socket.SHUT_WR)
+        self.lines.read()
+
 
 def scorer():
     client = Client()
@@ -142,6 +147,37 @@ def a_scorer_gets_in_past_a_full_house():
         assert client.receive()["changes"]["version"] == version + 1
 
 
+def no_crowd_without_a_token_keeps_scorers_out():
+    team = {"name": "Late", "lineup": ["Ann"]}
+    change = {"game": "final", "version": 0}
+    play = next(nine_innings())
+    requests = [
+        {"type": "subscribe", "game": "final"},
+        {"type": "subscribe", "game": "unheard of"},
+        {"type": "new_game", "game": "new", "teams": {"away": team, "home": team}},
+        {"type": "play", **change, "play": play},
+        {"type": "correct", **change, "number": 1, "play": play},
+        {"type": "insert", **change, "number": 1, "play": play},
+        {"type": "remove", **change, "number": 1},
+        {"type": "get_plays", "game": "final"},
+    ]
+    for request in requests:
+        # Each crowd gets the room that the one before it has left.
+        crowd = fill_server(**request)
+        assert len(crowd) >= 128, request
+
+        scorers = [scorer() for _ in range(20)]
+        for client in scorers:
+            assert client.ask(type="subscribe", game="final")["type"] == "state"
+
+        # A client that signs in leaves the crowd, which makes room for another.
+        assert crowd[0].ask(type="sign_in", token=TOKEN) == {"type": "signed_in"}
+        crowd.append(Client())
+        assert crowd[-1].ask(**request) != SERVER_FULL
+        for client in crowd + scorers:
+            client.leave()
+
+
 def timed(step):
     began = time.monotonic()
     result = step()
@@ -169,6 +205,7 @@ try:
     server.kill()
     server.wait()
     server = start_small_server()
+    timed(no_crowd_without_a_token_keeps_scorers_out)
     timed(a_scorer_gets_in_past_a_full_house)
 finally:
     server.kill()

@@ -31,4 +31,5 @@
 - Sending `new_game` again with the same teams is a repeat. A game is never deleted.
 - A connection follows one game, the last that it subscribed to.
 - The server closes a connection after `bad_request` or `bad_token`, and a subscriber's after `unavailable` if it can't read the game. It also drops a client that reads nothing for a minute while output is waiting, or is silent for a minute before it signs in or subscribes.
+- Clients that haven't signed in may hold four fifths of the connections that the machine has room for. Beyond that, any request but a `sign_in` that succeeds gets `server_full`, unless it's a `bad_request` or a `bad_token`, and the connection is closed. So a scorer should sign in before subscribing.
 - The limits are 10,000 games, 5,000 changes to a game, 40 players in a lineup, 64 bytes for a name or a game's id, and 64 KB for a request.

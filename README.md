@@ -91,4 +91,4 @@ That the saved games answer a query with the kind of result that it asked for is
 - **plays**, **teams** and **problem** are the vocabulary. **runners** and **situation** apply one play, and **scoresheet** replays a list of them. **rulebook** says what they should do, for their claims.
 - **game** makes scorers' changes, and **tournament** keeps the games on disk.
 - **board** and **subscription** work out what a subscriber is sent.
-- **protocol** and **rejection** define the messages, and **talk** handles a connection.
+- **protocol** and **rejection** define the messages, and **talk** handles a connection. **guests** keeps some connections free for scorers.

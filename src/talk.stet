@@ -7,6 +7,7 @@ import tasks
 import server/auth_throttle
 import server/config
 import server/listener
+import ./guests { Guests, Seat }
 import ./protocol { Message, NewGame, NewPlay, PlayAt, Request, WhichPlay }
 import ./rejection { Reason, Rejection }
 import ./subscription { Subscription }
@@ -23,7 +24,7 @@ pub const options: listener.Options = listener.Options {
 }
 
 // What the server knows about one client.
-type Session { is_scorer: Bool = false, subscription: Subscription? = none }
+type Session { is_scorer: Bool = false, seat: Seat? = none, subscription: Subscription? = none }
 
 pub fn handle_connection(edit connection: listener.Connection, tokens: config.Tokens) {
   // Nothing is changed or listed until this connection has shown a scorer's token.
@@ -67,11 +68,21 @@ pub fn handle_connection(edit connection: listener.Connection, tokens: config.To
       }
     }
 
-    connection.send(reply.line())
-
     // Such a client may be speaking some other protocol, or guessing at tokens.
-    if reply is :error(Rejection { reason: :bad_request | :bad_token, .. }) { return }
+    if reply is :error(Rejection { reason: :bad_request | :bad_token, .. }) {
+      return connection.send(reply.line())
+    }
+
+    // A guest's request changes nothing, so `server_full` can take the place of its reply.
+    if not session.keep_place() { fail listener.EndReason.full }
+    connection.send(reply.line())
   }
+}
+
+// Returns whether the client may stay. A guest needs a seat, and gives it up by signing in.
+fn Session.keep_place(edit self) -> Bool {
+  if @is_scorer { @seat = none } else if @seat is none { @seat = Guests.admit() }
+  @is_scorer or @seat is not none
 }
 
 fn Session.next_line(edit self, edit connection: listener.Connection) -> List<u8> {

@@ -82,10 +82,11 @@ These hold whatever the rulebook says:
 - That a snapshot has every game, that confirmed changes survive a kill, a power failure and a failing disk, and that nobody is shown a change before it's on disk.
 - That racing scorers get the replies of some order of their requests.
 - That a scorer's token is accepted, that a wrong one isn't, and that none is logged or saved.
+- That clients without a token leave connections free for scorers, that an address is held off after many wrong tokens, and that a client which reads nothing for a minute is dropped.
 - The protocol's names and limits, and the reasons for a refusal other than `stale`.
 - The largest game and tournament, and 300 subscribers, on the built server.
 
-That the saved games answer a query with the kind of result that it asked for is checked on every call. Nothing tests the reply `server_full`, the `unavailable` that follows many wrong tokens, or the dropping of a client that reads nothing for a minute.
+That the saved games answer a query with the kind of result that it asked for is checked on every call.
 
 ## The code
 - **plays**, **teams** and **problem** are the vocabulary. **runners** and **situation** apply one play, and **scoresheet** replays a list of them. **rulebook** says what they should do, for their claims.

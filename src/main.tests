@@ -413,6 +413,17 @@ test "a subscriber that stops reading holds nobody up, and then skips ahead" wit
   })
 }
 
+test "a client that reads nothing for a minute while output is waiting is dropped" with scenarios {
+  with_game(() => {
+    requests = "{subscribe}\n".repeat(300)  // The replies are more than the socket holds.
+    for (pause, is_dropped) in [(50s, false), (70s, true)] {
+      _ = write_bytes("stalled for {pause}", requests, 0s)
+      wait(pause)
+      expect write_bytes("stalled for {pause}", "", 1s).is_closed() == is_dropped
+    }
+  })
+}
+
 test "a subscriber hears of a play only once a slow disk has it, and misses none meanwhile"
     with scenarios {
   with_game(() => {

@@ -10,6 +10,7 @@ import ./main
 import ./protocol { Message, NewGame, NewPlay, PlayAt, Request, SignIn, WhichGame, WhichPlay }
 import ./runners { Moves }
 import ./samples { bottom, owls_and_foxes, top }
+import ./talk
 
 const port = 8090
 const token = "0123456789abcdef"
@@ -138,4 +139,57 @@ test "subscribers stay right while scorers correct, and while anyone drops out a
 
   expect seen["scoreboard"].size == story().size + 1
   expect seen["scoreboard"].any(board => board.flagged_plays > 0)
+}
+
+// ## Clients on the Internet, whose addresses have limits that a scene's loopback address doesn't
+
+fn from_address(address: Str, steps: [Step]) -> Client {
+  Client { name: address, steps: [Step { action: :set_source(address) }] + steps }
+}
+
+fn guess(after_ms: Int) -> List<Step> {
+  [Step { after_ms, action: :dial(port) }, say(0, :sign_in(SignIn { token: "guess" }))]
+}
+
+// Each is on a new connection, and they come too fast for the throttle to forgive any.
+fn guesses(count: Size) -> List<Step> { List.filled_by(count, _ => guess(20)).join([]) }
+
+// Returns each reply in order, as its reason if it's an error.
+fn replies_to(clients: [Client]) -> List<Text> {
+  var replies = List<Text>()
+  _ = with_peers(2m, [], clients, (_, received) => {
+    while test_peers.read_line(edit received) is some(line) {
+      replies.push(match json.try_decode<Message>(line.utf8_lossy()) {
+        some(:error(why)) => why.reason.name
+        some(:signed_in) => "signed_in"
+        else => line.utf8_lossy()
+      })
+    }
+
+    []
+  }, main.main)
+
+  replies
+}
+
+test "an address that keeps guessing is held off, but a scorer there still signs in" {
+  expect replies_to([from_address("8.8.8.8", guesses(40) + join_as_scorer(40))])
+    == List.filled<Text>(30, "bad_token") + List.filled<Text>(10, "unavailable") + ["signed_in"]
+}
+
+test "one address can't keep other guests out, and together they can't keep scorers out" {
+  expect talk.options.effective_max_connections() == 10
+
+  // The first address uses up its guesses, and then stays connected as often as it's allowed to.
+  guesser = from_address("8.8.8.8", guesses(30) + [Step { after_ms: 20, action: :close }])
+  held_off = List.filled_by(8, n => Client {
+    ..from_address("8.8.8.8", guess(1000 + 20 * n)),
+    name: "held off {n}",
+  })
+
+  parents = List.filled_by(2, n => from_address("9.9.9.{n}", join_as_subscriber(1500 + 20 * n)))
+  scorers = List.filled_by(2, n => from_address("7.7.7.{n}", join_as_scorer(2000)))
+  expect replies_to([guesser] + held_off + parents + scorers)[30..]
+    == List.filled<Text>(7, "unavailable")
+      + ["server_full", "no_such_game", "server_full", "signed_in", "signed_in"]
 }

@@ -46,7 +46,7 @@ Each message is one line of JSON, and each request gets one reply. Here a scorer
 - `{"substitution":{"team":"home","slot":2,"player":"Kit"}}` replaces a player, even one who's at bat or on base.
 - `end_half` ends a half-inning early, as at a run limit, and `end_game` ends the game.
 
-Its `runners` say where the runner from `first`, `second` or `third` went, and where the `batter` went if the event doesn't say it all. Each goes to `first`, `second`, `third` or `home`, or is `out` or `forced_out`. A runner who isn't named stays, unless a walk or a hit batter forces a move, or it's a home run.
+Its `runners` say where the runner from `first`, `second` or `third` went, and where the `batter` went if the event doesn't say it all. Each goes to `first`, `second`, `third` or `home`, or is `out` or `forced_out`. A runner who isn't named stays, unless a walk or a hit batter forces a move, or it's a home run. Use `forced_out` for a runner who had to run and for a batter who never reached first, even if they were tagged, since no run counts when that's the third out.
 
 **Errors** look like `{"type":"error","reason":"impossible","problem":"base_empty"}`. src/rejection.stet lists the reasons, and src/problem.stet explains each problem that a play can be refused or flagged for.
 
@@ -62,6 +62,8 @@ These hold whatever the rulebook says:
 - No half-inning's plays add up to more than three outs, and no team bats on with three.
 - A play that moves a runner from an empty base never counts.
 - A play with no flag that names no runners scores only by a home run, or by a walk or a hit batter with the bases loaded.
+- A foul, a hit batter, a substitution or an ending puts nobody out. The only run that one can score is a hit batter's with the bases loaded.
+- A double, a triple or a home run that counts leaves no runner on a base that it went beyond, even if the batter is put out.
 - Until the game ends, a plain pitch to the batter who's up is always a possible play.
 - A team keeps its place in the order while it's in the field.
 - Nothing in a game's rules can overflow or index out of range.
@@ -69,7 +71,7 @@ These hold whatever the rulebook says:
 **Scorers.** These stop at the calls to server/state_machine, which carries commands and keeps them on disk, at the library's check of a token, and where a reply is sent.
 - Nothing is changed or listed for a connection until it has shown a valid token, and then only what it has just asked for. A connection's code can't read the setting that holds the tokens.
 - A change is recorded just when it names the current version, fits where it's put and is within the limit on changes. It touches no other game, and one that's refused or repeated leaves its own as it was.
-- An `ok` means that the game has that change at that version, and lists exactly the game's flags. A change that was already made is always answered as a repeat.
+- An `ok` means that the game has that change at that version, and lists exactly the game's flags. A change that was already made at the version that it names is always answered as a repeat.
 - A game that's restored from what was saved of it is the same game.
 
 **Subscribers.** These stop once a message is made. Sending it is only tested.
@@ -78,7 +80,7 @@ These hold whatever the rulebook says:
 
 ## What's only tested
 - That the rulebook is baseball, by example plays, and which problem is named when a play has several.
-- That a delta is sent after every change, and that subscribers stay right while clients stall, drop out and rejoin.
+- That a subscriber's first state is that of the game that it named, that a delta is sent after every change, and that subscribers stay right while clients stall, drop out and rejoin.
 - That a snapshot has every game, that confirmed changes survive a kill, a power failure and a failing disk, and that nobody is shown a change before it's on disk.
 - That racing scorers get the replies of some order of their requests.
 - That a scorer's token is accepted, that a wrong one isn't, and that none is logged or saved.

@@ -7,7 +7,7 @@ pub type Problem =
   | turn_over          // It belongs to a batter whose turn has ended.
   | no_such_slot       // It names a slot beyond the end of the lineup.
   | batter_cannot_run  // It sends the batter somewhere that its event doesn't allow.
-  | dead_ball          // It has a free move on a foul, a hit batter, a substitution or an ending.
+  | dead_ball          // A move on a foul, a hit batter, a substitution or an ending wasn't forced.
   | base_empty         // It moves a runner from a base that nobody is on.
   | base_taken         // It leaves two runners on one base.
   | passes_runner      // It takes a runner past the one ahead.

@@ -6,10 +6,13 @@ import server/scenarios {
   checkpoint, count_writes_containing, kill, power_loss, send_sigterm, server_log, set_disk_fault,
   start, wait, write_bytes,
 }
+import ./board { Board, Player, Runners }
+import ./game { PlayNumber }
 import ./plays { Event, Play, Substitution }
-import ./protocol { Message, NewGame, NewPlay, PlayAt, Request, WhichGame, WhichPlay }
+import ./protocol { Flag, Message, NewGame, NewPlay, PlayAt, Request, WhichGame, WhichPlay }
 import ./runners { Moves }
-import ./samples { top }
+import ./samples { Fields, overwrite, top }
+import ./scoresheet { LineScore }
 import ./teams { Name, Team, Teams }
 
 const owls = `{"name":"Owls","lineup":["Ann","Bo","Cy","Di"]}`
@@ -298,6 +301,123 @@ test "a correction reaches subscribers, and the scorer is told what it flagged" 
 
     expect send("bo", `{"type":"remove","game":"g","version":4,"number":3}`) == ok(5)
     expect receive("phone").contains(`"runners":{"third":{"slot":1,"name":"Ann"}}`)
+  })
+}
+
+// ## Games with nine a side
+
+// Scores a new game. Then a subscriber who has followed it from the start must have the same state
+// as a new one, and so must one after a restart.
+fn with_nine_a_side(scene: fn()) {
+  with_server(() => {
+    teams = Teams { away: nine_players("Owls"), home: nine_players("Foxes") }
+    sign_in("ann")
+    expect send("ann", json.encode(Request.new_game(NewGame { game: "g", teams }))) == ok(0)
+    var followed = Fields()
+    overwrite(edit followed, send("follower", subscribe))
+    scene()
+
+    for line in receive("follower").lines() { overwrite(edit followed, line) }
+    current = board_for("latecomer")
+    expect json.decode<Board>(json.encode(followed)) == current
+    send_sigterm()
+    start([])
+    expect board_for("after the restart") == current
+  })
+}
+
+fn nine_players(name: Name) -> Team {
+  Team { name, lineup: List.filled_by<Name>(9, index => "{name} {index + 1}") }
+}
+
+// Subscribes afresh, and passes over any deltas from the subscription before.
+fn board_for(connection: Str = "scoreboard") -> Board {
+  reply = send(connection, subscribe).lines().last() else panic("a request gets a reply")
+  :state(whole) = json.decode<Message>(reply) else panic("the game exists")
+  whole.state
+}
+
+// Adds a play for the batter who's due up, in the half that's due.
+fn enter(event: Event, runners: Moves = Moves {}) {
+  now = board_for()
+  play = Play { inning: now.inning, half: now.half, batter: now.batter.slot, event, runners }
+  expect send("ann", play_request(now.version, play)) == ok(now.version + 1)
+}
+
+fn enter_all(events: [Event]) {
+  for event in events { enter(event) }
+}
+
+// Returns the game's flags.
+fn remove_play(number: PlayNumber) -> List<Flag> {
+  flags_after(:remove(WhichPlay { game: "g", version: board_for().version, number }))
+}
+
+fn flags_after(change: Request) -> List<Flag> {
+  :ok(confirmation) =
+    json.decode<Message>(send("ann", json.encode(change))) else panic("the change is accepted")
+  confirmation.flags
+}
+
+fn Board.summary(self) -> Text {
+  stage = if @is_final { "final" } else { "live" }
+  "{stage}, {@half.name} {@inning}, {@outs} out, {@count.balls}-{@count.strikes}, {@batter.name} up"
+}
+
+fn seven_innings() -> List<Event> { [Event.home_run] + List.filled(42, Event.out) }
+
+test "a game that ends on a third out shows that half-inning" with scenarios {
+  with_nine_a_side(() => {
+    enter_all(seven_innings())
+    expect board_for().summary() == "live, top 8, 0 out, 0-0, Owls 5 up"
+    enter(:end_game)
+    shown = board_for()
+    expect shown.summary() == "final, bottom 7, 3 out, 0-0, Foxes 4 up"
+    expect shown.runners == Runners {}
+    expect shown.line_score
+      == LineScore { away: [1, 0, 0, 0, 0, 0, 0], home: [0, 0, 0, 0, 0, 0, 0] }
+  })
+}
+
+test "a game whose ending is removed is back in the half that's due" with scenarios {
+  with_nine_a_side(() => {
+    enter_all(seven_innings() + [Event.end_game])
+    expect remove_play(44) == []
+    expect board_for().summary() == "live, top 8, 0 out, 0-0, Owls 5 up"
+  })
+}
+
+test "a finished game doesn't show a half that had only a substitution" with scenarios {
+  with_nine_a_side(() => {
+    kit = Substitution { team: :home, slot: 1, player: "Kit" }
+    enter_all([:single, :out, :end_half, :substitution(kit), :end_game])
+    shown = board_for()
+    expect shown.summary() == "final, top 1, 1 out, 0-0, Owls 3 up"
+    expect shown.runners == Runners {} and shown.line_score == LineScore { away: [0], home: [] }
+    expect shown.teams.home.lineup[0] == "Kit"
+  })
+}
+
+test "a finished game shows the outs that its last half has after a correction" with scenarios {
+  with_nine_a_side(() => {
+    enter_all([:out, :out, :out, :end_game])
+    expect remove_play(3) == [Flag { number: 3, problem: :half_unfinished }]
+    expect board_for().summary() == "final, top 1, 2 out, 0-0, Owls 3 up"
+  })
+}
+
+test "a game that ends in the middle of a half keeps its count and its runners" with scenarios {
+  with_nine_a_side(() => {
+    enter_all([:out, :out, :out, :single, :ball, :end_game])
+    expect board_for().summary() == "final, bottom 1, 0 out, 1-0, Foxes 2 up"
+    expect board_for().runners == Runners { first: Player { slot: 1, name: "Foxes 1" } }
+  })
+}
+
+test "a game that ends before anyone bats shows its start" with scenarios {
+  with_nine_a_side(() => {
+    enter(:end_game)
+    expect board_for().summary() == "final, top 1, 0 out, 0-0, Owls 1 up"
   })
 }
 

@@ -9,7 +9,7 @@ import ./game { Change, Game }
 import ./main
 import ./protocol { Message, NewGame, NewPlay, PlayAt, Request, SignIn, WhichGame, WhichPlay }
 import ./runners { Moves }
-import ./samples { bottom, owls_and_foxes, top }
+import ./samples { Fields, bottom, overwrite, owls_and_foxes, top }
 import ./talk
 
 const port = 8090
@@ -97,18 +97,6 @@ fn board_at(version: Int) -> Board {
   var game = Game(owls_and_foxes())
   for change in story()[..version] { _ = game.submit(game.version(), change) }
   Board.of(game)
-}
-
-// A state as a client in any language would keep it: the JSON of each field, by its name.
-type Fields = Map<Text, json.RawJson>
-
-fn overwrite(edit state: Fields, line: [u8]) {
-  message = json.parse(line)
-  is_whole = message.at("type").text() == "state"
-  if is_whole { state.clear() }
-  for name, value in message.at(if is_whole { "state" } else { "changes" }).decode<Fields>() {
-    state[name] = value
-  }
 }
 
 test "subscribers stay right while scorers correct, and while anyone drops out and rejoins" {

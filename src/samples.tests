@@ -1,4 +1,5 @@
-// Teams and plays that the tests share.
+// Teams, plays and a subscriber's state, which the tests share.
+import json
 import ./plays { Event, Half, Inning, Play }
 import ./runners { Moves }
 import ./teams { Slot, Team, Teams }
@@ -16,4 +17,16 @@ pub fn top(inning: Inning, batter: Slot, take event: Event, runners: Moves = Mov
 
 pub fn bottom(inning: Inning, batter: Slot, take event: Event, runners: Moves = Moves {}) -> Play {
   Play { inning, half: :bottom, batter, event, runners }
+}
+
+// A state as a client in any language would keep it: the JSON of each field, by its name.
+pub type Fields = Map<Text, json.RawJson>
+
+pub fn overwrite(edit state: Fields, line: [u8]) {
+  message = json.parse(line)
+  is_whole = message.at("type").text() == "state"
+  if is_whole { state.clear() }
+  for name, value in message.at(if is_whole { "state" } else { "changes" }).decode<Fields>() {
+    state[name] = value
+  }
 }

@@ -3,9 +3,9 @@ must only panic explicitly
 
 import json { Json }
 import ./game { Game }
-import ./plays { Half, Inning }
-import ./rulebook { standing_after }
-import ./scoresheet { LineScore, runs_in }
+import ./plays { Half, Inning, half_number }
+import ./rulebook { State, standing_after }
+import ./scoresheet { LineScore, Scoresheet, outs_in, runs_in }
 import ./situation { Count }
 import ./teams { Name, PerSide, Slot, Team, Teams }
 
@@ -33,6 +33,11 @@ pub fn Board.of(game: Game) -> Board {
   claim result.outs <= 3
   claim result.shows(game)
 
+  // Whatever the rulebook says, a finished game shows a half that was played, if any was.
+  claim if result.is_final and result.line_score.away.size + result.line_score.home.size > 0 {
+    result.inning <= result.line_score.of(result.half.batting).size
+  }
+
   sheet = game.sheet
   now = sheet.situation
   batting = sheet.teams.of(now.half.batting)
@@ -59,7 +64,7 @@ pub fn Board.of(game: Game) -> Board {
 // Whether every field is what the game's plays lead to, by the rulebook.
 pub spec fn Board.shows(self, game: Game) -> Bool {
   standing = standing_after(game.starters, game.plays)
-  now = standing.state
+  now = as_shown(standing.state, game.sheet)
   batting = if now.half is :top { standing.teams.away } else { standing.teams.home }
   @version == game.changes.size
     and @teams == standing.teams
@@ -77,6 +82,23 @@ pub spec fn Board.shows(self, game: Game) -> Bool {
     and @score.home == runs_in(game.sheet.entries, :bottom)
     and @flagged_plays == game.sheet.entries.count(entry => entry.flag is not none)
     and @is_final == now.is_final
+}
+
+// A game that was ended in a half that nobody batted in shows the last half in its line score.
+spec fn as_shown(now: State, sheet: Scoresheet) -> State {
+  LineScore { away, home } = sheet.line_score
+  inning = max(away.size, home.size)
+  was_played = now.inning <= if now.half is :top { away.size } else { home.size }
+  if not now.is_final or was_played or inning == 0 { return now }
+  half = if home.size == inning { Half.bottom } else { Half.top }
+  State {
+    inning,
+    half,
+    outs: outs_in(sheet.entries, half_number(inning, half)),
+    away_batter: now.away_batter,
+    home_batter: now.home_batter,
+    is_final: true,
+  }
 }
 
 spec fn is_player(shown: Player?, team: Team, slot: Int?) -> Bool {

@@ -71,7 +71,7 @@ spec fn last_inning_batted(entries: [Entry], half: Half) -> Int {
   }
 }
 
-spec fn outs_in(entries: [Entry], number: Int) -> Int {
+pub spec fn outs_in(entries: [Entry], number: Int) -> Int {
   entries.sum(entry => if half_number(entry.play.inning, entry.play.half) == number {
     entry.outs
   } else {

@@ -48,6 +48,8 @@ Each message is one line of JSON, and each request gets one reply. Here a scorer
 
 Its `runners` say where the runner from `first`, `second` or `third` went, and where the `batter` went if the event doesn't say it all. Each goes to `first`, `second`, `third` or `home`, or is `out` or `forced_out`. A runner who isn't named stays, unless a walk or a hit batter forces a move, or it's a home run. Use `forced_out` for a runner who was still forced to run, and for a batter who never reached first, even if they were tagged, since no run counts when that's the third out.
 
+**A finished game** shows the last half-inning in its line score. Enter `end_game` in the half that's due, even if nobody has batted in it. The state then goes back to that last half, with the outs that its plays add up to, no count, no runners, and the batter who would be next for its team. A game that ends in the middle of a half, or before anyone has batted, stays as it stood.
+
 **Errors** look like `{"type":"error","reason":"impossible","problem":"base_empty"}`. src/rejection.stet lists the reasons, and src/problem.stet explains each problem that a play can be refused or flagged for.
 
 ## What's proved
@@ -55,11 +57,12 @@ Its `runners` say where the runner from `first`, `second` or `third` went, and w
 - A game's state always equals a replay of its current plays from the start, and a correction makes exactly the edit that it names. Replaying drops and rewrites no play.
 - A play is flagged just when the rulebook finds a problem with it, and the flag names a problem that it has. One that's flagged as impossible changes nothing.
 - A play's `runs` are the players who reached home on it, and its `outs` are those who were put out.
-- The inning, outs, count, batter, runners, lineups and `is_final` on a board are those that the rulebook gives for the game's plays. Its version and its number of flagged plays are the game's.
+- The inning, outs, count, batter, runners, lineups and `is_final` on a board are those that the rulebook gives for the game's plays, except that a finished game goes back to its last half as described above. Its version and its number of flagged plays are the game's.
 - Each team's score is the sum of the runs credited to its plays, and each run is in its own inning's column.
 
 These hold whatever the rulebook says:
 - No half-inning's plays add up to more than three outs, and no team bats on with three.
+- A finished game shows a half-inning that's in its line score, unless that's empty.
 - A play that moves a runner from an empty base never counts.
 - A play with no flag that names no runners scores only by a home run, or by a walk or a hit batter with the bases loaded.
 - A foul, a hit batter, a substitution or an ending puts nobody out. The only run that one can score is a hit batter's with the bases loaded.

@@ -39,7 +39,7 @@ pub fn Board.of(game: Game) -> Board {
   }
 
   sheet = game.sheet
-  now = sheet.situation
+  now = sheet.shown_situation()
   batting = sheet.teams.of(now.half.batting)
   Board {
     version: game.version(),

@@ -5,11 +5,11 @@ import json { Json }
 import ./plays { Half, Inning, Play, half_number, last_inning }
 import ./problem { Problem }
 import ./rulebook { Standing, standing_after }
-import ./situation { Situation }
+import ./situation { Outs, Situation }
 import ./teams { PerSide, Teams }
 
 // A play, and what it's credited with. A flagged play changes nothing, unless its flag is a gap.
-pub data Entry is Json { play: Play, runs: Size, outs: Size, flag: Problem? }
+pub data Entry is Json { play: Play, runs: Size, outs: Outs, flag: Problem? }
 
 // Each team's runs in each inning that it has batted in.
 pub type LineScore = PerSide<Innings>
@@ -34,6 +34,10 @@ pub type Scoresheet {
   }
   claim @line_score.away.size == last_inning_batted(@entries, :top)
   claim @line_score.home.size == last_inning_batted(@entries, :bottom)
+
+  // No column is for a half that's still to come.
+  claim @line_score.away.size <= @situation.inning
+  claim @line_score.home.size <= @situation.inning - if @situation.half is :top { 1 } else { 0 }
 
   // No half-inning records more than three outs.
   claim every number: Int { outs_in(@entries, number) <= 3 }
@@ -169,4 +173,22 @@ fn Scoresheet.add(edit self, play: Play) {
 
 pub fn Scoresheet.score(self) -> PerSide<Int> {
   PerSide<Int> { away: @line_score.away.sum(), home: @line_score.home.sum() }
+}
+
+// The situation for a scoreboard. A finished game shows the last half in its line score.
+pub fn Scoresheet.shown_situation(self) -> Situation {
+  if not @situation.is_final { return @situation }
+  half = if @line_score.away.size > @line_score.home.size { Half.top } else { Half.bottom }
+  inning = Inning.of(@line_score.of(half.batting).size) else return @situation
+  last = half_number(inning, half)
+  if last == half_number(@situation.inning, @situation.half) { return @situation }
+
+  prove outs_in(@entries, last) <= 3
+  outs = @entries.sum(entry => if half_number(entry.play.inning, entry.play.half) == last {
+    entry.outs
+  } else {
+    0
+  })
+
+  @situation.ended_in(inning, half, outs)
 }

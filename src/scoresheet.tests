@@ -79,3 +79,34 @@ test "a hit stays with its batter when the turn before it never ended" {
 test "a batter has to be in the lineup" {
   expect sheet_of([top(1, 5, :ball)]).flags() == [:no_such_slot]
 }
+
+fn Situation.box(self) -> (Int, Half, Int, Int) { (@inning, @half, @outs, @batter()) }
+
+test "a finished game goes back over every half that's missing, but not to a play that didn't count" {
+  shown = sheet_of([
+    top(1, 1, :out),
+    top(1, 2, :double),
+    top(1, 3, :ball),
+    bottom(1, 1, :advance, Moves { first: :out }),
+    bottom(3, 1, :end_game),
+    bottom(3, 1, :out),
+  ]).shown_situation()
+  expect shown.is_final and shown.box() == (1, :top, 1, 3)
+  expect shown.bases == Bases {} and shown.count == Count { balls: 0, strikes: 0 }
+}
+
+test "a finished game's batter follows the order, even where a gap has moved it on" {
+  expect sheet_of([top(1, 1, :out), top(2, 4, :end_game)]).shown_situation().box()
+    == (1, :top, 1, 4)
+}
+
+test "a game stays where it ended if nobody has batted, or it has run out of innings" {
+  expect sheet_of([bottom(2, 1, :end_game)]).shown_situation().box() == (2, :bottom, 0, 1)
+  last = sheet_of([bottom(99, 1, :out), bottom(99, 2, :end_half)]).shown_situation()
+  expect last.is_final and last.box() == (99, :bottom, 1, 2)
+}
+
+test "an ending that doesn't count leaves the game in the half that's due" {
+  shown = sheet_of([top(1, 1, :end_half), top(1, 1, :end_game)]).shown_situation()
+  expect not shown.is_final and shown.box() == (1, :bottom, 0, 1)
+}

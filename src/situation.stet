@@ -12,7 +12,7 @@ pub data Count is Json { balls: Int, strikes: Int } where 0 <= balls <= 3 and 0 
 
 const no_count = Count { balls: 0, strikes: 0 }
 
-type Outs = Int where 0 <= it <= 3
+pub type Outs = Int where 0 <= it <= 3
 
 pub type Situation {
   pub readonly inning: Inning = 1,
@@ -27,6 +27,11 @@ pub type Situation {
 pub fn Situation.new() -> Situation { Situation {} }
 
 pub fn Situation.batter(self) -> Slot { @due_up.of(@half.batting) }
+
+// A finished game, as it's shown in a half that it has since left.
+pub fn Situation.ended_in(self, inning: Inning, half: Half, outs: Outs) -> Situation {
+  Situation { inning, half, outs, is_final: true, due_up: @due_up }
+}
 
 // Whether every slot that this names is in its team's lineup.
 pub spec fn Situation.fits(self, teams: Teams) -> Bool {

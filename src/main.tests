@@ -61,6 +61,10 @@ fn repeated(version: Size) -> Text { ok(version).replace("false", "true") }
 
 fn delta(changes: Str) -> Text { `{"type":"delta","game":"g","changes":{` + changes + "}}" }
 
+fn impossible(problem: Str) -> Text {
+  `{"type":"error","reason":"impossible","problem":"` + problem + `"}`
+}
+
 fn refusal(reason: Str) -> Text { `{"type":"error","reason":"` + reason + `"}` }
 
 test "a game outlasts a power failure, and its name can't be given to another" with scenarios {
@@ -348,7 +352,11 @@ fn enter_all(events: [Event]) {
   for event in events { enter(event) }
 }
 
-// Returns the game's flags.
+// These return the game's flags.
+fn correct_play(number: PlayNumber, play: Play) -> List<Flag> {
+  flags_after(:correct(PlayAt { game: "g", version: board_for().version, number, play }))
+}
+
 fn remove_play(number: PlayNumber) -> List<Flag> {
   flags_after(:remove(WhichPlay { game: "g", version: board_for().version, number }))
 }
@@ -418,6 +426,27 @@ test "a game that ends before anyone bats shows its start" with scenarios {
   with_nine_a_side(() => {
     enter(:end_game)
     expect board_for().summary() == "final, top 1, 0 out, 0-0, Owls 1 up"
+  })
+}
+
+test "a leadoff home run still counts when a correction ends that batter's turn an inning earlier"
+    with scenarios {
+  with_nine_a_side(() => {
+    enter_all([:out, :out, :single])
+    enter(:advance, Moves { first: :out })
+    enter_all([:out, :out, :out, :home_run])
+    expect correct_play(4, top(1, 4, :out)) == [Flag { number: 8, problem: :turn_missing }]
+    expect json.decode<Message>(send("ann", get_plays)) is :plays(list) and list.plays[7].runs == 1
+    expect board_for().line_score.away == [0, 1]
+    expect board_for().summary() == "live, top 2, 0 out, 0-0, Owls 5 up"
+  })
+}
+
+test "a turn is over only for a batter who has had one" with scenarios {
+  with_nine_a_side(() => {
+    expect send("ann", play_request(0, top(1, 9, :ball))) == impossible("turn_missing")
+    enter(:single)
+    expect send("ann", play_request(1, top(1, 1, :ball))) == impossible("turn_over")
   })
 }
 

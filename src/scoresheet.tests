@@ -110,3 +110,22 @@ test "an ending that doesn't count leaves the game in the half that's due" {
   shown = sheet_of([top(1, 1, :end_half), top(1, 1, :end_game)]).shown_situation()
   expect not shown.is_final and shown.box() == (1, :bottom, 0, 1)
 }
+
+test "a batter's turn isn't over for having ended in an earlier half" {
+  inning_ends = [top(1, 2, :end_half), bottom(1, 1, :end_half)]
+  sheet = sheet_of([top(1, 1, :out)] + inning_ends + [top(2, 1, :home_run)])
+  expect sheet.flags() == [none, none, none, :turn_missing] and sheet.score().away == 1
+
+  // Nor does it matter that the half never ended, or that the other team's slot has just batted.
+  expect sheet_of([top(1, 1, :out), top(2, 1, :home_run)]).flags() == [none, :half_unfinished]
+  other_team = [top(1, 4, :out), top(1, 1, :end_half), bottom(1, 4, :home_run)]
+  expect sheet_of(other_team).flags() == [:turn_missing, none, :turn_missing]
+}
+
+test "a turn is over only for the last to finish one, while the slot after is due up" {
+  skipped = [top(1, 1, :out), top(1, 4, :ball)]
+  expect sheet_of(skipped + [top(1, each(1, 3), :ball)]).flags()
+    == [none, :turn_missing, :turn_missing]
+  expect sheet_of(skipped + [top(1, 2, :ball), top(1, 1, :ball)]).flags()
+    == [none, :turn_missing, :turn_missing, :turn_over]
+}

@@ -83,6 +83,15 @@ pub spec fn outs_in(entries: [Entry], number: Int) -> Int {
   })
 }
 
+// Whether a play that counts has that slot at bat in that half-inning.
+spec fn has_batted(entries: [Entry], slot: Int, number: Int) -> Bool {
+  entries.any(
+    entry => entry.play.batter == slot
+      and half_number(entry.play.inning, entry.play.half) == number
+      and entry.flag is none | some(:half_unfinished | :turn_missing)
+  )
+}
+
 pub spec fn Scoresheet.standing(self) -> Standing {
   Standing { teams: @teams, state: @situation.state() }
 }
@@ -143,6 +152,11 @@ fn Scoresheet.add(edit self, play: Play) {
   // A play that moves a runner from an empty base is always flagged as impossible.
   claim if not play.runners.are_from(old @situation.bases) {
     @entries.last()?.flag is some(problem) and not problem.is_gap()
+  }
+
+  // Whatever the rulebook says, a turn is over only for a batter who has batted in that same half.
+  claim if @entries.last()?.flag == :turn_over {
+    has_batted(old @entries, play.batter, half_number(play.inning, play.half))
   }
 
   outcome = @situation.after(@teams, play) catch problem {

@@ -15,6 +15,7 @@ pub spec data State {
   bases: Bases = Bases {},
   away_batter: Int = 1,
   home_batter: Int = 1,
+  last_batter: Int? = none,  // the last to finish a turn in this half
   is_final: Bool = false,
 }
 
@@ -160,7 +161,9 @@ pub spec fn State.has_problem(self, teams: Teams, play: Play, problem: Problem) 
     :game_over => @is_final
     :half_over =>
       play.inning < @inning or (play.inning == @inning and play.half is :top and @half is :bottom)
-    :turn_over => play.batter != due_up and next_batter(teams, play) == due_up
+    :turn_over => play.batter != due_up
+      and next_batter(teams, play) == due_up
+      and now.last_batter == play.batter
     :no_such_slot => play.batter > batters(teams, play.half)
       or (play.event is :substitution(change) and change.slot > lineup_size(teams, change.team))
     :batter_cannot_run => play.runners.batter is some(to) and not now.lets_batter_go(play.event, to)
@@ -180,6 +183,7 @@ pub spec fn State.after(self, teams: Teams, play: Play) -> State {
   now.outs += moves.outs()
   if moves.batter is not none {
     now = now.with_batter(next_batter(teams, play))
+    now.last_batter = play.batter
   } else if play.event is :ball {
     now.balls += 1
   } else if play.event is :strike | :foul {
@@ -191,7 +195,7 @@ pub spec fn State.after(self, teams: Teams, play: Play) -> State {
 }
 
 spec fn State.after_half(self) -> State {
-  cleared = State { ..self, balls: 0, strikes: 0, bases: Bases {} }
+  cleared = State { ..self, balls: 0, strikes: 0, bases: Bases {}, last_batter: none }
   if @half is :top { return State { ..cleared, half: :bottom, outs: 0 } }
   if @inning == last_inning { return State { ..cleared, is_final: true } }
   State { ..cleared, inning: @inning + 1, half: :top, outs: 0 }

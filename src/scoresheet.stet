@@ -48,6 +48,11 @@ pub type Scoresheet {
     if number > half_number(@situation.inning, @situation.half) { outs_in(@entries, number) == 0 }
   }
 
+  // The last to finish a turn did so in the current half.
+  claim if @situation.last_batter is some(slot) {
+    has_batted(@entries, slot, half_number(@situation.inning, @situation.half))
+  }
+
   // These show that the score can't overflow, and that every slot on the field has a name.
   claim max(@line_score.away.sum(), @line_score.home.sum()) <= 4 * @entries.size
   claim @situation.fits(@teams)

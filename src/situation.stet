@@ -21,6 +21,7 @@ pub type Situation {
   pub readonly count: Count = no_count,
   pub readonly bases: Bases = Bases {},
   pub readonly is_final: Bool = false,
+  pub readonly last_batter: Slot? = none,  // the last to finish a turn in this half
   due_up: PerSide<Slot> = PerSide<Slot> { away: 1, home: 1 },
 }
 
@@ -51,6 +52,7 @@ pub spec fn Situation.state(self) -> State {
     bases: @bases,
     away_batter: @due_up.away,
     home_batter: @due_up.home,
+    last_batter: @last_batter,
     is_final: @is_final,
   }
 }
@@ -151,6 +153,7 @@ pub fn Situation.after(self, teams: Teams, play: Play) -> Outcome {
     next.count = next.count.after(play.event)
   } else {
     next.count = no_count
+    next.last_batter = play.batter
     next.due_up.of(play.half.batting) = teams.of(play.half.batting).slot_after(play.batter)
   }
 
@@ -173,11 +176,11 @@ fn Situation.go_to_half(edit self, inning: Inning, half: Half) -> Problem? {
   :half_unfinished
 }
 
-// The order goes round, so any slot is still to come except the one that has just batted.
+// The order goes round, so any slot is still to come except one that has just batted in this half.
 fn Situation.go_to_batter(edit self, team: Team, batter: Slot) -> Problem? {
   if batter > team.lineup.size { fail Problem.no_such_slot }
   if batter == @batter() { return none }
-  if team.slot_after(batter) == @batter() { fail Problem.turn_over }
+  if @last_batter == batter and team.slot_after(batter) == @batter() { fail Problem.turn_over }
   @due_up.of(@half.batting) = batter
   @count = no_count
   :turn_missing
@@ -187,6 +190,7 @@ fn Situation.go_to_batter(edit self, team: Team, batter: Slot) -> Problem? {
 fn Situation.change_sides(edit self) {
   @count = no_count
   @bases = Bases {}
+  @last_batter = none
   if @half is :bottom and @inning == last_inning {
     @is_final = true
     return

@@ -135,6 +135,17 @@ test "a change that's sent again counts once, even after later changes" {
   expect game == before
 }
 
+test "a saved game is replayed by today's rules, and keeps a play that they would refuse" {
+  plays = [top(1, 1, :fielders_choice), top(1, 2, :home_run)]
+  changes = plays.map(play => Change.append(play))
+  var game = restore(SavedGame { starters: owls_and_foxes(), plays, changes })
+  expect game.flags() == [:base_empty, :turn_missing] and game.sheet.score().away == 1
+  expect game.submit(0, changes[0]) == :repeat
+
+  _ = game.submit(2, :correct(1, top(1, 1, :reached_on_error)))
+  expect game.flags() == [none, none] and game.sheet.score().away == 2
+}
+
 test "a game takes only so many changes" {
   foul = top(1, 1, :foul)
   changes = List.filled(max_changes - 1, Change.append(foul))

@@ -450,6 +450,39 @@ test "a turn is over only for a batter who has had one" with scenarios {
   })
 }
 
+// Slot 1 triples and holds on a fielder's choice. Then the triple is corrected to an out.
+fn take_the_runner_off_a_fielders_choice() {
+  enter_all([:triple, :fielders_choice])
+  expect correct_play(1, top(1, 1, :out)) == [Flag { number: 2, problem: :base_empty }]
+}
+
+test "a fielder's choice is flagged when a correction empties the bases" with scenarios {
+  with_nine_a_side(() => {
+    take_the_runner_off_a_fielders_choice()
+    expect board_for().summary() == "live, top 1, 1 out, 0-0, Owls 2 up"
+    expect board_for().runners == Runners {}
+  })
+}
+
+test "a fielder's choice counts again when its runner is put back" with scenarios {
+  with_nine_a_side(() => {
+    take_the_runner_off_a_fielders_choice()
+    expect correct_play(1, top(1, 1, :triple)) == []
+    expect board_for().summary() == "live, top 1, 0 out, 0-0, Owls 3 up"
+    expect board_for().runners == Runners {
+      first: Player { slot: 2, name: "Owls 2" },
+      third: Player { slot: 1, name: "Owls 1" },
+    }
+  })
+}
+
+test "a fielder's choice is refused with nobody on base" with scenarios {
+  with_nine_a_side(() => {
+    expect send("ann", play_request(0, top(1, 1, :fielders_choice))) == impossible("base_empty")
+    expect board_for().version == 0
+  })
+}
+
 // ## Scorers whose messages cross
 
 test "when both scorers send a play at once, it counts once" with scenarios {

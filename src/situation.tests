@@ -48,6 +48,22 @@ test "each way of reaching base puts the batter on the base that it earns" {
   expect start.then(:double).next.bases == Bases { second: 1 }
 }
 
+test "a fielder's choice needs a runner on some base, whoever it names" {
+  named = each(
+    Moves {},
+    Moves { first: :forced_out },
+    Moves { batter: :second },
+    Moves { batter: :forced_out },
+  )
+  expect Situation().then(:fielders_choice, named) fails :base_empty
+
+  on_base = after_events([each(Event.single, :double, :triple)])
+  expect on_base.then(:fielders_choice, Moves {}.with_forced_runners(on_base.bases)) succeeds
+
+  // Runners who were left in a half that never ended aren't there to be played on.
+  expect on_base.after(owls_and_foxes(), top(2, 2, :fielders_choice)) fails :base_empty
+}
+
 test "a batter may go further than a hit, but not less far" {
   start = Situation()
   expect start.then(:triple).next.bases == Bases { third: 1 }

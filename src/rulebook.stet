@@ -169,6 +169,7 @@ pub spec fn State.has_problem(self, teams: Teams, play: Play, problem: Problem) 
     :batter_cannot_run => play.runners.batter is some(to) and not now.lets_batter_go(play.event, to)
     :dead_ball => play.event is :foul | :hit_by_pitch | :substitution(_) | :end_half | :end_game
       and not @names_only_awards(play)
+    :base_empty if play.event is :fielders_choice and now.bases.size() == 0 => true
     :passes_runner if @is_tagged_beyond_a_runner(play) => true
     else => @moves_on(play).have_problem(now.bases, 3 - now.outs, problem)
   }

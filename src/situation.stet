@@ -132,6 +132,9 @@ pub fn Situation.after(self, teams: Teams, play: Play) -> Outcome {
     }
   }
 
+  // A fielder's choice never counts with nobody on base to play on.
+  claim if succeeds and play.event is :fielders_choice { bases_before.size() > 0 }
+
   if @is_final { fail Problem.game_over }
 
   var next = self

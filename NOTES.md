@@ -7,7 +7,6 @@
 - **Which scorer wins a disagreement?** The one whose message arrives first. Neither is the primary.
 - **How is a backup's late copy of a pitch told from the next pitch?** Only by the version that it names. If a tablet takes its version from the latest delta, a ball that both scorers enter counts twice. The alternative is for each pitch to name the count that it was thrown on.
 - **Does a run stand when a correction turns a tag into the third out?** Here it does, with no flag, though the scorer never had to say which came first. The alternative is a field that says so, and a flag when it's missing.
-- **Should a play that can't be right, but whose result is clear, still count?** A `fielders_choice` with nobody on base counts, with no flag. The alternative is to count it and flag it, as a gap is.
 - **May a lineup grow, or a team be renamed?** Not here, so a player who arrives late can only replace another. Nor can a runner be placed on base in extra innings, or a team bat out of order. Each would need a new kind of play.
 - **Do scorers need a port of their own?** They share the subscribers', with some connections kept free. But a nearly full server still turns away a scorer who shares an Internet address with the crowd that filled it.
 
@@ -21,6 +20,7 @@
 7. **A play that the server confirmed is never lost,** and a restart resumes every game where it was.
 8. **A finished game never shows a half-inning later than the last one in its line score,** unless that's empty.
 9. **A batter's turn in one half-inning never makes a play in another `turn_over`.**
+10. **A fielder's choice never counts with the bases empty.**
 
 ## Other rules that a user would notice
 - A play that a scorer adds, inserts or corrects is refused if it would be flagged itself, so mend flags from the earliest on.
@@ -30,6 +30,7 @@
 - A batter who's tagged `out` after a hit had reached the base that the hit earned, so no runner can be left behind that base.
 - After a correction, a move from a base applies to whoever is on that base now.
 - A play is `turn_over` only if its slot is just before the one that's due up, and was also the last to finish a turn in that same half-inning. Any other play for a slot that isn't due up is a gap.
+- A `fielders_choice` with the bases empty is `base_empty`, whoever it names, unless its game, half or turn is over or its slot doesn't exist.
 - A batter may run on a third strike only if first base is open or there are two outs.
 - A batter whose turn is cut short by the end of a half leads off the team's next, with a new count.
 - A half-inning enters the line score at its first play other than a substitution or `end_game`.

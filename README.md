@@ -64,7 +64,7 @@ These hold whatever the rulebook says:
 - No half-inning's plays add up to more than three outs, and no team bats on with three.
 - A finished game shows a half-inning that's in its line score, unless that's empty.
 - A play is `turn_over` only if an earlier play that counts has its batter up in that same half-inning.
-- A play that moves a runner from an empty base never counts.
+- A play that moves a runner from an empty base never counts, and nor does a fielder's choice with the bases empty.
 - A play with no flag that names no runners scores only by a home run, or by a walk or a hit batter with the bases loaded.
 - A foul, a hit batter, a substitution or an ending puts nobody out. The only run that one can score is a hit batter's with the bases loaded.
 - A double, a triple or a home run that counts leaves no runner on a base that it went beyond, even if the batter is put out.

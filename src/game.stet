@@ -30,6 +30,9 @@ pub type Game {
   // After any correction, the state is what replaying the corrected plays from the start gives.
   claim @sheet == replay(@starters, @plays)
 
+  // This follows from that, but a board's proof can use it without showing that `replay` returns.
+  claim @sheet.standing() == standing_after(@starters, @plays)
+
 // What a snapshot keeps of a game. The scoresheet is worked out again.
 pub data SavedGame is Bytes { starters: Teams, plays: List<Play>, changes: List<Change> }
 

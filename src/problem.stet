@@ -8,7 +8,8 @@ pub type Problem =
   | no_such_slot       // It names a slot beyond the end of the lineup.
   | batter_cannot_run  // It sends the batter somewhere that its event doesn't allow.
   | dead_ball          // A move on a foul, a hit batter, a substitution or an ending wasn't forced.
-  | base_empty         // It moves a runner from a base that nobody is on.
+  | base_empty         // It moves a runner from an empty base, or is a fielder's choice with
+                       // nobody on.
   | base_taken         // It leaves two runners on one base.
   | passes_runner      // It takes a runner past the one ahead.
   | runs_backward      // It takes a runner back to an earlier base.

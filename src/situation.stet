@@ -140,6 +140,7 @@ pub fn Situation.after(self, teams: Teams, play: Play) -> Outcome {
   var next = self
   half_gap = next.go_to_half(play.inning, play.half)
   turn_gap = next.go_to_batter(teams.of(play.half.batting), play.batter)
+  if play.event is :fielders_choice and next.bases == Bases {} { fail Problem.base_empty }
 
   moves = all_moves(next, play)
   advance = runners.advance(next.bases, play.batter, moves, 3 - next.outs)

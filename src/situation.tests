@@ -42,10 +42,15 @@ test "ball four forces the runners along, just as a walk does" {
 
 test "each way of reaching base puts the batter on the base that it earns" {
   start = Situation()
-  to_first = each(Event.single, :walk, :hit_by_pitch, :reached_on_error, :fielders_choice)
+  to_first = each(Event.single, :walk, :hit_by_pitch, :reached_on_error)
   expect start.then(to_first).next.bases == Bases { first: 1 }
   expect start.then(to_first, Moves { batter: :first }) == start.then(to_first)
   expect start.then(:double).next.bases == Bases { second: 1 }
+
+  on_third = after_events([:triple])
+  expect on_third.then(:fielders_choice).next.bases == Bases { first: 2, third: 1 }
+  expect on_third.then(:fielders_choice, Moves { batter: :first })
+    == on_third.then(:fielders_choice)
 }
 
 test "a fielder's choice needs a runner on some base, whoever it names" {

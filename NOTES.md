@@ -1,14 +1,7 @@
 # Notes
 
 ## Open questions about the spec
-- **What should a flagged play do to the ones after it?** Here it's skipped whole, and the rest still count if they're possible. The next batter's first play, or the next half's, may then get a flag too (`turn_missing` or `half_unfinished`), which only marks the gap. The alternative is to freeze the scoreboard at the first flag.
-- **When is a game over?** Amateur games have time limits and mercy rules, so only `end_game` ends one, or the end of the 99th inning. There's no automatic walk-off.
-- **Who may score?** Anyone with a token may score any game, and anyone at all may subscribe, which shows the players' names.
-- **Which scorer wins a disagreement?** The one whose message arrives first. Neither is the primary.
-- **How is a backup's late copy of a pitch told from the next pitch?** Only by the version that it names. If a tablet takes its version from the latest delta, a ball that both scorers enter counts twice. The alternative is for each pitch to name the count that it was thrown on.
-- **Does a run stand when a correction turns a tag into the third out?** Here it does, with no flag, though the scorer never had to say which came first. The alternative is a field that says so, and a flag when it's missing.
-- **May a lineup grow, or a team be renamed?** Not here, so a player who arrives late can only replace another. Nor can a runner be placed on base in extra innings, or a team bat out of order. Each would need a new kind of play.
-- **Do scorers need a port of their own?** They share the subscribers', with some connections kept free. But a nearly full server still turns away a scorer who shares an Internet address with the crowd that filled it.
+None.
 
 ## Rules that must always hold
 1. **My scoreboard is right.** Applying the changes that I received to my previous state gives the server's current state.
@@ -24,6 +17,7 @@
 
 ## Other rules that a user would notice
 - A play that a scorer adds, inserts or corrects is refused if it would be flagged itself, so mend flags from the earliest on.
+- A play that's flagged as impossible is skipped whole, and later ones still count if they're possible. The next batter's first play, or the next half's, may then get a flag too (`turn_missing` or `half_unfinished`), which only marks the gap.
 - A flagged play counts again as soon as a correction makes it possible. So correct or remove it, and don't enter it a second time.
 - On a play that makes the third out, a run is refused or flagged unless someone behind that runner was tagged `out`. Then the scorer's word that the runner got home first is taken.
 - The ball is dead on a foul, a hit batter, a substitution and an ending. Nobody is put out, and only a hit batter and the runners who are forced along move.
@@ -34,8 +28,12 @@
 - A batter may run on a third strike only if first base is open or there are two outs.
 - A batter whose turn is cut short by the end of a half leads off the team's next, with a new count.
 - A half-inning enters the line score at its first play other than a substitution or `end_game`.
+- Only `end_game` ends a game, or the end of the 99th inning. There's no automatic walk-off.
 - The batter that a finished game shows is the one who's due up for that team after every play that counts, including an `end_game` that's flagged as a gap.
 - Substitutions aren't checked against re-entry rules, and a short lineup's batter may still be on base.
+- A lineup can't grow and a team can't be renamed, so a player who arrives late can only replace another. A runner can't be placed on base in extra innings, and a team can't bat out of order.
+- Anyone with a token may score any game. Anyone at all may subscribe, which shows the players' names.
+- When two scorers disagree, the one whose message arrives first wins. Neither is the primary.
 - A repeat's reply has the version that the change first produced, and the game's flags as they are now.
 - Sending `new_game` again with the same teams is a repeat. A game is never deleted.
 - A connection follows one game, the last that it subscribed to.

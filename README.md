@@ -5,7 +5,7 @@ A TCP server for an amateur baseball tournament. Scorers push plays, and subscri
     stet build
     SCORER_TOKENS=ann:0123456789abcdef tmp/main --listen 127.0.0.1:9000 --data data
 
-`SCORER_TOKENS` has a `name:token` pair for each scorer, with commas between them. Make each token from 16 random bytes. There's no TLS, so on a public network put the server behind a proxy that adds it. Stop the server with SIGTERM before you upgrade it, since a new build won't run the log that another left in a crash.
+`SCORER_TOKENS` has a `name:token` pair for each scorer, with commas between them. Make each token from 16 random bytes. There's no TLS, so on a public network put the server behind a proxy that adds it. Stop the server with SIGTERM before you upgrade it, since a new build won't run the log that another left in a crash. The new build replays saved games by its own rules, which can change their flags and scores.
 
 ## The protocol
 Each message is one line of JSON, and each request gets one reply. Here a scorer who also subscribes enters a triple and a run, and then decides that the triple was a double:
@@ -51,6 +51,11 @@ Its `runners` say where the runner from `first`, `second` or `third` went, and w
 **A finished game** shows the last half-inning in its line score. Enter `end_game` in the half that's due, even if nobody has batted in it. The state then goes back to that last half, with the outs that its plays add up to, no count, no runners, and the batter who would be next for its team. A game that ends in the middle of a half, or before anyone has batted, stays as it stood.
 
 **Errors** look like `{"type":"error","reason":"impossible","problem":"base_empty"}`. src/rejection.stet lists the reasons, and src/problem.stet explains each problem that a play can be refused or flagged for.
+
+## Limits to know about
+- **The server can't tell a backup's late copy of a pitch from the next pitch, except by the version that it names.** If a tablet takes its version from the latest delta, a ball that both scorers enter counts twice. So send each pitch with the version from before it was thrown, or have only one scorer enter pitches at a time. If one does count twice, `remove` the copy.
+- **When a correction makes a tag the third out, a run ahead of that tag stands with no flag.** The play doesn't say which came first. So after a correction that adds an out, use `get_plays` to see whether the play that now ends that half has `runs`. If the tag came first, `correct` that play so that it doesn't send the runner home.
+- **A nearly full server may turn away a scorer who shares an Internet address with the crowd,** as on a ballpark's Wi-Fi. Scorers and subscribers use the same port. A scorer can sign in before the crowd arrives and stay connected, or connect from another network, such as mobile data. Whoever runs the server can make more room by giving it more open files and memory.
 
 ## What's proved
 **The game.** "The rulebook" is src/rulebook.stet and the terms at the end of src/runners.stet, which state the rules of baseball apart from the code. The proofs show that the two agree, and not that the rulebook is right.

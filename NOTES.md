@@ -14,9 +14,12 @@ None.
 8. **A finished game never shows a half-inning later than the last one in its line score,** unless that's empty.
 9. **A batter's turn in one half-inning never makes a play in another `turn_over`.**
 10. **A fielder's choice never counts with the bases empty.**
+11. **A revision lands whole or not at all.** Nobody ever sees part of one, even after a crash.
+12. **A preview shows exactly what that revision would do, and changes nothing.**
+13. **After a change and its undo, the plays and the state are as before,** apart from the version.
 
 ## Other rules that a user would notice
-- A play that a scorer adds, inserts or corrects is refused if it would be flagged itself, so mend flags from the earliest on.
+- A play that a scorer adds, inserts or corrects is refused if it would be flagged itself, so mend flags from the earliest on, or all in one revision. A correction that leaves its play the same still has to fit.
 - A play that's flagged as impossible is skipped whole, and later ones still count if they're possible. The next batter's first play, or the next half's, may then get a flag too (`turn_missing` or `half_unfinished`), which only marks the gap.
 - A flagged play counts again as soon as a correction makes it possible. So correct or remove it, and don't enter it a second time.
 - On a play that makes the third out, a run is refused or flagged unless someone behind that runner was tagged `out`. Then the scorer's word that the runner got home first is taken.
@@ -34,9 +37,13 @@ None.
 - A lineup can't grow and a team can't be renamed, so a player who arrives late can only replace another. A runner can't be placed on base in extra innings, and a team can't bat out of order.
 - Anyone with a token may score any game. Anyone at all may subscribe, which shows the players' names.
 - When two scorers disagree, the one whose message arrives first wins. Neither is the primary.
-- A repeat's reply has the version that the change first produced, and the game's flags as they are now.
+- A repeat's reply has the version that the change first produced, and the game's flags as they are now. That's so even if the change has been taken back.
+- Edits are a repeat only if they're written alike. A `play` and an `insert` after the last play do the same thing, but whichever comes second for a version is `stale`.
+- An edit's `number` below 1, or a `game` or a `version` inside an edit, is a `bad_request`.
+- An undo never takes back `new_game`.
 - Sending `new_game` again with the same teams is a repeat. A game is never deleted.
 - A connection follows one game, the last that it subscribed to.
 - The server closes a connection after `bad_request` or `bad_token`, and a subscriber's after `unavailable` if it can't read the game. It also drops a client that reads nothing for a minute while output is waiting, or is silent for a minute before it signs in or subscribes.
 - Clients that haven't signed in may hold four fifths of the connections that the machine has room for. Beyond that, any request but a `sign_in` that succeeds gets `server_full`, unless it's a `bad_request` or a `bad_token`, and the connection is closed. So a scorer should sign in before subscribing.
 - The limits are 10,000 games, 5,000 changes to a game, 40 players in a lineup, 64 bytes for a name or a game's id, and 64 KB for a request.
+- Each edit counts as one of a game's changes, and so does an undo. A change that's taken back still counts, so the one that reaches the limit can't be undone.

@@ -2,16 +2,13 @@
 must only panic explicitly
 
 import bytes { Bytes }
-import ./plays { Play }
+import ./plays { Play, PlayNumber }
 import ./rejection { Rejection }
 import ./rulebook { standing_after }
 import ./scoresheet { Scoresheet, replay }
 import ./teams { Teams }
 
 const max_changes = 5_000  // A nine-inning game takes about 400.
-
-// A play's number is its position in the list, counting from 1.
-pub type PlayNumber = Int where it >= 1
 
 pub type Change =
   | append(Play)

@@ -7,8 +7,7 @@ import server/scenarios {
   start, wait, write_bytes,
 }
 import ./board { Board, Player, Runners }
-import ./game { PlayNumber }
-import ./plays { Event, Play, Substitution }
+import ./plays { Event, Play, PlayNumber, Substitution }
 import ./protocol { Flag, Message, NewGame, NewPlay, PlayAt, Request, WhichGame, WhichPlay }
 import ./runners { Moves }
 import ./samples { Fields, overwrite, top }

@@ -43,5 +43,8 @@ pub data Play is Json, Bytes {
   runners: Moves = Moves {},
 }
 
+// A play's number is its position in the list, counting from 1.
+pub type PlayNumber = Int where it >= 1
+
 // Numbers the half-innings in the order that they're played.
 pub fn half_number(inning: Inning, half: Half) -> Int { 2 * inning + Int(half) }

@@ -1,8 +1,7 @@
 // What crosses the network. Each message is one line of JSON, whose "type" says what it is.
 import json { Json }
 import ./board { Board, Delta }
-import ./game { PlayNumber }
-import ./plays { Play }
+import ./plays { Play, PlayNumber }
 import ./problem { Problem }
 import ./rejection { Rejection }
 import ./scoresheet { Entry }

@@ -1,6 +1,7 @@
-// Teams, plays and a subscriber's state, which the tests share.
+// Teams, plays, edits and a subscriber's state, which the tests share.
 import json
-import ./plays { Event, Half, Inning, Play }
+import ./plays { Event, Half, Inning, Play, PlayNumber }
+import ./revision { Appended, Edit, Numbered, Removed }
 import ./runners { Moves }
 import ./teams { Slot, Team, Teams }
 
@@ -18,6 +19,11 @@ pub fn top(inning: Inning, batter: Slot, take event: Event, runners: Moves = Mov
 pub fn bottom(inning: Inning, batter: Slot, take event: Event, runners: Moves = Moves {}) -> Play {
   Play { inning, half: :bottom, batter, event, runners }
 }
+
+pub fn append(play: Play) -> Edit { :play(Appended { play }) }
+pub fn correct(number: PlayNumber, play: Play) -> Edit { :correct(Numbered { number, play }) }
+pub fn insert(number: PlayNumber, play: Play) -> Edit { :insert(Numbered { number, play }) }
+pub fn remove(number: PlayNumber) -> Edit { :remove(Removed { number }) }
 
 // A state as a client in any language would keep it: the JSON of each field, by its name.
 pub type Fields = Map<Text, json.RawJson>

@@ -4,6 +4,7 @@ must only panic explicitly
 import bytes { Bytes }
 import ./plays { Play, PlayNumber }
 import ./rejection { Rejection }
+import ./revision { Appended, Edit, Edits, Numbered, Removed }
 import ./rulebook { standing_after }
 import ./scoresheet { Scoresheet, replay }
 import ./teams { Teams }
@@ -15,8 +16,25 @@ pub type Change =
   | correct(PlayNumber, Play)
   | insert(PlayNumber, Play)  // The new play takes this number, and later ones move up.
   | remove(PlayNumber)
+  | revise(Edits)
 
 pub Change is Bytes
+
+// Two changes with the same edits are the same change.
+fn Change.edits(self) -> List<Edit> {
+  match self {
+    :append(play) => [:play(Appended { play })]
+    :correct(number, play) => [:correct(Numbered { number, play })]
+    :insert(number, play) => [:insert(Numbered { number, play })]
+    :remove(number) => [:remove(Removed { number })]
+    :revise(edits) => edits
+  }
+}
+
+// How many this counts as, toward the limit on a game's changes.
+fn Change.cost(self) -> Size {
+  if self is :revise(edits) { edits.size } else { 1 }
+}
 
 pub type Game {
   pub readonly starters: Teams,
@@ -80,24 +98,38 @@ pub fn Game.submit(edit self, version: Size, change: Change) -> Receipt {
     == (version == old @version() and version < 5_000 and (old self).has_place_for(change))
   claim if fails why { (why.reason is :stale) == (version != old @version()) }
 
-  if version < @version() and @changes[version] == change { return :repeat }
+  edits = change.edits()
+  if version < @version() and @changes[version].edits() == edits { return :repeat }
   if version != @version() { fail Rejection { reason: :stale } }
-  if @changes.size >= max_changes { fail Rejection { reason: :too_many_changes } }
+  if @changes.sum(made => made.cost()) + change.cost() > max_changes {
+    fail Rejection { reason: :too_many_changes }
+  }
+
+  @revise(edits) catch why {
+    fail if change is :revise(_) { why } else { Rejection { ..why, edit_number: none } }
+  }
+
+  @changes.push(change)
+  :recorded
+}
+
+fn Game.revise(edit self, edits: [Edit]) {
+  var rows = revision.rows_of(@plays)
+  revision.apply(edit rows, edits)
 
   // Every change replays the whole game, which takes under a millisecond, so there's only one path.
-  var plays = @plays
-  written = edit_plays(edit plays, change)
+  plays = rows.map(row => row.play)
   sheet = replay(@starters, plays)
 
-  // The play that the scorer wrote has to fit. Later ones that no longer do are only flagged.
-  if written is some(index) and sheet.entries[index].flag is some(problem) {
-    fail Rejection { reason: :impossible, problem }
+  // The plays that the scorer wrote have to fit. Others that no longer do are only flagged.
+  for index, row in rows {
+    if row.written_by is some(edit_number) and sheet.entries[index].flag is some(problem) {
+      fail Rejection { reason: :impossible, problem, edit_number }
+    }
   }
 
   @plays = plays
   @sheet = sheet
-  @changes.push(change)
-  :recorded
 }
 
 pub spec fn Game.has_place_for(self, change: Change) -> Bool {
@@ -106,6 +138,7 @@ pub spec fn Game.has_place_for(self, change: Change) -> Bool {
     :correct(number, play) => number <= @plays.size and @can_follow(number - 1, play)
     :insert(number, play) => @can_follow(number - 1, play)
     :remove(number) => number <= @plays.size
+    :revise(_) => true
   }
 }
 
@@ -124,28 +157,5 @@ pub spec fn corrected(plays: [Play], change: Change) -> [Play] {
       plays[..number - 1] + [play] + plays[number - 1..]
     :remove(number) if number <= plays.size => plays[..number - 1] + plays[number..]
     else => plays
-  }
-}
-
-// Returns the index of the play that the change wrote, if it wrote one.
-fn edit_plays(edit plays: List<Play>, change: Change) -> Int? {
-  match change {
-    :append(play) => {
-      plays.push(play)
-      plays.size - 1
-    }
-    :correct(number, play) if number <= plays.size => {
-      plays[number - 1] = play
-      number - 1
-    }
-    :insert(number, play) if number <= plays.size + 1 => {
-      plays.insert(number - 1, play)
-      number - 1
-    }
-    :remove(number) if number <= plays.size => {
-      _ = plays.remove(number - 1)
-      none
-    }
-    :correct(_, _) | :insert(_, _) | :remove(_) => fail Rejection { reason: :no_such_play }
   }
 }

@@ -2,7 +2,7 @@ import random
 import ./plays { Event }
 import ./problem { Problem }
 import ./runners { Bases, Moves }
-import ./samples { bottom, owls_and_foxes, top }
+import ./samples { append, bottom, owls_and_foxes, top }
 
 fn game_of(plays: [Play]) -> Game {
   var game = Game(owls_and_foxes())
@@ -152,6 +152,30 @@ test "a game takes only so many changes" {
   var game = restore(SavedGame { starters: owls_and_foxes(), plays: [], changes })
   expect game.submit(max_changes - 1, :append(foul)) succeeds
   expect game.submit(max_changes, :append(foul)) fails Rejection { reason: :too_many_changes, .. }
+}
+
+test "each edit of a revision counts toward that limit" {
+  foul = top(1, 1, :foul)
+  var game = Game(owls_and_foxes())
+  for version in 0..49 {
+    _ = game.submit(version, :revise(List.filled(100, append(foul))))
+  }
+
+  _ = game.submit(49, :append(foul))
+
+  // The limit comes before a fault in an edit, and after the version.
+  too_many = Change.revise(List.filled(100, append(top(1, 2, :foul))))
+  expect game.submit(49, too_many) fails Rejection { reason: :stale, .. }
+  expect game.submit(50, too_many) fails Rejection {
+    reason: :too_many_changes,
+    edit_number: none,
+    ..,
+  }
+
+  last = Change.revise(List.filled(99, append(foul)))
+  expect game.submit(50, last) == :recorded
+  expect game.submit(51, :remove(1)) fails Rejection { reason: :too_many_changes, .. }
+  expect game.submit(50, last) == :repeat
 }
 
 // ## Generated games

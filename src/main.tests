@@ -8,9 +8,12 @@ import server/scenarios {
 }
 import ./board { Board, Player, Runners }
 import ./plays { Event, Play, PlayNumber, Substitution }
-import ./protocol { Flag, Message, NewGame, NewPlay, PlayAt, Request, WhichGame, WhichPlay }
+import ./protocol {
+  Flag, Message, NewGame, NewPlay, PlayAt, Request, Revision, WhichGame, WhichPlay,
+}
+import ./revision { Edit }
 import ./runners { Moves }
-import ./samples { Fields, overwrite, top }
+import ./samples { Fields, append, correct, insert, overwrite, remove, top }
 import ./scoresheet { LineScore }
 import ./teams { Name, Team, Teams }
 
@@ -109,6 +112,7 @@ test "a scorer's sign-in lets no other connection change or list a game" with sc
       :correct(PlayAt { game: "g", version: 1, number: 1, play: ball }),
       :insert(PlayAt { game: "g", version: 1, number: 1, play: ball }),
       :remove(WhichPlay { game: "g", version: 1, number: 1 }),
+      :revise(Revision { game: "g", version: 1, edits: [remove(1)] }),
       :get_plays(WhichGame { game: "g" }),
     ]
     for request in requests {
@@ -482,6 +486,133 @@ test "a fielder's choice is refused with nobody on base" with scenarios {
   })
 }
 
+// ## Several edits at once
+
+// Five plays score three runs. The second should have been a fielder's choice.
+fn with_rally(scene: fn()) {
+  with_nine_a_side(() => {
+    enter(:single)
+    enter(:single, Moves { first: :second })
+    enter(:single, Moves { first: :second, second: :home })
+    enter(:double, Moves { first: :third, second: :home })
+    enter(:out, Moves { third: :home })
+    expect board_for().outline() == "v5, 3 runs, 1 out, bases - 4 -, 6 up, 0 flagged"
+    sign_in("bo")
+    scene()
+  })
+}
+
+fn Board.outline(self) -> Text {
+  bases = [@runners.first, @runners.second, @runners.third].map(
+    runner => runner.map(on_base => "{on_base.slot}") else "-"
+  )
+  "v{@version}, {@score.away} runs, {@outs} out, bases {bases.join(" ")}, {@batter.slot} up, "
+    + "{@flagged_plays} flagged"
+}
+
+// This takes the lead runner off, so the third play no longer fits until it's mended.
+fn to_fielders_choice() -> Edit {
+  correct(2, top(1, 2, :fielders_choice, Moves { first: :forced_out }))
+}
+
+fn mend_third_play() -> Edit { correct(3, top(1, 3, :single, Moves { first: :second })) }
+fn both_corrections() -> List<Edit> { [mend_third_play(), to_fielders_choice()] }
+
+// An edit is a request without its game and its version.
+fn by_itself(version: Size, alone: Edit) -> Text {
+  `{"game":"g","version":` + "{version}," + json.encode(alone)[1..]
+}
+
+fn revise(version: Size, edits: [Edit]) -> Text {
+  `{"type":"revise","game":"g","version":` + "{version}" + `,"edits":` + json.encode(edits) + "}"
+}
+
+fn at_edit(number: Int, error: Str) -> Text { error.trim_suffix("}") + `,"edit":` + "{number}}" }
+
+test "a revision is judged by its result, and subscribers go straight to that" with scenarios {
+  with_rally(() => {
+    _ = send("phone", subscribe)
+    expect send("ann", by_itself(5, mend_third_play())) == impossible("base_taken")
+    expect send("ann", revise(5, both_corrections())) == ok(6)
+    expect receive("phone") == delta(
+      `"version":6,"outs":2,"line_score":{"away":[2],"home":[]},"score":{"away":2,"home":0}`
+    )
+  })
+}
+
+test "a revision keeps and flags the plays that it didn't write" with scenarios {
+  with_rally(() => {
+    flags = `[{"number":3,"problem":"base_empty"},{"number":4,"problem":"base_empty"}]`
+    expect send("ann", revise(5, [remove(5), to_fielders_choice()])) == ok(6).replace("[]", flags)
+  })
+}
+
+test "a refused revision names the edit at fault, and changes nothing" with scenarios {
+  with_rally(() => {
+    before = send("ann", get_plays)
+    refusals: List<(List<Edit>, Text)> = [
+      ([to_fielders_choice(), remove(6)], at_edit(2, refusal("no_such_play"))),
+      ([remove(3), mend_third_play()], at_edit(2, refusal("edits_clash"))),
+      ([append(top(1, 6, :ball)), to_fielders_choice()], at_edit(1, impossible("turn_missing"))),
+      (
+        [append(top(1, 9, :ball)), correct(1, top(1, 1, :fielders_choice))],
+        at_edit(2, impossible("base_empty")),
+      ),
+      ([mend_third_play(), insert(7, top(1, 6, :ball))], at_edit(2, refusal("no_such_play"))),
+      ([mend_third_play()], at_edit(1, impossible("base_taken"))),
+      ([remove(6)], at_edit(1, refusal("no_such_play"))),
+    ]
+    for (edits, expected) in refusals {
+      expect send("ann", revise(5, edits)) == expected
+      expect send("ann", revise(4, edits)) == refusal("stale")
+      expect send("ann", for_game("h", revise(4, edits))) == refusal("no_such_game")
+    }
+
+    expect send("ann", by_itself(5, remove(6))) == refusal("no_such_play")
+    expect send("ann", get_plays) == before
+  })
+}
+
+test "a revision has 1 to 100 edits, each of which is just an edit" with scenarios {
+  with_rally(() => {
+    one = revise(5, [remove(3)])
+    requests = [
+      revise(5, []),
+      revise(5, fouls(101)),
+      one.replace(`"remove","number":3`, `"undo"`),
+      one.replace(`"number":3`, `"number":0`),
+      one.replace(`"number":3`, `"number":3,"version":5`),
+    ]
+    for index, request in requests {
+      sign_in("scorer {index}")
+      expect send("scorer {index}", request).starts_with(`{"type":"error","reason":"bad_request"`)
+    }
+
+    expect send("ann", revise(5, fouls(100))) == ok(6)
+  })
+}
+
+fn fouls(count: Size) -> List<Edit> { List.filled(count, append(top(1, 6, :foul))) }
+
+test "the same edits in the same order are a repeat, and so is one edit by itself" with scenarios {
+  with_rally(() => {
+    expect send("ann", revise(5, both_corrections())) == ok(6)
+    expect send("bo", revise(5, both_corrections())) == repeated(6)
+    expect send("bo", revise(5, both_corrections().reversed())) == refusal("stale")
+
+    ball = top(1, 6, :ball)
+    expect send("ann", play_request(6, ball)) == ok(7)
+    expect send("bo", revise(6, [append(ball)])) == repeated(7)
+    expect send("bo", revise(6, [insert(6, ball)])) == refusal("stale")
+    expect board_for().count.balls == 1
+
+    for index, alone in [insert(6, ball), correct(6, top(1, 6, :foul)), remove(6)] {
+      expect send("ann", revise(7 + index, [alone])) == ok(8 + index)
+      expect send("bo", by_itself(7 + index, alone)) == repeated(8 + index)
+    }
+  })
+}
+
 // ## Scorers whose messages cross
 
 test "when both scorers send a play at once, it counts once" with scenarios {
@@ -509,11 +640,11 @@ test "when they disagree, one is recorded and the other is told" with scenarios 
 
 // With so few versions, the scorers often name the same one, and the first batter stays at bat.
 type EarlyVersion = Int where 0 <= it <= 2
-type Edit = add_ball | add_foul | make_first_a_foul | remove_first
-type Step = write(EarlyVersion, Edit) | read
+type Action = add_ball | add_foul | make_first_a_foul | remove_first
+type Step = write(EarlyVersion, Action) | read
 type Steps = List<Step> where it.size <= 4
 
-data Ledger { edits: List<Edit> = [], pitches: List<Event> = [] }
+data Ledger { edits: List<Action> = [], pitches: List<Event> = [] }
 
 fn Step.request(self) -> Text {
   :write(version, change) = self else return get_plays

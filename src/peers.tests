@@ -7,7 +7,9 @@ import server/fakes
 import ./board { Board }
 import ./game { Change, Game }
 import ./main
-import ./protocol { Message, NewGame, NewPlay, PlayAt, Request, SignIn, WhichGame, WhichPlay }
+import ./protocol {
+  Message, NewGame, NewPlay, PlayAt, Request, Revision, SignIn, WhichGame, WhichPlay,
+}
 import ./runners { Moves }
 import ./samples { Fields, bottom, overwrite, owls_and_foxes, top }
 import ./talk
@@ -55,6 +57,7 @@ fn submit(after_ms: Int, version: Size) -> Step {
     :correct(number, play) => :correct(PlayAt { game, version, number, play })
     :insert(number, play) => :insert(PlayAt { game, version, number, play })
     :remove(number) => :remove(WhichPlay { game, version, number })
+    :revise(edits) => :revise(Revision { game, version, edits })
   })
 }
 

@@ -4,6 +4,7 @@ import ./board { Board, Delta }
 import ./plays { Play, PlayNumber }
 import ./problem { Problem }
 import ./rejection { Rejection }
+import ./revision { Edits }
 import ./scoresheet { Entry }
 import ./teams { Teams }
 
@@ -19,6 +20,7 @@ pub type Request =
   | correct(PlayAt)
   | insert(PlayAt)
   | remove(WhichPlay)
+  | revise(Revision)
   | get_plays(WhichGame)
 
 pub Request is Json { tag = :member("type") }
@@ -29,6 +31,7 @@ pub data NewGame { game: GameId, teams: Teams }
 pub data NewPlay { game: GameId, version: Size, play: Play }
 pub data PlayAt { game: GameId, version: Size, number: PlayNumber, play: Play }
 pub data WhichPlay { game: GameId, version: Size, number: PlayNumber }
+pub data Revision { game: GameId, version: Size, edits: Edits }
 
 // ## From the server
 

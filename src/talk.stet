@@ -8,7 +8,7 @@ import server/auth_throttle
 import server/config
 import server/listener
 import ./guests { Guests, Seat }
-import ./protocol { Message, NewGame, NewPlay, PlayAt, Request, WhichPlay }
+import ./protocol { Message, NewGame, NewPlay, PlayAt, Request, Revision, WhichPlay }
 import ./rejection { Reason, Rejection }
 import ./subscription { Subscription }
 import ./tournament { Command }
@@ -144,6 +144,7 @@ fn Session.respond(
       @execute(:submit(game, version, :insert(number, play)))
     :remove(WhichPlay { game, version, number }) =>
       @execute(:submit(game, version, :remove(number)))
+    :revise(Revision { game, version, edits }) => @execute(:submit(game, version, :revise(edits)))
     :get_plays(request) => {
       @check_is_scorer()
       :plays(tournament.play_list(request.game))
@@ -190,6 +191,7 @@ spec fn asks_for(request: Request, command: Command) -> Bool {
     :insert(asked) =>
       command == :submit(asked.game, asked.version, :insert(asked.number, asked.play))
     :remove(asked) => command == :submit(asked.game, asked.version, :remove(asked.number))
+    :revise(asked) => command == :submit(asked.game, asked.version, :revise(asked.edits))
     :subscribe(_) | :sign_in(_) | :get_plays(_) => false
   }
 }

@@ -114,8 +114,7 @@ pub fn Game.submit(edit self, version: Size, change: Change) -> Receipt {
 }
 
 fn Game.revise(edit self, edits: [Edit]) {
-  var rows = revision.rows_of(@plays)
-  revision.apply(edit rows, edits)
+  rows = revision.revised(@plays, edits)
 
   // Every change replays the whole game, which takes under a millisecond, so there's only one path.
   plays = rows.map(row => row.play)
@@ -130,6 +129,14 @@ fn Game.revise(edit self, edits: [Edit]) {
 
   @plays = plays
   @sheet = sheet
+}
+
+// The game as a revision would leave it.
+pub fn Game.preview(self, version: Size, edits: Edits) -> Game {
+  if version != @version() { fail Rejection { reason: :stale } }  // even if it would be a repeat
+  var draft = copy self
+  _ = draft.submit(version, :revise(edits))
+  draft
 }
 
 pub spec fn Game.has_place_for(self, change: Change) -> Bool {

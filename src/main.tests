@@ -9,12 +9,12 @@ import server/scenarios {
 import ./board { Board, Player, Runners }
 import ./plays { Event, Play, PlayNumber, Substitution }
 import ./protocol {
-  Flag, Message, NewGame, NewPlay, PlayAt, Request, Revision, WhichGame, WhichPlay,
+  Flag, Message, NewGame, NewPlay, PlayAt, Preview, Request, Revision, WhichGame, WhichPlay,
 }
 import ./revision { Edit }
 import ./runners { Moves }
 import ./samples { Fields, append, correct, insert, overwrite, remove, top }
-import ./scoresheet { LineScore }
+import ./scoresheet { Entry, LineScore }
 import ./teams { Name, Team, Teams }
 
 const owls = `{"name":"Owls","lineup":["Ann","Bo","Cy","Di"]}`
@@ -113,6 +113,7 @@ test "a scorer's sign-in lets no other connection change or list a game" with sc
       :insert(PlayAt { game: "g", version: 1, number: 1, play: ball }),
       :remove(WhichPlay { game: "g", version: 1, number: 1 }),
       :revise(Revision { game: "g", version: 1, edits: [remove(1)] }),
+      :preview(Revision { game: "g", version: 1, edits: [remove(1)] }),
       :get_plays(WhichGame { game: "g" }),
     ]
     for request in requests {
@@ -527,6 +528,10 @@ fn revise(version: Size, edits: [Edit]) -> Text {
   `{"type":"revise","game":"g","version":` + "{version}" + `,"edits":` + json.encode(edits) + "}"
 }
 
+fn preview(version: Size, edits: [Edit]) -> Text {
+  revise(version, edits).replace(`"revise"`, `"preview"`)
+}
+
 fn at_edit(number: Int, error: Str) -> Text { error.trim_suffix("}") + `,"edit":` + "{number}}" }
 
 test "a revision is judged by its result, and subscribers go straight to that" with scenarios {
@@ -547,7 +552,7 @@ test "a revision keeps and flags the plays that it didn't write" with scenarios 
   })
 }
 
-test "a refused revision names the edit at fault, and changes nothing" with scenarios {
+test "a refused revision or preview names the edit at fault, and changes nothing" with scenarios {
   with_rally(() => {
     before = send("ann", get_plays)
     refusals: List<(List<Edit>, Text)> = [
@@ -563,9 +568,14 @@ test "a refused revision names the edit at fault, and changes nothing" with scen
       ([remove(6)], at_edit(1, refusal("no_such_play"))),
     ]
     for (edits, expected) in refusals {
-      expect send("ann", revise(5, edits)) == expected
-      expect send("ann", revise(4, edits)) == refusal("stale")
-      expect send("ann", for_game("h", revise(4, edits))) == refusal("no_such_game")
+      for request in [revise(5, edits), preview(5, edits)] {
+        expect send("ann", request) == expected
+      }
+
+      for request in [revise(4, edits), preview(4, edits), preview(6, edits)] {
+        expect send("ann", request) == refusal("stale")
+        expect send("ann", for_game("h", request)) == refusal("no_such_game")
+      }
     }
 
     expect send("ann", by_itself(5, remove(6))) == refusal("no_such_play")
@@ -583,7 +593,8 @@ test "a revision has 1 to 100 edits, each of which is just an edit" with scenari
       one.replace(`"number":3`, `"number":0`),
       one.replace(`"number":3`, `"number":3,"version":5`),
     ]
-    for index, request in requests {
+    previews = requests.map(request => request.replace(`"revise"`, `"preview"`))
+    for index, request in requests + previews {
       sign_in("scorer {index}")
       expect send("scorer {index}", request).starts_with(`{"type":"error","reason":"bad_request"`)
     }
@@ -599,6 +610,7 @@ test "the same edits in the same order are a repeat, and so is one edit by itsel
     expect send("ann", revise(5, both_corrections())) == ok(6)
     expect send("bo", revise(5, both_corrections())) == repeated(6)
     expect send("bo", revise(5, both_corrections().reversed())) == refusal("stale")
+    expect send("bo", preview(5, both_corrections())) == refusal("stale")
 
     ball = top(1, 6, :ball)
     expect send("ann", play_request(6, ball)) == ok(7)
@@ -610,6 +622,79 @@ test "the same edits in the same order are a repeat, and so is one edit by itsel
       expect send("ann", revise(7 + index, [alone])) == ok(8 + index)
       expect send("bo", by_itself(7 + index, alone)) == repeated(8 + index)
     }
+  })
+}
+
+fn previewed(version: Size, edits: [Edit]) -> Preview {
+  :preview(shown) =
+    json.decode<Message>(send("ann", preview(version, edits))) else panic("the edits are accepted")
+  shown
+}
+
+fn Preview.entries(self) -> List<Entry> { @plays.map(listed => listed.entry.value) }
+
+fn entries_for(scorer: Str) -> List<Entry> {
+  :plays(list) = json.decode<Message>(send(scorer, get_plays)) else panic("the game exists")
+  list.plays
+}
+
+test "a preview shows what a revision would flag, and changes nothing" with scenarios {
+  with_rally(() => {
+    before = send("ann", get_plays)
+    _ = send("phone", subscribe)
+    half_done = previewed(5, [to_fielders_choice()])
+    expect half_done.state.outline() == "v6, 0 runs, 1 out, bases 2 - -, 3 up, 3 flagged"
+    expect half_done.entries().map(entry => entry.flag)
+      == [none, none, :base_empty, :base_empty, :base_empty]
+    expect half_done.plays.map(listed => listed.was) == [1, 2, 3, 4, 5]
+
+    done = previewed(5, both_corrections())
+    expect done.state.outline() == "v6, 2 runs, 2 out, bases - 4 -, 6 up, 0 flagged"
+    expect send("ann", get_plays) == before and receive("phone") == ""
+
+    expect send("ann", revise(5, both_corrections())) == ok(6)
+    expect board_for() == done.state
+  })
+}
+
+test "a preview lists the plays that the revision then leaves, with their old numbers"
+    with scenarios {
+  with_rally(() => {
+    edits = [
+      remove(5),
+      insert(2, top(1, 2, :ball)),
+      append(top(1, 5, :out)),
+      insert(5, top(1, 5, :foul)),
+      insert(2, top(1, 2, :strike)),
+    ]
+    shown = previewed(5, edits)
+    expect shown.entries().map(entry => entry.play.event)
+      == [:single, :ball, :strike, :single, :single, :double, :foul, :out]
+    expect shown.plays.map(listed => listed.was) == [1, none, none, 2, 3, 4, none, none]
+    expect shown.state.outline() == "v6, 2 runs, 1 out, bases - 4 3, 6 up, 0 flagged"
+
+    expect send("ann", revise(5, edits)) == ok(6)
+    expect board_for() == shown.state and entries_for("ann") == shown.entries()
+  })
+}
+
+test "a preview's JSON is a subscriber's state and get_plays' list, with `was` beside each play"
+    with scenarios {
+  with_game(() => {
+    expect send("ann", play_request(0, top(1, 1, :ball))) == ok(1)
+    edits =
+      `[{"type":"insert","number":1,"play":{"inning":1,"half":"top","batter":1,"event":"out"}}]`
+    shown = send("ann", `{"type":"preview","game":"g","version":1,"edits":` + edits + "}")
+    _ = send("ann", `{"type":"revise","game":"g","version":1,"edits":` + edits + "}")
+
+    box = `{"play":{"inning":1,"half":"top","batter":1,`
+    expect shown
+      == send("phone", subscribe).replace(`"type":"state"`, `"type":"preview"`).trim_suffix("}")
+        + `,"plays":[`
+        + box
+        + `"event":"out","runners":{}},"runs":0,"outs":1},`
+        + box
+        + `"event":"ball","runners":{}},"runs":0,"outs":0,"flag":"turn_over","was":1}]}`
   })
 }
 
@@ -757,6 +842,7 @@ test "nobody is shown a game or a list of plays that isn't on disk yet" with sce
       (for_game("h", new_game), for_game("h", subscribe)),
       (play_request(0, top(1, 1, :ball)), subscribe),
       (play_request(0, top(1, 1, :ball)), get_plays),
+      (play_request(0, top(1, 1, :ball)), preview(1, [append(top(1, 1, :ball))])),
     )
     set_disk_fault(:slow(1m))
     expect send("ann", change) == ""

@@ -1,4 +1,5 @@
 // What crosses the network. Each message is one line of JSON, whose "type" says what it is.
+import format
 import json { Json }
 import ./board { Board, Delta }
 import ./plays { Play, PlayNumber }
@@ -21,6 +22,7 @@ pub type Request =
   | insert(PlayAt)
   | remove(WhichPlay)
   | revise(Revision)
+  | preview(Revision)
   | get_plays(WhichGame)
 
 pub Request is Json { tag = :member("type") }
@@ -41,6 +43,7 @@ pub type Message =
   | signed_in
   | ok(Confirmation)
   | plays(PlayList)
+  | preview(Preview)
   | error(Rejection)
 
 pub Message is Json { tag = :member("type") }
@@ -54,6 +57,10 @@ pub data Confirmation { game: GameId, version: Size, is_repeat: Bool, flags: Lis
 pub data Flag { number: PlayNumber, problem: Problem }
 
 pub data PlayList { game: GameId, version: Size, plays: List<Entry> }
+
+// `was` is the number that a play has now, unless the revision adds it.
+pub data Preview { game: GameId, state: Board, plays: List<PreviewEntry> }
+pub data PreviewEntry { entry: format.Flat<Entry>, was: Int? }
 
 pub fn Message.line(self) -> Text {
   // A client reads back exactly the message that was meant.

@@ -26,8 +26,10 @@ pub data Row {
   written_by: Int? = none,  // the edit that added or corrected it, counting from 1
 }
 
-pub fn rows_of(plays: [Play]) -> List<Row> {
-  List.filled_by(plays.size, index => Row { play: plays[index], was: index + 1 })
+pub fn revised(plays: [Play], edits: [Edit]) -> List<Row> {
+  var rows = List.filled_by(plays.size, index => Row { play: plays[index], was: index + 1 })
+  apply(edit rows, edits)
+  rows
 }
 
 // Makes the edits in place. If it fails, the earlier ones have been made, so give it a draft.

@@ -3,11 +3,7 @@ import ./samples { append, correct, insert, remove, top }
 // Each play is known by its batter. The list starts with 1, 2 and 3.
 fn by(batter: Int) -> Play { top(1, batter, :ball) }
 
-fn rows_after(edits: [Edit]) -> List<Row> {
-  var rows = rows_of([by(1), by(2), by(3)])
-  apply(edit rows, edits)
-  rows
-}
+fn rows_after(edits: [Edit]) -> List<Row> { revised([by(1), by(2), by(3)], edits) }
 
 fn batters_after(edits: [Edit]) -> List<Int> { rows_after(edits).map(row => Int(row.play.batter)) }
 

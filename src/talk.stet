@@ -30,6 +30,7 @@ pub fn handle_connection(edit connection: listener.Connection, tokens: config.To
   // Nothing is changed or listed until this connection has shown a scorer's token.
   claim before tournament.execute(_) { has_signed_in(tokens) }
   claim before tournament.play_list(_) { has_signed_in(tokens) }
+  claim before tournament.preview(_, _, _) { has_signed_in(tokens) }
 
   // What's carried out or listed is what the client has just asked for.
   claim before tournament.execute(command) {
@@ -40,6 +41,11 @@ pub fn handle_connection(edit connection: listener.Connection, tokens: config.To
     last json.decode_strict<Request> returned request
       and request is :get_plays(asked)
       and asked.game == id
+  }
+
+  claim before tournament.preview(game, version, edits) {
+    last json.decode_strict<Request> returned request
+      and request == :preview(Revision { game, version, edits })
   }
 
   // `tokens` holds only hashes, and a connection can't read the tokens themselves.
@@ -149,6 +155,10 @@ fn Session.respond(
       @check_is_scorer()
       :plays(tournament.play_list(request.game))
     }
+    :preview(Revision { game, version, edits }) => {
+      @check_is_scorer()
+      :preview(tournament.preview(game, version, edits))
+    }
   }
 }
 
@@ -192,6 +202,6 @@ spec fn asks_for(request: Request, command: Command) -> Bool {
       command == :submit(asked.game, asked.version, :insert(asked.number, asked.play))
     :remove(asked) => command == :submit(asked.game, asked.version, :remove(asked.number))
     :revise(asked) => command == :submit(asked.game, asked.version, :revise(asked.edits))
-    :subscribe(_) | :sign_in(_) | :get_plays(_) => false
+    :subscribe(_) | :sign_in(_) | :get_plays(_) | :preview(_) => false
   }
 }

@@ -4,12 +4,14 @@ must only panic explicitly
 
 import bytes { Bytes }
 import error
+import format
 import tasks
 import server/state_machine
 import ./board { Board }
 import ./game { Change, Game, Receipt, SavedGame, corrected }
-import ./protocol { Confirmation, Flag, GameId, PlayList }
+import ./protocol { Confirmation, Flag, GameId, PlayList, Preview, PreviewEntry }
 import ./rejection { Rejection }
+import ./revision { Edits }
 import ./scoresheet { Entry }
 import ./teams { Teams }
 
@@ -38,8 +40,8 @@ pub type Command = create(GameId, Teams) | submit(GameId, version: Size, Change)
 pub Command is Bytes
 
 pub data Query { game: GameId, wants: Wanted }
-pub type Wanted = board | plays
-pub type Found = board(Board) | plays(PlayList)
+pub type Wanted = board | plays | preview(version: Size, Edits)
+pub type Found = board(Board) | plays(PlayList) | preview(Preview) | refused(Rejection)
 
 pub shared port Games =
   state_machine.Machine<Tournament, Command, Query, Confirmation, Rejection, Found?>
@@ -107,6 +109,7 @@ fn Tournament.look_up(self, query: Query) -> Found? {
   claim match @games.get(query.game) {
     none => result is none
     some(asked) if query.wants is :board => result is some(:board(shown)) and shown.shows(asked)
+    some(_) if query.wants is :preview(_, _) => true
     some(asked) => result is some(:plays(list))
       and list.game == query.game
       and list.version == asked.changes.size
@@ -118,7 +121,20 @@ fn Tournament.look_up(self, query: Query) -> Found? {
     :board => :board(Board.of(found))
     :plays =>
       :plays(PlayList { game: query.game, version: found.version(), plays: found.sheet.entries })
+    :preview(version, edits) =>
+      :preview(preview_of(query.game, found, version, edits) catch why { return :refused(why) })
   }
+}
+
+fn preview_of(id: GameId, current: Game, version: Size, edits: Edits) -> Preview {
+  draft = current.preview(version, edits)
+  rows = revision.revised(current.plays, edits)
+  plays = List.filled_by(rows.size, index => PreviewEntry {
+    entry: format.Flat(draft.sheet.entries[index]),
+    was: rows[index].was,
+  })
+
+  Preview { game: id, state: Board.of(draft), plays }
 }
 
 fn game_changed_by(answer: Confirmation) -> List<Text> { [answer.game] }
@@ -153,6 +169,14 @@ pub fn current_board(id: GameId) -> Board {
 pub fn play_list(id: GameId) -> PlayList {
   :plays(found) = look_up(id, :plays) else panic("the answer fits the query")
   found
+}
+
+pub fn preview(id: GameId, version: Size, edits: Edits) -> Preview {
+  match look_up(id, :preview(version, edits)) {
+    :preview(found) => found
+    :refused(why) => fail why
+    :board(_) | :plays(_) => panic("the answer fits the query")
+  }
 }
 
 // Reports only what's on disk, so nobody sees a play that a power failure could take back.

@@ -4,7 +4,7 @@ must only panic explicitly
 import bytes { Bytes }
 import ./plays { Play, PlayNumber }
 import ./rejection { Rejection }
-import ./revision { Appended, Edit, Edits, Numbered, Removed }
+import ./revision { Appended, Edit, Edits, Numbered, Removed, Row }
 import ./rulebook { standing_after }
 import ./scoresheet { Scoresheet, replay }
 import ./teams { Teams }
@@ -17,10 +17,11 @@ pub type Change =
   | insert(PlayNumber, Play)  // The new play takes this number, and later ones move up.
   | remove(PlayNumber)
   | revise(Edits)
+  | undo
 
 pub Change is Bytes
 
-// Two changes with the same edits are the same change.
+// Two changes with the same edits are the same change. Only an undo has none.
 fn Change.edits(self) -> List<Edit> {
   match self {
     :append(play) => [:play(Appended { play })]
@@ -28,6 +29,7 @@ fn Change.edits(self) -> List<Edit> {
     :insert(number, play) => [:insert(Numbered { number, play })]
     :remove(number) => [:remove(Removed { number })]
     :revise(edits) => edits
+    :undo => []
   }
 }
 
@@ -105,8 +107,12 @@ pub fn Game.submit(edit self, version: Size, change: Change) -> Receipt {
     fail Rejection { reason: :too_many_changes }
   }
 
-  @revise(edits) catch why {
-    fail if change is :revise(_) { why } else { Rejection { ..why, edit_number: none } }
+  match change {
+    :undo => @undo()
+    :revise(_) => @revise(edits)
+    :append(_) | :correct(_, _) | :insert(_, _) | :remove(_) => @revise(edits) catch why {
+      fail Rejection { ..why, edit_number: none }
+    }
   }
 
   @changes.push(change)
@@ -131,6 +137,27 @@ fn Game.revise(edit self, edits: [Edit]) {
   @sheet = sheet
 }
 
+// Makes the changes before the latest again, so it needs nothing that older servers didn't save.
+// They aren't judged again, since today's rules may flag a play that was accepted at the time.
+fn Game.undo(edit self) {
+  var kept = not_taken_back(@changes)
+  _ = kept.pop() else fail Rejection { reason: :nothing_to_undo }
+
+  var rows = List<Row>()
+  for change in kept { revision.apply(edit rows, change.edits()) }
+  @plays = rows.map(row => row.play)
+  @sheet = replay(@starters, @plays)
+}
+
+fn not_taken_back(changes: [Change]) -> List<Change> {
+  var kept = List<Change>()
+  for change in changes {
+    if change is :undo { _ = kept.pop() } else { kept.push(change) }
+  }
+
+  kept
+}
+
 // The game as a revision would leave it.
 pub fn Game.preview(self, version: Size, edits: Edits) -> Game {
   if version != @version() { fail Rejection { reason: :stale } }  // even if it would be a repeat
@@ -145,7 +172,7 @@ pub spec fn Game.has_place_for(self, change: Change) -> Bool {
     :correct(number, play) => number <= @plays.size and @can_follow(number - 1, play)
     :insert(number, play) => @can_follow(number - 1, play)
     :remove(number) => number <= @plays.size
-    :revise(_) => true
+    :revise(_) | :undo => true
   }
 }
 

@@ -178,6 +178,25 @@ test "each edit of a revision counts toward that limit" {
   expect game.submit(50, last) == :repeat
 }
 
+test "a full game with nothing to undo is refused for being full" {
+  changes = List.filled(max_changes / 2, [Change.append(top(1, 1, :foul)), :undo])
+  var game = restore(SavedGame {
+    starters: owls_and_foxes(),
+    plays: [],
+    changes: changes.flat_map(pair => pair),
+  })
+
+  expect game.submit(max_changes, :undo) fails Rejection { reason: :too_many_changes, .. }
+}
+
+test "an undo brings back a play that today's rules would refuse" {
+  choice = top(1, 1, :fielders_choice)
+  changes = [Change.append(choice), :remove(1)]
+  var game = restore(SavedGame { starters: owls_and_foxes(), plays: [], changes })
+  expect game.submit(2, :undo) == :recorded
+  expect game.plays == [choice] and game.flags() == [:base_empty]
+}
+
 // ## Generated games
 
 // Generated Moves are nearly all impossible, so these are some that often aren't.
@@ -250,5 +269,42 @@ test "a corrected game is the game that a scorer without mistakes would have ent
     without = replay(owls_and_foxes(), counted.map(entry => entry.play))
     expect without.entries == counted and without.situation == game.sheet.situation
     expect without.line_score == game.sheet.line_score
+  }
+}
+
+type Step = alone(Mistake) | together(Mistake, Mistake, Mistake) | undo
+
+test "undos go back through the games that came before" (steps: List<Step>) {
+  var game = Game(owls_and_foxes()), earlier = List<Game>()
+  for play in rally().plays {
+    earlier.push(game)
+    _ = game.submit(game.version(), :append(play))
+  }
+
+  for step in steps.first_items(30) {
+    before = copy game
+    change: Change = match step {
+      :undo => :undo
+      _ if game.plays.is_empty() => :append(top(1, 1, :single))
+      :alone(mistake) => mistake.change(game.plays)
+      :together(a, b, c) => :revise([a, b, c].flat_map(each => each.change(game.plays).edits()))
+    }
+
+    _ = game.submit(game.version(), change) catch e {
+      expect game == before
+      if change is :undo {
+        expect e.reason is :nothing_to_undo and earlier.is_empty()
+      } else {
+        expect e.reason is :impossible | :edits_clash
+      }
+
+      continue
+    }
+
+    if change is :undo {
+      expect earlier.pop() is some(then) and game.plays == then.plays and game.sheet == then.sheet
+    } else {
+      earlier.push(before)
+    }
   }
 }

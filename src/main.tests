@@ -10,6 +10,7 @@ import ./board { Board, Player, Runners }
 import ./plays { Event, Play, PlayNumber, Substitution }
 import ./protocol {
   Flag, Message, NewGame, NewPlay, PlayAt, Preview, Request, Revision, WhichGame, WhichPlay,
+  WhichVersion,
 }
 import ./revision { Edit }
 import ./runners { Moves }
@@ -114,6 +115,7 @@ test "a scorer's sign-in lets no other connection change or list a game" with sc
       :remove(WhichPlay { game: "g", version: 1, number: 1 }),
       :revise(Revision { game: "g", version: 1, edits: [remove(1)] }),
       :preview(Revision { game: "g", version: 1, edits: [remove(1)] }),
+      :undo(WhichVersion { game: "g", version: 1 }),
       :get_plays(WhichGame { game: "g" }),
     ]
     for request in requests {
@@ -315,23 +317,32 @@ test "a correction reaches subscribers, and the scorer is told what it flagged" 
 // ## Games with nine a side
 
 // Scores a new game. Then a subscriber who has followed it from the start must have the same state
-// as a new one, and so must one after a restart.
-fn with_nine_a_side(scene: fn()) {
+// as a new one, and so must one after a restart. The scene goes on `after_restart`, and then that's
+// checked again.
+fn with_nine_a_side(scene: fn(), after_restart: fn() = nothing_more) {
   with_server(() => {
     teams = Teams { away: nine_players("Owls"), home: nine_players("Foxes") }
     sign_in("ann")
     expect send("ann", json.encode(Request.new_game(NewGame { game: "g", teams }))) == ok(0)
-    var followed = Fields()
-    overwrite(edit followed, send("follower", subscribe))
-    scene()
-
-    for line in receive("follower").lines() { overwrite(edit followed, line) }
-    current = board_for("latecomer")
-    expect json.decode<Board>(json.encode(followed)) == current
-    send_sigterm()
-    start([])
-    expect board_for("after the restart") == current
+    follow_and_restart("first", scene)
+    follow_and_restart("second", after_restart)
   })
+}
+
+fn nothing_more() {}
+
+// A restart closes every connection, so each stage needs names of its own.
+fn follow_and_restart(stage: Str, scene: fn()) {
+  var followed = Fields()
+  overwrite(edit followed, send("{stage} follower", subscribe))
+  scene()
+
+  for line in receive("{stage} follower").lines() { overwrite(edit followed, line) }
+  current = board_for("{stage} latecomer")
+  expect json.decode<Board>(json.encode(followed)) == current
+  send_sigterm()
+  start([])
+  expect board_for("after the {stage} restart") == current
 }
 
 fn nine_players(name: Name) -> Team {
@@ -490,7 +501,7 @@ test "a fielder's choice is refused with nobody on base" with scenarios {
 // ## Several edits at once
 
 // Five plays score three runs. The second should have been a fielder's choice.
-fn with_rally(scene: fn()) {
+fn with_rally(scene: fn(), after_restart: fn() = nothing_more) {
   with_nine_a_side(() => {
     enter(:single)
     enter(:single, Moves { first: :second })
@@ -500,7 +511,7 @@ fn with_rally(scene: fn()) {
     expect board_for().outline() == "v5, 3 runs, 1 out, bases - 4 -, 6 up, 0 flagged"
     sign_in("bo")
     scene()
-  })
+  }, after_restart)
 }
 
 fn Board.outline(self) -> Text {
@@ -696,6 +707,78 @@ test "a preview's JSON is a subscriber's state and get_plays' list, with `was` b
         + box
         + `"event":"ball","runners":{}},"runs":0,"outs":0,"flag":"turn_over","was":1}]}`
   })
+}
+
+// ## Taking changes back
+
+fn undo(version: Size) -> Text { `{"type":"undo","game":"g","version":` + "{version}}" }
+
+test "an undo takes back a whole revision once, and further ones go back to the start"
+    with scenarios {
+  with_rally(
+    () => {
+      (board, entries) = (board_for(), entries_for("ann"))
+      expect send("ann", revise(5, both_corrections())) == ok(6)
+      expect send("ann", undo(6)) == ok(7) and send("bo", undo(6)) == repeated(7)
+      expect send("ann", revise(5, both_corrections())) == repeated(6)
+      expect board_for() == Board { ..board, version: 7 } and entries_for("ann") == entries
+    },
+    after_restart: () => {
+      sign_in("cy")
+      expect send("cy", undo(7)) == ok(8) and entries_for("cy").size == 4
+      expect board_for("tv").outline() == "v8, 2 runs, 0 out, bases - 4 3, 5 up, 0 flagged"
+
+      for version in 8..12 { expect send("cy", undo(version)) == ok(version + 1) }
+      expect send("cy", undo(12)) == refusal("nothing_to_undo")
+      expect board_for("tv").version == 12 and entries_for("cy") == []
+
+      expect send("cy", undo(6)) == repeated(7)
+      for version in [5, 13] { expect send("cy", undo(version)) == refusal("stale") }
+      expect send("cy", for_game("h", undo(0))) == refusal("no_such_game")
+    },
+  )
+}
+
+// The game is at version 7. Its second play was corrected, and then its third was removed.
+fn undo_a_removal_and_a_correction(scorer: Str) {
+  flags = `[{"number":3,"problem":"base_empty"},{"number":4,"problem":"base_empty"},`
+    + `{"number":5,"problem":"base_empty"}]`
+  expect send(scorer, undo(7)) == ok(8).replace("[]", flags)
+  expect entries_for(scorer).size == 5
+  expect send(scorer, by_itself(8, mend_third_play())) == ok(9)
+  expect send(scorer, undo(9)) == ok(10).replace("[]", flags)
+  expect send(scorer, undo(10)) == ok(11)
+  expect board_for().outline() == "v11, 3 runs, 1 out, bases - 4 -, 6 up, 0 flagged"
+}
+
+test "an undo brings back flagged plays, whoever made the change" with scenarios {
+  with_rally(() => {
+    _ = send("ann", by_itself(5, to_fielders_choice()))
+    _ = send("ann", by_itself(6, remove(3)))
+    undo_a_removal_and_a_correction("bo")
+  })
+}
+
+test "edits and undos all count toward the limit on changes" with scenarios {
+  with_rally(
+    () => {
+      for version in 5..54 {
+        expect send("ann", revise(version, fouls(100))) == ok(version + 1)
+      }
+
+      for request in [revise(54, fouls(96)), preview(54, fouls(96))] {
+        expect send("ann", request) == refusal("too_many_changes")
+      }
+
+      expect send("ann", revise(54, fouls(94))) == ok(55) and entries_for("ann").size == 4_999
+      expect send("ann", undo(55)) == ok(56) and entries_for("ann").size == 4_905
+      expect send("ann", undo(56)) == refusal("too_many_changes")
+    },
+    after_restart: () => {
+      sign_in("cy")
+      expect send("cy", undo(56)) == refusal("too_many_changes")
+    },
+  )
 }
 
 // ## Scorers whose messages cross

@@ -8,7 +8,7 @@ import ./board { Board }
 import ./game { Change, Game }
 import ./main
 import ./protocol {
-  Message, NewGame, NewPlay, PlayAt, Request, Revision, SignIn, WhichGame, WhichPlay,
+  Message, NewGame, NewPlay, PlayAt, Request, Revision, SignIn, WhichGame, WhichPlay, WhichVersion,
 }
 import ./runners { Moves }
 import ./samples { Fields, bottom, overwrite, owls_and_foxes, top }
@@ -58,6 +58,7 @@ fn submit(after_ms: Int, version: Size) -> Step {
     :insert(number, play) => :insert(PlayAt { game, version, number, play })
     :remove(number) => :remove(WhichPlay { game, version, number })
     :revise(edits) => :revise(Revision { game, version, edits })
+    :undo => :undo(WhichVersion { game, version })
   })
 }
 

@@ -23,12 +23,14 @@ pub type Request =
   | remove(WhichPlay)
   | revise(Revision)
   | preview(Revision)
+  | undo(WhichVersion)
   | get_plays(WhichGame)
 
 pub Request is Json { tag = :member("type") }
 
 pub data SignIn { token: Text }
 pub data WhichGame { game: GameId }
+pub data WhichVersion { game: GameId, version: Size }
 pub data NewGame { game: GameId, teams: Teams }
 pub data NewPlay { game: GameId, version: Size, play: Play }
 pub data PlayAt { game: GameId, version: Size, number: PlayNumber, play: Play }

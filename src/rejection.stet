@@ -12,6 +12,7 @@ pub type Reason =
   | game_exists  // There's a game with that id, between other teams.
   | stale        // The game isn't at the version that the scorer named.
   | impossible   // The play doesn't fit where it was put, and `problem` says why.
+  | nothing_to_undo
   | too_many_games
   | too_many_changes
   | server_full

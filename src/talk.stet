@@ -8,7 +8,7 @@ import server/auth_throttle
 import server/config
 import server/listener
 import ./guests { Guests, Seat }
-import ./protocol { Message, NewGame, NewPlay, PlayAt, Request, Revision, WhichPlay }
+import ./protocol { Message, NewGame, NewPlay, PlayAt, Request, Revision, WhichPlay, WhichVersion }
 import ./rejection { Reason, Rejection }
 import ./subscription { Subscription }
 import ./tournament { Command }
@@ -151,6 +151,7 @@ fn Session.respond(
     :remove(WhichPlay { game, version, number }) =>
       @execute(:submit(game, version, :remove(number)))
     :revise(Revision { game, version, edits }) => @execute(:submit(game, version, :revise(edits)))
+    :undo(WhichVersion { game, version }) => @execute(:submit(game, version, :undo))
     :get_plays(request) => {
       @check_is_scorer()
       :plays(tournament.play_list(request.game))
@@ -202,6 +203,7 @@ spec fn asks_for(request: Request, command: Command) -> Bool {
       command == :submit(asked.game, asked.version, :insert(asked.number, asked.play))
     :remove(asked) => command == :submit(asked.game, asked.version, :remove(asked.number))
     :revise(asked) => command == :submit(asked.game, asked.version, :revise(asked.edits))
+    :undo(asked) => command == :submit(asked.game, asked.version, :undo)
     :subscribe(_) | :sign_in(_) | :get_plays(_) | :preview(_) => false
   }
 }

@@ -26,8 +26,9 @@ const sign_in_request = `{"type":"sign_in","token":"` + token + `"}`
 const subscribe = `{"type":"subscribe","game":"g"}`
 const get_plays = `{"type":"get_plays","game":"g"}`
 
-fn with_server(scene: fn()) {
-  scenarios.run(main, settings: ["--listen", "127.0.0.1:8090", "SCORER_TOKENS=ann:{token}"], scene)
+fn with_server(scene: fn(), files: [(Str, [u8])] = []) {
+  settings: [Str] = ["--listen", "127.0.0.1:8090", "SCORER_TOKENS=ann:{token}"]
+  scenarios.run(main, settings: settings, files: files, scene)
 }
 
 // Sends a line on the named connection, which stays open, and returns what arrives in answer.
@@ -757,6 +758,25 @@ test "an undo brings back flagged plays, whoever made the change" with scenarios
     _ = send("ann", by_itself(6, remove(3)))
     undo_a_removal_and_a_correction("bo")
   })
+}
+
+// The last server without `undo` left this data folder, with that same game at version 7.
+const older_log: [u8] = embed "saved_before_undo/state_machine.0"
+const older_snapshot: [u8] = embed "saved_before_undo/state_machine.1"
+
+test "an undo takes back changes that an older server saved" with scenarios {
+  older_data: [(Str, [u8])] = [
+    ("data/state_machine.0", older_log),
+    ("data/state_machine.1", older_snapshot),
+  ]
+  with_server(
+    () => follow_and_restart("first", () => {
+      sign_in("bo")
+      expect send("bo", revise(6, [remove(3)])).contains(`"version":7,"is_repeat":true`)
+      undo_a_removal_and_a_correction("bo")
+    }),
+    files: older_data,
+  )
 }
 
 test "edits and undos all count toward the limit on changes" with scenarios {

@@ -828,11 +828,11 @@ test "when they disagree, one is recorded and the other is told" with scenarios 
 
 // With so few versions, the scorers often name the same one, and the first batter stays at bat.
 type EarlyVersion = Int where 0 <= it <= 2
-type Action = add_ball | add_foul | make_first_a_foul | remove_first
+type Action = add_ball | add_foul | make_first_a_foul | remove_first | swap_first_for_two | undo
 type Step = write(EarlyVersion, Action) | read
 type Steps = List<Step> where it.size <= 4
 
-data Ledger { edits: List<Action> = [], pitches: List<Event> = [] }
+data Ledger { edits: List<Action> = [], pitches: List<Event> = [], earlier: List<List<Event>> = [] }
 
 fn Step.request(self) -> Text {
   :write(version, change) = self else return get_plays
@@ -843,6 +843,8 @@ fn Step.request(self) -> Text {
     :make_first_a_foul =>
       json.encode(Request.correct(PlayAt { game: "g", version, number: 1, play: foul }))
     :remove_first => json.encode(Request.remove(WhichPlay { game: "g", version, number: 1 }))
+    :swap_first_for_two => revise(version, [remove(1), append(foul), insert(1, foul)])
+    :undo => undo(version)
   }
 }
 
@@ -855,6 +857,7 @@ fn Ledger.explains(edit self, step: Step, reply: Str) -> Bool {
 
   if @edits.get(version) == change { return reply == repeated(version + 1) }
   if version != @edits.size { return reply == refusal("stale") }
+  before = @pitches
   match change {
     :add_ball => @pitches.push(:ball)
     :add_foul => @pitches.push(:foul)
@@ -862,8 +865,13 @@ fn Ledger.explains(edit self, step: Step, reply: Str) -> Bool {
       return reply == refusal("no_such_play")
     :make_first_a_foul => @pitches[0] = :foul
     :remove_first => _ = @pitches.remove(0)
+    :swap_first_for_two if @pitches.is_empty() =>
+      return reply == at_edit(1, refusal("no_such_play"))
+    :swap_first_for_two => @pitches = [Event.foul] + @pitches[1..] + [Event.foul]
+    :undo => @pitches = @earlier.pop() else return reply == refusal("nothing_to_undo")
   }
 
+  if change is not :undo { @earlier.push(before) }
   @edits.push(change)
   reply == ok(version + 1)
 }
@@ -1024,6 +1032,41 @@ test "whatever fails, a change that anyone was told of is kept, and a retry coun
 
     state = send("scoreboard", subscribe)
     expect state.contains(`"version":2,`) and state.contains(`"score":{"away":1,"home":0}`)
+  })
+}
+
+test "whatever fails, a revision or an undo is seen and kept whole or not at all" with scenarios {
+  with_game(() => {
+    triple_and_run = [
+      append(top(1, 1, :triple)),
+      append(top(1, 2, :single, Moves { third: :home })),
+    ]
+    expect send("ann", revise(0, triple_and_run)) == ok(1)
+    var followed = Fields()
+    overwrite(edit followed, send("phone", subscribe))
+    before = "v1, 1 runs, 0 out, bases 2 - -, 3 up, 0 flagged"
+    (request, after) = each(
+      (
+        revise(1, [correct(1, top(1, 1, :out)), remove(2), append(top(1, 2, :double))]),
+        "v2, 0 runs, 1 out, bases - 2 -, 3 up, 0 flagged",
+      ),
+      (undo(1), "v2, 0 runs, 0 out, bases - - -, 1 up, 0 flagged"),
+    )
+    (reply, pushed) = simulate(() => tasks.all(() => send("ann", request), () => receive("phone")))
+
+    is_shown = pushed.contains("delta")
+    for line in pushed.lines().filter(line => line.contains("delta")) {
+      overwrite(edit followed, line)
+      expect json.decode<Board>(json.encode(followed)).outline() == after
+    }
+
+    power_loss()
+    start([])
+    kept = board_for().outline()
+    expect kept == after or (kept == before and reply != ok(2) and not is_shown)
+    sign_in("cy")
+    expect send("cy", request) == if kept == after { repeated(2) } else { ok(2) }
+    expect board_for().outline() == after
   })
 }
 

@@ -11,7 +11,7 @@ import ./protocol {
   Message, NewGame, NewPlay, PlayAt, Request, Revision, SignIn, WhichGame, WhichPlay, WhichVersion,
 }
 import ./runners { Moves }
-import ./samples { Fields, bottom, overwrite, owls_and_foxes, top }
+import ./samples { Fields, append, bottom, correct, overwrite, owls_and_foxes, remove, top }
 import ./talk
 
 const port = 8090
@@ -43,6 +43,9 @@ fn story() -> List<Change> {
     :correct(5, top(1, 4, :out)),
     :remove(2),
     :insert(1, top(1, 1, :foul)),
+    :revise([remove(1), correct(6, bottom(1, 1, :triple)), append(bottom(1, 2, :ball))]),
+    :undo,
+    :undo,
   ]
 }
 
@@ -71,7 +74,7 @@ fn join_as_subscriber(after_ms: Int) -> List<Step> {
 }
 
 // A change is made each second. Ann's tablet drops out before she has her reply to the sixth, and
-// Bo goes on from there. She comes back, sends that one again, and makes the last three.
+// Bo goes on from there. She comes back, sends that one again, and makes the last six.
 fn scorers() -> List<Client> {
   ann = join_as_scorer(500)
     + [say(0, :new_game(NewGame { game: "g", teams: owls_and_foxes() }))]
@@ -79,7 +82,7 @@ fn scorers() -> List<Client> {
     + [Step { action: :reset }]
     + join_as_scorer(3500)
     + [submit(0, 5)]
-    + List.filled_by(3, i => submit(1000, 9 + i))
+    + List.filled_by(6, i => submit(1000, 9 + i))
   bo = join_as_scorer(5600) + List.filled_by(4, i => submit(1000, 5 + i))
   [Client { name: "ann", steps: ann }, Client { name: "bo", steps: bo }]
 }

@@ -1,9 +1,9 @@
 import bytes
-import ./samples { owls_and_foxes, top }
+import ./samples { append, owls_and_foxes, top }
 
 // With so few games and plays, the steps often meet, and leave games empty, flagged or over.
 type Id = a | b | c
-type Step = create | add_ball | add_end | end_at_the_start | remove_first
+type Step = create | add_ball | add_end | end_at_the_start | remove_first | add_two_fouls | undo
 
 fn Tournament.command_for(self, id: Id, step: Step) -> Command {
   version = @games.get(id.name)?.version() else 0
@@ -13,6 +13,8 @@ fn Tournament.command_for(self, id: Id, step: Step) -> Command {
     :add_end => :submit(id.name, version, :append(top(1, 1, :end_game)))
     :end_at_the_start => :submit(id.name, version, :insert(1, top(1, 1, :end_game)))
     :remove_first => :submit(id.name, version, :remove(1))
+    :add_two_fouls => :submit(id.name, version, :revise(List.filled(2, append(top(1, 1, :foul)))))
+    :undo => :submit(id.name, version, :undo)
   }
 }
 

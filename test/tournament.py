@@ -13,6 +13,7 @@ PORT = int(os.environ["PORT"])
 TOKEN = "0123456789abcdef"
 SUBSCRIBERS = 300
 MAX_CHANGES = 5000
+MAX_EDITS = 100
 MAX_GAMES = 10_000
 FEW_FILES = 256  # A server that may open only this many files has room for 160 connections.
 SERVER_FULL = {"type": "error", "reason": "server_full"}
@@ -119,9 +120,33 @@ def the_largest_game_is_corrected_and_listed():
     assert reply["reason"] == "too_many_changes"
 
 
+def the_largest_revisions_are_previewed_made_and_undone():
+    ann = scorer()
+    game = name = "\x01" * 64
+    new_game(ann, game, [name] * 40)
+    box = {"inning": 1, "half": "top", "batter": 1}
+    play = {**box, "event": {"substitution": {"team": "home", "slot": 40, "player": name}}}
+    edits = [{"type": "insert", "number": 1, "play": play}] * MAX_EDITS  # Each moves every play.
+
+    last = MAX_CHANGES // MAX_EDITS - 1
+    for version in range(last):
+        assert ann.ask(type="revise", game=game, version=version, edits=edits)["type"] == "ok"
+    preview = ann.ask(type="preview", game=game, version=last, edits=edits)
+    numbers = list(range(1, MAX_CHANGES - MAX_EDITS + 1))
+    assert [listed.get("was") for listed in preview["plays"]] == [None] * MAX_EDITS + numbers
+
+    before = ann.ask(type="get_plays", game=game)["plays"]
+    ending = {"type": "correct", "number": 1, "play": {**box, "event": "end_game"}}
+    reply = ann.ask(type="revise", game=game, version=last, edits=edits[2:] + [ending])
+    assert len(reply["flags"]) == len(before) - 1
+    assert ann.ask(type="undo", game=game, version=last + 1)["flags"] == []
+    assert ann.ask(type="get_plays", game=game)["plays"] == before
+    assert ann.ask(type="undo", game=game, version=last + 2)["reason"] == "too_many_changes"
+
+
 def the_tournament_fills_up():
     ann = scorer()
-    for number in range(2, MAX_GAMES):  # There are two games already.
+    for number in range(3, MAX_GAMES):  # There are three games already.
         new_game(ann, f"game {number}", [f"Player {n}" for n in range(1, 10)])
     team = {"name": "Late", "lineup": ["Ann"]}
     reply = ann.ask(type="new_game", game="one more", teams={"away": team, "home": team})
@@ -159,6 +184,9 @@ def no_crowd_without_a_token_keeps_scorers_out():
         {"type": "correct", **change, "number": 1, "play": play},
         {"type": "insert", **change, "number": 1, "play": play},
         {"type": "remove", **change, "number": 1},
+        {"type": "revise", **change, "edits": [{"type": "remove", "number": 1}]},
+        {"type": "preview", **change, "edits": [{"type": "remove", "number": 1}]},
+        {"type": "undo", **change},
         {"type": "get_plays", "game": "final"},
     ]
     for request in requests:
@@ -189,6 +217,7 @@ server = start_server()
 try:
     timed(a_crowd_follows_a_game)
     timed(the_largest_game_is_corrected_and_listed)
+    timed(the_largest_revisions_are_previewed_made_and_undone)
     timed(the_tournament_fills_up)
     before = [state_of("final"), state_of("longest")]
 

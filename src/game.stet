@@ -121,14 +121,15 @@ pub fn Game.submit(edit self, version: Size, change: Change) -> Receipt {
 
 fn Game.revise(edit self, edits: [Edit]) {
   rows = revision.revised(@plays, edits)
+  writers = rows.map(row => row.written_by)
+  plays = revision.plays_in(rows)
 
   // Every change replays the whole game, which takes under a millisecond, so there's only one path.
-  plays = rows.map(row => row.play)
   sheet = replay(@starters, plays)
 
   // The plays that the scorer wrote have to fit. Others that no longer do are only flagged.
-  for index, row in rows {
-    if row.written_by is some(edit_number) and sheet.entries[index].flag is some(problem) {
+  for index, writer in writers {
+    if writer is some(edit_number) and sheet.entries[index].flag is some(problem) {
       fail Rejection { reason: :impossible, problem, edit_number }
     }
   }
@@ -145,7 +146,7 @@ fn Game.undo(edit self) {
 
   var rows = List<Row>()
   for change in kept { revision.apply(edit rows, change.edits()) }
-  @plays = rows.map(row => row.play)
+  @plays = revision.plays_in(rows)
   @sheet = replay(@starters, @plays)
 }
 

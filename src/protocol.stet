@@ -62,7 +62,7 @@ pub data PlayList { game: GameId, version: Size, plays: List<Entry> }
 
 // `was` is the number that a play has now, unless the revision adds it.
 pub data Preview { game: GameId, state: Board, plays: List<PreviewEntry> }
-pub data PreviewEntry { entry: format.Flat<Entry>, was: Int? }
+pub data PreviewEntry { entry: format.Flat<Entry>, was: PlayNumber? }
 
 pub fn Message.line(self) -> Text {
   // A client reads back exactly the message that was meant.

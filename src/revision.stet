@@ -10,6 +10,9 @@ const max_edits = 100
 
 pub type Edits = List<Edit> where 1 <= it.size <= max_edits
 
+// An edit's position in its revision, counting from 1.
+pub type EditNumber = Int where it >= 1
+
 pub type Edit = play(Appended) | correct(Numbered) | insert(Numbered) | remove(Removed)
 
 pub Edit is Json { tag = :member("type") }
@@ -22,14 +25,22 @@ pub data Removed { number: PlayNumber }
 // A play in a revised list, and where it came from.
 pub data Row {
   play: Play,
-  was: Int? = none,         // its number before the revision, unless it was added
-  written_by: Int? = none,  // the edit that added or corrected it, counting from 1
+  was: PlayNumber? = none,         // its number before the revision, unless it was added
+  written_by: EditNumber? = none,  // the edit that added or corrected it
 }
 
 pub fn revised(plays: [Play], edits: [Edit]) -> List<Row> {
   var rows = List.filled_by(plays.size, index => Row { play: plays[index], was: index + 1 })
   apply(edit rows, edits)
   rows
+}
+
+// This moves the plays. `map` would copy them, which makes a change to a long game a third slower.
+pub fn plays_in(take rows: List<Row>) -> List<Play> {
+  var plays = List<Play>()
+  plays.reserve(rows.size)
+  for row in take rows { plays.push(row.play) }
+  plays
 }
 
 // Makes the edits in place. If it fails, the earlier ones have been made, so give it a draft.

@@ -1,10 +1,12 @@
 // Several edits to a list of plays, whose numbers all refer to the list as it stood before them.
 must only panic explicitly
 
+part proofs/revision
+
 import bytes { Bytes }
 import json { Json }
 import ./plays { Play, PlayNumber }
-import ./rejection { Rejection }
+import ./rejection { Reason, Rejection }
 
 const max_edits = 100
 
@@ -30,23 +32,44 @@ pub data Row {
 }
 
 pub fn revised(plays: [Play], edits: [Edit]) -> List<Row> {
+  claim succeeds == are_sound(edits, plays.size)
+  claim if succeeds { as_lines(result) == laid_out(numbered(plays), edits) }
+  claim if fails why { blames_first_fault(why, edits, plays.size) }
+
   var rows = List.filled_by(plays.size, index => Row { play: plays[index], was: index + 1 })
+  prove as_lines(rows) == numbered(plays)
   apply(edit rows, edits)
   rows
 }
 
 // This moves the plays. `map` would copy them, which makes a change to a long game a third slower.
 pub fn plays_in(take rows: List<Row>) -> List<Play> {
+  claim result == plays_of(as_lines(old rows))
+
   var plays = List<Play>()
   plays.reserve(rows.size)
-  for row in take rows { plays.push(row.play) }
+  for done, row in take rows {
+    invariant plays == plays_of(as_lines((old rows)[..done]))
+
+    plays.push(row.play)
+  }
+
   plays
 }
 
 // Makes the edits in place. If it fails, the earlier ones have been made, so give it a draft.
 pub fn apply(edit rows: List<Row>, edits: [Edit]) {
+  spec before = as_lines(old rows)
+  claim succeeds == are_sound(edits, before.size)
+  claim if succeeds { as_lines(rows) == laid_out(before, edits) }
+  claim if fails why { blames_first_fault(why, edits, before.size) }
+
   size = rows.size
+  proof no_edits_change_nothing(before, size + 1)
   for done, next in edits {
+    invariant are_sound(edits[..done], size)
+    invariant as_lines(rows) == laid_out(before, edits[..done])
+
     earlier = edits[..done]
     edit_number = done + 1
     number = next.number(size)
@@ -62,6 +85,11 @@ pub fn apply(edit rows: List<Row>, edits: [Edit]) {
     added = earlier.count(other => other.adds() and other.number(size) <= number)
     removed = earlier.count(other => other is :remove(_) and other.number(size) < number)
     index = number - 1 + added - removed
+    prove edits[..done + 1] == earlier + [next]
+    prove fault(next, earlier, size) is none
+    proof place_is_counted(before, earlier, number)
+    prove index == place(before, earlier, number)
+    proof one_more_edit(before, earlier, next)
     match next {
       :play(Appended { play }) | :insert(Numbered { play, .. }) =>
         rows.insert(index, Row { play, written_by: edit_number })
@@ -84,4 +112,88 @@ fn Edit.number(self, size: Size) -> PlayNumber {
     :correct(at) | :insert(at) => at.number
     :remove(at) => at.number
   }
+}
+
+// ## Terms for claims
+// These go through the old list number by number, where the code goes edit by edit.
+
+// A Row, with no limit on its numbers.
+pub spec data Line { play: Play, was: Int? = none, written_by: Int? = none }
+
+pub spec fn as_lines(rows: [Row]) -> [Line] {
+  rows.map(row => Line { play: row.play, was: row.was, written_by: row.written_by })
+}
+
+pub spec fn plays_of(lines: [Line]) -> [Play] { lines.map(line => line.play) }
+
+pub spec fn numbered(plays: [Play]) -> [Line] {
+  claim result.size == plays.size
+  claim every index, line in result { line == Line { play: plays[index], was: index + 1 } }
+
+  last = plays.last() else return []
+  numbered(plays[..plays.size - 1]) + [Line { play: last, was: plays.size }]
+}
+
+// At each number, and at the one after the last, come the inserts and then what's left of its play.
+pub spec fn laid_out(lines: [Line], edits: [Edit]) -> [Line] {
+  between(lines, edits, 0, lines.size + 1)
+}
+
+spec fn between(lines: [Line], edits: [Edit], after: Int, through: Int) -> [Line] {
+  decreases through - after
+
+  if through <= after { return [] }
+  between(lines, edits, after, through - 1)
+    + added_at(edits, lines.size, through)
+    + left_at(lines, edits, through)
+}
+
+spec fn added_at(edits: [Edit], size: Int, number: Int) -> [Line] {
+  last = edits.last() else return []
+  earlier = added_at(edits[..edits.size - 1], size, number)
+  match last {
+    :play(added) if number == size + 1 =>
+      earlier + [Line { play: added.play, written_by: edits.size }]
+    :insert(at) if at.number == number => earlier + [Line { play: at.play, written_by: edits.size }]
+    else => earlier
+  }
+}
+
+spec fn left_at(lines: [Line], edits: [Edit], number: Int) -> [Line] {
+  last = edits.last() else return if 1 <= number <= lines.size { [lines[number - 1]] } else { [] }
+  match last {
+    :correct(at) if at.number == number => [
+      Line { play: at.play, was: number, written_by: edits.size },
+    ]
+    :remove(at) if at.number == number => []
+    else => left_at(lines, edits[..edits.size - 1], number)
+  }
+}
+
+// The number of the play that an edit corrects or removes.
+spec fn target(of: Edit) -> Int? {
+  match of {
+    :correct(at) => at.number
+    :remove(at) => at.number
+    :play(_) | :insert(_) => none
+  }
+}
+
+spec fn fault(next: Edit, earlier: [Edit], size: Int) -> Reason? {
+  if next is :insert(at) and at.number > size + 1 { return :no_such_play }
+  number = target(next) else return none
+  if number > size { return :no_such_play }
+  if earlier.any(other => target(other) == number) { :edits_clash } else { none }
+}
+
+pub spec fn are_sound(edits: [Edit], size: Int) -> Bool {
+  every index, next in edits { fault(next, edits[..index], size) is none }
+}
+
+pub spec fn blames_first_fault(why: Rejection, edits: [Edit], size: Int) -> Bool {
+  why.edit_number is some(number)
+    and 1 <= number <= edits.size
+    and are_sound(edits[..number - 1], size)
+    and fault(edits[number - 1], edits[..number - 1], size) == why.reason
+    and why.problem is none
 }

@@ -55,12 +55,15 @@ test "the first edit that clashes or names no play decides the refusal" {
 
 // A line of a scorebook has a play, unless it's crossed out, and what was written in above it. The
 // last line is blank.
-data Line { above: List<Row> = [], row: Row? = none, is_edited: Bool = false }
+data BookLine { above: List<Row> = [], row: Row? = none, is_edited: Bool = false }
 
 fn pencil_in(plays: [Play], edits: [Edit]) -> List<Row> {
-  var lines = List<Line>()
-  for play in plays { lines.push(Line { row: Row { play, was: lines.size + 1 } }) }
-  lines.push(Line {})
+  var lines = List<BookLine>()
+  for play in plays {
+    lines.push(BookLine { row: Row { play, was: lines.size + 1 } })
+  }
+
+  lines.push(BookLine {})
 
   for index, next in edits {
     edit_number = index + 1

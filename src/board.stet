@@ -61,6 +61,13 @@ pub fn Board.of(game: Game) -> Board {
   }
 }
 
+// So a board is as it was after a change and its undo, apart from the version.
+pub proof fn same_sheet_same_board(before: Game, after: Game) {
+  require before.sheet == after.sheet
+
+  claim Board.of(after) == Board { ..Board.of(before), version: after.version() }
+}
+
 // Whether every field is what the game's plays lead to, by the rulebook.
 pub spec fn Board.shows(self, game: Game) -> Bool {
   standing = standing_after(game.starters, game.plays)

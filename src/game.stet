@@ -1,10 +1,15 @@
 // One game: its list of plays, and the changes that scorers have made to that list.
 must only panic explicitly
 
+part proofs/game
+
 import bytes { Bytes }
 import ./plays { Play, PlayNumber }
 import ./rejection { Rejection }
-import ./revision { Appended, Edit, Edits, Numbered, Removed, Row }
+import ./revision {
+  Appended, Edit, Edits, Line, Numbered, Removed, Row, are_sound, as_lines, blames_first_fault,
+  laid_out, numbered, plays_of,
+}
 import ./rulebook { standing_after }
 import ./scoresheet { Scoresheet, replay }
 import ./teams { Teams }
@@ -23,6 +28,8 @@ pub Change is Bytes
 
 // Two changes with the same edits are the same change. Only an undo has none.
 fn Change.edits(self) -> List<Edit> {
+  claim result == @as_edits()
+
   match self {
     :append(play) => [:play(Appended { play })]
     :correct(number, play) => [:correct(Numbered { number, play })]
@@ -35,6 +42,8 @@ fn Change.edits(self) -> List<Edit> {
 
 // How many this counts as, toward the limit on a game's changes.
 fn Change.cost(self) -> Size {
+  claim result == @counts_as() and result <= 100
+
   if self is :revise(edits) { edits.size } else { 1 }
 }
 
@@ -47,14 +56,16 @@ pub type Game {
   // After any correction, the state is what replaying the corrected plays from the start gives.
   claim @sheet == replay(@starters, @plays)
 
-  // This follows from that, but a board's proof can use it without showing that `replay` returns.
+  // These follow from that, but a proof can use them without showing that `replay` returns.
   claim @sheet.standing() == standing_after(@starters, @plays)
+  claim @sheet.entries.size == @plays.size
 
 // What a snapshot keeps of a game. The scoresheet is worked out again.
 pub data SavedGame is Bytes { starters: Teams, plays: List<Play>, changes: List<Change> }
 
 pub fn Game.new(starters: Teams) -> Game {
   claim result.starters == starters and result.plays.is_empty() and result.changes.is_empty()
+  claim result.follows_its_changes()
 
   restore(SavedGame { starters, plays: [], changes: [] })
 }
@@ -84,23 +95,22 @@ pub fn Game.submit(edit self, version: Size, change: Change) -> Receipt {
   spec is_recorded = succeeds and result is :recorded
 
   // A change lands only on the version that its scorer named, and does just what it says.
-  claim if is_recorded {
-    version == old @version()
-      and @changes == old @changes + [change]
-      and @plays == corrected(old @plays, change)
-      and @starters == old @starters
-  }
+  claim if is_recorded { version == old @version() and @is_after(old self, change) }
 
   // Anything else leaves the game as it was, and only a change that was made is called a repeat.
   claim if not is_recorded { self == old self }
-  claim (succeeds and result is :repeat) == ((old @changes).get(version) == change)
+  claim (succeeds and result is :repeat) == (old self).has_made(version, change)
 
   // A change is accepted just when it's for the current version, and fits where it's put.
-  claim is_recorded
-    == (version == old @version() and version < 5_000 and (old self).has_place_for(change))
-  claim if fails why { (why.reason is :stale) == (version != old @version()) }
+  claim is_recorded == (old self).accepts(version, change)
+  claim if fails why { (old self).refuses_with(why, version, change) }
+
+  // An undo relies on this, which is true of a new game.
+  claim if (old self).follows_its_changes() { @follows_its_changes() }
 
   edits = change.edits()
+  proof as_a_revision(@plays, change)
+  proof fits_as_a_revision(self, change)
   if version < @version() and @changes[version].edits() == edits { return :repeat }
   if version != @version() { fail Rejection { reason: :stale } }
   if @changes.sum(made => made.cost()) + change.cost() > max_changes {
@@ -120,6 +130,12 @@ pub fn Game.submit(edit self, version: Size, change: Change) -> Receipt {
 }
 
 fn Game.revise(edit self, edits: [Edit]) {
+  claim succeeds == (old self).has_place_for_edits(edits)
+  claim if fails why { self == old self and (old self).blames(why, edits) }
+  claim if succeeds { @plays == plays_of(laid_out(numbered(old @plays), edits)) }
+  claim @starters == old @starters and @changes == old @changes
+
+  spec lines = laid_out(numbered(@plays), edits)
   rows = revision.revised(@plays, edits)
   writers = rows.map(row => row.written_by)
   plays = revision.plays_in(rows)
@@ -128,7 +144,15 @@ fn Game.revise(edit self, edits: [Edit]) {
   sheet = replay(@starters, plays)
 
   // The plays that the scorer wrote have to fit. Others that no longer do are only flagged.
+  prove every index, line in lines { line.written_by == writers[index] }
+  prove every index, line in lines {
+    @is_misfit(lines, index)
+      == (line.written_by is not none and sheet.entries[index].flag is not none)
+  }
+
   for index, writer in writers {
+    invariant every earlier in 0..index { not @is_misfit(lines, earlier) }
+
     if writer is some(edit_number) and sheet.entries[index].flag is some(problem) {
       fail Rejection { reason: :impossible, problem, edit_number }
     }
@@ -141,18 +165,41 @@ fn Game.revise(edit self, edits: [Edit]) {
 // Makes the changes before the latest again, so it needs nothing that older servers didn't save.
 // They aren't judged again, since today's rules may flag a play that was accepted at the time.
 fn Game.undo(edit self) {
+  claim succeeds == (old self).has_place_for(:undo)
+  claim if succeeds { @plays == (old self).plays_after(:undo) }
+  claim if fails why {
+    self == old self and why.reason is :nothing_to_undo | :no_such_play | :edits_clash
+  }
+
+  claim if in_force(old @changes).is_empty() { fails Rejection { reason: :nothing_to_undo, .. } }
+  claim @starters == old @starters and @changes == old @changes
+
   var kept = not_taken_back(@changes)
   _ = kept.pop() else fail Rejection { reason: :nothing_to_undo }
 
   var rows = List<Row>()
-  for change in kept { revision.apply(edit rows, change.edits()) }
+  for done, change in kept {
+    invariant were_possible(kept[..done])
+    invariant plays_of(as_lines(rows)) == plays_made_by(kept[..done])
+
+    prove kept[..done + 1][..done] == kept[..done]
+    proof as_a_revision(plays_made_by(kept[..done]), change)
+    proof earlier_were_possible(kept, done + 1)
+    proof revision.only_plays_matter(as_lines(rows), change.as_edits())
+    revision.apply(edit rows, change.edits())
+  }
+
   @plays = revision.plays_in(rows)
   @sheet = replay(@starters, @plays)
 }
 
 fn not_taken_back(changes: [Change]) -> List<Change> {
+  claim result == in_force(changes)
+
   var kept = List<Change>()
-  for change in changes {
+  for done, change in changes {
+    invariant kept == in_force(changes[..done])
+
     if change is :undo { _ = kept.pop() } else { kept.push(change) }
   }
 
@@ -161,36 +208,170 @@ fn not_taken_back(changes: [Change]) -> List<Change> {
 
 // The game as a revision would leave it.
 pub fn Game.preview(self, version: Size, edits: Edits) -> Game {
+  // These are what `submit` claims of that revision.
+  claim succeeds == @accepts(version, :revise(edits))
+  claim if succeeds { result.is_after(self, :revise(edits)) }
+  claim if fails why { @refuses_with(why, version, :revise(edits)) }
+
   if version != @version() { fail Rejection { reason: :stale } }  // even if it would be a repeat
   var draft = copy self
   _ = draft.submit(version, :revise(edits))
   draft
 }
 
-pub spec fn Game.has_place_for(self, change: Change) -> Bool {
+// ## Terms for claims
+
+pub spec fn Game.accepts(self, version: Int, change: Change) -> Bool {
+  version == @changes.size and @has_room_for(change) and @has_place_for(change)
+}
+
+spec fn Game.has_room_for(self, change: Change) -> Bool {
+  @changes.sum(made => made.counts_as()) + change.counts_as() <= 5_000
+}
+
+spec fn Change.counts_as(self) -> Int {
+  if self is :revise(edits) { edits.size } else { 1 }
+}
+
+spec fn Game.has_place_for(self, change: Change) -> Bool {
   match change {
-    :append(play) => @can_follow(@plays.size, play)
-    :correct(number, play) => number <= @plays.size and @can_follow(number - 1, play)
-    :insert(number, play) => @can_follow(number - 1, play)
+    :append(play) => @can_follow(@plays, @plays.size, play)
+    :correct(number, play) => number <= @plays.size and @can_follow(@plays, number - 1, play)
+    :insert(number, play) => @can_follow(@plays, number - 1, play)
     :remove(number) => number <= @plays.size
-    :revise(_) | :undo => true
+    :revise(edits) => @has_place_for_edits(edits)
+    :undo => not in_force(@changes).is_empty() and were_possible(in_force(@changes + [:undo]))
   }
 }
 
-// Whether a play would get no flag if it came after the first `count` plays.
-spec fn Game.can_follow(self, count: Int, play: Play) -> Bool {
-  if not (0 <= count <= @plays.size) { return false }
-  before = standing_after(@starters, @plays[..count])
+spec fn Game.has_place_for_edits(self, edits: [Edit]) -> Bool {
+  lines = laid_out(numbered(@plays), edits)
+  are_sound(edits, @plays.size) and every index in 0..lines.size { not @is_misfit(lines, index) }
+}
+
+// Whether a revised list has a play there that an edit wrote, and that would get a flag.
+spec fn Game.is_misfit(self, lines: [Line], index: Int) -> Bool {
+  lines.get(index) is some(line)
+    and line.written_by is not none
+    and not @can_follow(plays_of(lines), index, line.play)
+}
+
+// Whether a play would get no flag if it came after the first `count` of those plays.
+spec fn Game.can_follow(self, plays: [Play], count: Int, play: Play) -> Bool {
+  if not (0 <= count <= plays.size) { return false }
+  before = standing_after(@starters, plays[..count])
   before.allows(play) and before.state.gap_before(play) is none
 }
 
-pub spec fn corrected(plays: [Play], change: Change) -> [Play] {
+// Whether that's the first reason that applies, with the edit that's to blame if it's a revision.
+pub spec fn Game.refuses_with(self, why: Rejection, version: Int, change: Change) -> Bool {
+  if version != @changes.size { return why == Rejection { reason: :stale } }
+  if not @has_room_for(change) { return why == Rejection { reason: :too_many_changes } }
+  match change {
+    :revise(edits) => @blames(why, edits)
+    :undo => why.reason is not :stale | :impossible
+      and if in_force(@changes).is_empty() { why.reason is :nothing_to_undo }
+    else => why.reason is not :stale and why.edit_number is none
+  }
+}
+
+spec fn Game.blames(self, why: Rejection, edits: [Edit]) -> Bool {
+  if not are_sound(edits, @plays.size) { return blames_first_fault(why, edits, @plays.size) }
+  lines = laid_out(numbered(@plays), edits)
+  why.reason is :impossible and why.problem is not none and any index, line in lines {
+    @is_misfit(lines, index)
+      and why.edit_number == line.written_by
+      and every earlier in 0..index { not @is_misfit(lines, earlier) }
+  }
+}
+
+// Whether that change was made at that version. A revision of one edit is the same as that edit.
+pub spec fn Game.has_made(self, version: Int, change: Change) -> Bool {
+  @changes.get(version) is some(made) and simplest(made) == simplest(change)
+}
+
+spec fn simplest(change: Change) -> Change {
+  :revise(edits) = change else return change
+  if edits.size != 1 { return change }
+  match edits[0] {
+    :play(added) => :append(added.play)
+    :correct(at) => :correct(at.number, at.play)
+    :insert(at) => :insert(at.number, at.play)
+    :remove(at) => :remove(at.number)
+  }
+}
+
+// The scoresheet follows from the plays, so this leaves nothing open.
+pub spec fn Game.is_after(self, before: Game, change: Change) -> Bool {
+  @starters == before.starters
+    and @changes == before.changes + [change]
+    and @plays == before.plays_after(change)
+}
+
+spec fn Game.plays_after(self, change: Change) -> [Play] {
+  if change is :undo {
+    plays_made_by(in_force(@changes + [change]))
+  } else {
+    corrected(@plays, change)
+  }
+}
+
+spec fn corrected(plays: [Play], change: Change) -> [Play] {
   match change {
     :append(play) => plays + [play]
     :correct(number, play) if number <= plays.size => plays[..number - 1] + [play] + plays[number..]
     :insert(number, play) if number <= plays.size + 1 =>
       plays[..number - 1] + [play] + plays[number - 1..]
     :remove(number) if number <= plays.size => plays[..number - 1] + plays[number..]
+    :revise(edits) => plays_of(laid_out(numbered(plays), edits))
     else => plays
+  }
+}
+
+// The changes that aren't undos and haven't been taken back.
+spec fn in_force(changes: [Change]) -> [Change] {
+  claim every change in result { change is not :undo }
+
+  last = changes.last() else return []
+  earlier = in_force(changes[..changes.size - 1])
+  if last is :undo { earlier[..max(earlier.size - 1, 0)] } else { earlier + [last] }
+}
+
+spec fn plays_made_by(changes: [Change]) -> [Play] {
+  last = changes.last() else return []
+  corrected(plays_made_by(changes[..changes.size - 1]), last)
+}
+
+// Whether each change's numbers make sense for the plays that the ones before it made.
+spec fn were_possible(changes: [Change]) -> Bool {
+  last = changes.last() else return true
+  earlier = changes[..changes.size - 1]
+  were_possible(earlier) and are_sound(last.as_edits(), plays_made_by(earlier).size)
+}
+
+spec fn Change.as_edits(self) -> [Edit] {
+  match self {
+    :append(play) => [:play(Appended { play })]
+    :correct(number, play) => [:correct(Numbered { number, play })]
+    :insert(number, play) => [:insert(Numbered { number, play })]
+    :remove(number) => [:remove(Removed { number })]
+    :revise(edits) => edits
+    :undo => []
+  }
+}
+
+pub spec fn Game.follows_its_changes(self) -> Bool {
+  were_possible(in_force(@changes)) and @plays == plays_made_by(in_force(@changes))
+}
+
+// After a change and its undo, the game is as it was. So the next undo goes further back.
+pub proof fn undo_restores(before: Game, change: Change, changed: Game, undone: Game) {
+  require before.follows_its_changes(), change is not :undo, changed.is_after(before, change)
+
+  claim changed.has_place_for(:undo)
+  claim if undone.is_after(changed, :undo) {
+    undone.plays == before.plays
+      and undone.sheet == before.sheet
+      and in_force(undone.changes) == in_force(before.changes)
   }
 }

@@ -643,7 +643,14 @@ fn previewed(version: Size, edits: [Edit]) -> Preview {
   shown
 }
 
-fn Preview.entries(self) -> List<Entry> { @plays.map(listed => listed.entry.value) }
+fn Preview.entries(self) -> List<Entry> {
+  @plays.map(listed => Entry {
+    play: listed.play,
+    runs: listed.runs,
+    outs: listed.outs,
+    flag: listed.flag,
+  })
+}
 
 fn entries_for(scorer: Str) -> List<Entry> {
   :plays(list) = json.decode<Message>(send(scorer, get_plays)) else panic("the game exists")

@@ -1,5 +1,4 @@
 // What crosses the network. Each message is one line of JSON, whose "type" says what it is.
-import format
 import json { Json }
 import ./board { Board, Delta }
 import ./plays { Play, PlayNumber }
@@ -7,6 +6,7 @@ import ./problem { Problem }
 import ./rejection { Rejection }
 import ./revision { Edits }
 import ./scoresheet { Entry }
+import ./situation { Outs }
 import ./teams { Teams }
 
 pub type GameId = Text where 1 <= it.size <= 64
@@ -62,7 +62,7 @@ pub data PlayList { game: GameId, version: Size, plays: List<Entry> }
 
 // `was` is the number that a play has now, unless the revision adds it.
 pub data Preview { game: GameId, state: Board, plays: List<PreviewEntry> }
-pub data PreviewEntry { entry: format.Flat<Entry>, was: PlayNumber? }
+pub data PreviewEntry { play: Play, runs: Size, outs: Outs, flag: Problem?, was: PlayNumber? }
 
 pub fn Message.line(self) -> Text {
   // A client reads back exactly the message that was meant.

@@ -186,6 +186,17 @@ spec fn fault(next: Edit, earlier: [Edit], size: Int) -> Reason? {
   if earlier.any(other => target(other) == number) { :edits_clash } else { none }
 }
 
+// Whatever else a revision does, a play that it doesn't correct or remove is still there,
+// unaltered.
+pub proof fn other_plays_are_kept(plays: [Play], edits: [Edit], number: Int) {
+  require 1 <= number <= plays.size, not edits.any(other => target(other) == number)
+
+  claim laid_out(numbered(plays), edits).has(Line { play: plays[number - 1], was: number })
+
+  untouched_play_is_left(numbered(plays), edits, number)
+  splits(numbered(plays), edits, 0, number, plays.size + 1)
+}
+
 pub spec fn are_sound(edits: [Edit], size: Int) -> Bool {
   every index, next in edits { fault(next, edits[..index], size) is none }
 }

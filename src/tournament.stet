@@ -4,14 +4,13 @@ must only panic explicitly
 
 import bytes { Bytes }
 import error
-import format
 import tasks
 import server/state_machine
 import ./board { Board }
-import ./game { Change, Game, Receipt, SavedGame, corrected }
+import ./game { Change, Game, Receipt, SavedGame }
 import ./protocol { Confirmation, Flag, GameId, PlayList, Preview, PreviewEntry }
 import ./rejection { Rejection }
-import ./revision { Edits }
+import ./revision { Edits, laid_out, numbered }
 import ./scoresheet { Entry }
 import ./teams { Teams }
 
@@ -109,7 +108,15 @@ fn Tournament.look_up(self, query: Query) -> Found? {
   claim match @games.get(query.game) {
     none => result is none
     some(asked) if query.wants is :board => result is some(:board(shown)) and shown.shows(asked)
-    some(_) if query.wants is :preview(_, _) => true
+    some(asked) if query.wants is :preview(version, edits) => match result {
+      some(:preview(shown)) => asked.accepts(version, :revise(edits))
+        and shown.game == query.game
+        and asked.preview(version, edits) returns after
+        and previews(shown, asked, edits, after)
+      some(:refused(why)) => not asked.accepts(version, :revise(edits))
+        and asked.refuses_with(why, version, :revise(edits))
+      else => false
+    }
     some(asked) => result is some(:plays(list))
       and list.game == query.game
       and list.version == asked.changes.size
@@ -127,11 +134,19 @@ fn Tournament.look_up(self, query: Query) -> Found? {
 }
 
 fn preview_of(id: GameId, current: Game, version: Size, edits: Edits) -> Preview {
+  claim succeeds == current.accepts(version, :revise(edits))
+  claim if succeeds { result.game == id }
+  claim if succeeds {
+    current.preview(version, edits) returns after and previews(result, current, edits, after)
+  }
+
+  claim if fails why { current.refuses_with(why, version, :revise(edits)) }
+
   draft = current.preview(version, edits)
   rows = revision.revised(current.plays, edits)
-  plays = List.filled_by(rows.size, index => PreviewEntry {
-    entry: format.Flat(draft.sheet.entries[index]),
-    was: rows[index].was,
+  plays = List.filled_by(rows.size, index => {
+    Entry { play, runs, outs, flag } = draft.sheet.entries[index]
+    PreviewEntry { play, runs, outs, flag, was: rows[index].was }
   })
 
   Preview { game: id, state: Board.of(draft), plays }
@@ -203,28 +218,22 @@ spec fn Tournament.differs_only_in(self, id: GameId, before: Tournament) -> Bool
 spec fn Tournament.has_place_for(self, command: Command) -> Bool {
   match command {
     :create(id, _) => not @games.has(id) and @games.size < 10_000
-    :submit(id, version, change) => @games.get(id) is some(found)
-      and version == found.changes.size
-      and version < 5_000
-      and found.has_place_for(change)
+    :submit(id, version, change) => @games.get(id) is some(found) and found.accepts(version, change)
   }
 }
 
 spec fn Command.is_in(self, found: Game) -> Bool {
   match self {
     :create(_, teams) => found.starters == teams
-    :submit(_, version, change) => found.changes.get(version) == change
+    :submit(_, version, change) => found.has_made(version, change)
   }
 }
 
 spec fn Command.leads_from(self, earlier: Game?, now: Game) -> Bool {
   match self {
     :create(_, _) => earlier is none and now.plays.is_empty() and now.changes.is_empty()
-    :submit(_, version, change) => earlier is some(before)
-      and version == before.changes.size
-      and now.starters == before.starters
-      and now.changes == before.changes + [change]
-      and now.plays == corrected(before.plays, change)
+    :submit(_, version, change) =>
+      earlier is some(before) and version == before.changes.size and now.is_after(before, change)
   }
 }
 
@@ -234,6 +243,19 @@ spec fn confirms(answer: Confirmation, command: Command, now: Game) -> Bool {
     and answer.game == command.game()
     and answer.version == produced
     and lists_flags(answer.flags, now.sheet.entries)
+}
+
+// Whether that's the game that the revision leads to, with the number that each play had before.
+spec fn previews(shown: Preview, before: Game, edits: Edits, after: Game) -> Bool {
+  lines = laid_out(numbered(before.plays), edits)
+  after.is_after(before, :revise(edits))
+    and shown.state.shows(after)
+    and shown.plays.size == after.sheet.entries.size == lines.size
+    and every index, listed in shown.plays {
+      Entry { play, runs, outs, flag } = after.sheet.entries[index]
+      listed == PreviewEntry { play, runs, outs, flag, was: listed.was }
+        and listed.was == lines[index].was
+    }
 }
 
 // Whether `flags` has each flagged play's number and problem, in order, and nothing else.

@@ -124,3 +124,63 @@ proof fn place_is_counted(lines: [Line], edits: [Edit], number: Int) {
     no_edits_change_nothing(lines, number - 1)
   }
 }
+
+// ## For the proofs of a game
+
+pub proof fn one_edit(plays: [Play], alone: Edit) {
+  spec lines = numbered(plays)
+  spec after = laid_out(lines, [alone])
+
+  claim are_sound([alone], plays.size) == match alone {
+    :play(_) => true
+    :insert(at) => at.number <= plays.size + 1
+    :correct(at) => at.number <= plays.size
+    :remove(at) => at.number <= plays.size
+  }
+
+  claim if are_sound([alone], plays.size) {
+    after == match alone {
+      :play(added) => lines + [Line { play: added.play, written_by: 1 }]
+      :insert(at) =>
+        lines[..at.number - 1] + [Line { play: at.play, written_by: 1 }] + lines[at.number - 1..]
+      :correct(at) => lines[..at.number - 1]
+        + [Line { play: at.play, was: at.number, written_by: 1 }]
+        + lines[at.number..]
+      :remove(at) => lines[..at.number - 1] + lines[at.number..]
+    }
+  }
+
+  prove are_sound([alone], plays.size) == (fault(alone, [], plays.size) is none)
+  if fault(alone, [], plays.size) is none {
+    no_edits_change_nothing(lines, lines.size + 1)
+    no_edits_change_nothing(lines, number_of(alone, lines.size) - 1)
+    one_more_edit(lines, [], alone)
+  }
+}
+
+// The plays that a revision leaves don't depend on where an earlier one got them from.
+pub proof fn only_plays_matter(lines: [Line], edits: [Edit]) {
+  claim plays_of(laid_out(lines, edits)) == plays_of(laid_out(numbered(plays_of(lines)), edits))
+
+  same_plays_through(lines, numbered(plays_of(lines)), edits, lines.size + 1)
+}
+
+proof fn same_plays_through(a: [Line], b: [Line], edits: [Edit], through: Int) {
+  require plays_of(a) == plays_of(b)
+
+  claim plays_of(between(a, edits, 0, through)) == plays_of(between(b, edits, 0, through))
+  decreases through
+
+  if through > 0 {
+    same_plays_through(a, b, edits, through - 1)
+    same_play_left(a, b, edits, through)
+  }
+}
+
+proof fn same_play_left(a: [Line], b: [Line], edits: [Edit], number: Int) {
+  require plays_of(a) == plays_of(b)
+
+  claim plays_of(left_at(a, edits, number)) == plays_of(left_at(b, edits, number))
+
+  if edits.size > 0 { same_play_left(a, b, edits[..edits.size - 1], number) }
+}

@@ -143,13 +143,13 @@ fn Game.revise(edit self, edits: [Edit]) {
   // Every change replays the whole game, which takes under a millisecond, so there's only one path.
   sheet = replay(@starters, plays)
 
-  // The plays that the scorer wrote have to fit. Others that no longer do are only flagged.
   prove every index, line in lines { line.written_by == writers[index] }
   prove every index, line in lines {
     @is_misfit(lines, index)
       == (line.written_by is not none and sheet.entries[index].flag is not none)
   }
 
+  // The plays that the scorer wrote have to fit. Others that no longer do are only flagged.
   for index, writer in writers {
     invariant every earlier in 0..index { not @is_misfit(lines, earlier) }
 
@@ -182,7 +182,6 @@ fn Game.undo(edit self) {
     invariant were_possible(kept[..done])
     invariant plays_of(as_lines(rows)) == plays_made_by(kept[..done])
 
-    prove kept[..done + 1][..done] == kept[..done]
     proof as_a_revision(plays_made_by(kept[..done]), change)
     proof earlier_were_possible(kept, done + 1)
     proof revision.only_plays_matter(as_lines(rows), change.as_edits())
@@ -197,9 +196,7 @@ fn not_taken_back(changes: [Change]) -> List<Change> {
   claim result == in_force(changes)
 
   var kept = List<Change>()
-  for done, change in changes {
-    invariant kept == in_force(changes[..done])
-
+  for change in changes {
     if change is :undo { _ = kept.pop() } else { kept.push(change) }
   }
 

@@ -37,7 +37,6 @@ pub fn revised(plays: [Play], edits: [Edit]) -> List<Row> {
   claim if fails why { blames_first_fault(why, edits, plays.size) }
 
   var rows = List.filled_by(plays.size, index => Row { play: plays[index], was: index + 1 })
-  prove as_lines(rows) == numbered(plays)
   apply(edit rows, edits)
   rows
 }
@@ -48,11 +47,7 @@ pub fn plays_in(take rows: List<Row>) -> List<Play> {
 
   var plays = List<Play>()
   plays.reserve(rows.size)
-  for done, row in take rows {
-    invariant plays == plays_of(as_lines((old rows)[..done]))
-
-    plays.push(row.play)
-  }
+  for row in take rows { plays.push(row.play) }
 
   plays
 }
@@ -67,7 +62,6 @@ pub fn apply(edit rows: List<Row>, edits: [Edit]) {
   size = rows.size
   proof no_edits_change_nothing(before, size + 1)
   for done, next in edits {
-    invariant are_sound(edits[..done], size)
     invariant as_lines(rows) == laid_out(before, edits[..done])
 
     earlier = edits[..done]
@@ -86,7 +80,6 @@ pub fn apply(edit rows: List<Row>, edits: [Edit]) {
     removed = earlier.count(other => other is :remove(_) and other.number(size) < number)
     index = number - 1 + added - removed
     prove edits[..done + 1] == earlier + [next]
-    prove fault(next, earlier, size) is none
     proof place_is_counted(before, earlier, number)
     prove index == place(before, earlier, number)
     proof one_more_edit(before, earlier, next)

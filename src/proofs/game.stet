@@ -24,8 +24,6 @@ proof fn fits_as_a_revision(game: Game, change: Change) {
     }
 
     if are_sound(change.as_edits(), game.plays.size) {
-      prove plays_of(lines)[..index] == game.plays[..index]
-      prove every other in 0..lines.size { other == index or lines[other].written_by is none }
       prove game.is_misfit(lines, index) == not game.has_place_for(change)
     }
   }

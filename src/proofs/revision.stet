@@ -36,8 +36,6 @@ proof fn other_numbers_stay(lines: [Line], earlier: [Edit], next: Edit, after: I
   claim between(lines, earlier + [next], after, through) == between(lines, earlier, after, through)
   decreases through - after
 
-  prove (earlier + [next])[..earlier.size] == earlier
-
   if after < through { other_numbers_stay(lines, earlier, next, after, through - 1) }
 }
 
@@ -76,18 +74,13 @@ proof fn one_more_edit_through(lines: [Line], earlier: [Edit], next: Edit, throu
     == made_at(before, index, next, earlier.size + 1)
 
   spec all = earlier + [next]
-  prove all[..earlier.size] == earlier
   splits(lines, earlier, 0, number, through)
   splits(lines, all, 0, number, through)
+
+  // What comes before that number and after it is the same, so only its own part differs.
   other_numbers_stay(lines, earlier, next, 0, number - 1)
   other_numbers_stay(lines, earlier, next, number, through)
   if target(next) is not none { untouched_play_is_left(lines, earlier, number) }
-
-  spec head = between(lines, earlier, 0, number - 1) + added_at(earlier, lines.size, number)
-  spec tail = between(lines, earlier, number, through)
-  prove before == head + left_at(lines, earlier, number) + tail
-  prove before[..index] == head
-  prove before[index..] == left_at(lines, earlier, number) + tail
 }
 
 proof fn one_more_edit(lines: [Line], earlier: [Edit], next: Edit) {
@@ -112,13 +105,9 @@ proof fn place_is_counted(lines: [Line], edits: [Edit], number: Int) {
 
   if edits.last() is some(next) {
     spec earlier = edits[..edits.size - 1]
-    prove edits == earlier + [next]
-    prove are_sound(earlier, lines.size)
     place_is_counted(lines, earlier, number)
     if number_of(next, lines.size) < number {
       one_more_edit_through(lines, earlier, next, number - 1)
-    } else {
-      other_numbers_stay(lines, earlier, next, 0, number - 1)
     }
   } else {
     no_edits_change_nothing(lines, number - 1)
@@ -150,10 +139,8 @@ pub proof fn one_edit(plays: [Play], alone: Edit) {
     }
   }
 
-  prove are_sound([alone], plays.size) == (fault(alone, [], plays.size) is none)
   if fault(alone, [], plays.size) is none {
     no_edits_change_nothing(lines, lines.size + 1)
-    no_edits_change_nothing(lines, number_of(alone, lines.size) - 1)
     one_more_edit(lines, [], alone)
   }
 }

@@ -1,11 +1,11 @@
 # Play-by-play score server
-A TCP server for an amateur baseball tournament. Scorers push plays, and subscribers get a game's whole state and then only its changes. When a scorer corrects an earlier play, the game is replayed from the start, and later plays that are no longer possible are flagged. Every game resumes after a restart.
+A TCP server for an amateur baseball tournament. Scorers push plays, and subscribers get a game's whole state and then only its changes. When a scorer corrects an earlier play, the game is replayed from the start, and later plays that are no longer possible are flagged. A scorer can make several edits as one change, preview them first, and take changes back. Every game resumes after a restart.
 
 ## Running it
     stet build
     SCORER_TOKENS=ann:0123456789abcdef tmp/main --listen 127.0.0.1:9000 --data data
 
-`SCORER_TOKENS` has a `name:token` pair for each scorer, with commas between them. Make each token from 16 random bytes. There's no TLS, so on a public network put the server behind a proxy that adds it. Stop the server with SIGTERM before you upgrade it, since a new build won't run the log that another left in a crash. The new build replays saved games by its own rules, which can change their flags and scores.
+`SCORER_TOKENS` has a `name:token` pair for each scorer, with commas between them. Make each token from 16 random bytes. There's no TLS, so on a public network put the server behind a proxy that adds it. Stop the server with SIGTERM before you upgrade it, since a new build won't run the log that another left in a crash. The new build replays saved games by its own rules, which can change their flags and scores. A build from before `revise` and `undo` can't open a data folder in which they've been used.
 
 ## The protocol
 Each message is one line of JSON, and each request gets one reply. Here a scorer who also subscribes enters a triple and a run, and then decides that the triple was a double:
@@ -33,11 +33,24 @@ Each message is one line of JSON, and each request gets one reply. Here a scorer
 | `correct` | `game`, `version`, `number`, `play` | Replaces a play |
 | `insert` | `game`, `version`, `number`, `play` | Adds a missed play, which takes that number |
 | `remove` | `game`, `version`, `number` | Removes a play |
+| `revise` | `game`, `version`, `edits` | Makes 1 to 100 edits as one change |
+| `preview` | `game`, `version`, `edits` | Sends the `state` and the `plays` that this revision would leave, and changes nothing |
+| `undo` | `game`, `version` | Takes back the latest change that isn't an undo and hasn't been taken back |
 | `get_plays` | `game` | Sends the `version` and the `plays` in order, each with its `runs`, `outs` and any `flag` |
 
 **Subscribers** apply a delta by replacing each field of the state that's in `changes`. One that falls behind gets a single delta for several versions. After a disconnection, subscribe again.
 
 **Scorers** name the `version` of the game that they last saw, and wait for each reply before they send the next change. A change is on disk before it's confirmed. If that same change was already made at that version, by the backup scorer or by a try whose reply was lost, the reply is `ok` with `is_repeat`. If another was made, it's the error `stale`, so look at the plays before you try again. A play's `number` is its position in the list, from 1.
+
+**A revision's** `edits` are `play`, `correct`, `insert` and `remove` requests without their `game` and `version`, such as `{"type":"remove","number":3}`.
+- Every `number` is a position in the list as it stood at `version`. Inserts at one number go in the order given, before the play that had that number, even if it's corrected or removed. A `play` is an insert at the number after the last.
+- Only the result is judged, and no play that the revision writes may be flagged in it. The version rises by one, and subscribers go straight to the result.
+- The same edits in the same order for the same version are a repeat. A revision of one edit is the same change as that edit by itself.
+- After `no_such_game`, `stale` and `too_many_changes`, it's refused for the first edit whose number doesn't exist (`no_such_play`) or that corrects or removes a play that an earlier edit does (`edits_clash`). Then it's refused as `impossible` for the first written play in the resulting list that would be flagged. Those last three errors have `edit`, the position of the edit at fault, from 1.
+
+**A preview** is refused as that revision would be, except that any version but the current one is `stale`. Its reply is `{"type":"preview","game":…,"state":…,"plays":…}`. Each play is as `get_plays` would list it, and also has `was`, its current number, unless the revision adds it. So to mend a play that the preview flags, add an edit for its `was` and preview again.
+
+**An undo** is a new change, which puts the plays back as they were, flagged ones too, whoever made the change. Another goes further back, until the error `nothing_to_undo`. There's no redo, and a late copy of a change that was taken back is still a repeat.
 
 **A play** gives its `inning`, its `half` (`top` or `bottom`), the lineup slot of the `batter` who was up, and an `event`:
 - A pitch is `ball`, `strike` or `foul`. Ball four is a walk, and strike three is an out.
@@ -59,7 +72,7 @@ Its `runners` say where the runner from `first`, `second` or `third` went, and w
 
 ## What's proved
 **The game.** "The rulebook" is src/rulebook.stet and the terms at the end of src/runners.stet, which state the rules of baseball apart from the code. The proofs show that the two agree, and not that the rulebook is right.
-- A game's state always equals a replay of its current plays from the start, and a correction makes exactly the edit that it names. Replaying drops and rewrites no play.
+- A game's state always equals a replay of its current plays from the start, and a correction or a revision makes exactly the edits that it names. A revision keeps every play that it doesn't correct or remove. Replaying drops and rewrites no play.
 - A play is flagged just when the rulebook finds a problem with it, and the flag names a problem that it has. One that's flagged as impossible changes nothing.
 - A play's `runs` are the players who reached home on it, and its `outs` are those who were put out.
 - The inning, outs, count, batter, runners, lineups and `is_final` on a board are those that the rulebook gives for the game's plays, except that a finished game goes back to its last half as described above. Its version and its number of flagged plays are the game's.
@@ -77,10 +90,13 @@ These hold whatever the rulebook says:
 - A team keeps its place in the order while it's in the field.
 - Nothing in a game's rules can overflow or index out of range.
 
-**Scorers.** These stop at the calls to server/state_machine, which carries commands and keeps them on disk, at the library's check of a token, and where a reply is sent.
-- Nothing is changed or listed for a connection until it has shown a valid token, and then only what it has just asked for. A connection's code can't read the setting that holds the tokens.
-- A change is recorded just when it names the current version, fits where it's put and is within the limit on changes. It touches no other game, and one that's refused or repeated leaves its own as it was.
+**Scorers.** These stop at the calls to server/state_machine, which carries commands and queries and keeps commands on disk, at the library's check of a token, and where a reply is sent.
+- Nothing is changed, listed or previewed for a connection until it has shown a valid token, and then only what it has just asked for. A connection's code can't read the setting that holds the tokens.
+- A change is recorded just when it names the current version, fits where it's put and is within the limit on changes. For a revision, that means that its numbers exist, its edits don't clash and no play that it writes is flagged in the result. A change touches no other game, and one that's refused or repeated leaves its own as it was.
 - An `ok` means that the game has that change at that version, and lists exactly the game's flags. A change that was already made at the version that it names is always answered as a repeat.
+- Once its game is found, a revision or a preview that's refused gets the first reason that applies, and names the edit at fault. The older requests' errors name no edit.
+- A preview is accepted just when that revision would be recorded. It has the state and the plays of the game that the revision would leave, and each play's current number. It only reads the game.
+- After a change, an undo for the new version is accepted if it's within the limit. It leaves the plays and the state as they were before that change, apart from the version, and the next undo goes further back. This needs a game's plays to be those that its changes add up to, which is proved for a new game and after every change. For a game that an older server saved, it's only tested.
 - A game that's restored from what was saved of it is the same game.
 
 **Subscribers.** These stop once a message is made. Sending it is only tested.
@@ -90,17 +106,18 @@ These hold whatever the rulebook says:
 ## What's only tested
 - That the rulebook is baseball, by example plays, and which problem is named when a play has several.
 - That a subscriber's first state is that of the game that it named, that a delta is sent after every change, and that subscribers stay right while clients stall, drop out and rejoin.
-- That a snapshot has every game, that confirmed changes survive a kill, a power failure and a failing disk, and that nobody is shown a change before it's on disk.
+- That a snapshot has every game, that confirmed changes survive a kill, a power failure and a failing disk, that a revision or an undo survives them whole or not at all, and that nobody is shown a change before it's on disk.
 - That racing scorers get the replies of some order of their requests.
 - That a scorer's token is accepted, that a wrong one isn't, and that none is logged or saved.
 - That clients without a token leave connections free for scorers, that an address is held off after many wrong tokens, and that a client which reads nothing for a minute is dropped.
-- The protocol's names and limits, and the reasons for a refusal other than `stale`.
-- The largest game and tournament, and 300 subscribers, on the built server.
+- The protocol's names and limits, and the reasons for a refusal other than `stale`, `too_many_changes` and those of a revision's edits.
+- The largest game, revision and tournament, and 300 subscribers, on the built server.
 
 That the saved games answer a query with the kind of result that it asked for is checked on every call.
 
 ## The code
 - **plays**, **teams** and **problem** are the vocabulary. **runners** and **situation** apply one play, and **scoresheet** replays a list of them. **rulebook** says what they should do, for their claims.
-- **game** makes scorers' changes, and **tournament** keeps the games on disk.
+- **revision** makes several edits to a list of plays, **game** makes and undoes scorers' changes, and **tournament** keeps the games on disk. Their lemmas are in src/proofs/.
 - **board** and **subscription** work out what a subscriber is sent.
 - **protocol** and **rejection** define the messages, and **talk** handles a connection. **guests** keeps some connections free for scorers.
+- src/saved_before_undo/ is a data folder that an older build wrote, for a test. Don't write it again with a newer one.

@@ -17,6 +17,9 @@ None.
 11. **A revision lands whole or not at all.** Nobody ever sees part of one, even after a crash.
 12. **A preview shows exactly what that revision would do, and changes nothing.**
 13. **After a change and its undo, the plays and the state are as before,** apart from the version.
+14. **No half-inning in the line score has more runs than the game's run limit.**
+15. **No team bats on in a half once it has reached the run limit.**
+16. **A game with no run limit is scored as it was before there were limits.**
 
 ## Other rules that a user would notice
 - A play that a scorer adds, inserts or corrects is refused if it would be flagged itself, so mend flags from the earliest on, or all in one revision. A correction that leaves its play the same still has to fit.
@@ -30,8 +33,10 @@ None.
 - A `fielders_choice` with the bases empty is `base_empty`, whoever it names, unless its game, half or turn is over or its slot doesn't exist.
 - A batter may run on a third strike only if first base is open or there are two outs.
 - A batter whose turn is cut short by the end of a half leads off the team's next, with a new count.
+- A play that goes past the run limit is credited only with the runs that reach it, so rule 4 still holds. The rest count if a correction makes room for them. The play keeps all of its outs.
+- A `run_limit` of `null` is no limit.
 - A half-inning enters the line score at its first play other than a substitution or `end_game`.
-- Only `end_game` ends a game, or the end of the 99th inning. There's no automatic walk-off.
+- Only `end_game` ends a game, or the end of the 99th inning, even by the run limit. A later play is then `game_over`. There's no automatic walk-off.
 - The batter that a finished game shows is the one who's due up for that team after every play that counts, including an `end_game` that's flagged as a gap.
 - Substitutions aren't checked against re-entry rules, and a short lineup's batter may still be on base.
 - A lineup can't grow and a team can't be renamed, so a player who arrives late can only replace another. A runner can't be placed on base in extra innings, and a team can't bat out of order.
@@ -41,7 +46,7 @@ None.
 - Edits are a repeat only if they're written alike. A `play` and an `insert` after the last play do the same thing, but whichever comes second for a version is `stale`.
 - An edit's `number` below 1, or a `game` or a `version` inside an edit, is a `bad_request`.
 - An undo never takes back `new_game`.
-- Sending `new_game` again with the same teams is a repeat. A game is never deleted.
+- Sending `new_game` again is a repeat only with the same teams and the same run limit, or none both times. A game is never deleted.
 - A connection follows one game, the last that it subscribed to.
 - The server closes a connection after `bad_request` or `bad_token`, and a subscriber's after `unavailable` if it can't read the game. It also drops a client that reads nothing for a minute while output is waiting, or is silent for a minute before it signs in or subscribes.
 - Clients that haven't signed in may hold four fifths of the connections that the machine has room for. Beyond that, any request but a `sign_in` that succeeds gets `server_full`, unless it's a `bad_request` or a `bad_token`, and the connection is closed. So a scorer should sign in before subscribing.

@@ -54,10 +54,10 @@ pub type Game {
   pub readonly sheet: Scoresheet,
 }
   // After any correction, the state is what replaying the corrected plays from the start gives.
-  claim @sheet == replay(@starters, @plays)
+  claim @sheet == replay(@starters, none, @plays)
 
   // These follow from that, but a proof can use them without showing that `replay` returns.
-  claim @sheet.standing() == standing_after(@starters, @plays)
+  claim @sheet.standing() == standing_after(@starters, none, @plays)
   claim @sheet.entries.size == @plays.size
 
 // What a snapshot keeps of a game. The scoresheet is worked out again.
@@ -80,7 +80,7 @@ pub fn restore(saved: SavedGame) -> Game {
   claim result.save() == saved
 
   SavedGame { starters, plays, changes } = saved
-  Game { starters, plays, changes, sheet: replay(starters, plays) }
+  Game { starters, plays, changes, sheet: replay(starters, none, plays) }
 }
 
 // The number of changes so far.
@@ -141,7 +141,7 @@ fn Game.revise(edit self, edits: [Edit]) {
   plays = revision.plays_in(rows)
 
   // Every change replays the whole game, which takes under a millisecond, so there's only one path.
-  sheet = replay(@starters, plays)
+  sheet = replay(@starters, none, plays)
 
   prove every index, line in lines { line.written_by == writers[index] }
   prove every index, line in lines {
@@ -189,7 +189,7 @@ fn Game.undo(edit self) {
   }
 
   @plays = revision.plays_in(rows)
-  @sheet = replay(@starters, @plays)
+  @sheet = replay(@starters, none, @plays)
 }
 
 fn not_taken_back(changes: [Change]) -> List<Change> {
@@ -256,7 +256,7 @@ spec fn Game.is_misfit(self, lines: [Line], index: Int) -> Bool {
 // Whether a play would get no flag if it came after the first `count` of those plays.
 spec fn Game.can_follow(self, plays: [Play], count: Int, play: Play) -> Bool {
   if not (0 <= count <= plays.size) { return false }
-  before = standing_after(@starters, plays[..count])
+  before = standing_after(@starters, none, plays[..count])
   before.allows(play) and before.state.gap_before(play) is none
 }
 

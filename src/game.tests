@@ -266,7 +266,7 @@ test "a corrected game is the game that a scorer without mistakes would have ent
 
     // The plays that were flagged as impossible might as well not be there.
     counted = game.sheet.entries.filter(entry => entry.flag?.is_gap() else true)
-    without = replay(owls_and_foxes(), counted.map(entry => entry.play))
+    without = replay(owls_and_foxes(), none, counted.map(entry => entry.play))
     expect without.entries == counted and without.situation == game.sheet.situation
     expect without.line_score == game.sheet.line_score
   }

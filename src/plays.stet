@@ -30,7 +30,7 @@ pub type Event =
   | out
   | advance  // Only the runners move, as in a steal, a balk or a pickoff.
   | substitution(Substitution)
-  | end_half  // The half-inning ends short of three outs, as at a run limit.
+  | end_half  // The half-inning ends short of three outs, as at a time limit.
   | end_game
 
 // A play names its box in the scorebook: the half-inning, and the slot that was at bat. So no

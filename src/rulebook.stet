@@ -177,7 +177,18 @@ pub spec fn State.has_problem(self, teams: Teams, play: Play, problem: Problem) 
 
 // ## The state that a possible play leaves
 
-pub spec fn State.after(self, teams: Teams, play: Play) -> State {
+// Whether the play brings home all the runs that the game's limit has left for its half, or more.
+spec fn State.reaches_limit(self, play: Play, runs_left: Int?) -> Bool {
+  runs_left is some(left) and @moves_on(play).count_to(:home) >= left
+}
+
+// Everyone who reaches home scores, until the limit is reached.
+pub spec fn State.runs_on(self, play: Play, runs_left: Int?) -> Int {
+  reached_home = @moves_on(play).count_to(:home)
+  if runs_left is some(left) and reached_home > left { left } else { reached_home }
+}
+
+pub spec fn State.after(self, teams: Teams, play: Play, runs_left: Int?) -> State {
   moves = @moves_on(play)
   var now = @found_by(play)
   now.bases = now.bases.after(play.batter, moves)
@@ -192,7 +203,8 @@ pub spec fn State.after(self, teams: Teams, play: Play) -> State {
   }
 
   if play.event is :end_game { now.is_final = true }
-  if play.event is :end_half or now.outs == 3 { now.after_half() } else { now }
+  ends_half = play.event is :end_half or now.outs == 3 or @reaches_limit(play, runs_left)
+  if ends_half { now.after_half() } else { now }
 }
 
 spec fn State.after_half(self) -> State {
@@ -204,8 +216,16 @@ spec fn State.after_half(self) -> State {
 
 // ## A list of plays
 
-// The lineups and the state that some plays have led to.
-pub spec data Standing { teams: Teams, state: State }
+// The lineups and the state that some plays have led to, and the runs so far in that state's half.
+pub spec data Standing { teams: Teams, run_limit: Int?, state: State, runs: Int }
+
+spec fn Standing.runs_before(self, play: Play) -> Int {
+  if @state.is_in_half_of(play) { @runs } else { 0 }
+}
+
+pub spec fn Standing.runs_left(self, play: Play) -> Int? {
+  if @run_limit is some(limit) { limit - @runs_before(play) } else { none }
+}
 
 pub spec fn Standing.allows(self, play: Play) -> Bool {
   every problem: Problem { not @state.has_problem(@teams, play, problem) }
@@ -222,10 +242,12 @@ pub spec fn Standing.after(self, play: Play) -> Standing {
     }
   }
 
-  Standing { teams, state: @state.after(@teams, play) }
+  state = @state.after(@teams, play, @runs_left(play))
+  runs = @runs_before(play) + @state.runs_on(play, @runs_left(play))
+  Standing { ..self, teams, state, runs: if state.is_in_half_of(play) { runs } else { 0 } }
 }
 
-pub spec fn standing_after(starters: Teams, plays: [Play]) -> Standing {
-  last = plays.last() else return Standing { teams: starters, state: State {} }
-  standing_after(starters, plays[..plays.size - 1]).after(last)
+pub spec fn standing_after(starters: Teams, run_limit: Int?, plays: [Play]) -> Standing {
+  last = plays.last() else return Standing { teams: starters, run_limit, state: State {}, runs: 0 }
+  standing_after(starters, run_limit, plays[..plays.size - 1]).after(last)
 }

@@ -5,7 +5,7 @@ import json { Json }
 import ./plays { Half, Inning, Play, half_number, last_inning }
 import ./problem { Problem }
 import ./rulebook { Standing, standing_after }
-import ./situation { Outs, Situation }
+import ./situation { Outs, RunLimit, Situation }
 import ./teams { PerSide, Teams }
 
 // A play, and what it's credited with. A flagged play changes nothing, unless its flag is a gap.
@@ -17,6 +17,7 @@ pub type Innings = List<Size> where it.size <= last_inning
 
 pub type Scoresheet {
   pub readonly teams: Teams,  // These have the substitutes in their lineups.
+  pub readonly run_limit: RunLimit?,
   pub readonly situation: Situation = Situation(),
   pub readonly line_score: LineScore = LineScore { away: [], home: [] },
   pub readonly entries: List<Entry> = [],
@@ -46,6 +47,12 @@ pub type Scoresheet {
   claim outs_in(@entries, half_number(@situation.inning, @situation.half)) == @situation.outs
   claim every number: Int {
     if number > half_number(@situation.inning, @situation.half) { outs_in(@entries, number) == 0 }
+  }
+
+  // No half-inning has more runs than the limit.
+  claim if @run_limit is some(limit) {
+    every runs in @line_score.away { runs <= limit }
+      and every runs in @line_score.home { runs <= limit }
   }
 
   // The last to finish a turn did so in the current half.
@@ -98,14 +105,19 @@ spec fn has_batted(entries: [Entry], slot: Int, number: Int) -> Bool {
 }
 
 pub spec fn Scoresheet.standing(self) -> Standing {
-  Standing { teams: @teams, state: @situation.state() }
+  Standing {
+    teams: @teams,
+    run_limit: @run_limit,
+    state: @situation.state(),
+    runs: @line_score.of(@situation.half.batting).get(@situation.inning - 1) else 0,
+  }
 }
 
 // Whether this says just what the rulebook does about its play, when that comes after `before`.
 pub spec fn Entry.is_right(self, before: Standing) -> Bool {
   moves = before.state.moves_on(@play)
   if before.allows(@play) {
-    @runs == moves.count_to(:home)
+    @runs == before.state.runs_on(@play, before.runs_left(@play))
       and @outs == moves.outs()
       and @flag == before.state.gap_before(@play)
   } else {
@@ -116,26 +128,26 @@ pub spec fn Entry.is_right(self, before: Standing) -> Bool {
   }
 }
 
-pub fn replay(starters: Teams, plays: [Play]) -> Scoresheet {
+pub fn replay(starters: Teams, run_limit: RunLimit?, plays: [Play]) -> Scoresheet {
   // No play is dropped or rewritten, even if it's flagged.
   claim result.entries.map(entry => entry.play) == plays
 
-  // The game stands where the rulebook says, and each play's runs are those who reached home on it.
-  claim result.standing() == standing_after(starters, plays)
+  // The game stands where the rulebook says, and each play has the runs and outs that it says.
+  claim result.standing() == standing_after(starters, run_limit, plays)
   claim every index, entry in result.entries {
-    entry.is_right(standing_after(starters, plays[..index]))
+    entry.is_right(standing_after(starters, run_limit, plays[..index]))
   }
 
-  var sheet = Scoresheet { teams: starters }
+  var sheet = Scoresheet { teams: starters, run_limit }
   for done, play in plays {
     invariant sheet.entries.map(entry => entry.play) == plays[..done]
 
     // The sheet keeps step with the rulebook, so each play is judged in the right state.
-    invariant sheet.standing() == standing_after(starters, plays[..done])
+    invariant sheet.standing() == standing_after(starters, run_limit, plays[..done])
 
     // A later play never alters an earlier entry.
     invariant every index, entry in sheet.entries {
-      entry.is_right(standing_after(starters, plays[..index]))
+      entry.is_right(standing_after(starters, run_limit, plays[..index]))
     }
 
     sheet.add(play)
@@ -164,7 +176,7 @@ fn Scoresheet.add(edit self, play: Play) {
     has_batted(old @entries, play.batter, half_number(play.inning, play.half))
   }
 
-  outcome = @situation.after(@teams, play) catch problem {
+  outcome = @situation.after(@teams, play, @runs_left(play)) catch problem {
     @entries.push(Entry { play, runs: 0, outs: 0, flag: problem })
     return
   }
@@ -188,6 +200,12 @@ fn Scoresheet.add(edit self, play: Play) {
     == (old @line_score).away.sum() + if play.half is :top { outcome.runs } else { 0 }
   prove @line_score.home.sum()
     == (old @line_score).home.sum() + if play.half is :bottom { outcome.runs } else { 0 }
+}
+
+// How many more runs the limit allows in that play's half-inning, which may have no column yet.
+fn Scoresheet.runs_left(self, play: Play) -> Size? {
+  limit = try @run_limit
+  limit - (@line_score.of(play.half.batting).get(play.inning - 1) else 0)
 }
 
 pub fn Scoresheet.score(self) -> PerSide<Int> {

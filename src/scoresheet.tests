@@ -1,9 +1,11 @@
-import ./plays { Substitution }
+import ./plays { Event, Substitution }
 import ./runners { Bases, Moves }
 import ./samples { bottom, owls_and_foxes, top }
 import ./situation { Count }
 
-fn sheet_of(plays: [Play]) -> Scoresheet { replay(owls_and_foxes(), plays) }
+fn sheet_of(plays: [Play], run_limit: RunLimit? = none) -> Scoresheet {
+  replay(owls_and_foxes(), run_limit, plays)
+}
 
 fn Scoresheet.flags(self) -> List<Problem?> { @entries.map(entry => entry.flag) }
 
@@ -128,4 +130,74 @@ test "a turn is over only for the last to finish one, while the slot after is du
     == [none, :turn_missing, :turn_missing]
   expect sheet_of(skipped + [top(1, 2, :ball), top(1, 1, :ball)]).flags()
     == [none, :turn_missing, :turn_missing, :turn_over]
+}
+
+// ## A run limit
+
+fn Scoresheet.runs(self) -> List<Int> { @entries.map(entry => entry.runs) }
+
+fn bases_loaded() -> List<Play> { [top(1, 1, :walk), top(1, 2, :walk), top(1, 3, :walk)] }
+
+test "a grand slam is credited only with the runs that the limit allows" {
+  limit = each(1..=4)
+  sheet = sheet_of(bases_loaded() + [top(1, 4, :home_run)], limit)
+  expect sheet.runs() == [0, 0, 0, limit] and sheet.score().away == limit
+  expect sheet.line_score == LineScore { away: [limit], home: [] }
+  expect sheet.situation.box() == (1, :bottom, 0, 1)
+}
+
+test "a half goes on while it's short of the limit" {
+  sheet = sheet_of(bases_loaded() + [top(1, 4, :home_run)], 5)
+  expect sheet.score().away == 4 and sheet.situation.box() == (1, :top, 0, 1)
+}
+
+test "the limit clears the bases and the count, and a turn that it cuts short starts again" {
+  (event, leadoff) = each((Event.ball, 4), (Event.walk, 1))
+  reached = bases_loaded() + [top(1, 4, :strike), top(1, 4, event, Moves { third: :home })]
+  now = sheet_of(reached, 1).situation
+  expect now.bases == Bases {} and now.count == Count { balls: 0, strikes: 0 }
+  expect sheet_of(reached + [bottom(1, 1, :end_half)], 1).situation.box() == (2, :top, 0, leadoff)
+}
+
+test "a play that reaches the limit is judged as it would be with none" {
+  two_out = [top(1, 1, :out), top(1, 2, :out), top(1, 3, :triple), top(1, 4, :double)]
+  (play, problem) = each(
+    (top(1, 1, :double, Moves { third: :home }), Problem.base_taken),
+    (top(1, 1, :triple, Moves { third: :home }), Problem.passes_runner),
+    (top(1, 1, :out, Moves { third: :home }), Problem.run_on_third_out),
+  )
+  sheet = sheet_of(two_out + [play], 1)
+  expect sheet.flags().last() == some(problem)
+  expect sheet.score().away == 0 and sheet.situation.box() == (1, :top, 2, 1)
+}
+
+test "the sides change once if a play both reaches the limit and makes the third out" {
+  two_out = [top(1, 1, :out), top(1, 2, :out), top(1, 3, :triple)]
+  sheet = sheet_of(two_out + [top(1, 4, :single, Moves { batter: :out, third: :home })], 1)
+  expect sheet.score().away == 1 and sheet.situation.box() == (1, :bottom, 0, 1)
+}
+
+test "a game that ends at the limit shows only the outs that were made" {
+  sacrifice = top(1, 2, :out, Moves { third: :home })
+  sheet = sheet_of([top(1, 1, :triple), sacrifice, bottom(1, 1, :end_game)], 1)
+  expect sheet.shown_situation().box() == (1, :top, 1, 3)
+}
+
+test "a half that never ended passes none of its runs on to the next" {
+  sheet = sheet_of([top(1, 1, :home_run), bottom(1, 1, :home_run), top(2, 2, :home_run)], 2)
+  expect sheet.flags() == [none, :half_unfinished, :half_unfinished]
+  expect sheet.runs() == [1, 1, 1] and sheet.situation.box() == (2, :top, 0, 3)
+}
+
+test "reaching the limit in the last half of all ends the game" {
+  sheet = sheet_of([bottom(99, 1, :home_run), bottom(99, 2, :home_run)], 1)
+  expect sheet.flags() == [:half_unfinished, :game_over] and sheet.score().home == 1
+  expect sheet.situation.is_final and sheet.shown_situation().box() == (99, :bottom, 0, 2)
+}
+
+test "a half with no limit goes on past the largest one" {
+  homers = List.filled_by(100, index => top(1, index % 4 + 1, :home_run))
+  expect sheet_of(homers).score().away == 100 and sheet_of(homers).situation.half is :top
+  expect sheet_of(homers, 99).score().away == 99
+  expect sheet_of(homers, 99).flags().last() == some(:half_over)
 }

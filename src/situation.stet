@@ -14,6 +14,9 @@ const no_count = Count { balls: 0, strikes: 0 }
 
 pub type Outs = Int where 0 <= it <= 3
 
+// The most runs that a team may score in a half-inning.
+pub type RunLimit = Int where 1 <= it <= 99
+
 pub type Situation {
   pub readonly inning: Inning = 1,
   pub readonly half: Half = :top,
@@ -60,8 +63,9 @@ pub spec fn Situation.state(self) -> State {
 // What a possible play leads to, and the runs and outs that it's credited with.
 pub data Outcome { next: Situation, runs: Size, outs: Size, gap: Problem? }
 
-// Fails if the play isn't possible in this situation.
-pub fn Situation.after(self, teams: Teams, play: Play) -> Outcome {
+// Fails if the play isn't possible in this situation. `runs_left` is how many more runs the game's
+// limit allows in the play's half-inning, if it has a limit.
+pub fn Situation.after(self, teams: Teams, play: Play, runs_left: Size? = none) -> Outcome {
   spec now = half_number(@inning, @half)
   spec played_in = half_number(play.inning, play.half)
   spec outs_before = if played_in == now { @outs } else { 0 }
@@ -90,11 +94,13 @@ pub fn Situation.after(self, teams: Teams, play: Play) -> Outcome {
     if succeeds { not @state().has_problem(teams, play, problem) }
   }
 
-  // Its runs are the players who reached home, and its outs are those who were put out.
-  claim if succeeds { result.runs == @state().moves_on(play).count_to(:home) }
+  // Its runs are the players who reached home, up to the limit, and its outs are those put out.
+  claim if succeeds { result.runs == @state().runs_on(play, runs_left) }
   claim if succeeds { result.outs == @state().moves_on(play).outs() }
   claim if succeeds { result.gap == @state().gap_before(play) }
-  claim if succeeds { result.next.state() == @state().after(teams, play) }
+  claim if succeeds {
+    result.next.state() == @state().after(teams, play, runs_left)
+  }
 
   // Whatever the rulebook says, a scorer is never stuck. The next pitch can always be entered.
   spec is_plain = played_in == now and play.batter == @batter() and play.runners == Moves {}
@@ -108,19 +114,23 @@ pub fn Situation.after(self, teams: Teams, play: Play) -> Outcome {
   claim if succeeds { result.next.due_up.of(fielding) == @due_up.of(fielding) }
 
   // The only runs that the scorer needn't name are a home run's, and one that's forced in.
+  spec unnamed_runs = match play.event {
+    :home_run => @bases.size() + 1
+    :walk | :hit_by_pitch if @bases.size() == 3 => 1
+    :ball if @count.balls == 3 and @bases.size() == 3 => 1
+    else => 0
+  }
+
   claim if succeeds and is_plain {
-    result.runs == match play.event {
-      :home_run => @bases.size() + 1
-      :walk | :hit_by_pitch if @bases.size() == 3 => 1
-      :ball if @count.balls == 3 and @bases.size() == 3 => 1
-      else => 0
-    }
+    result.runs == min(unnamed_runs, runs_left else unnamed_runs)
   }
 
   // Whatever the scorer names, a dead ball puts nobody out, and scores only a run that's forced in.
   spec is_dead = play.event is :foul | :hit_by_pitch | :substitution(_) | :end_half | :end_game
   spec forced_in = if play.event is :hit_by_pitch and bases_before.size() == 3 { 1 } else { 0 }
-  claim if succeeds and is_dead { result.outs == 0 and result.runs == forced_in }
+  claim if succeeds and is_dead {
+    result.outs == 0 and result.runs == min(forced_in, runs_left else forced_in)
+  }
 
   // Whatever becomes of the batter, a hit leaves nobody on a base that it went beyond.
   claim if succeeds {
@@ -165,9 +175,11 @@ pub fn Situation.after(self, teams: Teams, play: Play) -> Outcome {
     fail Problem.no_such_slot
   }
 
+  // The limit comes in only now, so it has no say in whether the play is possible.
+  runs = min(advance.runs, runs_left else advance.runs)
   if play.event is :end_game { next.is_final = true }
-  if play.event is :end_half or next.outs == 3 { next.change_sides() }
-  Outcome { next, runs: advance.runs, outs: advance.outs, gap: half_gap else turn_gap }
+  if play.event is :end_half or next.outs == 3 or runs == runs_left { next.change_sides() }
+  Outcome { next, runs, outs: advance.outs, gap: half_gap else turn_gap }
 }
 
 // A later half-inning starts the same way however this one ended. So going on to it guesses at

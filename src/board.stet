@@ -70,7 +70,7 @@ pub proof fn same_sheet_same_board(before: Game, after: Game) {
 
 // Whether every field is what the game's plays lead to, by the rulebook.
 pub spec fn Board.shows(self, game: Game) -> Bool {
-  standing = standing_after(game.starters, none, game.plays)
+  standing = standing_after(game.starters, game.run_limit, game.plays)
   now = as_shown(standing.state, game.sheet)
   batting = if now.half is :top { standing.teams.away } else { standing.teams.home }
   @version == game.changes.size

@@ -12,6 +12,7 @@ import ./revision {
 }
 import ./rulebook { standing_after }
 import ./scoresheet { Scoresheet, replay }
+import ./situation { RunLimit }
 import ./teams { Teams }
 
 const max_changes = 5_000  // A nine-inning game takes about 400.
@@ -49,38 +50,45 @@ fn Change.cost(self) -> Size {
 
 pub type Game {
   pub readonly starters: Teams,
+  pub readonly run_limit: RunLimit?,
   pub readonly plays: List<Play>,
   pub readonly changes: List<Change>,
   pub readonly sheet: Scoresheet,
 }
   // After any correction, the state is what replaying the corrected plays from the start gives.
-  claim @sheet == replay(@starters, none, @plays)
+  claim @sheet == replay(@starters, @run_limit, @plays)
 
   // These follow from that, but a proof can use them without showing that `replay` returns.
-  claim @sheet.standing() == standing_after(@starters, none, @plays)
+  claim @sheet.standing() == standing_after(@starters, @run_limit, @plays)
   claim @sheet.entries.size == @plays.size
 
 // What a snapshot keeps of a game. The scoresheet is worked out again.
-pub data SavedGame is Bytes { starters: Teams, plays: List<Play>, changes: List<Change> }
+pub data SavedGame is Bytes {
+  starters: Teams,
+  plays: List<Play>,
+  changes: List<Change>,
+  run_limit: RunLimit? = none,
+}
 
-pub fn Game.new(starters: Teams) -> Game {
+pub fn Game.new(starters: Teams, run_limit: RunLimit? = none) -> Game {
   claim result.starters == starters and result.plays.is_empty() and result.changes.is_empty()
+  claim result.run_limit == run_limit
   claim result.follows_its_changes()
 
-  restore(SavedGame { starters, plays: [], changes: [] })
+  restore(SavedGame { starters, run_limit, plays: [], changes: [] })
 }
 
 pub fn Game.save(self) -> SavedGame {
   claim restore(result) == self
 
-  SavedGame { starters: @starters, plays: @plays, changes: @changes }
+  SavedGame { starters: @starters, run_limit: @run_limit, plays: @plays, changes: @changes }
 }
 
 pub fn restore(saved: SavedGame) -> Game {
   claim result.save() == saved
 
-  SavedGame { starters, plays, changes } = saved
-  Game { starters, plays, changes, sheet: replay(starters, none, plays) }
+  SavedGame { starters, run_limit, plays, changes } = saved
+  Game { starters, run_limit, plays, changes, sheet: replay(starters, run_limit, plays) }
 }
 
 // The number of changes so far.
@@ -133,7 +141,7 @@ fn Game.revise(edit self, edits: [Edit]) {
   claim succeeds == (old self).has_place_for_edits(edits)
   claim if fails why { self == old self and (old self).blames(why, edits) }
   claim if succeeds { @plays == plays_of(laid_out(numbered(old @plays), edits)) }
-  claim @starters == old @starters and @changes == old @changes
+  claim @starters == old @starters and @run_limit == old @run_limit and @changes == old @changes
 
   spec lines = laid_out(numbered(@plays), edits)
   rows = revision.revised(@plays, edits)
@@ -141,7 +149,7 @@ fn Game.revise(edit self, edits: [Edit]) {
   plays = revision.plays_in(rows)
 
   // Every change replays the whole game, which takes under a millisecond, so there's only one path.
-  sheet = replay(@starters, none, plays)
+  sheet = replay(@starters, @run_limit, plays)
 
   prove every index, line in lines { line.written_by == writers[index] }
   prove every index, line in lines {
@@ -172,7 +180,7 @@ fn Game.undo(edit self) {
   }
 
   claim if in_force(old @changes).is_empty() { fails Rejection { reason: :nothing_to_undo, .. } }
-  claim @starters == old @starters and @changes == old @changes
+  claim @starters == old @starters and @run_limit == old @run_limit and @changes == old @changes
 
   var kept = not_taken_back(@changes)
   _ = kept.pop() else fail Rejection { reason: :nothing_to_undo }
@@ -189,7 +197,7 @@ fn Game.undo(edit self) {
   }
 
   @plays = revision.plays_in(rows)
-  @sheet = replay(@starters, none, @plays)
+  @sheet = replay(@starters, @run_limit, @plays)
 }
 
 fn not_taken_back(changes: [Change]) -> List<Change> {
@@ -256,7 +264,7 @@ spec fn Game.is_misfit(self, lines: [Line], index: Int) -> Bool {
 // Whether a play would get no flag if it came after the first `count` of those plays.
 spec fn Game.can_follow(self, plays: [Play], count: Int, play: Play) -> Bool {
   if not (0 <= count <= plays.size) { return false }
-  before = standing_after(@starters, none, plays[..count])
+  before = standing_after(@starters, @run_limit, plays[..count])
   before.allows(play) and before.state.gap_before(play) is none
 }
 
@@ -301,6 +309,7 @@ spec fn simplest(change: Change) -> Change {
 // The scoresheet follows from the plays, so this leaves nothing open.
 pub spec fn Game.is_after(self, before: Game, change: Change) -> Bool {
   @starters == before.starters
+    and @run_limit == before.run_limit
     and @changes == before.changes + [change]
     and @plays == before.plays_after(change)
 }

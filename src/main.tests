@@ -14,9 +14,10 @@ import ./protocol {
 }
 import ./revision { Edit }
 import ./runners { Moves }
-import ./samples { Fields, append, correct, insert, overwrite, remove, top }
+import ./samples { Fields, append, bottom, correct, insert, overwrite, remove, top }
 import ./scoresheet { Entry, LineScore }
-import ./teams { Name, Team, Teams }
+import ./situation { RunLimit }
+import ./teams { Name, PerSide, Team, Teams }
 
 const owls = `{"name":"Owls","lineup":["Ann","Bo","Cy","Di"]}`
 const foxes = `{"name":"Foxes","lineup":["Wes","Xia","Yan","Zoe"]}`
@@ -320,11 +321,12 @@ test "a correction reaches subscribers, and the scorer is told what it flagged" 
 // Scores a new game. Then a subscriber who has followed it from the start must have the same state
 // as a new one, and so must one after a restart. The scene goes on `after_restart`, and then that's
 // checked again.
-fn with_nine_a_side(scene: fn(), after_restart: fn() = nothing_more) {
+fn with_nine_a_side(scene: fn(), after_restart: fn() = nothing_more, run_limit: RunLimit? = none) {
   with_server(() => {
     teams = Teams { away: nine_players("Owls"), home: nine_players("Foxes") }
     sign_in("ann")
-    expect send("ann", json.encode(Request.new_game(NewGame { game: "g", teams }))) == ok(0)
+    expect send("ann", json.encode(Request.new_game(NewGame { game: "g", teams, run_limit })))
+      == ok(0)
     follow_and_restart("first", scene)
     follow_and_restart("second", after_restart)
   })
@@ -501,13 +503,17 @@ test "a fielder's choice is refused with nobody on base" with scenarios {
 
 // ## Several edits at once
 
+fn enter_four_hits() {
+  enter(:single)
+  enter(:single, Moves { first: :second })
+  enter(:single, Moves { first: :second, second: :home })
+  enter(:double, Moves { first: :third, second: :home })
+}
+
 // Five plays score three runs. The second should have been a fielder's choice.
 fn with_rally(scene: fn(), after_restart: fn() = nothing_more) {
   with_nine_a_side(() => {
-    enter(:single)
-    enter(:single, Moves { first: :second })
-    enter(:single, Moves { first: :second, second: :home })
-    enter(:double, Moves { first: :third, second: :home })
+    enter_four_hits()
     enter(:out, Moves { third: :home })
     expect board_for().outline() == "v5, 3 runs, 1 out, bases - 4 -, 6 up, 0 flagged"
     sign_in("bo")
@@ -806,6 +812,179 @@ test "edits and undos all count toward the limit on changes" with scenarios {
       expect send("cy", undo(56)) == refusal("too_many_changes")
     },
   )
+}
+
+// ## A run limit
+
+// The away team is one run short of a limit of 3.
+fn with_one_run_left(scene: fn(), after_restart: fn() = nothing_more) {
+  with_nine_a_side(() => {
+    enter_four_hits()
+    expect board_for().outline() == "v4, 2 runs, 0 out, bases - 4 3, 5 up, 0 flagged"
+    scene()
+  }, after_restart, run_limit: 3)
+}
+
+fn sacrifice() -> Play { top(1, 5, :out, Moves { third: :home }) }
+
+fn new_game_with_limit(limit: Str) -> Text {
+  new_game.trim_suffix("}") + `,"run_limit":` + limit + "}"
+}
+
+test "the play that reaches the limit ends the half, and the team's next starts from nothing"
+    with scenarios {
+  with_one_run_left(() => {
+    _ = send("phone", subscribe)
+    expect send("ann", play_request(4, sacrifice())) == ok(5)
+    expect receive("phone") == delta(
+      `"version":5,"half":"bottom","batter":{"slot":1,"name":"Foxes 1"},"runners":{},`
+        + `"line_score":{"away":[3],"home":[]},"score":{"away":3,"home":0}`
+    )
+
+    for event in [Event.ball, :end_half] {
+      expect send("ann", play_request(5, top(1, 6, event))) == impossible("half_over")
+    }
+
+    enter_all([:out, :out, :out])
+    expect board_for().summary() == "live, top 2, 0 out, 0-0, Owls 6 up"
+    enter(:home_run)
+    expect board_for().line_score.away == [3, 1]
+    expect board_for().summary() == "live, top 2, 0 out, 0-0, Owls 7 up"
+  })
+}
+
+test "the limit outlasts a restart, and a batter whose turn it cuts short leads off again"
+    with scenarios {
+  with_one_run_left(
+    () => {
+      double = top(1, 5, :double, Moves { third: :home })
+      expect send("ann", play_request(4, double)) == impossible("base_taken")
+    },
+    after_restart: () => {
+      sign_in("cy")
+      expect send("cy", play_request(4, top(1, 5, :ball, Moves { third: :home }))) == ok(5)
+      expect board_for("tv").summary() == "live, bottom 1, 0 out, 0-0, Foxes 1 up"
+      expect board_for("tv").score == PerSide<Int> { away: 3, home: 0 }
+
+      for slot in 1..=3 {
+        expect send("cy", play_request(4 + slot, bottom(1, slot, :out))) == ok(5 + slot)
+      }
+
+      expect board_for("tv").summary() == "live, top 2, 0 out, 0-0, Owls 5 up"
+    },
+  )
+}
+
+test "the home team has the limit too, and a game that ends there shows its half" with scenarios {
+  with_one_run_left(() => {
+    expect send("ann", play_request(4, sacrifice())) == ok(5)
+    enter_all([:home_run, :home_run, :home_run])
+    expect board_for().summary() == "live, top 2, 0 out, 0-0, Owls 6 up"
+    expect board_for().line_score == LineScore { away: [3], home: [3] }
+    enter(:end_game)
+    expect board_for().summary() == "final, bottom 1, 0 out, 0-0, Foxes 4 up"
+  })
+}
+
+test "a correction that takes away the last run reopens the half, until it's undone"
+    with scenarios {
+  with_one_run_left(() => {
+    expect send("ann", play_request(4, sacrifice())) == ok(5)
+    enter(:single)
+    expect correct_play(5, top(1, 5, :out)) == [Flag { number: 6, problem: :half_unfinished }]
+    expect board_for().score == PerSide<Int> { away: 2, home: 0 }
+    expect send("ann", undo(7)) == ok(8)
+    expect board_for().score == PerSide<Int> { away: 3, home: 0 }
+  })
+}
+
+test "a revision that reaches the limit sooner flags the rest of the half, as its preview shows"
+    with scenarios {
+  with_one_run_left(() => {
+    expect send("ann", play_request(4, sacrifice())) == ok(5)
+    edits = [correct(4, top(1, 4, :triple, Moves { first: :home, second: :home }))]
+    shown = previewed(5, edits)
+    expect shown.state.summary() == "live, bottom 1, 0 out, 0-0, Foxes 1 up"
+    expect shown.state.score == PerSide<Int> { away: 3, home: 0 }
+    expect shown.entries().map(entry => entry.flag) == [none, none, none, none, :half_over]
+
+    expect send("ann", revise(5, edits))
+      == ok(6).replace("[]", `[{"number":5,"problem":"half_over"}]`)
+    expect board_for() == shown.state
+    for slot in 1..=3 {
+      _ = send("ann", play_request(5 + slot, bottom(1, slot, :out)))
+    }
+
+    expect board_for().summary() == "live, top 2, 0 out, 0-0, Owls 5 up"
+  })
+}
+
+test "a play is listed with only the runs that count, which a correction can change"
+    with scenarios {
+  with_one_run_left(() => {
+    enter(:home_run)
+    expect entries_for("ann").map(entry => entry.runs) == [0, 0, 1, 1, 1]
+    expect board_for().line_score.away == [3] and board_for().score.away == 3
+
+    expect correct_play(4, top(1, 4, :double, Moves { first: :third, second: :out })) == []
+    expect entries_for("ann").map(entry => entry.runs) == [0, 0, 1, 0, 2]
+    expect board_for().line_score.away == [3] and board_for().score.away == 3
+  })
+}
+
+test "a new game is a repeat only with the same limit, however the server was stopped"
+    with scenarios {
+  with_server(() => {
+    sign_in("ann")
+    expect send("ann", new_game_with_limit("3")) == ok(0)
+    expect send("ann", for_game("h", new_game)) == for_game("h", ok(0))
+    match each(0..3) {
+      0 => kill()
+      1 => power_loss()
+      else => send_sigterm()
+    }
+
+    start([])
+    sign_in("bo")
+    expect send("bo", new_game_with_limit("3")) == repeated(0)
+    expect send("bo", for_game("h", new_game_with_limit("null"))) == for_game("h", repeated(0))
+    others = [
+      new_game_with_limit("4"),
+      new_game,
+      new_game_with_limit("3").replace("Owls", "Bats"),
+      for_game("h", new_game_with_limit("3")),
+    ]
+    for request in others { expect send("bo", request) == refusal("game_exists") }
+  })
+}
+
+test "a limit is a whole number from 1 to 99" with scenarios {
+  with_server(() => {
+    for limit in ["1", "99"] {
+      sign_in(limit)
+      expect send(limit, for_game(limit, new_game_with_limit(limit))) == for_game(limit, ok(0))
+    }
+
+    expect send("1", new_game_with_limit("3")) == ok(0)
+    for limit in ["0", "100", "2.5", "-1", `"3"`] {
+      sign_in(limit)
+      expect send(limit, new_game_with_limit(limit))
+        .starts_with(`{"type":"error","reason":"bad_request"`)
+    }
+  })
+}
+
+fn bat_on_after_the_sacrifice(scorer: Str) {
+  expect send(scorer, play_request(4, sacrifice())) == ok(5)
+  expect board_for().summary() == "live, top 1, 1 out, 0-0, Owls 6 up"
+  expect board_for().outline() == "v5, 3 runs, 1 out, bases - 4 -, 6 up, 0 flagged"
+}
+
+test "a team bats on in a game with no limit" with scenarios {
+  with_nine_a_side(() => {
+    enter_four_hits()
+    bat_on_after_the_sacrifice("ann")
+  })
 }
 
 // ## Scorers whose messages cross

@@ -6,7 +6,7 @@ import ./problem { Problem }
 import ./rejection { Rejection }
 import ./revision { Edits }
 import ./scoresheet { Entry }
-import ./situation { Outs }
+import ./situation { Outs, RunLimit }
 import ./teams { Teams }
 
 pub type GameId = Text where 1 <= it.size <= 64
@@ -31,7 +31,7 @@ pub Request is Json { tag = :member("type") }
 pub data SignIn { token: Text }
 pub data WhichGame { game: GameId }
 pub data WhichVersion { game: GameId, version: Size }
-pub data NewGame { game: GameId, teams: Teams }
+pub data NewGame { game: GameId, teams: Teams, run_limit: RunLimit? = none }
 pub data NewPlay { game: GameId, version: Size, play: Play }
 pub data PlayAt { game: GameId, version: Size, number: PlayNumber, play: Play }
 pub data WhichPlay { game: GameId, version: Size, number: PlayNumber }

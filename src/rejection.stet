@@ -9,7 +9,7 @@ pub type Reason =
   | no_such_game
   | no_such_play
   | edits_clash  // Two edits of a revision correct or remove the same play.
-  | game_exists  // There's a game with that id, between other teams.
+  | game_exists  // There's a game with that id, between other teams or with another run limit.
   | stale        // The game isn't at the version that the scorer named.
   | impossible   // The play doesn't fit where it was put, and `problem` says why.
   | nothing_to_undo

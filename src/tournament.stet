@@ -12,6 +12,7 @@ import ./protocol { Confirmation, Flag, GameId, PlayList, Preview, PreviewEntry 
 import ./rejection { Rejection }
 import ./revision { Edits, laid_out, numbered }
 import ./scoresheet { Entry }
+import ./situation { RunLimit }
 import ./teams { Teams }
 
 const max_games = 10_000
@@ -35,7 +36,11 @@ pub Tournament is state_machine.InRows {
   }
 }
 
-pub type Command = create(GameId, Teams) | submit(GameId, version: Size, Change)
+pub type Command =
+  | create(GameId, Teams)
+  | submit(GameId, version: Size, Change)
+  | create_with_limit(GameId, Teams, RunLimit)  // Older logs have `create`, so that can't change.
+
 pub Command is Bytes
 
 pub data Query { game: GameId, wants: Wanted }
@@ -70,20 +75,24 @@ fn Tournament.execute(edit self, command: Command) -> Confirmation {
   claim if earlier is some(found) and command.is_in(found) { succeeds and result.is_repeat }
 
   match command {
-    :create(id, teams) => @create(id, teams)
+    :create(id, teams) => @create(id, teams, none)
+    :create_with_limit(id, teams, limit) => @create(id, teams, limit)
     :submit(id, version, change) => @submit(id, version, change)
   }
 }
 
 // Creating the same game again does nothing, so that a backup scorer or a retry can send it too.
-fn Tournament.create(edit self, id: GameId, teams: Teams) -> Confirmation {
+fn Tournament.create(edit self, id: GameId, teams: Teams, run_limit: RunLimit?) -> Confirmation {
   if @games.get(id) is some(existing) {
-    if existing.starters != teams { fail Rejection { reason: :game_exists } }
+    if existing.starters != teams or existing.run_limit != run_limit {
+      fail Rejection { reason: :game_exists }
+    }
+
     return confirmation(id, existing, 0, :repeat)
   }
 
   if @games.size >= max_games { fail Rejection { reason: :too_many_games } }
-  @games[id] = Game(teams)
+  @games[id] = Game(teams, run_limit)
   confirmation(id, @games[id], 0, :recorded)
 }
 
@@ -207,7 +216,7 @@ pub fn on_change(id: GameId) -> tasks.Notify { state_machine.on_change(id) }
 
 spec fn Command.game(self) -> GameId {
   match self {
-    :create(id, _) | :submit(id, _, _) => id
+    :create(id, _) | :create_with_limit(id, _, _) | :submit(id, _, _) => id
   }
 }
 
@@ -217,21 +226,23 @@ spec fn Tournament.differs_only_in(self, id: GameId, before: Tournament) -> Bool
 
 spec fn Tournament.has_place_for(self, command: Command) -> Bool {
   match command {
-    :create(id, _) => not @games.has(id) and @games.size < 10_000
+    :create(id, _) | :create_with_limit(id, _, _) => not @games.has(id) and @games.size < 10_000
     :submit(id, version, change) => @games.get(id) is some(found) and found.accepts(version, change)
   }
 }
 
 spec fn Command.is_in(self, found: Game) -> Bool {
   match self {
-    :create(_, teams) => found.starters == teams
+    :create(_, teams) => found.starters == teams and found.run_limit is none
+    :create_with_limit(_, teams, limit) => found.starters == teams and found.run_limit == limit
     :submit(_, version, change) => found.has_made(version, change)
   }
 }
 
 spec fn Command.leads_from(self, earlier: Game?, now: Game) -> Bool {
   match self {
-    :create(_, _) => earlier is none and now.plays.is_empty() and now.changes.is_empty()
+    :create(_, _) | :create_with_limit(_, _, _) =>
+      earlier is none and now.plays.is_empty() and now.changes.is_empty()
     :submit(_, version, change) =>
       earlier is some(before) and version == before.changes.size and now.is_after(before, change)
   }

@@ -3,12 +3,22 @@ import ./samples { append, owls_and_foxes, top }
 
 // With so few games and plays, the steps often meet, and leave games empty, flagged or over.
 type Id = a | b | c
-type Step = create | add_ball | add_end | end_at_the_start | remove_first | add_two_fouls | undo
+
+type Step =
+  | create
+  | create_with_limit(RunLimit)
+  | add_ball
+  | add_end
+  | end_at_the_start
+  | remove_first
+  | add_two_fouls
+  | undo
 
 fn Tournament.command_for(self, id: Id, step: Step) -> Command {
   version = @games.get(id.name)?.version() else 0
   match step {
     :create => :create(id.name, owls_and_foxes())
+    :create_with_limit(limit) => :create_with_limit(id.name, owls_and_foxes(), limit)
     :add_ball => :submit(id.name, version, :append(top(1, 1, :ball)))
     :add_end => :submit(id.name, version, :append(top(1, 1, :end_game)))
     :end_at_the_start => :submit(id.name, version, :insert(1, top(1, 1, :end_game)))

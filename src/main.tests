@@ -323,10 +323,8 @@ test "a correction reaches subscribers, and the scorer is told what it flagged" 
 // checked again.
 fn with_nine_a_side(scene: fn(), after_restart: fn() = nothing_more, run_limit: RunLimit? = none) {
   with_server(() => {
-    teams = Teams { away: nine_players("Owls"), home: nine_players("Foxes") }
     sign_in("ann")
-    expect send("ann", json.encode(Request.new_game(NewGame { game: "g", teams, run_limit })))
-      == ok(0)
+    expect send("ann", nine_a_side(run_limit)) == ok(0)
     follow_and_restart("first", scene)
     follow_and_restart("second", after_restart)
   })
@@ -346,6 +344,11 @@ fn follow_and_restart(stage: Str, scene: fn()) {
   send_sigterm()
   start([])
   expect board_for("after the {stage} restart") == current
+}
+
+fn nine_a_side(run_limit: RunLimit?) -> Text {
+  teams = Teams { away: nine_players("Owls"), home: nine_players("Foxes") }
+  json.encode(Request.new_game(NewGame { game: "g", teams, run_limit }))
 }
 
 fn nine_players(name: Name) -> Team {
@@ -985,6 +988,26 @@ test "a team bats on in a game with no limit" with scenarios {
     enter_four_hits()
     bat_on_after_the_sacrifice("ann")
   })
+}
+
+// The last server without `run_limit` left this data folder, with that same game at version 4.
+const unlimited_log: [u8] = embed "saved_before_run_limit/state_machine.0"
+const unlimited_snapshot: [u8] = embed "saved_before_run_limit/state_machine.1"
+
+test "a game that an older server saved has no limit" with scenarios {
+  older_data: [(Str, [u8])] = [
+    ("data/state_machine.0", unlimited_log),
+    ("data/state_machine.1", unlimited_snapshot),
+  ]
+  with_server(
+    () => follow_and_restart("first", () => {
+      sign_in("bo")
+      expect send("bo", nine_a_side(none)) == repeated(0)
+      expect send("bo", nine_a_side(3)) == refusal("game_exists")
+      bat_on_after_the_sacrifice("bo")
+    }),
+    files: older_data,
+  )
 }
 
 // ## Scorers whose messages cross

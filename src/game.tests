@@ -3,9 +3,10 @@ import ./plays { Event }
 import ./problem { Problem }
 import ./runners { Bases, Moves }
 import ./samples { append, bottom, owls_and_foxes, top }
+import ./teams { Side }
 
-fn game_of(plays: [Play]) -> Game {
-  var game = Game(owls_and_foxes())
+fn game_of(plays: [Play], run_limit: RunLimit? = none) -> Game {
+  var game = Game(owls_and_foxes(), run_limit)
   for play in plays { _ = game.submit(game.version(), :append(play)) }
   game
 }
@@ -233,6 +234,10 @@ fn Game.next_play(self, kind: Kind, running: Running) -> Play {
   }
 }
 
+fn Game.random_play(self, edit rng: random.Rng) -> Play {
+  @next_play(Kind.all[rng.below(Kind.all.size)], Running.all[rng.below(Running.all.size)])
+}
+
 fn Mistake.change(self, plays: [Play]) -> Change {
   index = @place % plays.size
   match @fix {
@@ -248,10 +253,10 @@ test "a corrected game is the game that a scorer without mistakes would have ent
   seed: u32,
   mistakes: List<Mistake>,
 ) {
-  var game = Game(owls_and_foxes()), rng = random.new(seed)
+  run_limit = each<RunLimit?>(none, 2)
+  var game = Game(owls_and_foxes(), run_limit), rng = random.new(seed)
   while game.plays.size < 40 {
-    play =
-      game.next_play(Kind.all[rng.below(Kind.all.size)], Running.all[rng.below(Running.all.size)])
+    play = game.random_play(edit rng)
     _ = game.submit(game.version(), :append(play)) catch e { expect e.reason is :impossible }
   }
 
@@ -262,20 +267,48 @@ test "a corrected game is the game that a scorer without mistakes would have ent
 
     // Up to the first flag, a scorer could have entered these plays one by one.
     clean = game.sheet.entries.find_where(entry => entry.flag is not none) else game.plays.size
-    expect game_of(game.plays[..clean]).sheet.entries == game.sheet.entries[..clean]
+    expect game_of(game.plays[..clean], run_limit).sheet.entries == game.sheet.entries[..clean]
 
     // The plays that were flagged as impossible might as well not be there.
     counted = game.sheet.entries.filter(entry => entry.flag?.is_gap() else true)
-    without = replay(owls_and_foxes(), none, counted.map(entry => entry.play))
+    without = replay(owls_and_foxes(), run_limit, counted.map(entry => entry.play))
     expect without.entries == counted and without.situation == game.sheet.situation
     expect without.line_score == game.sheet.line_score
+  }
+}
+
+test "a limit does what a scorer would who counted the runs and entered end_half" (seed: u32) {
+  limit = each(1, 2, 5)
+  var limited = Game(owls_and_foxes(), limit), by_hand = Game(owls_and_foxes())
+  var rng = random.new(seed)
+  while limited.plays.size < 40 {
+    play = limited.random_play(edit rng)
+    _ = by_hand.submit(by_hand.version(), :append(play)) catch why {
+      expect limited.submit(limited.version(), :append(play)) fails Rejection { problem, .. }
+        and problem == why.problem
+      continue
+    }
+
+    expect limited.submit(limited.version(), :append(play)) == :recorded
+    now = by_hand.sheet.situation
+    runs = by_hand.sheet.line_score.of(now.half.batting).get(now.inning - 1) else 0
+    if runs >= limit {
+      ending = Play { inning: now.inning, half: now.half, batter: now.batter(), event: :end_half }
+      _ = by_hand.submit(by_hand.version(), :append(ending))
+    }
+
+    expect limited.sheet.situation == by_hand.sheet.situation
+    for side in Side.all {
+      expect limited.sheet.line_score.of(side)
+        == by_hand.sheet.line_score.of(side).map(scored => min(scored, limit))
+    }
   }
 }
 
 type Step = alone(Mistake) | together(Mistake, Mistake, Mistake) | undo
 
 test "undos go back through the games that came before" (steps: List<Step>) {
-  var game = Game(owls_and_foxes()), earlier = List<Game>()
+  var game = Game(owls_and_foxes(), each<RunLimit?>(none, 2)), earlier = List<Game>()
   for play in rally().plays {
     earlier.push(game)
     _ = game.submit(game.version(), :append(play))

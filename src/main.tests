@@ -7,7 +7,7 @@ import server/scenarios {
   start, wait, write_bytes,
 }
 import ./board { Board, Player, Runners }
-import ./plays { Event, Play, PlayNumber, Substitution }
+import ./plays { Event, Half, Play, PlayNumber, Substitution }
 import ./protocol {
   Flag, Message, NewGame, NewPlay, PlayAt, Preview, Request, Revision, WhichGame, WhichPlay,
   WhichVersion,
@@ -1032,6 +1032,23 @@ test "when they disagree, one is recorded and the other is told" with scenarios 
     )
     expect [hit, miss].sorted() == [refusal("stale"), ok(1)]
     expect send("phone", subscribe).contains(if hit == ok(1) { `"outs":0` } else { `"outs":1` })
+  })
+}
+
+test "when they start a game with different limits, one is recorded and the other is told"
+    with scenarios {
+  with_server(() => {
+    for scorer in ["ann", "bo"] { sign_in(scorer) }
+    (one, two) = simulate(
+      only: [],
+      () => tasks.all(
+        () => send("ann", new_game_with_limit("1")),
+        () => send("bo", new_game_with_limit("2")),
+      ),
+    )
+    expect [one, two].sorted() == [refusal("game_exists"), ok(0)]
+    enter(:home_run)
+    expect board_for().half == if one == ok(0) { Half.bottom } else { Half.top }
   })
 }
 

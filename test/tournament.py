@@ -15,6 +15,7 @@ SUBSCRIBERS = 300
 MAX_CHANGES = 5000
 MAX_EDITS = 100
 MAX_GAMES = 10_000
+MAX_RUN_LIMIT = 99
 FEW_FILES = 256  # A server that may open only this many files has room for 160 connections.
 SERVER_FULL = {"type": "error", "reason": "server_full"}
 
@@ -62,9 +63,9 @@ def state_of(game):
     return Client().ask(type="subscribe", game=game)["state"]
 
 
-def new_game(client, game, lineup):
+def new_game(client, game, lineup, **options):
     teams = {side: {"name": side, "lineup": lineup} for side in ["away", "home"]}
-    assert client.ask(type="new_game", game=game, teams=teams)["type"] == "ok"
+    assert client.ask(type="new_game", game=game, teams=teams, **options)["type"] == "ok"
 
 
 def nine_innings():
@@ -144,9 +145,28 @@ def the_largest_revisions_are_previewed_made_and_undone():
     assert ann.ask(type="undo", game=game, version=last + 2)["reason"] == "too_many_changes"
 
 
+def the_largest_run_limit_ends_every_half():
+    ann = scorer()
+    new_game(ann, "rout", ["Ann"], run_limit=MAX_RUN_LIMIT)
+    halves = [{"inning": inning, "half": half} for inning in range(1, 26) for half in ["top", "bottom"]]
+    for version, half in enumerate(halves):
+        homer = {"type": "play", "play": {**half, "batter": 1, "event": "home_run"}}
+        assert ann.ask(type="revise", game="rout", version=version, edits=[homer] * MAX_RUN_LIMIT)["flags"] == []
+    before = state_of("rout")
+    assert before["line_score"] == {"away": [MAX_RUN_LIMIT] * 25, "home": [MAX_RUN_LIMIT] * 25}
+    assert (before["inning"], before["half"]) == (26, "top")
+
+    one_more = {"type": "insert", "number": 1, "play": {**halves[0], "batter": 1, "event": "home_run"}}
+    revision = {"game": "rout", "version": len(halves), "edits": [one_more]}
+    preview = ann.ask(type="preview", **revision)
+    assert ann.ask(type="revise", **revision)["flags"] == [{"number": MAX_RUN_LIMIT + 1, "problem": "half_over"}]
+    assert state_of("rout") == preview["state"] == {**before, "version": len(halves) + 1, "flagged_plays": 1}
+    assert ann.ask(type="undo", game="rout", version=len(halves) + 1)["flags"] == []
+
+
 def the_tournament_fills_up():
     ann = scorer()
-    for number in range(3, MAX_GAMES):  # There are three games already.
+    for number in range(4, MAX_GAMES):  # There are four games already.
         new_game(ann, f"game {number}", [f"Player {n}" for n in range(1, 10)])
     team = {"name": "Late", "lineup": ["Ann"]}
     reply = ann.ask(type="new_game", game="one more", teams={"away": team, "home": team})
@@ -218,18 +238,19 @@ try:
     timed(a_crowd_follows_a_game)
     timed(the_largest_game_is_corrected_and_listed)
     timed(the_largest_revisions_are_previewed_made_and_undone)
+    timed(the_largest_run_limit_ends_every_half)
     timed(the_tournament_fills_up)
-    before = [state_of("final"), state_of("longest")]
+    before = [state_of("final"), state_of("longest"), state_of("rout")]
 
     server.kill()
     server.wait()
     server = timed(start_server)
-    assert [state_of("final"), state_of("longest")] == before
+    assert [state_of("final"), state_of("longest"), state_of("rout")] == before
 
     server.terminate()
     assert server.wait(30) == 0
     server = timed(start_server)
-    assert [state_of("final"), state_of("longest")] == before
+    assert [state_of("final"), state_of("longest"), state_of("rout")] == before
 
     server.kill()
     server.wait()

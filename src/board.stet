@@ -5,7 +5,7 @@ import json { Json }
 import ./game { Game }
 import ./plays { Half, Inning, half_number }
 import ./rulebook { State, standing_after }
-import ./scoresheet { LineScore, Scoresheet, outs_in, runs_in }
+import ./scoresheet { LineScore, Scoresheet, column, outs_in, runs_in }
 import ./situation { Count }
 import ./teams { Name, PerSide, Slot, Team, Teams }
 
@@ -36,6 +36,15 @@ pub fn Board.of(game: Game) -> Board {
   // Whatever the rulebook says, a finished game shows a half that was played, if any was.
   claim if result.is_final and result.line_score.away.size + result.line_score.home.size > 0 {
     result.inning <= result.line_score.of(result.half.batting).size
+  }
+
+  // Whatever the rulebook says, no half shows more than the limit, and no team bats on at it.
+  claim every inning: Inning, half: Half {
+    if game.run_limit is some(limit) { column(result.line_score, inning, half) <= limit }
+  }
+
+  claim if game.run_limit is some(limit) and not result.is_final {
+    column(result.line_score, result.inning, result.half) < limit
   }
 
   sheet = game.sheet

@@ -61,6 +61,7 @@ pub type Game {
   // These follow from that, but a proof can use them without showing that `replay` returns.
   claim @sheet.standing() == standing_after(@starters, @run_limit, @plays)
   claim @sheet.entries.size == @plays.size
+  claim @sheet.run_limit == @run_limit
 
 // What a snapshot keeps of a game. The scoresheet is worked out again.
 pub data SavedGame is Bytes {

@@ -55,6 +55,11 @@ pub type Scoresheet {
       and every runs in @line_score.home { runs <= limit }
   }
 
+  // No team bats on in a half once it has reached the limit.
+  claim if @run_limit is some(limit) and not @situation.is_final {
+    column(@line_score, @situation.inning, @situation.half) < limit
+  }
+
   // The last to finish a turn did so in the current half.
   claim if @situation.last_batter is some(slot) {
     has_batted(@entries, slot, half_number(@situation.inning, @situation.half))
@@ -63,6 +68,11 @@ pub type Scoresheet {
   // These show that the score can't overflow, and that every slot on the field has a name.
   claim max(@line_score.away.sum(), @line_score.home.sum()) <= 4 * @entries.size
   claim @situation.fits(@teams)
+
+pub spec fn column(line_score: LineScore, inning: Int, half: Half) -> Int {
+  (if half is :top { line_score.away.get(inning - 1) } else { line_score.home.get(inning - 1) })
+    else 0
+}
 
 pub spec fn runs_in(entries: [Entry], half: Half) -> Int {
   entries.sum(entry => if entry.play.half == half { entry.runs } else { 0 })
@@ -109,7 +119,7 @@ pub spec fn Scoresheet.standing(self) -> Standing {
     teams: @teams,
     run_limit: @run_limit,
     state: @situation.state(),
-    runs: @line_score.of(@situation.half.batting).get(@situation.inning - 1) else 0,
+    runs: column(@line_score, @situation.inning, @situation.half),
   }
 }
 
@@ -129,6 +139,8 @@ pub spec fn Entry.is_right(self, before: Standing) -> Bool {
 }
 
 pub fn replay(starters: Teams, run_limit: RunLimit?, plays: [Play]) -> Scoresheet {
+  claim result.run_limit == run_limit
+
   // No play is dropped or rewritten, even if it's flagged.
   claim result.entries.map(entry => entry.play) == plays
 
@@ -174,6 +186,23 @@ fn Scoresheet.add(edit self, play: Play) {
   // Whatever the rulebook says, a turn is over only for a batter who has batted in that same half.
   claim if @entries.last()?.flag == :turn_over {
     has_batted(old @entries, play.batter, half_number(play.inning, play.half))
+  }
+
+  // Whatever the rulebook says, no play counts in a half that had already reached the limit.
+  spec played_in = half_number(play.inning, play.half)
+  claim if @run_limit == column(old @line_score, play.inning, play.half) {
+    @entries.last()?.flag is some(:half_over | :game_over)
+  }
+
+  // Short of the limit, or with none, every run counts, and only outs or the scorer end a half.
+  claim if @entries.last() is some(entry)
+      and entry.flag is none | some(:half_unfinished | :turn_missing)
+      and @run_limit != column(@line_score, play.inning, play.half) {
+    entry.runs == (old @situation).state().moves_on(play).count_to(:home)
+      and (play.event is :end_half | :end_game
+        or outs_in(@entries, played_in) == 3
+        or (half_number(@situation.inning, @situation.half) == played_in
+          and not @situation.is_final))
   }
 
   outcome = @situation.after(@teams, play, @runs_left(play)) catch problem {

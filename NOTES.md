@@ -34,7 +34,7 @@ None.
 - A batter may run on a third strike only if first base is open or there are two outs.
 - A batter whose turn is cut short by the end of a half leads off the team's next, with a new count.
 - A play that goes past the run limit is credited only with the runs that reach it, so rule 4 still holds. The rest count if a correction makes room for them. The play keeps all of its outs.
-- A `run_limit` of `null` is no limit.
+- A `run_limit` of `null` is no limit, and one with a point, even `3.0`, is a `bad_request`.
 - A half-inning enters the line score at its first play other than a substitution or `end_game`.
 - Only `end_game` ends a game, or the end of the 99th inning, even by the run limit. A later play is then `game_over`. There's no automatic walk-off.
 - The batter that a finished game shows is the one who's due up for that team after every play that counts, including an `end_game` that's flagged as a gap.

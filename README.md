@@ -1,11 +1,11 @@
 # Play-by-play score server
-A TCP server for an amateur baseball tournament. Scorers push plays, and subscribers get a game's whole state and then only its changes. When a scorer corrects an earlier play, the game is replayed from the start, and later plays that are no longer possible are flagged. A scorer can make several edits as one change, preview them first, and take changes back. Every game resumes after a restart.
+A TCP server for an amateur baseball tournament. Scorers push plays, and subscribers get a game's whole state and then only its changes. When a scorer corrects an earlier play, the game is replayed from the start, and later plays that are no longer possible are flagged. A scorer can make several edits as one change, preview them first, and take changes back. A game can have a run limit for each half-inning. Every game resumes after a restart.
 
 ## Running it
     stet build
     SCORER_TOKENS=ann:0123456789abcdef tmp/main --listen 127.0.0.1:9000 --data data
 
-`SCORER_TOKENS` has a `name:token` pair for each scorer, with commas between them. Make each token from 16 random bytes. There's no TLS, so on a public network put the server behind a proxy that adds it. Stop the server with SIGTERM before you upgrade it, since a new build won't run the log that another left in a crash. The new build replays saved games by its own rules, which can change their flags and scores. A build from before `revise` and `undo` can't open a data folder in which they've been used.
+`SCORER_TOKENS` has a `name:token` pair for each scorer, with commas between them. Make each token from 16 random bytes. There's no TLS, so on a public network put the server behind a proxy that adds it. Stop the server with SIGTERM before you upgrade it, since a new build won't run the log that another left in a crash. The new build replays saved games by its own rules, which can change their flags and scores. A build from before `run_limit` can't open a data folder that this one has saved, even if no game has a limit, so copy the folder first if you may need to go back.
 
 ## The protocol
 Each message is one line of JSON, and each request gets one reply. Here a scorer who also subscribes enters a triple and a run, and then decides that the triple was a double:
@@ -28,7 +28,7 @@ Each message is one line of JSON, and each request gets one reply. Here a scorer
 |-|-|-|
 | `subscribe` | `game` | Sends the `state`, and then a `delta` whenever it changes |
 | `sign_in` | `token` | Allows the requests below |
-| `new_game` | `game`, `teams` | Creates a game |
+| `new_game` | `game`, `teams`, and optionally `run_limit` | Creates a game |
 | `play` | `game`, `version`, `play` | Adds a play at the end |
 | `correct` | `game`, `version`, `number`, `play` | Replaces a play |
 | `insert` | `game`, `version`, `number`, `play` | Adds a missed play, which takes that number |
@@ -57,9 +57,15 @@ Each message is one line of JSON, and each request gets one reply. Here a scorer
 - A turn at bat also ends with `single`, `double`, `triple`, `home_run`, `walk`, `hit_by_pitch`, `reached_on_error`, `fielders_choice` or `out`.
 - `advance` moves only runners, as in a steal.
 - `{"substitution":{"team":"home","slot":2,"player":"Kit"}}` replaces a player, even one who's at bat or on base.
-- `end_half` ends a half-inning early, as at a run limit, and `end_game` ends the game.
+- `end_half` ends a half-inning early, as at a time limit, and `end_game` ends the game.
 
 Its `runners` say where the runner from `first`, `second` or `third` went, and where the `batter` went if the event doesn't say it all. Each goes to `first`, `second`, `third` or `home`, or is `out` or `forced_out`. A runner who isn't named stays, unless a walk or a hit batter forces a move, or it's a home run. Use `forced_out` for a runner who was still forced to run, and for a batter who never reached first, even if they were tagged, since no run counts when that's the third out.
+
+**A run limit** is a whole number from 1 to 99. It applies to both teams in every inning, and can't be changed. A game without `run_limit` has none, and nor has one that an older server saved.
+- The play that brings a team to the limit ends the half, with no outs added. So don't send `end_half` after it, which is `half_over` like any later play for that half.
+- That play has to be possible just as it would with no limit, so name where every runner went. Its `runs`, the line score and the score count only the runs up to the limit.
+- If it ended the batter's turn, the next slot leads off the team's next half. If not, the same batter does, with a new count.
+- Sending `new_game` again with another limit, or without the game's, is `game_exists`.
 
 **A finished game** shows the last half-inning in its line score. Enter `end_game` in the half that's due, even if nobody has batted in it. The state then goes back to that last half, with the outs that its plays add up to, no count, no runners, and the batter who would be next for its team. A game that ends in the middle of a half, or before anyone has batted, stays as it stood.
 
@@ -74,12 +80,14 @@ Its `runners` say where the runner from `first`, `second` or `third` went, and w
 **The game.** "The rulebook" is src/rulebook.stet and the terms at the end of src/runners.stet, which state the rules of baseball apart from the code. The proofs show that the two agree, and not that the rulebook is right.
 - A game's state always equals a replay of its current plays from the start, and a correction or a revision makes exactly the edits that it names. A revision keeps every play that it doesn't correct or remove. Replaying drops and rewrites no play.
 - A play is flagged just when the rulebook finds a problem with it, and the flag names a problem that it has. One that's flagged as impossible changes nothing.
-- A play's `runs` are the players who reached home on it, and its `outs` are those who were put out.
+- A play's `runs` are the players who reached home on it, up to what the run limit leaves for its half, and its `outs` are those who were put out.
 - The inning, outs, count, batter, runners, lineups and `is_final` on a board are those that the rulebook gives for the game's plays, except that a finished game goes back to its last half as described above. Its version and its number of flagged plays are the game's.
 - Each team's score is the sum of the runs credited to its plays, and each run is in its own inning's column.
 
 These hold whatever the rulebook says:
 - No half-inning's plays add up to more than three outs, and no team bats on with three.
+- No half-inning in the line score has more runs than the game's limit. Once a half has that many, no play counts in it, and only a finished game shows it.
+- While a half is short of the limit, or if there's none, everyone who reaches home on a play that counts scores. Such a play ends its half only by the third out, `end_half` or `end_game`.
 - A finished game shows a half-inning that's in its line score, unless that's empty.
 - A play is `turn_over` only if an earlier play that counts has its batter up in that same half-inning.
 - A play that moves a runner from an empty base never counts, and nor does a fielder's choice with the bases empty.
@@ -93,6 +101,7 @@ These hold whatever the rulebook says:
 **Scorers.** These stop at the calls to server/state_machine, which carries commands and queries and keeps commands on disk, at the library's check of a token, and where a reply is sent.
 - Nothing is changed, listed or previewed for a connection until it has shown a valid token, and then only what it has just asked for. A connection's code can't read the setting that holds the tokens.
 - A change is recorded just when it names the current version, fits where it's put and is within the limit on changes. For a revision, that means that its numbers exist, its edits don't clash and no play that it writes is flagged in the result. A change touches no other game, and one that's refused or repeated leaves its own as it was.
+- An `ok` to `new_game` means that the game started with those teams, and has that run limit, or none if none was sent. No change alters the limit.
 - An `ok` means that the game has that change at that version, and lists exactly the game's flags. A change that was already made at the version that it names is always answered as a repeat.
 - Once its game is found, a revision or a preview that's refused gets the first reason that applies, and names the edit at fault. The older requests' errors name no edit.
 - A preview is accepted just when that revision would be recorded. It has the state and the plays of the game that the revision would leave, and each play's current number. It only reads the game.
@@ -105,13 +114,14 @@ These hold whatever the rulebook says:
 
 ## What's only tested
 - That the rulebook is baseball, by example plays, and which problem is named when a play has several.
+- That a game which an older server saved has no run limit.
 - That a subscriber's first state is that of the game that it named, that a delta is sent after every change, and that subscribers stay right while clients stall, drop out and rejoin.
 - That a snapshot has every game, that confirmed changes survive a kill, a power failure and a failing disk, that a revision or an undo survives them whole or not at all, and that nobody is shown a change before it's on disk.
 - That racing scorers get the replies of some order of their requests.
 - That a scorer's token is accepted, that a wrong one isn't, and that none is logged or saved.
 - That clients without a token leave connections free for scorers, that an address is held off after many wrong tokens, and that a client which reads nothing for a minute is dropped.
 - The protocol's names and limits, and the reasons for a refusal other than `stale`, `too_many_changes` and those of a revision's edits.
-- The largest game, revision and tournament, and 300 subscribers, on the built server.
+- The largest game, revision, run limit and tournament, and 300 subscribers, on the built server.
 
 That the saved games answer a query with the kind of result that it asked for is checked on every call.
 
@@ -120,4 +130,4 @@ That the saved games answer a query with the kind of result that it asked for is
 - **revision** makes several edits to a list of plays, **game** makes and undoes scorers' changes, and **tournament** keeps the games on disk. Their lemmas are in src/proofs/.
 - **board** and **subscription** work out what a subscriber is sent.
 - **protocol** and **rejection** define the messages, and **talk** handles a connection. **guests** keeps some connections free for scorers.
-- src/saved_before_undo/ is a data folder that an older build wrote, for a test. Don't write it again with a newer one.
+- src/saved_before_undo/ and src/saved_before_run_limit/ are data folders that older builds wrote, for tests. Don't write them again with a newer one.

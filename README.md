@@ -79,37 +79,37 @@ Its `runners` say where the runner from `first`, `second` or `third` went, and w
 ## What's proved
 **The game.** "The rulebook" is src/rulebook.stet and the terms at the end of src/runners.stet, which state the rules of baseball apart from the code. The proofs show that the two agree, and not that the rulebook is right.
 - A game's state always equals a replay of its current plays from the start, and a correction or a revision makes exactly the edits that it names. A revision keeps every play that it doesn't correct or remove. Replaying drops and rewrites no play.
-- A play is flagged just when the rulebook finds a problem with it, and the flag names a problem that it has. One that's flagged as impossible changes nothing.
-- A play's `runs` are the players who reached home on it, up to what the run limit leaves for its half, and its `outs` are those who were put out.
-- The inning, outs, count, batter, runners, lineups and `is_final` on a board are those that the rulebook gives for the game's plays, except that a finished game goes back to its last half as described above. Its version and its number of flagged plays are the game's.
+- A play is flagged just when the rulebook finds a problem with it, and the flag names a problem that it has. A flagged play changes nothing, unless its flag only marks a gap before it (`turn_missing` or `half_unfinished`). Then it still counts, runs and all.
+- A play's `runs` are the players who reached home on it, up to what the run limit leaves for its half, and its `outs` are those who were put out. So short of the limit, or with none, every run counts.
+- The inning, outs, count, batter, runners, lineups and `is_final` in a game's state are those that the rulebook gives for the game's plays, except that a finished game goes back to its last half as described above. Its version and its number of flagged plays are the game's.
 - Each team's score is the sum of the runs credited to its plays, and each run is in its own inning's column.
 
 These hold whatever the rulebook says:
 - No half-inning's plays add up to more than three outs, and no team bats on with three.
-- No half-inning in the line score has more runs than the game's limit. Once a half has that many, no play counts in it, and only a finished game shows it.
-- While a half is short of the limit, or if there's none, everyone who reaches home on a play that counts scores. Such a play ends its half only by the third out, `end_half` or `end_game`.
+- No half-inning in the line score has more runs than the game's limit. Once a half has that many, no more plays count in it, and the game has moved on or ended.
+- A play that doesn't reach a run limit ends its half only by the third out, `end_half` or `end_game`.
 - A finished game shows a half-inning that's in its line score, unless that's empty.
 - A play is `turn_over` only if an earlier play that counts has its batter up in that same half-inning.
 - A play that moves a runner from an empty base never counts, and nor does a fielder's choice with the bases empty.
 - A play with no flag that names no runners scores only by a home run, or by a walk or a hit batter with the bases loaded.
 - A foul, a hit batter, a substitution or an ending puts nobody out. The only run that one can score is a hit batter's with the bases loaded.
 - A double, a triple or a home run that counts leaves no runner on a base that it went beyond, even if the batter is put out.
-- Until the game ends, a plain pitch to the batter who's up is always a possible play.
+- Until the game ends, a pitch to the batter who's up is always a possible play if it names no runners.
 - A team keeps its place in the order while it's in the field.
 - Nothing in a game's rules can overflow or index out of range.
 
-**Scorers.** These stop at the calls to server/state_machine, which carries commands and queries and keeps commands on disk, at the library's check of a token, and where a reply is sent.
+**Scorers.** These proofs cover what the server decides. Checking a token, carrying a request to the saved games, keeping it on disk and getting the reply or the error to the scorer are only tested.
 - Nothing is changed, listed or previewed for a connection until it has shown a valid token, and then only what it has just asked for. A connection's code can't read the setting that holds the tokens.
 - A change is recorded just when it names the current version, fits where it's put and is within the limit on changes. For a revision, that means that its numbers exist, its edits don't clash and no play that it writes is flagged in the result. A change touches no other game, and one that's refused or repeated leaves its own as it was.
 - An `ok` to `new_game` means that the game started with those teams, and has that run limit, or none if none was sent. No change alters the limit.
 - An `ok` means that the game has that change at that version, and lists exactly the game's flags. A change that was already made at the version that it names is always answered as a repeat.
-- Once its game is found, a revision or a preview that's refused gets the first reason that applies, and names the edit at fault. The older requests' errors name no edit.
+- Once its game is found, a revision or a preview is refused for the first reason that applies, and for the right edit. A refused `play`, `correct`, `insert` or `remove` names no edit. The `problem` in an `impossible` error is only tested.
 - A preview is accepted just when that revision would be recorded. It has the state and the plays of the game that the revision would leave, and each play's current number. It only reads the game.
-- After a change, an undo for the new version is accepted if it's within the limit. It leaves the plays and the state as they were before that change, apart from the version, and the next undo goes further back. This needs a game's plays to be those that its changes add up to, which is proved for a new game and after every change. For a game that an older server saved, it's only tested.
+- Any change but an undo can be undone straight away, within the limit on changes. That leaves the plays and the state as they were before it, apart from the version, and the next undo goes further back. For a game that an older server saved, this is only tested.
 - A game that's restored from what was saved of it is the same game.
 
-**Subscribers.** These stop once a message is made. Sending it is only tested.
-- A delta turns the state that its subscriber was last sent into the board that was just read for its game, and has no field that didn't change.
+**Subscribers.** These proofs cover what's in a message. Sending it is only tested.
+- A delta turns the state that its subscriber was last sent into its game's state as the server has just read it, and has no field that didn't change.
 - Every message reads back from its JSON unchanged.
 
 ## What's only tested
@@ -119,7 +119,7 @@ These hold whatever the rulebook says:
 - That a snapshot has every game, that confirmed changes survive a kill, a power failure and a failing disk, that a revision or an undo survives them whole or not at all, and that nobody is shown a change before it's on disk.
 - That racing scorers get the replies of some order of their requests.
 - That a scorer's token is accepted, that a wrong one isn't, and that none is logged or saved.
-- That clients without a token leave connections free for scorers, that an address is held off after many wrong tokens, and that a client which reads nothing for a minute is dropped.
+- That clients without a token leave connections free for scorers, that a public address is held off after many wrong tokens, and that a client which reads nothing for a minute is dropped. A local or private address, such as a proxy's, is never held off.
 - The protocol's names and limits, and the reasons for a refusal other than `stale`, `too_many_changes` and those of a revision's edits.
 - The largest game, revision, run limit and tournament, and 300 subscribers, on the built server.
 

@@ -17,7 +17,7 @@ import ./runners { Moves }
 import ./samples { Fields, append, bottom, correct, insert, overwrite, remove, top }
 import ./scoresheet { Entry, LineScore }
 import ./situation { RunLimit }
-import ./teams { Name, PerSide, Team, Teams }
+import ./teams { Name, PerSide, Side, Team, Teams }
 
 const owls = `{"name":"Owls","lineup":["Ann","Bo","Cy","Di"]}`
 const foxes = `{"name":"Foxes","lineup":["Wes","Xia","Yan","Zoe"]}`
@@ -501,6 +501,75 @@ test "a fielder's choice is refused with nobody on base" with scenarios {
   with_nine_a_side(() => {
     expect send("ann", play_request(0, top(1, 1, :fielders_choice))) == impossible("base_empty")
     expect board_for().version == 0
+  })
+}
+
+// ## Flagged substitutions and endings
+
+fn kit_for(team: Side) -> Event { :substitution(Substitution { team, slot: 1, player: "Kit" }) }
+
+test "a substitution takes effect though a correction ends its half before it" with scenarios {
+  with_nine_a_side(() => {
+    enter_all([:out, :out, :single, kit_for(:home)])
+    expect correct_play(3, top(1, 3, :out)) == [Flag { number: 4, problem: :half_over }]
+    expect board_for().summary() == "live, bottom 1, 0 out, 0-0, Kit up"
+    expect board_for().batter.slot == 1 and board_for().flagged_plays == 1
+
+    expect remove_play(4) == []
+    expect board_for().batter == Player { slot: 1, name: "Foxes 1" }
+    expect flags_after(:undo(WhichVersion { game: "g", version: 6 }))
+      == [Flag { number: 4, problem: :half_over }]
+    expect board_for().batter == Player { slot: 1, name: "Kit" }
+  })
+}
+
+test "a game stays finished though a correction ends the half before its ending" with scenarios {
+  with_nine_a_side(() => {
+    enter_all([:out, :out, :single, :end_game])
+    expect correct_play(3, top(1, 3, :out)) == [Flag { number: 4, problem: :half_over }]
+    shown = board_for()
+    expect shown.summary() == "final, top 1, 3 out, 0-0, Owls 4 up"
+    expect shown.runners == Runners {} and shown.line_score == LineScore { away: [0], home: [] }
+    expect send("ann", play_request(5, bottom(1, 1, :ball))) == impossible("game_over")
+
+    expect correct_play(4, bottom(1, 1, :end_game)) == []
+    expect board_for() == Board { ..shown, version: 6, flagged_plays: 0 }
+  })
+}
+
+test "a substitution takes effect after its turn is over, but can't be written there"
+    with scenarios {
+  with_nine_a_side(() => {
+    enter_all([:strike, :strike, :ball, kit_for(:away)])
+    expect correct_play(3, top(1, 1, :strike)) == [Flag { number: 4, problem: :turn_over }]
+    shown = board_for()
+    expect shown.teams.away.lineup[0] == "Kit"
+    expect shown.summary() == "live, top 1, 1 out, 0-0, Owls 2 up"
+
+    for event in [kit_for(:home), :end_game] {
+      expect send("ann", play_request(5, top(1, 1, event))) == impossible("turn_over")
+    }
+
+    expect board_for() == shown and shown.teams.home == nine_players("Foxes")
+  })
+}
+
+test "a substitution takes effect whatever runners it names, unless the game has ended"
+    with scenarios {
+  with_nine_a_side(() => {
+    enter(:single)
+    enter(kit_for(:home), Moves { first: :first })
+    expect correct_play(1, top(1, 1, :out)) == [Flag { number: 2, problem: :base_empty }]
+    expect board_for().teams.home.lineup[0] == "Kit"
+
+    expect flags_after(:insert(PlayAt {
+      game: "g",
+      version: 3,
+      number: 2,
+      play: top(1, 2, :end_game),
+    })) == [Flag { number: 3, problem: :game_over }]
+
+    expect board_for().teams.home == nine_players("Foxes")
   })
 }
 

@@ -6,7 +6,7 @@ import ./plays { Half, Inning, Play, half_number, last_inning }
 import ./problem { Problem }
 import ./rulebook { Standing, standing_after }
 import ./situation { Outs, RunLimit, Situation }
-import ./teams { PerSide, Teams }
+import ./teams { Name, PerSide, Side, Slot, Teams }
 
 // A play, and what it's credited with. A flagged play changes nothing, unless its flag is a gap.
 pub data Entry is Json { play: Play, runs: Size, outs: Outs, flag: Problem? }
@@ -58,6 +58,12 @@ pub type Scoresheet {
   // No team bats on in a half once it has reached the limit.
   claim if @run_limit is some(limit) and not @situation.is_final {
     column(@line_score, @situation.inning, @situation.half) < limit
+  }
+
+  // Every `end_game` ends the game, flagged or not, and only the last half of all does so too.
+  claim if has_ending(@entries) { @situation.is_final }
+  claim if @situation.is_final and not has_ending(@entries) {
+    @situation.inning == 99 and @situation.half is :bottom
   }
 
   // The last to finish a turn did so in the current half.
@@ -114,6 +120,33 @@ spec fn has_batted(entries: [Entry], slot: Int, number: Int) -> Bool {
   )
 }
 
+spec fn has_ending(entries: [Entry]) -> Bool { entries.any(entry => entry.play.event is :end_game) }
+
+// The last substitute for that slot, of those who came in before the game was over.
+spec fn last_substitute(entries: [Entry], side: Side, slot: Int) -> Name? {
+  last = entries.last() else return none
+  if last.play.event is :substitution(change)
+      and change.team == side
+      and change.slot == slot
+      and last.flag != :game_over {
+    return change.player
+  }
+
+  last_substitute(entries[..entries.size - 1], side, slot)
+}
+
+// Whether each slot has its last substitute, or else its starter.
+spec fn Scoresheet.has_substitutes_for(self, starters: Teams) -> Bool {
+  every side: Side, slot: Slot {
+    @teams.of(side).lineup.get(slot - 1)
+      == if starters.of(side).lineup.get(slot - 1) is some(starter) {
+        last_substitute(@entries, side, slot) else starter
+      } else {
+        none
+      }
+  }
+}
+
 pub spec fn Scoresheet.standing(self) -> Standing {
   Standing {
     teams: @teams,
@@ -150,9 +183,13 @@ pub fn replay(starters: Teams, run_limit: RunLimit?, plays: [Play]) -> Scoreshee
     entry.is_right(standing_after(starters, run_limit, plays[..index]))
   }
 
+  // Whatever the rulebook says, every substitution takes effect unless the game ended before it.
+  claim result.has_substitutes_for(starters)
+
   var sheet = Scoresheet { teams: starters, run_limit }
   for done, play in plays {
     invariant sheet.entries.map(entry => entry.play) == plays[..done]
+    invariant sheet.has_substitutes_for(starters)
 
     // The sheet keeps step with the rulebook, so each play is judged in the right state.
     invariant sheet.standing() == standing_after(starters, run_limit, plays[..done])
@@ -176,6 +213,21 @@ fn Scoresheet.add(edit self, play: Play) {
   // A play that isn't possible is credited with nothing, and leaves the game as it was.
   claim if @entries.last() is some(entry) and entry.flag is some(problem) and not problem.is_gap() {
     entry.runs == 0 and entry.outs == 0 and self == Scoresheet { ..old self, entries: @entries }
+  }
+
+  // Whatever the rulebook says, a play is `game_over` just when the game ended before it.
+  claim (@entries.last()?.flag == :game_over) == old @situation.is_final
+
+  // Until then a substitution changes its slot, flagged or not. Nothing else changes a lineup.
+  claim every side: Side, slot: Slot {
+    @teams.of(side).lineup.get(slot - 1) == match play.event {
+      :substitution(change)
+        if change.team == side
+          and change.slot == slot
+          and slot <= (old @teams).of(side).lineup.size
+          and not old @situation.is_final => some(change.player)
+      else => (old @teams).of(side).lineup.get(slot - 1)
+    }
   }
 
   // A play that moves a runner from an empty base is always flagged as impossible.

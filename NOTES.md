@@ -19,11 +19,12 @@ None.
 13. **After a change and its undo, the plays and the state are as before,** apart from the version.
 14. **No half-inning in the line score has more runs than the game's run limit.**
 15. **No team bats on in a half once it has reached the run limit.**
-16. **A game with no run limit is scored as it was before there were limits.**
+16. **Run limits make no difference to how a game without one is scored.**
+17. **Every substitution and `end_game` in a game's plays takes effect,** unless the game ended before it.
 
 ## Other rules that a user would notice
 - A play that a scorer adds, inserts or corrects is refused if it would be flagged itself, so mend flags from the earliest on, or all in one revision. A correction that leaves its play the same still has to fit.
-- A play that's flagged as impossible is skipped whole, and later ones still count if they're possible. The next batter's first play, or the next half's, may then get a flag too (`turn_missing` or `half_unfinished`), which only marks the gap.
+- A play that's flagged as impossible is skipped whole, except as rule 17 says, and later ones still count if they're possible. The next batter's first play, or the next half's, may then get a flag too (`turn_missing` or `half_unfinished`), which only marks the gap.
 - A flagged play counts again as soon as a correction makes it possible. So correct or remove it, and don't enter it a second time.
 - On a play that makes the third out, a run is refused or flagged unless someone behind that runner was tagged `out`. Then the scorer's word that the runner got home first is taken.
 - The ball is dead on a foul, a hit batter, a substitution and an ending. Nobody is put out, and only a hit batter and the runners who are forced along move.
@@ -37,7 +38,7 @@ None.
 - A `run_limit` of `null` is no limit, and one with a point, even `3.0`, is a `bad_request`.
 - A half-inning enters the line score at its first play other than a substitution or `end_game`.
 - Only `end_game` ends a game, or the end of the 99th inning, even by the run limit. A later play is then `game_over`. There's no automatic walk-off.
-- The batter that a finished game shows is the one who's due up for that team after every play that counts, including an `end_game` that's flagged as a gap.
+- The batter that a finished game shows is the one who's due up for that team after every play that counts, including an `end_game` that's flagged as a gap. One that's flagged as impossible moves neither the half nor the batter.
 - Substitutions aren't checked against re-entry rules, and a short lineup's batter may still be on base.
 - A lineup can't grow and a team can't be renamed, so a player who arrives late can only replace another. A runner can't be placed on base in extra innings, and a team can't bat out of order.
 - Anyone with a token may score any game. Anyone at all may subscribe, which shows the players' names.

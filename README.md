@@ -61,6 +61,8 @@ Each message is one line of JSON, and each request gets one reply. Here a scorer
 
 Its `runners` say where the runner from `first`, `second` or `third` went, and where the `batter` went if the event doesn't say it all. Each goes to `first`, `second`, `third` or `home`, or is `out` or `forced_out`. A runner who isn't named stays, unless a walk or a hit batter forces a move, or it's a home run. Use `forced_out` for a runner who was still forced to run, and for a batter who never reached first, even if they were tagged, since no run counts when that's the third out.
 
+**A flagged substitution or `end_game`** still takes effect at its place in the list, unless it's `game_over`. It changes the lineup or ends the game, and nothing else, except that one whose flag only marks a gap counts in full, like any other play. It keeps its flag until you correct or remove it, and writing one that would be flagged is refused.
+
 **A run limit** is a whole number from 1 to 99. It applies to both teams in every inning, and can't be changed. A game without `run_limit` has none, and nor has one that an older server saved.
 - The play that brings a team to the limit ends the half, with no outs added. So don't send `end_half` after it, which is `half_over` like any later play for that half.
 - That play has to be possible just as it would with no limit, so name where every runner went. Its `runs`, the line score and the score count only the runs up to the limit.
@@ -79,7 +81,7 @@ Its `runners` say where the runner from `first`, `second` or `third` went, and w
 ## What's proved
 **The game.** "The rulebook" is src/rulebook.stet and the terms at the end of src/runners.stet, which state the rules of baseball apart from the code. The proofs show that the two agree, and not that the rulebook is right.
 - A game's state always equals a replay of its current plays from the start, and a correction or a revision makes exactly the edits that it names. A revision keeps every play that it doesn't correct or remove. Replaying drops and rewrites no play.
-- A play is flagged just when the rulebook finds a problem with it, and the flag names a problem that it has. A flagged play changes nothing, unless its flag only marks a gap before it (`turn_missing` or `half_unfinished`). Then it still counts, runs and all.
+- A play is flagged just when the rulebook finds a problem with it, and the flag names a problem that it has. A play whose flag only marks a gap before it (`turn_missing` or `half_unfinished`) still counts, runs and all. Any other flagged play changes nothing but the lineup if it's a substitution, or `is_final` if it's an `end_game`.
 - A play's `runs` are the players who reached home on it, up to what the run limit leaves for its half, and its `outs` are those who were put out. So short of the limit, or with none, every run counts.
 - The inning, outs, count, batter, runners, lineups and `is_final` in a game's state are those that the rulebook gives for the game's plays, except that a finished game goes back to its last half as described above. Its version and its number of flagged plays are the game's.
 - Each team's score is the sum of the runs credited to its plays, and each run is in its own inning's column.
@@ -88,6 +90,8 @@ These hold whatever the rulebook says:
 - No half-inning's plays add up to more than three outs, and no team bats on with three.
 - No half-inning in the line score has more runs than the game's limit. Once a half has that many, no more plays count in it, and the game has moved on or ended.
 - A play that doesn't reach a run limit ends its half only by the third out, `end_half` or `end_game`.
+- A game with an `end_game` among its plays is finished, and one without can finish only in the bottom of the 99th. A play is `game_over` just when the game ended before it.
+- Each slot has the last substitute who came in for it before the game ended, flagged or not, or else its starter.
 - A finished game shows a half-inning that's in its line score, unless that's empty.
 - A play is `turn_over` only if an earlier play that counts has its batter up in that same half-inning.
 - A play that moves a runner from an empty base never counts, and nor does a fielder's choice with the bases empty.

@@ -147,6 +147,16 @@ test "a saved game is replayed by today's rules, and keeps a play that they woul
   expect game.flags() == [none, none] and game.sheet.score().away == 2
 }
 
+test "a saved game that went on after a flagged ending is over, until that's removed" {
+  plays = [top(1, 1, :end_half), top(1, 1, :end_game), bottom(1, 1, :home_run)]
+  changes = plays.map(play => Change.append(play))
+  var game = restore(SavedGame { starters: owls_and_foxes(), plays, changes })
+  expect game.flags() == [none, :half_over, :game_over] and game.sheet.score().home == 0
+
+  _ = game.submit(3, :remove(2))
+  expect game.flags() == [none, none] and game.sheet.score().home == 1
+}
+
 test "a game takes only so many changes" {
   foul = top(1, 1, :foul)
   changes = List.filled(max_changes - 1, Change.append(foul))

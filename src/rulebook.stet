@@ -231,15 +231,20 @@ pub spec fn Standing.allows(self, play: Play) -> Bool {
   every problem: Problem { not @state.has_problem(@teams, play, problem) }
 }
 
-// A play that isn't possible is skipped whole.
+// Until the game has ended, a play that isn't possible still makes its substitution or ends the
+// game. The rest of it is skipped.
 pub spec fn Standing.after(self, play: Play) -> Standing {
-  if not @allows(play) { return self }
+  if @state.is_final { return self }
   var teams = @teams
   if play.event is :substitution(change) and change.slot <= lineup_size(teams, change.team) {
     match change.team {
       :away => teams.away.lineup[change.slot - 1] = change.player
       :home => teams.home.lineup[change.slot - 1] = change.player
     }
+  }
+
+  if not @allows(play) {
+    return Standing { ..self, teams, state: State { ..@state, is_final: play.event is :end_game } }
   }
 
   state = @state.after(@teams, play, @runs_left(play))

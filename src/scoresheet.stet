@@ -4,11 +4,11 @@ must only panic explicitly
 import json { Json }
 import ./plays { Half, Inning, Play, half_number, last_inning }
 import ./problem { Problem }
-import ./rulebook { Standing, standing_after }
+import ./rulebook { Standing, State, standing_after }
 import ./situation { Outs, RunLimit, Situation }
 import ./teams { Name, PerSide, Side, Slot, Teams }
 
-// A play, and what it's credited with. A flagged play changes nothing, unless its flag is a gap.
+// A play, and what it's credited with. A flagged play has nothing, unless its flag is a gap.
 pub data Entry is Json { play: Play, runs: Size, outs: Outs, flag: Problem? }
 
 // Each team's runs in each inning that it has batted in.
@@ -60,7 +60,7 @@ pub type Scoresheet {
     column(@line_score, @situation.inning, @situation.half) < limit
   }
 
-  // Every `end_game` ends the game, flagged or not, and only the last half of all does so too.
+  // Every `end_game` ends the game, flagged or not. Without one, it lasts until the 99th inning.
   claim if has_ending(@entries) { @situation.is_final }
   claim if @situation.is_final and not has_ending(@entries) {
     @situation.inning == 99 and @situation.half is :bottom
@@ -210,9 +210,17 @@ fn Scoresheet.add(edit self, play: Play) {
   claim @entries.last() is some(entry) and entry.is_right(old @standing())
   claim @standing() == (old @standing()).after(play)
 
-  // A play that isn't possible is credited with nothing, and leaves the game as it was.
+  // A play that isn't possible is credited with nothing, and leaves the game as it was, apart from
+  // a substitution's lineup and an ending's `is_final`.
   claim if @entries.last() is some(entry) and entry.flag is some(problem) and not problem.is_gap() {
-    entry.runs == 0 and entry.outs == 0 and self == Scoresheet { ..old self, entries: @entries }
+    entry.runs == 0
+      and entry.outs == 0
+      and self == match play.event {
+        :substitution(_) => Scoresheet { ..old self, entries: @entries, teams: @teams }
+        :end_game => Scoresheet { ..old self, entries: @entries, situation: @situation }
+        else => Scoresheet { ..old self, entries: @entries }
+      }
+      and @situation.state() == State { ..(old @situation).state(), is_final: @situation.is_final }
   }
 
   // Whatever the rulebook says, a play is `game_over` just when the game ended before it.
@@ -257,16 +265,20 @@ fn Scoresheet.add(edit self, play: Play) {
           and not @situation.is_final))
   }
 
+  // A substitution or an ending happened, even if a correction means that it no longer fits here.
+  if play.event is :substitution(change) and not @situation.is_final {
+    edit lineup = @teams.of(change.team).lineup
+    if change.slot <= lineup.size { lineup[change.slot - 1] = change.player }
+  }
+
   outcome = @situation.after(@teams, play, @runs_left(play)) catch problem {
+    if play.event is :end_game { @situation.end_game() }
     @entries.push(Entry { play, runs: 0, outs: 0, flag: problem })
     return
   }
 
   @situation = outcome.next
   @entries.push(Entry { play, runs: outcome.runs, outs: outcome.outs, flag: outcome.gap })
-  if play.event is :substitution(change) {
-    @teams.of(change.team).lineup[change.slot - 1] = change.player
-  }
 
   // A half that was never played, such as a winning home team's last, gets no 0 in the line score.
   if play.event is not :substitution(_) | :end_game {

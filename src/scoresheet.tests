@@ -108,9 +108,34 @@ test "a game stays where it ended if nobody has batted, or it has run out of inn
   expect last.is_final and last.box() == (99, :bottom, 1, 2)
 }
 
-test "an ending that doesn't count leaves the game in the half that's due" {
+test "an ending that comes after its half ends the game, which shows that half" {
   shown = sheet_of([top(1, 1, :end_half), top(1, 1, :end_game)]).shown_situation()
-  expect not shown.is_final and shown.box() == (1, :bottom, 0, 1)
+  expect shown.is_final and shown.box() == (1, :top, 0, 1)
+}
+
+test "an impossible substitution or ending leaves the half, the batter, the count and the runners" {
+  before = sheet_of([top(1, 1, :single), top(1, 2, :ball)])
+  kit = Event.substitution(Substitution { team: :away, slot: 1, player: "Kit" })
+  (misfit, problem) = each(
+    (top(1, 1, kit), Problem.turn_over),
+    (top(1, 4, kit, Moves { third: :third }), Problem.base_empty),
+    (top(1, 2, kit, Moves { first: :home }), Problem.dead_ball),
+    (bottom(2, 3, kit, Moves { first: :first }), Problem.base_empty),
+  )
+  plays = before.entries.map(entry => entry.play)
+
+  changed = sheet_of(plays + [misfit])
+  expect changed.flags() == [none, none, problem] and changed.teams.away.lineup[0] == "Kit"
+  expect changed.situation == before.situation and changed.line_score == before.line_score
+
+  ended = sheet_of(plays + [Play { ..misfit, event: :end_game }, top(1, 2, kit)])
+  expect ended.flags() == [none, none, problem, :game_over] and ended.teams == before.teams
+  expect ended.shown_situation() == sheet_of(plays + [top(1, 2, :end_game)]).shown_situation()
+}
+
+test "a substitution for a slot that doesn't exist replaces nobody" {
+  sheet = sheet_of([top(1, 1, :substitution(Substitution { team: :home, slot: 5, player: "Kit" }))])
+  expect sheet.flags() == [:no_such_slot] and sheet.teams == owls_and_foxes()
 }
 
 test "a batter's turn isn't over for having ended in an earlier half" {

@@ -32,6 +32,8 @@ pub fn Situation.new() -> Situation { Situation {} }
 
 pub fn Situation.batter(self) -> Slot { @due_up.of(@half.batting) }
 
+pub fn Situation.end_game(edit self) { @is_final = true }
+
 // A finished game, as it's shown in a half that it has since left.
 pub fn Situation.ended_in(self, inning: Inning, half: Half, outs: Outs) -> Situation {
   Situation { inning, half, outs, is_final: true, due_up: @due_up }
@@ -177,7 +179,7 @@ pub fn Situation.after(self, teams: Teams, play: Play, runs_left: Size? = none) 
 
   // The limit comes in only now, so it has no say in whether the play is possible.
   runs = min(advance.runs, runs_left else advance.runs)
-  if play.event is :end_game { next.is_final = true }
+  if play.event is :end_game { next.end_game() }
   if play.event is :end_half or next.outs == 3 or runs == runs_left { next.change_sides() }
   Outcome { next, runs, outs: advance.outs, gap: half_gap else turn_gap }
 }

@@ -471,6 +471,45 @@ test "a turn is over only for a batter who has had one" with scenarios {
   })
 }
 
+test "a home run adds nothing once a revision has put its batter on base" with scenarios {
+  with_nine_a_side(() => {
+    enter(:home_run)
+    singles = [
+      insert(1, top(1, 1, :single)),
+      insert(1, top(1, 2, :single, Moves { first: :second })),
+    ]
+    expect flags_after(:revise(Revision { game: "g", version: 1, edits: singles }))
+      == [Flag { number: 3, problem: :turn_over }]
+    expect entries_for("ann")[2].runs == 0
+      and board_for().score == PerSide<Int> { away: 0, home: 0 }
+    expect board_for().outline() == "v2, 0 runs, 0 out, bases 2 1 -, 3 up, 1 flagged"
+
+    expect correct_play(3, top(1, 3, :home_run)) == []
+    expect entries_for("ann")[2].runs == 3 and board_for().batter.slot == 4
+  })
+}
+
+test "a runner's turn is over, and another slot's is only a gap" with scenarios {
+  with_nine_a_side(() => {
+    enter_all([:walk, :walk])
+    expect send("ann", play_request(2, top(1, 1, :ball))) == impossible("turn_over")
+    expect send("ann", play_request(2, top(1, 4, :ball))) == impossible("turn_missing")
+  })
+}
+
+test "a short lineup's batter may come up while still on base" with scenarios {
+  with_server(() => {
+    sign_in("ann")
+    expect send("ann", new_game.replace(`,"Di"`, "").replace(`,"Zoe"`, "")) == ok(0)
+    follow_and_restart("first", () => {
+      enter_all([:walk, :walk, :walk])
+      expect board_for().outline() == "v3, 0 runs, 0 out, bases 3 2 1, 1 up, 0 flagged"
+      expect send("ann", play_request(3, top(1, 1, :ball))) == ok(4)
+      expect board_for().count.balls == 1
+    })
+  })
+}
+
 // Slot 1 triples and holds on a fielder's choice. Then the triple is corrected to an out.
 fn take_the_runner_off_a_fielders_choice() {
   enter_all([:triple, :fielders_choice])

@@ -147,6 +147,15 @@ pub fn Situation.after(self, teams: Teams, play: Play, runs_left: Size? = none) 
   // A fielder's choice never counts with nobody on base to play on.
   claim if succeeds and play.event is :fielders_choice { bases_before.size() > 0 }
 
+  // Whatever the rulebook says, a runner never bats out of turn. One who's due up may still bat.
+  spec is_due_up = play.batter == @due_up.of(play.half.batting)
+  spec is_running = [bases_before.first, bases_before.second, bases_before.third].has(play.batter)
+  claim if is_running and not is_due_up and @fits(teams) {
+    fails problem and problem is :turn_over | :game_over
+  }
+
+  claim if fails problem and is_due_up { problem is not :turn_over }
+
   if @is_final { fail Problem.game_over }
 
   var next = self

@@ -21,6 +21,7 @@ None.
 15. **No team bats on in a half once it has reached the run limit.**
 16. **Run limits make no difference to how a game without one is scored.**
 17. **Every substitution and `end_game` in a game's plays takes effect,** unless the game ended before it.
+18. **A batter who's on base never bats out of turn.**
 
 ## Other rules that a user would notice
 - A play that a scorer adds, inserts or corrects is refused if it would be flagged itself, so mend flags from the earliest on, or all in one revision. A correction that leaves its play the same still has to fit.
@@ -30,7 +31,7 @@ None.
 - The ball is dead on a foul, a hit batter, a substitution and an ending. Nobody is put out, and only a hit batter and the runners who are forced along move.
 - A batter who's tagged `out` after a hit had reached the base that the hit earned, so no runner can be left behind that base.
 - After a correction, a move from a base applies to whoever is on that base now.
-- A play is `turn_over` only if its slot is just before the one that's due up, and was also the last to finish a turn in that same half-inning. Any other play for a slot that isn't due up is a gap.
+- A play for a slot that isn't due up is `turn_over` if that slot is on base in the play's half-inning, or is just before the one that's due up and was the last to finish a turn in that half-inning. Any other is a gap.
 - A `fielders_choice` with the bases empty is `base_empty`, whoever it names, unless its game, half or turn is over or its slot doesn't exist.
 - A batter may run on a third strike only if first base is open or there are two outs.
 - A batter whose turn is cut short by the end of a half leads off the team's next, with a new count.
@@ -39,7 +40,7 @@ None.
 - A half-inning enters the line score at its first play other than a substitution or `end_game`.
 - Only `end_game` ends a game, or the end of the 99th inning, even by the run limit. A later play is then `game_over`. There's no automatic walk-off.
 - The batter that a finished game shows is the one who's due up for that team after every play that counts, including an `end_game` that's flagged as a gap. One that's flagged as impossible moves neither the half nor the batter.
-- Substitutions aren't checked against re-entry rules, and a short lineup's batter may still be on base.
+- Substitutions aren't checked against re-entry rules, and a batter who's due up may still be on base, as in a short lineup.
 - A lineup can't grow and a team can't be renamed, so a player who arrives late can only replace another. A runner can't be placed on base in extra innings, and a team can't bat out of order.
 - Anyone with a token may score any game. Anyone at all may subscribe, which shows the players' names.
 - When two scorers disagree, the one whose message arrives first wins. Neither is the primary.

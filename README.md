@@ -94,6 +94,7 @@ These hold whatever the rulebook says:
 - Each slot has the last substitute who came in for it before the game ended, flagged or not, or else its starter.
 - A finished game shows a half-inning that's in its line score, unless that's empty.
 - A play is `turn_over` only if an earlier play that counts has its batter up in that same half-inning.
+- Until the game ends, a play for a slot that isn't due up, and is on base in that play's half-inning, is `turn_over`. One for the batter who's due up never is.
 - A play that moves a runner from an empty base never counts, and nor does a fielder's choice with the bases empty.
 - A play with no flag that names no runners scores only by a home run, or by a walk or a hit batter with the bases loaded.
 - A foul, a hit batter, a substitution or an ending puts nobody out. The only run that one can score is a hit batter's with the bases loaded.

@@ -4,7 +4,7 @@ import json { Json }
 pub type Problem =
   | game_over          // It comes after the end of the game.
   | half_over          // It belongs to a half-inning that has ended.
-  | turn_over          // It belongs to the batter whose turn has just ended, in the same half.
+  | turn_over          // Its batter isn't due up, and has just batted in that half or is on base.
   | no_such_slot       // It names a slot beyond the end of the lineup.
   | batter_cannot_run  // It sends the batter somewhere that its event doesn't allow.
   | dead_ball          // A move on a foul, a hit batter, a substitution or an ending wasn't forced.

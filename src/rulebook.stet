@@ -162,8 +162,10 @@ pub spec fn State.has_problem(self, teams: Teams, play: Play, problem: Problem) 
     :half_over =>
       play.inning < @inning or (play.inning == @inning and play.half is :top and @half is :bottom)
     :turn_over => play.batter != due_up
-      and next_batter(teams, play) == due_up
-      and now.last_batter == play.batter
+      and ((next_batter(teams, play) == due_up and now.last_batter == play.batter)
+        or play.batter == now.bases.first
+        or play.batter == now.bases.second
+        or play.batter == now.bases.third)
     :no_such_slot => play.batter > batters(teams, play.half)
       or (play.event is :substitution(change) and change.slot > lineup_size(teams, change.team))
     :batter_cannot_run => play.runners.batter is some(to) and not now.lets_batter_go(play.event, to)

@@ -9,6 +9,8 @@ import ./teams { Slot }
 // A runner is known by a slot in the batting order, so a pinch runner takes over with the slot.
 pub data Bases { first: Slot? = none, second: Slot? = none, third: Slot? = none }
 
+pub fn Bases.has(self, slot: Slot) -> Bool { @first == slot or @second == slot or @third == slot }
+
 pub fn Bases.has_runner_before(self, base: Int) -> Bool {
   (@first is not none and base > 1)
     or (@second is not none and base > 2)

@@ -66,9 +66,11 @@ pub type Scoresheet {
     @situation.inning == 99 and @situation.half is :bottom
   }
 
-  // The last to finish a turn did so in the current half.
-  claim if @situation.last_batter is some(slot) {
-    has_batted(@entries, slot, half_number(@situation.inning, @situation.half))
+  // The last to finish a turn did so in the current half, and so did each runner.
+  claim every slot: Slot {
+    if @situation.last_batter == slot or @situation.bases.has(slot) {
+      has_batted(@entries, slot, half_number(@situation.inning, @situation.half))
+    }
   }
 
   // These show that the score can't overflow, and that every slot on the field has a name.

@@ -149,12 +149,32 @@ test "a batter's turn isn't over for having ended in an earlier half" {
   expect sheet_of(other_team).flags() == [:turn_missing, none, :turn_missing]
 }
 
-test "a turn is over only for the last to finish one, while the slot after is due up" {
+test "with nobody on, a turn is over only for the last to finish one, while the next is due up" {
   skipped = [top(1, 1, :out), top(1, 4, :ball)]
   expect sheet_of(skipped + [top(1, each(1, 3), :ball)]).flags()
     == [none, :turn_missing, :turn_missing]
   expect sheet_of(skipped + [top(1, 2, :ball), top(1, 1, :ball)]).flags()
     == [none, :turn_missing, :turn_missing, :turn_over]
+}
+
+test "a turn is over for a runner on any base, but not once that runner or the half is gone" {
+  on_base = [top(1, 1, each(Event.single, :double, :triple)), top(1, 2, :out)]
+  sheet = sheet_of(on_base + [top(1, 1, :home_run)])
+  expect sheet.flags() == [none, none, :turn_over]
+  expect sheet.situation == sheet_of(on_base).situation and sheet.score().away == 0
+
+  expect sheet_of(on_base + [top(1, 3, :home_run), top(1, 1, :ball)]).flags()
+    == [none, none, none, :turn_missing]
+  expect sheet_of(on_base + [each(top(2, 1, :home_run), bottom(1, 1, :home_run))]).flags()
+    == [none, none, :half_unfinished]
+}
+
+test "a substitution that has a runner at bat changes the lineup, and doesn't bring the runner up" {
+  on_base = [top(1, 1, :single), top(1, 2, :out), top(1, 3, :ball)]
+  kit = Substitution { team: :home, slot: 1, player: "Kit" }
+  sheet = sheet_of(on_base + [top(1, 1, :substitution(kit))])
+  expect sheet.flags() == [none, none, none, :turn_over] and sheet.teams.home.lineup[0] == "Kit"
+  expect sheet.situation == sheet_of(on_base).situation
 }
 
 // ## A run limit

@@ -203,11 +203,13 @@ fn Situation.go_to_half(edit self, inning: Inning, half: Half) -> Problem? {
   :half_unfinished
 }
 
-// The order goes round, so any slot is still to come except one that has just batted in this half.
+// The order goes round, so any slot is still to come except one that has just batted in this half,
+// or is on base.
 fn Situation.go_to_batter(edit self, team: Team, batter: Slot) -> Problem? {
   if batter > team.lineup.size { fail Problem.no_such_slot }
   if batter == @batter() { return none }
   if @last_batter == batter and team.slot_after(batter) == @batter() { fail Problem.turn_over }
+  if @bases.has(batter) { fail Problem.turn_over }
   @due_up.of(@half.batting) = batter
   @count = no_count
   :turn_missing

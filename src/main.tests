@@ -1319,11 +1319,42 @@ test "a subscriber that's partway through a request still gets its changes" with
   })
 }
 
-test "a client that neither signs in nor subscribes is dropped after a minute" with scenarios {
+fn expect_to_be_sent_away(connection: Str, limit: Duration) {
+  early = write_bytes(connection, "", limit - 1s)
+  expect early.bytes().is_empty() and not early.is_closed()
+  last = write_bytes(connection, "", 2s)
+  expect last.bytes() == refusal("unavailable") + "\n" and last.is_closed()
+}
+
+test "a scorer whose line stops partway is told after 30 seconds, and the play doesn't count"
+    with scenarios {
+  with_game(() => {
+    request = play_request(0, top(1, 1, :home_run))
+    _ = write_bytes("ann", request[..request.size / 2], 0s)
+    expect_to_be_sent_away("ann", 30s)
+    expect board_for().version == 0
+  })
+}
+
+test "a client that neither signs in nor subscribes is told and dropped after a minute"
+    with scenarios {
   with_server(() => {
     expect send("stranger", get_plays) == refusal("not_signed_in")
-    expect not write_bytes("stranger", "", 55s).is_closed()
-    expect write_bytes("stranger", "", 10s).is_closed()
+    expect_to_be_sent_away("stranger", 1m)
+    expect_to_be_sent_away("client that never sends", 1m)
+  })
+}
+
+test "a scorer and a subscriber may be silent for two minutes between lines" with scenarios {
+  with_game(() => {
+    _ = send("phone", subscribe)
+    for client in ["ann", "phone"] {
+      silence = write_bytes(client, "", 2m)
+      expect silence.bytes().is_empty() and not silence.is_closed()
+    }
+
+    expect send("ann", play_request(0, top(1, 1, :end_game))) == ok(1)
+    expect receive("phone") == delta(`"version":1,"is_final":true`)
   })
 }
 

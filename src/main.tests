@@ -4,7 +4,7 @@ import json
 import tasks
 import server/scenarios {
   checkpoint, count_writes_containing, kill, power_loss, send_sigterm, server_log, set_disk_fault,
-  start, wait, write_bytes,
+  start, wait, write_bytes, write_bytes_until,
 }
 import ./board { Board, Player, Runners }
 import ./plays { Event, Half, Play, PlayNumber, Substitution }
@@ -1333,6 +1333,40 @@ test "a scorer whose line stops partway is told after 30 seconds, and the play d
     _ = write_bytes("ann", request[..request.size / 2], 0s)
     expect_to_be_sent_away("ann", 30s)
     expect board_for().version == 0
+  })
+}
+
+type Meanwhile = nothing | another_byte | a_play_by_ann
+
+test "any client's unfinished line ends in an error after 30 seconds, and is never carried out" (
+  is_scorer: Bool,
+  is_subscriber: Bool,
+  cut: u8,
+  steps: List<Meanwhile>,
+) with scenarios {
+  with_game(() => {
+    if is_scorer { sign_in("slow") }
+    if is_subscriber { _ = send("slow", subscribe) }
+
+    // It may lack only its newline.
+    request = for_game("h", new_game)
+    var sent = request.size - cut % request.size
+    since = checkpoint()
+    _ = write_bytes("slow", request[..sent], 0s)
+    for step in steps.first_items(10) {
+      wait(2s)
+      if step is :a_play_by_ann { enter(:foul) }
+      if step is :another_byte and sent < request.size {
+        _ = write_bytes("slow", request[sent..sent + 1], 0s)
+        sent += 1
+      }
+    }
+
+    last = write_bytes_until("slow", "", 2m, _ => false)
+    expect last.is_closed() and 30_000 <= checkpoint().at - since.at < 31_000
+    expect last.bytes().utf8_lossy().lines().filter(line => not line.contains("delta"))
+      == [refusal("unavailable")]
+    expect send("bo", for_game("h", get_plays)) == refusal("no_such_game")
   })
 }
 

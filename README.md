@@ -74,6 +74,7 @@ Its `runners` say where the runner from `first`, `second` or `third` went, and w
 **Errors** look like `{"type":"error","reason":"impossible","problem":"base_empty"}`. src/rejection.stet lists the reasons, and src/problem.stet explains each problem that a play can be refused or flagged for.
 
 ## Limits to know about
+- **A client that's too slow to send gets the error `unavailable`, and is closed.** A line has to be finished within 30 seconds of its first byte, and one that isn't is never carried out. Until a client has signed in or subscribed, it may be silent for a minute at most. After that, it may be silent between lines for as long as it likes.
 - **The server can't tell a backup's late copy of a pitch from the next pitch, except by the version that it names.** If a tablet takes its version from the latest delta, a ball that both scorers enter counts twice. So send each pitch with the version from before it was thrown, or have only one scorer enter pitches at a time. If one does count twice, `remove` the copy.
 - **When a correction makes a tag the third out, a run ahead of that tag stands with no flag.** The play doesn't say which came first. So after a correction that adds an out, use `get_plays` to see whether the play that now ends that half has `runs`. If the tag came first, `correct` that play so that it doesn't send the runner home.
 - **A nearly full server may turn away a scorer who shares an Internet address with the crowd,** as on a ballpark's Wi-Fi. Scorers and subscribers use the same port. A scorer can sign in before the crowd arrives and stay connected, or connect from another network, such as mobile data. Whoever runs the server can make more room by giving it more open files and memory.
@@ -125,6 +126,7 @@ These hold whatever the rulebook says:
 - That racing scorers get the replies of some order of their requests.
 - That a scorer's token is accepted, that a wrong one isn't, and that none is logged or saved.
 - That clients without a token leave connections free for scorers, that a public address is held off after many wrong tokens, and that a client which reads nothing for a minute is dropped. A local or private address, such as a proxy's, is never held off.
+- That a client which is too slow to send is told so at the time limit, and that its unfinished request isn't carried out.
 - The protocol's names and limits, and the reasons for a refusal other than `stale`, `too_many_changes` and those of a revision's edits.
 - The largest game, revision, run limit and tournament, and 300 subscribers, on the built server.
 

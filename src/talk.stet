@@ -183,7 +183,8 @@ pub fn send_goodbye(socket: net.Conn, reason: listener.EndReason) {
   match reason {
     :full => _ = Net.write(socket, error_message(:server_full).line())
     :too_long => _ = Net.write(socket, error_message(:bad_request, "the line is too long").line())
-    :draining | :idle | :stopped(_) | :closed | :aborted => {}
+    :idle => _ = Net.write(socket, error_message(:unavailable).line())
+    :draining | :stopped(_) | :closed | :aborted => {}
   }
 }
 

@@ -1,16 +1,10 @@
 #!/usr/bin/env python3
 """Runs the built server on real sockets, with a crowd of subscribers, the largest game and
-tournament that it allows, a kill, a clean stop and more clients than fit. The test runner sets
-PROGRAM and PORT."""
-import json
-import os
+tournament that it allows, a kill, a clean stop and more clients than fit."""
 import resource
-import socket
-import subprocess
-import time
 
-PORT = int(os.environ["PORT"])
-TOKEN = "0123456789abcdef"
+from harness import TOKEN, Client, new_game, scorer, start_server, state_of, timed
+
 SUBSCRIBERS = 300
 MAX_CHANGES = 5000
 MAX_EDITS = 100
@@ -20,52 +14,8 @@ FEW_FILES = 256  # A server that may open only this many files has room for 160 
 SERVER_FULL = {"type": "error", "reason": "server_full"}
 
 
-def start_server(set_limits=None):
-    command = [os.environ["PROGRAM"], "--listen", f"127.0.0.1:{PORT}"]
-    environment = {**os.environ, "SCORER_TOKENS": f"ann:{TOKEN}"}
-    server = subprocess.Popen(command, env=environment, stdout=subprocess.PIPE, preexec_fn=set_limits)
-    assert server.stdout.readline().startswith(b"listening on")
-    return server
-
-
 def start_small_server():
     return start_server(lambda: resource.setrlimit(resource.RLIMIT_NOFILE, (FEW_FILES, FEW_FILES)))
-
-
-class Client:
-    def __init__(self):
-        self.socket = socket.create_connection(("127.0.0.1", PORT), timeout=60)
-        self.lines = self.socket.makefile("rb")
-
-    def send(self, **request):
-        self.socket.sendall(json.dumps(request).encode() + b"\n")
-
-    def receive(self):
-        return json.loads(self.lines.readline())
-
-    def ask(self, **request):
-        self.send(**request)
-        return self.receive()
-
-    def leave(self):
-        """Returns once the server has closed its end too."""
-        self.socket.shutdown(socket.SHUT_WR)
-        self.lines.read()
-
-
-def scorer():
-    client = Client()
-    assert client.ask(type="sign_in", token=TOKEN) == {"type": "signed_in"}
-    return client
-
-
-def state_of(game):
-    return Client().ask(type="subscribe", game=game)["state"]
-
-
-def new_game(client, game, lineup, **options):
-    teams = {side: {"name": side, "lineup": lineup} for side in ["away", "home"]}
-    assert client.ask(type="new_game", game=game, teams=teams, **options)["type"] == "ok"
 
 
 def nine_innings():
@@ -224,13 +174,6 @@ def no_crowd_without_a_token_keeps_scorers_out():
         assert crowd[-1].ask(**request) != SERVER_FULL
         for client in crowd + scorers:
             client.leave()
-
-
-def timed(step):
-    began = time.monotonic()
-    result = step()
-    print(f"{step.__name__}: {time.monotonic() - began:.1f} s")
-    return result
 
 
 server = start_server()

@@ -1,0 +1,60 @@
+"""Starts the built server and talks to it, for the scripts. The test runner sets PROGRAM and PORT."""
+import json
+import os
+import socket
+import subprocess
+import time
+
+PORT = int(os.environ["PORT"])
+TOKEN = "0123456789abcdef"
+
+
+def start_server(set_limits=None):
+    command = [os.environ["PROGRAM"], "--listen", f"127.0.0.1:{PORT}"]
+    environment = {**os.environ, "SCORER_TOKENS": f"ann:{TOKEN}"}
+    server = subprocess.Popen(command, env=environment, stdout=subprocess.PIPE, preexec_fn=set_limits)
+    assert server.stdout.readline().startswith(b"listening on")
+    return server
+
+
+class Client:
+    def __init__(self):
+        self.socket = socket.create_connection(("127.0.0.1", PORT), timeout=60)
+        self.lines = self.socket.makefile("rb")
+
+    def send(self, **request):
+        self.socket.sendall(json.dumps(request).encode() + b"\n")
+
+    def receive(self):
+        return json.loads(self.lines.readline())
+
+    def ask(self, **request):
+        self.send(**request)
+        return self.receive()
+
+    def leave(self):
+        """Returns once the server has closed its end too."""
+        self.socket.shutdown(socket.SHUT_WR)
+        self.lines.read()
+
+
+def scorer():
+    client = Client()
+    assert client.ask(type="sign_in", token=TOKEN) == {"type": "signed_in"}
+    return client
+
+
+def state_of(game):
+    return Client().ask(type="subscribe", game=game)["state"]
+
+
+def new_game(client, game, lineup, **options):
+    teams = {side: {"name": side, "lineup": lineup} for side in ["away", "home"]}
+    assert client.ask(type="new_game", game=game, teams=teams, **options)["type"] == "ok"
+
+
+def timed(step):
+    began = time.monotonic()
+    result = step()
+    print(f"{step.__name__}: {time.monotonic() - began:.1f} s")
+    return result

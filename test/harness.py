@@ -53,6 +53,26 @@ def new_game(client, game, lineup, **options):
     assert client.ask(type="new_game", game=game, teams=teams, **options)["type"] == "ok"
 
 
+def requests_without_a_token(game):
+    """Returns one of each kind that leaves a stranger connected."""
+    team = {"name": "Late", "lineup": ["Ann"]}
+    change = {"game": game, "version": 0}
+    play = {"inning": 1, "half": "top", "batter": 1, "event": "ball"}
+    return [
+        {"type": "subscribe", "game": game},
+        {"type": "subscribe", "game": "unheard of"},
+        {"type": "new_game", "game": "new", "teams": {"away": team, "home": team}},
+        {"type": "play", **change, "play": play},
+        {"type": "correct", **change, "number": 1, "play": play},
+        {"type": "insert", **change, "number": 1, "play": play},
+        {"type": "remove", **change, "number": 1},
+        {"type": "revise", **change, "edits": [{"type": "remove", "number": 1}]},
+        {"type": "preview", **change, "edits": [{"type": "remove", "number": 1}]},
+        {"type": "undo", **change},
+        {"type": "get_plays", "game": game},
+    ]
+
+
 def timed(step):
     began = time.monotonic()
     result = step()

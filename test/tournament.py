@@ -3,7 +3,7 @@
 tournament that it allows, a kill, a clean stop and more clients than fit."""
 import resource
 
-from harness import TOKEN, Client, new_game, scorer, start_server, state_of, timed
+from harness import TOKEN, Client, new_game, requests_without_a_token, scorer, start_server, state_of, timed
 
 SUBSCRIBERS = 300
 MAX_CHANGES = 5000
@@ -143,23 +143,7 @@ def a_scorer_gets_in_past_a_full_house():
 
 
 def no_crowd_without_a_token_keeps_scorers_out():
-    team = {"name": "Late", "lineup": ["Ann"]}
-    change = {"game": "final", "version": 0}
-    play = next(nine_innings())
-    requests = [
-        {"type": "subscribe", "game": "final"},
-        {"type": "subscribe", "game": "unheard of"},
-        {"type": "new_game", "game": "new", "teams": {"away": team, "home": team}},
-        {"type": "play", **change, "play": play},
-        {"type": "correct", **change, "number": 1, "play": play},
-        {"type": "insert", **change, "number": 1, "play": play},
-        {"type": "remove", **change, "number": 1},
-        {"type": "revise", **change, "edits": [{"type": "remove", "number": 1}]},
-        {"type": "preview", **change, "edits": [{"type": "remove", "number": 1}]},
-        {"type": "undo", **change},
-        {"type": "get_plays", "game": "final"},
-    ]
-    for request in requests:
+    for request in requests_without_a_token("final"):
         # Each crowd gets the room that the one before it has left.
         crowd = fill_server(**request)
         assert len(crowd) >= 128, request

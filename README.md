@@ -75,6 +75,8 @@ Its `runners` say where the runner from `first`, `second` or `third` went, and w
 
 ## Limits to know about
 - **A client that's too slow to send gets the error `unavailable`, and is closed.** A line has to be finished within 30 seconds of its first byte, and one that isn't is never carried out. Until a client has signed in or subscribed, it may be silent for a minute at most. After that, it may be silent between lines for as long as it likes.
+- **A client that floods without signing in is slowed down.** Until a connection signs in, it gets its first 5 replies at once. Each later reply waits for a turn, and so does any line of over 4 KB. All such connections share 500 turns a second, in the order that they asked, so the wait is only noticeable during a flood. No request is dropped. A subscriber who only listens, a scorer who has signed in and a valid `sign_in` of up to 4 KB never wait for a turn. Opening connections isn't limited, so a stranger who opens thousands a second can still delay a new one.
+- **A data file that's cut short after a crash can lose confirmed plays.** The server takes the missing end for a write that the crash interrupted, and starts without it. Only a line in the server's log says so. A crash alone loses nothing that was confirmed.
 - **The server can't tell a backup's late copy of a pitch from the next pitch, except by the version that it names.** If a tablet takes its version from the latest delta, a ball that both scorers enter counts twice. So send each pitch with the version from before it was thrown, or have only one scorer enter pitches at a time. If one does count twice, `remove` the copy.
 - **When a correction makes a tag the third out, a run ahead of that tag stands with no flag.** The play doesn't say which came first. So after a correction that adds an out, use `get_plays` to see whether the play that now ends that half has `runs`. If the tag came first, `correct` that play so that it doesn't send the runner home.
 - **A nearly full server may turn away a scorer who shares an Internet address with the crowd,** as on a ballpark's Wi-Fi. Scorers and subscribers use the same port. A scorer can sign in before the crowd arrives and stay connected, or connect from another network, such as mobile data. Whoever runs the server can make more room by giving it more open files and memory.
@@ -126,6 +128,7 @@ These hold whatever the rulebook says:
 - That racing scorers get the replies of some order of their requests.
 - That a scorer's token is accepted, that a wrong one isn't, and that none is logged or saved.
 - That clients without a token leave connections free for scorers, that a public address is held off after many wrong tokens, and that a client which reads nothing for a minute is dropped. A local or private address, such as a proxy's, is never held off.
+- That strangers' floods are slowed as described, and hold up no sign-in, play or new subscriber for 2 seconds. The built server is flooded from 600 connections by test/flood.py, and from up to 6,000 by slow/flood.sh, which takes ten minutes and isn't in the gate.
 - That a client which is too slow to send is told so at the time limit, and that its unfinished request isn't carried out.
 - The protocol's names and limits, and the reasons for a refusal other than `stale`, `too_many_changes` and those of a revision's edits.
 - The largest game, revision, run limit and tournament, and 300 subscribers, on the built server.
@@ -136,5 +139,5 @@ That the saved games answer a query with the kind of result that it asked for is
 - **plays**, **teams** and **problem** are the vocabulary. **runners** and **situation** apply one play, and **scoresheet** replays a list of them. **rulebook** says what they should do, for their claims.
 - **revision** makes several edits to a list of plays, **game** makes and undoes scorers' changes, and **tournament** keeps the games on disk. Their lemmas are in src/proofs/.
 - **board** and **subscription** work out what a subscriber is sent.
-- **protocol** and **rejection** define the messages, and **talk** handles a connection. **guests** keeps some connections free for scorers.
+- **protocol** and **rejection** define the messages, and **talk** handles a connection. **guests** keeps connections and time free for scorers.
 - src/saved_before_undo/ and src/saved_before_run_limit/ are data folders that older builds wrote, for tests. Don't write them again with a newer one.

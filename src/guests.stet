@@ -1,6 +1,8 @@
 // Limits the guests, who are clients that stay connected without signing in. Anyone can be one, so
-// they mustn't be able to take the connections that scorers need.
+// they mustn't be able to take the connections or the time that scorers need.
 must only panic explicitly
+
+import rate_limit
 
 pub shared port Guests = Stands { admit, release }
 
@@ -20,3 +22,15 @@ pub fn Stands.admit(edit self) -> Seat? {
 }
 
 pub fn Stands.release(edit self) { @free_seats += 1 }
+
+// Apart from a connection's first few short requests, all guests take turns at one pace. With a
+// pace for each connection, or each address, a stranger would only need more of them.
+pub shared port Turns = rate_limit.Limiter
+
+pub const prompt_replies = 5
+pub const max_prompt_line_size = 4 << 10
+
+// Few go at a time, so that a scorer never waits behind a large batch.
+pub fn new_turns() -> rate_limit.Limiter {
+  rate_limit.Limiter.new(rate_limit.WindowLimit { n: 5, per: 10ms }, margin: 0s)
+}

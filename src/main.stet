@@ -9,7 +9,7 @@ import tasks
 import server/config
 import server/listener
 import server/state_machine
-import ./guests { Guests, Stands }
+import ./guests { Guests, Stands, Turns }
 import ./talk
 import ./tournament { Games }
 
@@ -39,7 +39,9 @@ fn main() {
   options = cli.read<Options>("scores")
   tokens = config.tokens_from_env("SCORER_TOKENS")
   folder: Path = options.data?.path() else "data"
-  with Games = state_machine.new(), Guests = Stands(talk.options.effective_max_connections()) {
+  with Games = state_machine.new(),
+      Guests = Stands(talk.options.effective_max_connections()),
+      Turns = guests.new_turns() {
     tournament.run(folder, () => run_listener(options.listen, tokens))
   }
 }

@@ -188,3 +188,14 @@ test "one address can't keep other guests out, and together they can't keep scor
     == List.filled<Text>(7, "unavailable")
       + ["server_full", "no_such_game", "server_full", "signed_in", "signed_in"]
 }
+
+test "guests who are waiting their turns can't keep scorers out" {
+  long_lines = (`{"type":"get_plays","game":"g"}`.pad_start(5000) + "\n").repeat(20)
+  crowd = List.filled_by(10, n => Client {
+    name: "stranger {n}",
+    steps: [Step { after_ms: 1000, action: :dial(port) }, test_peers.send(0, long_lines)],
+  })
+
+  replies = replies_to(crowd + [Client { name: "ann", steps: join_as_scorer(1010) }])
+  expect replies.has("signed_in") and replies.count(reply => reply == "not_signed_in") == 8 * 20
+}

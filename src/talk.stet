@@ -3,11 +3,12 @@
 import error
 import json
 import net
+import rate_limit
 import tasks
 import server/auth_throttle
 import server/config
 import server/listener
-import ./guests { Guests, Seat }
+import ./guests { Guests, Seat, Turns }
 import ./protocol { Message, NewGame, NewPlay, PlayAt, Request, Revision, WhichPlay, WhichVersion }
 import ./rejection { Reason, Rejection }
 import ./subscription { Subscription }
@@ -18,13 +19,19 @@ const max_line_size = 64 << 10
 pub const options: listener.Options = listener.Options {
   request_read_timeout: 30s,
   shutdown_timeout: 4s,
+  queues_new_callers: false,  // A scorer who signs in would queue behind a stranger's connections.
   files_per_connection: 0,
   memory_per_connection: 2 * max_line_size,
   limits: tasks.Limits { cpu: :per_slice(10s), memory: 16 << 20 },
 }
 
 // What the server knows about one client.
-type Session { is_scorer: Bool = false, seat: Seat? = none, subscription: Subscription? = none }
+type Session {
+  is_scorer: Bool = false,
+  seat: Seat? = none,
+  subscription: Subscription? = none,
+  prompt_replies: Size = guests.prompt_replies,  // how many it has left
+}
 
 pub fn handle_connection(edit connection: listener.Connection, tokens: config.Tokens) {
   // Nothing is changed or listed until this connection has shown a scorer's token.
@@ -57,12 +64,16 @@ pub fn handle_connection(edit connection: listener.Connection, tokens: config.To
     invariant if session.is_scorer { has_signed_in(tokens) }
 
     line = session.next_line(edit connection) catch e {
-      if e is listener.EndReason(reason) { fail reason }
+      if e is listener.EndReason(reason) {
+        if reason is :too_long { session.wait_if_guest(edit connection) }
+        fail reason
+      }
 
       // Closing tells the subscriber that its state may be out of date.
       return connection.send(error_message(:unavailable).line())
     }
 
+    if line.size > guests.max_prompt_line_size { session.wait_if_guest(edit connection) }
     reply = session.respond(edit connection, tokens, line) catch e {
       match e {
         json.Error(mistake) => error_message(:bad_request, mistake.public_message())
@@ -81,6 +92,14 @@ pub fn handle_connection(edit connection: listener.Connection, tokens: config.To
 
     // A guest's request changes nothing, so `server_full` can take the place of its reply.
     if not session.keep_place() { fail listener.EndReason.full }
+
+    // This wait follows the work, so that a client who has just signed in never has it.
+    if session.prompt_replies > 0 {
+      session.prompt_replies -= 1
+    } else {
+      session.wait_if_guest(edit connection)
+    }
+
     connection.send(reply.line())
   }
 }
@@ -89,6 +108,13 @@ pub fn handle_connection(edit connection: listener.Connection, tokens: config.To
 fn Session.keep_place(edit self) -> Bool {
   if @is_scorer { @seat = none } else if @seat is none { @seat = Guests.admit() }
   @is_scorer or @seat is not none
+}
+
+// Only a guest with a seat waits, or those in line could fill the connections that scorers need.
+fn Session.wait_if_guest(edit self, edit connection: listener.Connection) {
+  if @is_scorer or not @keep_place() { return }
+  connection.flush()
+  rate_limit.wait_for_turn(Turns) catch _ { fail listener.EndReason.draining }
 }
 
 fn Session.next_line(edit self, edit connection: listener.Connection) -> List<u8> {

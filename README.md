@@ -5,7 +5,7 @@ A TCP server for an amateur baseball tournament. Scorers push plays, and subscri
     stet build
     SCORER_TOKENS=ann:0123456789abcdef tmp/main --listen 127.0.0.1:9000 --data data
 
-`SCORER_TOKENS` has a `name:token` pair for each scorer, with commas between them. Make each token from 16 random bytes. There's no TLS, so on a public network put the server behind a proxy that adds it. Stop the server with SIGTERM before you upgrade it, since a new build won't run the log that another left in a crash. The new build replays saved games by its own rules, which can change their flags and scores. A build from before `run_limit` can't open a data folder that this one has saved, even if no game has a limit, so copy the folder first if you may need to go back.
+`SCORER_TOKENS` has a `name:token` pair for each scorer, with commas between them. Make each token from 16 random bytes. There's no TLS, so on a public network put the server behind a proxy that adds it. Stop the server with SIGTERM before you upgrade it, since a new build won't run the log that another left in a crash. The new build replays saved games by its own rules, which can change their flags, scores and lineups, and finishes one that has a flagged `end_game`. A build from before `run_limit` can't open a data folder that this one has saved, even if no game has a limit, so copy the folder first if you may need to go back.
 
 ## The protocol
 Each message is one line of JSON, and each request gets one reply. Here a scorer who also subscribes enters a triple and a run, and then decides that the triple was a double:
@@ -97,7 +97,7 @@ These hold whatever the rulebook says:
 - Each slot has the last substitute who came in for it before the game ended, flagged or not, or else its starter.
 - A finished game shows a half-inning that's in its line score, unless that's empty.
 - A play is `turn_over` only if an earlier play that counts has its batter up in that same half-inning.
-- Until the game ends, a play for a slot that isn't due up, and is on base in that play's half-inning, is `turn_over`. One for the batter who's due up never is.
+- A slot that isn't due up, and is on base in a play's half-inning, never bats on that play. A play for the batter who's due up is never `turn_over`.
 - A play that moves a runner from an empty base never counts, and nor does a fielder's choice with the bases empty.
 - A play with no flag that names no runners scores only by a home run, or by a walk or a hit batter with the bases loaded.
 - A foul, a hit batter, a substitution or an ending puts nobody out. The only run that one can score is a hit batter's with the bases loaded.

@@ -1,4 +1,5 @@
 # Reviews
+Cases 3, 5, 12 and 13 below have since been fixed. The others stay as they're described.
 
 ## 2027-01-07, at 3d265d2 (after the run limit)
 **No bug was found.**

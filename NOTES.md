@@ -54,6 +54,5 @@ None.
 - The server closes a connection after `bad_request` or `bad_token`, and a subscriber's after `unavailable` if it can't read the game. It also drops a client that reads nothing for a minute while output is waiting.
 - Clients that haven't signed in may hold four fifths of the connections that the machine has room for. Beyond that, any request but a `sign_in` that succeeds gets `server_full`, unless it's a `bad_request` or a `bad_token`, and the connection is closed. So a scorer should sign in before subscribing.
 - A connection's first 5 replies are counted over its whole life, so a scoreboard that keeps switching games on one connection takes turns with any flood. It's sent no delta while it waits.
-- A full server may give a newcomer the place of a client that has sent nothing yet, which gets `unavailable` before its minute is up.
 - The limits are 10,000 games, 5,000 changes to a game, 40 players in a lineup, 64 bytes for a name or a game's id, and 64 KB for a request.
 - Each edit counts as one of a game's changes, and so does an undo. A change that's taken back still counts, so the one that reaches the limit can't be undone.

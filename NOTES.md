@@ -8,32 +8,26 @@ None.
 2. **A correction leaves no trace of the mistake.** The game is then as if the corrected plays had been entered from the start.
 3. **No half-inning has more than three outs.**
 4. **The score is the sum of the runs credited to the plays.**
-5. **Nothing is guessed.** A play that's no longer possible is kept and flagged, and adds no run or out.
+5. **Nothing is guessed.** A play that's no longer possible is kept and flagged, and adds no run or out. Every substitution and `end_game` still takes effect, unless the game ended before it.
 6. **A play that both scorers send for the same version counts once,** and a change lands only on the version of the game that its scorer named.
 7. **A play that the server confirmed is never lost,** and a restart resumes every game where it was.
 8. **A finished game never shows a half-inning later than the last one in its line score,** unless that's empty.
-9. **A batter's turn in one half-inning never makes a play in another `turn_over`.**
-10. **A fielder's choice never counts with the bases empty.**
+9. **A runner never bats out of turn, and only a play's own half-inning can make it `turn_over`.** A play for a slot that isn't due up is `turn_over` if that slot is on base in that half, or is just before the one that's due up and was the last to finish a turn in that half. Any other is a gap.
+10. **A fielder's choice never counts with the bases empty.** It's `base_empty`, whoever it names, unless its game, half or turn is over or its slot doesn't exist.
 11. **A revision lands whole or not at all.** Nobody ever sees part of one, even after a crash.
 12. **A preview shows exactly what that revision would do, and changes nothing.**
 13. **After a change and its undo, the plays and the state are as before,** apart from the version.
-14. **No half-inning in the line score has more runs than the game's run limit.**
-15. **No team bats on in a half once it has reached the run limit.**
-16. **Run limits make no difference to how a game without one is scored.**
-17. **Every substitution and `end_game` in a game's plays takes effect,** unless the game ended before it.
-18. **A batter who's on base never bats out of turn.**
-19. **While the server has room, strangers' requests don't hold up a scorer's sign-in.**
+14. **A half-inning stops at the game's run limit.** None has more runs than that in the line score, and no team bats on in one that has reached it.
+15. **While the server has room, strangers' requests don't hold up a scorer's sign-in.**
 
 ## Other rules that a user would notice
 - A play that a scorer adds, inserts or corrects is refused if it would be flagged itself, so mend flags from the earliest on, or all in one revision. A correction that leaves its play the same still has to fit.
-- A play that's flagged as impossible is skipped whole, except as rule 17 says, and later ones still count if they're possible. The next batter's first play, or the next half's, may then get a flag too (`turn_missing` or `half_unfinished`), which only marks the gap.
+- A play that's flagged as impossible is skipped whole, except as rule 5 says, and later ones still count if they're possible. The next batter's first play, or the next half's, may then get a flag too (`turn_missing` or `half_unfinished`), which only marks the gap.
 - A flagged play counts again as soon as a correction makes it possible. So correct or remove it, and don't enter it a second time.
 - On a play that makes the third out, a run is refused or flagged unless someone behind that runner was tagged `out`. Then the scorer's word that the runner got home first is taken.
 - The ball is dead on a foul, a hit batter, a substitution and an ending. Nobody is put out, and only a hit batter and the runners who are forced along move.
 - A batter who's tagged `out` after a hit had reached the base that the hit earned, so no runner can be left behind that base.
 - After a correction, a move from a base applies to whoever is on that base now.
-- A play for a slot that isn't due up is `turn_over` if that slot is on base in the play's half-inning, or is just before the one that's due up and was the last to finish a turn in that half-inning. Any other is a gap.
-- A `fielders_choice` with the bases empty is `base_empty`, whoever it names, unless its game, half or turn is over or its slot doesn't exist.
 - A batter may run on a third strike only if first base is open or there are two outs.
 - A batter whose turn is cut short by the end of a half leads off the team's next, with a new count.
 - A play that goes past the run limit is credited only with the runs that reach it, so rule 4 still holds. The rest count if a correction makes room for them. The play keeps all of its outs.

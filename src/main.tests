@@ -15,17 +15,14 @@ import ./protocol {
 import ./revision { Edit }
 import ./runners { Moves }
 import ./samples { Fields, append, bottom, correct, insert, overwrite, remove, top }
+import ./scenes/helpers/messages {
+  at_edit, delta, for_game, foxes, get_plays, impossible, new_game, new_game_between, ok, owls,
+  preview, refusal, repeated, sign_in_request, submit, subscribe, token,
+}
+import ./game { Change }
 import ./scoresheet { Entry, LineScore }
 import ./situation { RunLimit }
 import ./teams { Name, PerSide, Side, Team, Teams }
-
-const owls = `{"name":"Owls","lineup":["Ann","Bo","Cy","Di"]}`
-const foxes = `{"name":"Foxes","lineup":["Wes","Xia","Yan","Zoe"]}`
-const new_game = `{"type":"new_game","game":"g","teams":{"away":` + owls + `,"home":` + foxes + "}}"
-const token = "0123456789abcdef"
-const sign_in_request = `{"type":"sign_in","token":"` + token + `"}`
-const subscribe = `{"type":"subscribe","game":"g"}`
-const get_plays = `{"type":"get_plays","game":"g"}`
 
 fn with_server(scene: fn(), files: [(Str, [u8])] = []) {
   settings: [Str] = ["--listen", "127.0.0.1:8090", "SCORER_TOKENS=ann:{token}"]
@@ -54,24 +51,6 @@ fn with_game(scene: fn()) {
   })
 }
 
-fn play_request(version: Size, play: Play) -> Text {
-  json.encode(Request.play(NewPlay { game: "g", version, play }))
-}
-
-fn ok(version: Size) -> Text {
-  `{"type":"ok","game":"g","version":` + "{version}" + `,"is_repeat":false,"flags":[]}`
-}
-
-fn repeated(version: Size) -> Text { ok(version).replace("false", "true") }
-
-fn delta(changes: Str) -> Text { `{"type":"delta","game":"g","changes":{` + changes + "}}" }
-
-fn impossible(problem: Str) -> Text {
-  `{"type":"error","reason":"impossible","problem":"` + problem + `"}`
-}
-
-fn refusal(reason: Str) -> Text { `{"type":"error","reason":"` + reason + `"}` }
-
 test "a game outlasts a power failure, and its name can't be given to another" with scenarios {
   with_server(() => {
     sign_in("ann")
@@ -95,7 +74,7 @@ test "a line that isn't a request closes the connection" with scenarios {
 
 test "only a client with a scorer's token can score" with scenarios {
   with_server(() => {
-    for request in [new_game, play_request(0, top(1, 1, :ball)), get_plays] {
+    for request in [new_game, submit(0, :append(top(1, 1, :ball))), get_plays] {
       expect send("parent", request) == refusal("not_signed_in")
     }
 
@@ -108,23 +87,21 @@ test "only a client with a scorer's token can score" with scenarios {
 test "a scorer's sign-in lets no other connection change or list a game" with scenarios {
   with_game(() => {
     ball = top(1, 1, :ball)
-    expect send("ann", play_request(0, ball)) == ok(1)
+    expect send("ann", submit(0, :append(ball))) == ok(1)
     _ = send("parent", subscribe)
-    requests = [
-      Request.play(NewPlay { game: "g", version: 1, play: ball }),
-      :correct(PlayAt { game: "g", version: 1, number: 1, play: ball }),
-      :insert(PlayAt { game: "g", version: 1, number: 1, play: ball }),
-      :remove(WhichPlay { game: "g", version: 1, number: 1 }),
-      :revise(Revision { game: "g", version: 1, edits: [remove(1)] }),
-      :preview(Revision { game: "g", version: 1, edits: [remove(1)] }),
-      :undo(WhichVersion { game: "g", version: 1 }),
-      :get_plays(WhichGame { game: "g" }),
+    changes = [
+      Change.append(ball),
+      :correct(1, ball),
+      :insert(1, ball),
+      :remove(1),
+      :revise([remove(1)]),
+      :undo,
     ]
-    for request in requests {
-      expect send("parent", json.encode(request)) == refusal("not_signed_in")
+    for request in changes.map(change => submit(1, change)) + [preview(1, [remove(1)]), get_plays] {
+      expect send("parent", request) == refusal("not_signed_in")
     }
 
-    expect send("ann", play_request(1, ball)) == ok(2)
+    expect send("ann", submit(1, :append(ball))) == ok(2)
   })
 }
 
@@ -155,7 +132,7 @@ test "plays are listed with their runs and outs, however the server was stopped"
       == `{"type":"plays","game":"g","version":1,"plays":[{"play":`
         + home_run
         + `,"runners":{}},"runs":1,"outs":0}]}`
-    expect send("cy", play_request(1, top(1, 2, :out))) == ok(2)
+    expect send("cy", submit(1, :append(top(1, 2, :out)))) == ok(2)
   })
 }
 
@@ -164,15 +141,10 @@ test "every game resumes with its corrections, flags and repeats" with scenarios
   with_game(() => {
     substitute = Substitution { team: :away, slot: 1, player: "Kit" }
     changes = [
-      play_request(0, top(1, 1, :triple)),
-      play_request(1, top(1, 2, :substitution(substitute))),
-      play_request(2, top(1, 2, :ball, Moves { third: :home })),
-      json.encode(Request.correct(PlayAt {
-        game: "g",
-        version: 3,
-        number: 1,
-        play: top(1, 1, :double),
-      })),
+      submit(0, :append(top(1, 1, :triple))),
+      submit(1, :append(top(1, 2, :substitution(substitute)))),
+      submit(2, :append(top(1, 2, :ball, Moves { third: :home }))),
+      submit(3, :correct(1, top(1, 1, :double))),
     ]
     for change in changes { _ = send("ann", change) }
     expect send("ann", for_game("h", new_game)) == for_game("h", ok(0))
@@ -192,15 +164,11 @@ test "every game resumes with its corrections, flags and repeats" with scenarios
     start([])
     sign_in("di")
     expect all_games("di") == before
-    flags = `[{"number":3,"problem":"base_empty"}]`
-    expect send("di", new_game) == repeated(0).replace("[]", flags)
-    for version, change in changes {
-      expect send("di", change) == repeated(version + 1).replace("[]", flags)
-    }
+    flags = [Flag { number: 3, problem: :base_empty }]
+    expect send("di", new_game) == repeated(0, flags)
+    for version, change in changes { expect send("di", change) == repeated(version + 1, flags) }
   })
 }
-
-fn for_game(id: Str, message: Str) -> Text { message.replace(`"game":"g"`, `"game":"` + id + `"`) }
 
 fn all_games(scorer: Str) -> List<Text> {
   ["g", "h", "i"].flat_map(
@@ -210,11 +178,11 @@ fn all_games(scorer: Str) -> List<Text> {
 
 test "a refused play gets its reason, and the connection stays open" with scenarios {
   with_game(() => {
-    expect send("ann", play_request(0, top(1, 2, :out)))
+    expect send("ann", submit(0, :append(top(1, 2, :out))))
       == `{"type":"error","reason":"impossible","problem":"turn_missing"}`
-    expect send("ann", play_request(7, top(1, 1, :out))) == refusal("stale")
-    for request in [play_request(0, top(1, 1, :out)), get_plays] {
-      expect send("ann", request.replace(`"g"`, `"h"`)) == refusal("no_such_game")
+    expect send("ann", submit(7, :append(top(1, 1, :out)))) == refusal("stale")
+    for request in [submit(0, :append(top(1, 1, :out))), get_plays] {
+      expect send("ann", for_game("h", request)) == refusal("no_such_game")
     }
   })
 }
@@ -230,21 +198,21 @@ test "a subscriber gets the whole state, and then only what changes" with scenar
         + `"batter":{"slot":1,"name":"Ann"},"runners":{},"line_score":{"away":[],"home":[]},`
         + `"score":{"away":0,"home":0},"flagged_plays":0,"is_final":false}}`
 
-    _ = send("ann", play_request(0, top(1, 1, :double)))
+    _ = send("ann", submit(0, :append(top(1, 1, :double))))
     expect receive("phone") == delta(
       `"version":1,"batter":{"slot":2,"name":"Bo"},`
         + `"runners":{"second":{"slot":1,"name":"Ann"}},"line_score":{"away":[0],"home":[]}`
     )
 
     wait(2h)  // A rain delay doesn't disconnect anyone.
-    _ = send("ann", play_request(1, top(1, 2, :ball)))
+    _ = send("ann", submit(1, :append(top(1, 2, :ball))))
     expect receive("phone") == delta(`"version":2,"count":{"balls":1,"strikes":0}`)
 
     pinch_runner = Substitution { team: :away, slot: 1, player: "Kit" }
-    _ = send("ann", play_request(2, top(1, 2, :substitution(pinch_runner))))
+    _ = send("ann", submit(2, :append(top(1, 2, :substitution(pinch_runner)))))
     expect receive("phone").contains(`"runners":{"second":{"slot":1,"name":"Kit"}}`)
 
-    _ = send("ann", play_request(3, top(1, 2, :home_run)))
+    _ = send("ann", submit(3, :append(top(1, 2, :home_run))))
     expect receive("phone")
       .contains(`"runners":{},"line_score":{"away":[2],"home":[]},"score":{"away":2,"home":0}`)
   })
@@ -254,7 +222,7 @@ test "a subscriber learns that the game has ended, and that a correction reopene
     with scenarios {
   with_game(() => {
     _ = send("phone", subscribe)
-    expect send("ann", play_request(0, top(1, 1, :end_game))) == ok(1)
+    expect send("ann", submit(0, :append(top(1, 1, :end_game)))) == ok(1)
     expect receive("phone") == delta(`"version":1,"is_final":true`)
     expect send("latecomer", subscribe).ends_with(`"is_final":true}}`)
 
@@ -265,14 +233,14 @@ test "a subscriber learns that the game has ended, and that a correction reopene
 
 test "a subscriber hears only of the game that it last subscribed to" with scenarios {
   with_game(() => {
-    other_game = subscribe.replace(`"g"`, `"h"`)
+    other_game = for_game("h", subscribe)
     expect send("phone", other_game) == refusal("no_such_game")
-    _ = send("ann", new_game.replace(`"g"`, `"h"`))
+    _ = send("ann", for_game("h", new_game))
     for request in [subscribe, other_game] {
       expect send("phone", request).starts_with(`{"type":"state"`)
     }
 
-    expect send("ann", play_request(0, top(1, 1, :ball))) == ok(1)
+    expect send("ann", submit(0, :append(top(1, 1, :ball)))) == ok(1)
     expect receive("phone") == ""
   })
 }
@@ -281,12 +249,12 @@ test "a subscriber isn't shown a play that couldn't be saved" with scenarios {
   with_game(() => {
     _ = send("phone", subscribe)
     set_disk_fault(:full)
-    expect send("ann", play_request(0, top(1, 1, :home_run))) == refusal("unavailable")
+    expect send("ann", submit(0, :append(top(1, 1, :home_run)))) == refusal("unavailable")
     expect receive("phone") == ""
 
     set_disk_fault(:ok)
     wait(5s)
-    expect send("ann", play_request(0, top(1, 1, :out))) == ok(1)
+    expect send("ann", submit(0, :append(top(1, 1, :out)))) == ok(1)
     expect receive("phone")
       .starts_with(`{"type":"delta","game":"g","changes":{"version":1,"outs":1,`)
   })
@@ -294,8 +262,8 @@ test "a subscriber isn't shown a play that couldn't be saved" with scenarios {
 
 test "a correction reaches subscribers, and the scorer is told what it flagged" with scenarios {
   with_game(() => {
-    _ = send("ann", play_request(0, top(1, 1, :triple)))
-    _ = send("ann", play_request(1, top(1, 2, :advance, Moves { third: :home })))
+    _ = send("ann", submit(0, :append(top(1, 1, :triple))))
+    _ = send("ann", submit(1, :append(top(1, 2, :advance, Moves { third: :home }))))
     _ = send("phone", subscribe)
 
     double = `"play":{"inning":1,"half":"top","batter":1,"event":"double"}}`
@@ -347,8 +315,7 @@ fn follow_and_restart(stage: Str, scene: fn()) {
 }
 
 fn nine_a_side(run_limit: RunLimit?) -> Text {
-  teams = Teams { away: nine_players("Owls"), home: nine_players("Foxes") }
-  json.encode(Request.new_game(NewGame { game: "g", teams, run_limit }))
+  new_game_between(Teams { away: nine_players("Owls"), home: nine_players("Foxes") }, run_limit)
 }
 
 fn nine_players(name: Name) -> Team {
@@ -366,25 +333,17 @@ fn board_for(connection: Str = "scoreboard") -> Board {
 fn enter(event: Event, runners: Moves = Moves {}) {
   now = board_for()
   play = Play { inning: now.inning, half: now.half, batter: now.batter.slot, event, runners }
-  expect send("ann", play_request(now.version, play)) == ok(now.version + 1)
+  expect send("ann", submit(now.version, :append(play))) == ok(now.version + 1)
 }
 
 fn enter_all(events: [Event]) {
   for event in events { enter(event) }
 }
 
-// These return the game's flags.
-fn correct_play(number: PlayNumber, play: Play) -> List<Flag> {
-  flags_after(:correct(PlayAt { game: "g", version: board_for().version, number, play }))
-}
-
-fn remove_play(number: PlayNumber) -> List<Flag> {
-  flags_after(:remove(WhichPlay { game: "g", version: board_for().version, number }))
-}
-
-fn flags_after(change: Request) -> List<Flag> {
-  :ok(confirmation) =
-    json.decode<Message>(send("ann", json.encode(change))) else panic("the change is accepted")
+// Makes a change to the game as it stands, and returns the game's flags.
+fn flags_after(change: Change) -> List<Flag> {
+  reply = send("ann", submit(board_for().version, change))
+  :ok(confirmation) = json.decode<Message>(reply) else panic("the change is accepted")
   confirmation.flags
 }
 
@@ -411,7 +370,7 @@ test "a game that ends on a third out shows that half-inning" with scenarios {
 test "a game whose ending is removed is back in the half that's due" with scenarios {
   with_nine_a_side(() => {
     enter_all(seven_innings() + [Event.end_game])
-    expect remove_play(44) == []
+    expect flags_after(:remove(44)) == []
     expect board_for().summary() == "live, top 8, 0 out, 0-0, Owls 5 up"
   })
 }
@@ -430,7 +389,7 @@ test "a finished game doesn't show a half that had only a substitution" with sce
 test "a finished game shows the outs that its last half has after a correction" with scenarios {
   with_nine_a_side(() => {
     enter_all([:out, :out, :out, :end_game])
-    expect remove_play(3) == [Flag { number: 3, problem: :half_unfinished }]
+    expect flags_after(:remove(3)) == [Flag { number: 3, problem: :half_unfinished }]
     expect board_for().summary() == "final, top 1, 2 out, 0-0, Owls 3 up"
   })
 }
@@ -456,7 +415,7 @@ test "a leadoff home run still counts when a correction ends that batter's turn 
     enter_all([:out, :out, :single])
     enter(:advance, Moves { first: :out })
     enter_all([:out, :out, :out, :home_run])
-    expect correct_play(4, top(1, 4, :out)) == [Flag { number: 8, problem: :turn_missing }]
+    expect flags_after(:correct(4, top(1, 4, :out))) == [Flag { number: 8, problem: :turn_missing }]
     expect json.decode<Message>(send("ann", get_plays)) is :plays(list) and list.plays[7].runs == 1
     expect board_for().line_score.away == [0, 1]
     expect board_for().summary() == "live, top 2, 0 out, 0-0, Owls 5 up"
@@ -465,9 +424,9 @@ test "a leadoff home run still counts when a correction ends that batter's turn 
 
 test "a turn is over only for a batter who has had one" with scenarios {
   with_nine_a_side(() => {
-    expect send("ann", play_request(0, top(1, 9, :ball))) == impossible("turn_missing")
+    expect send("ann", submit(0, :append(top(1, 9, :ball)))) == impossible("turn_missing")
     enter(:single)
-    expect send("ann", play_request(1, top(1, 1, :ball))) == impossible("turn_over")
+    expect send("ann", submit(1, :append(top(1, 1, :ball)))) == impossible("turn_over")
   })
 }
 
@@ -478,13 +437,13 @@ test "a home run adds nothing once a revision has put its batter on base" with s
       insert(1, top(1, 1, :single)),
       insert(1, top(1, 2, :single, Moves { first: :second })),
     ]
-    expect flags_after(:revise(Revision { game: "g", version: 1, edits: singles }))
-      == [Flag { number: 3, problem: :turn_over }]
+    expect send("ann", submit(1, :revise(singles)))
+      == ok(2, [Flag { number: 3, problem: :turn_over }])
     expect entries_for("ann")[2].runs == 0
       and board_for().score == PerSide<Int> { away: 0, home: 0 }
     expect board_for().outline() == "v2, 0 runs, 0 out, bases 2 1 -, 3 up, 1 flagged"
 
-    expect correct_play(3, top(1, 3, :home_run)) == []
+    expect flags_after(:correct(3, top(1, 3, :home_run))) == []
     expect entries_for("ann")[2].runs == 3 and board_for().batter.slot == 4
   })
 }
@@ -492,8 +451,8 @@ test "a home run adds nothing once a revision has put its batter on base" with s
 test "a runner's turn is over, and another slot's is only a gap" with scenarios {
   with_nine_a_side(() => {
     enter_all([:walk, :walk])
-    expect send("ann", play_request(2, top(1, 1, :ball))) == impossible("turn_over")
-    expect send("ann", play_request(2, top(1, 4, :ball))) == impossible("turn_missing")
+    expect send("ann", submit(2, :append(top(1, 1, :ball)))) == impossible("turn_over")
+    expect send("ann", submit(2, :append(top(1, 4, :ball)))) == impossible("turn_missing")
   })
 }
 
@@ -504,7 +463,7 @@ test "a short lineup's batter may come up while still on base" with scenarios {
     follow_and_restart("first", () => {
       enter_all([:walk, :walk, :walk])
       expect board_for().outline() == "v3, 0 runs, 0 out, bases 3 2 1, 1 up, 0 flagged"
-      expect send("ann", play_request(3, top(1, 1, :ball))) == ok(4)
+      expect send("ann", submit(3, :append(top(1, 1, :ball)))) == ok(4)
       expect board_for().count.balls == 1
     })
   })
@@ -513,7 +472,7 @@ test "a short lineup's batter may come up while still on base" with scenarios {
 // Slot 1 triples and holds on a fielder's choice. Then the triple is corrected to an out.
 fn take_the_runner_off_a_fielders_choice() {
   enter_all([:triple, :fielders_choice])
-  expect correct_play(1, top(1, 1, :out)) == [Flag { number: 2, problem: :base_empty }]
+  expect flags_after(:correct(1, top(1, 1, :out))) == [Flag { number: 2, problem: :base_empty }]
 }
 
 test "a fielder's choice is flagged when a correction empties the bases" with scenarios {
@@ -527,7 +486,7 @@ test "a fielder's choice is flagged when a correction empties the bases" with sc
 test "a fielder's choice counts again when its runner is put back" with scenarios {
   with_nine_a_side(() => {
     take_the_runner_off_a_fielders_choice()
-    expect correct_play(1, top(1, 1, :triple)) == []
+    expect flags_after(:correct(1, top(1, 1, :triple))) == []
     expect board_for().summary() == "live, top 1, 0 out, 0-0, Owls 3 up"
     expect board_for().runners == Runners {
       first: Player { slot: 2, name: "Owls 2" },
@@ -538,7 +497,7 @@ test "a fielder's choice counts again when its runner is put back" with scenario
 
 test "a fielder's choice is refused with nobody on base" with scenarios {
   with_nine_a_side(() => {
-    expect send("ann", play_request(0, top(1, 1, :fielders_choice))) == impossible("base_empty")
+    expect send("ann", submit(0, :append(top(1, 1, :fielders_choice)))) == impossible("base_empty")
     expect board_for().version == 0
   })
 }
@@ -550,14 +509,13 @@ fn kit_for(team: Side) -> Event { :substitution(Substitution { team, slot: 1, pl
 test "a substitution takes effect though a correction ends its half before it" with scenarios {
   with_nine_a_side(() => {
     enter_all([:out, :out, :single, kit_for(:home)])
-    expect correct_play(3, top(1, 3, :out)) == [Flag { number: 4, problem: :half_over }]
+    expect flags_after(:correct(3, top(1, 3, :out))) == [Flag { number: 4, problem: :half_over }]
     expect board_for().summary() == "live, bottom 1, 0 out, 0-0, Kit up"
     expect board_for().batter.slot == 1 and board_for().flagged_plays == 1
 
-    expect remove_play(4) == []
+    expect flags_after(:remove(4)) == []
     expect board_for().batter == Player { slot: 1, name: "Foxes 1" }
-    expect flags_after(:undo(WhichVersion { game: "g", version: 6 }))
-      == [Flag { number: 4, problem: :half_over }]
+    expect send("ann", submit(6, :undo)) == ok(7, [Flag { number: 4, problem: :half_over }])
     expect board_for().batter == Player { slot: 1, name: "Kit" }
   })
 }
@@ -565,13 +523,13 @@ test "a substitution takes effect though a correction ends its half before it" w
 test "a game stays finished though a correction ends the half before its ending" with scenarios {
   with_nine_a_side(() => {
     enter_all([:out, :out, :single, :end_game])
-    expect correct_play(3, top(1, 3, :out)) == [Flag { number: 4, problem: :half_over }]
+    expect flags_after(:correct(3, top(1, 3, :out))) == [Flag { number: 4, problem: :half_over }]
     shown = board_for()
     expect shown.summary() == "final, top 1, 3 out, 0-0, Owls 4 up"
     expect shown.runners == Runners {} and shown.line_score == LineScore { away: [0], home: [] }
-    expect send("ann", play_request(5, bottom(1, 1, :ball))) == impossible("game_over")
+    expect send("ann", submit(5, :append(bottom(1, 1, :ball)))) == impossible("game_over")
 
-    expect correct_play(4, bottom(1, 1, :end_game)) == []
+    expect flags_after(:correct(4, bottom(1, 1, :end_game))) == []
     expect board_for() == Board { ..shown, version: 6, flagged_plays: 0 }
   })
 }
@@ -580,13 +538,13 @@ test "a substitution takes effect after its turn is over, but can't be written t
     with scenarios {
   with_nine_a_side(() => {
     enter_all([:strike, :strike, :ball, kit_for(:away)])
-    expect correct_play(3, top(1, 1, :strike)) == [Flag { number: 4, problem: :turn_over }]
+    expect flags_after(:correct(3, top(1, 1, :strike))) == [Flag { number: 4, problem: :turn_over }]
     shown = board_for()
     expect shown.teams.away.lineup[0] == "Kit"
     expect shown.summary() == "live, top 1, 1 out, 0-0, Owls 2 up"
 
     for event in [kit_for(:home), :end_game] {
-      expect send("ann", play_request(5, top(1, 1, event))) == impossible("turn_over")
+      expect send("ann", submit(5, :append(top(1, 1, event)))) == impossible("turn_over")
     }
 
     expect board_for() == shown and shown.teams.home == nine_players("Foxes")
@@ -598,16 +556,11 @@ test "a substitution takes effect whatever runners it names, unless the game has
   with_nine_a_side(() => {
     enter(:single)
     enter(kit_for(:home), Moves { first: :first })
-    expect correct_play(1, top(1, 1, :out)) == [Flag { number: 2, problem: :base_empty }]
+    expect flags_after(:correct(1, top(1, 1, :out))) == [Flag { number: 2, problem: :base_empty }]
     expect board_for().teams.home.lineup[0] == "Kit"
 
-    expect flags_after(:insert(PlayAt {
-      game: "g",
-      version: 3,
-      number: 2,
-      play: top(1, 2, :end_game),
-    })) == [Flag { number: 3, problem: :game_over }]
-
+    expect flags_after(:insert(2, top(1, 2, :end_game)))
+      == [Flag { number: 3, problem: :game_over }]
     expect board_for().teams.home == nine_players("Foxes")
   })
 }
@@ -641,33 +594,16 @@ fn Board.outline(self) -> Text {
 }
 
 // This takes the lead runner off, so the third play no longer fits until it's mended.
-fn to_fielders_choice() -> Edit {
-  correct(2, top(1, 2, :fielders_choice, Moves { first: :forced_out }))
-}
+fn fielders_choice() -> Play { top(1, 2, :fielders_choice, Moves { first: :forced_out }) }
+fn mended_single() -> Play { top(1, 3, :single, Moves { first: :second }) }
 
-fn mend_third_play() -> Edit { correct(3, top(1, 3, :single, Moves { first: :second })) }
-fn both_corrections() -> List<Edit> { [mend_third_play(), to_fielders_choice()] }
-
-// An edit is a request without its game and its version.
-fn by_itself(version: Size, alone: Edit) -> Text {
-  `{"game":"g","version":` + "{version}," + json.encode(alone)[1..]
-}
-
-fn revise(version: Size, edits: [Edit]) -> Text {
-  `{"type":"revise","game":"g","version":` + "{version}" + `,"edits":` + json.encode(edits) + "}"
-}
-
-fn preview(version: Size, edits: [Edit]) -> Text {
-  revise(version, edits).replace(`"revise"`, `"preview"`)
-}
-
-fn at_edit(number: Int, error: Str) -> Text { error.trim_suffix("}") + `,"edit":` + "{number}}" }
+fn both_corrections() -> List<Edit> { [correct(3, mended_single()), correct(2, fielders_choice())] }
 
 test "a revision is judged by its result, and subscribers go straight to that" with scenarios {
   with_rally(() => {
     _ = send("phone", subscribe)
-    expect send("ann", by_itself(5, mend_third_play())) == impossible("base_taken")
-    expect send("ann", revise(5, both_corrections())) == ok(6)
+    expect send("ann", submit(5, :correct(3, mended_single()))) == impossible("base_taken")
+    expect send("ann", submit(5, :revise(both_corrections()))) == ok(6)
     expect receive("phone") == delta(
       `"version":6,"outs":2,"line_score":{"away":[2],"home":[]},"score":{"away":2,"home":0}`
     )
@@ -676,8 +612,9 @@ test "a revision is judged by its result, and subscribers go straight to that" w
 
 test "a revision keeps and flags the plays that it didn't write" with scenarios {
   with_rally(() => {
-    flags = `[{"number":3,"problem":"base_empty"},{"number":4,"problem":"base_empty"}]`
-    expect send("ann", revise(5, [remove(5), to_fielders_choice()])) == ok(6).replace("[]", flags)
+    flags = [3, 4].map(number => Flag { number, problem: :base_empty })
+    expect send("ann", submit(5, :revise([remove(5), correct(2, fielders_choice())])))
+      == ok(6, flags)
   })
 }
 
@@ -685,39 +622,45 @@ test "a refused revision or preview names the edit at fault, and changes nothing
   with_rally(() => {
     before = send("ann", get_plays)
     refusals: List<(List<Edit>, Text)> = [
-      ([to_fielders_choice(), remove(6)], at_edit(2, refusal("no_such_play"))),
-      ([remove(3), mend_third_play()], at_edit(2, refusal("edits_clash"))),
-      ([append(top(1, 6, :ball)), to_fielders_choice()], at_edit(1, impossible("turn_missing"))),
+      ([correct(2, fielders_choice()), remove(6)], at_edit(2, refusal("no_such_play"))),
+      ([remove(3), correct(3, mended_single())], at_edit(2, refusal("edits_clash"))),
+      (
+        [append(top(1, 6, :ball)), correct(2, fielders_choice())],
+        at_edit(1, impossible("turn_missing")),
+      ),
       (
         [append(top(1, 9, :ball)), correct(1, top(1, 1, :fielders_choice))],
         at_edit(2, impossible("base_empty")),
       ),
-      ([mend_third_play(), insert(7, top(1, 6, :ball))], at_edit(2, refusal("no_such_play"))),
-      ([mend_third_play()], at_edit(1, impossible("base_taken"))),
+      (
+        [correct(3, mended_single()), insert(7, top(1, 6, :ball))],
+        at_edit(2, refusal("no_such_play")),
+      ),
+      ([correct(3, mended_single())], at_edit(1, impossible("base_taken"))),
       ([remove(6)], at_edit(1, refusal("no_such_play"))),
     ]
     for (edits, expected) in refusals {
-      for request in [revise(5, edits), preview(5, edits)] {
+      for request in [submit(5, :revise(edits)), preview(5, edits)] {
         expect send("ann", request) == expected
       }
 
-      for request in [revise(4, edits), preview(4, edits), preview(6, edits)] {
+      for request in [submit(4, :revise(edits)), preview(4, edits), preview(6, edits)] {
         expect send("ann", request) == refusal("stale")
         expect send("ann", for_game("h", request)) == refusal("no_such_game")
       }
     }
 
-    expect send("ann", by_itself(5, remove(6))) == refusal("no_such_play")
+    expect send("ann", submit(5, :remove(6))) == refusal("no_such_play")
     expect send("ann", get_plays) == before
   })
 }
 
 test "a revision has 1 to 100 edits, each of which is just an edit" with scenarios {
   with_rally(() => {
-    one = revise(5, [remove(3)])
+    one = submit(5, :revise([remove(3)]))
     requests = [
-      revise(5, []),
-      revise(5, fouls(101)),
+      one.replace(json.encode([remove(3)]), "[]"),
+      one.replace(json.encode([remove(3)]), json.encode(fouls(101))),
       one.replace(`"remove","number":3`, `"undo"`),
       one.replace(`"number":3`, `"number":0`),
       one.replace(`"number":3`, `"number":3,"version":5`),
@@ -728,7 +671,7 @@ test "a revision has 1 to 100 edits, each of which is just an edit" with scenari
       expect send("scorer {index}", request).starts_with(`{"type":"error","reason":"bad_request"`)
     }
 
-    expect send("ann", revise(5, fouls(100))) == ok(6)
+    expect send("ann", submit(5, :revise(fouls(100)))) == ok(6)
   })
 }
 
@@ -736,20 +679,23 @@ fn fouls(count: Size) -> List<Edit> { List.filled(count, append(top(1, 6, :foul)
 
 test "the same edits in the same order are a repeat, and so is one edit by itself" with scenarios {
   with_rally(() => {
-    expect send("ann", revise(5, both_corrections())) == ok(6)
-    expect send("bo", revise(5, both_corrections())) == repeated(6)
-    expect send("bo", revise(5, both_corrections().reversed())) == refusal("stale")
+    expect send("ann", submit(5, :revise(both_corrections()))) == ok(6)
+    expect send("bo", submit(5, :revise(both_corrections()))) == repeated(6)
+    expect send("bo", submit(5, :revise(both_corrections().reversed()))) == refusal("stale")
     expect send("bo", preview(5, both_corrections())) == refusal("stale")
 
     ball = top(1, 6, :ball)
-    expect send("ann", play_request(6, ball)) == ok(7)
-    expect send("bo", revise(6, [append(ball)])) == repeated(7)
-    expect send("bo", revise(6, [insert(6, ball)])) == refusal("stale")
+    expect send("ann", submit(6, :append(ball))) == ok(7)
+    expect send("bo", submit(6, :revise([append(ball)]))) == repeated(7)
+    expect send("bo", submit(6, :revise([insert(6, ball)]))) == refusal("stale")
     expect board_for().count.balls == 1
 
     for index, alone in [insert(6, ball), correct(6, top(1, 6, :foul)), remove(6)] {
-      expect send("ann", revise(7 + index, [alone])) == ok(8 + index)
-      expect send("bo", by_itself(7 + index, alone)) == repeated(8 + index)
+      expect send("ann", submit(7 + index, :revise([alone]))) == ok(8 + index)
+
+      // An edit is a request without its game and its version.
+      request = `{"game":"g","version":` + "{7 + index}," + json.encode(alone)[1..]
+      expect send("bo", request) == repeated(8 + index)
     }
   })
 }
@@ -778,7 +724,7 @@ test "a preview shows what a revision would flag, and changes nothing" with scen
   with_rally(() => {
     before = send("ann", get_plays)
     _ = send("phone", subscribe)
-    half_done = previewed(5, [to_fielders_choice()])
+    half_done = previewed(5, [correct(2, fielders_choice())])
     expect half_done.state.outline() == "v6, 0 runs, 1 out, bases 2 - -, 3 up, 3 flagged"
     expect half_done.entries().map(entry => entry.flag)
       == [none, none, :base_empty, :base_empty, :base_empty]
@@ -788,7 +734,7 @@ test "a preview shows what a revision would flag, and changes nothing" with scen
     expect done.state.outline() == "v6, 2 runs, 2 out, bases - 4 -, 6 up, 0 flagged"
     expect send("ann", get_plays) == before and receive("phone") == ""
 
-    expect send("ann", revise(5, both_corrections())) == ok(6)
+    expect send("ann", submit(5, :revise(both_corrections()))) == ok(6)
     expect board_for() == done.state
   })
 }
@@ -809,7 +755,7 @@ test "a preview lists the plays that the revision then leaves, with their old nu
     expect shown.plays.map(listed => listed.was) == [1, none, none, 2, 3, 4, none, none]
     expect shown.state.outline() == "v6, 2 runs, 1 out, bases - 4 3, 6 up, 0 flagged"
 
-    expect send("ann", revise(5, edits)) == ok(6)
+    expect send("ann", submit(5, :revise(edits))) == ok(6)
     expect board_for() == shown.state and entries_for("ann") == shown.entries()
   })
 }
@@ -817,7 +763,7 @@ test "a preview lists the plays that the revision then leaves, with their old nu
 test "a preview's JSON is a subscriber's state and get_plays' list, with `was` beside each play"
     with scenarios {
   with_game(() => {
-    expect send("ann", play_request(0, top(1, 1, :ball))) == ok(1)
+    expect send("ann", submit(0, :append(top(1, 1, :ball)))) == ok(1)
     edits =
       `[{"type":"insert","number":1,"play":{"inning":1,"half":"top","batter":1,"event":"out"}}]`
     shown = send("ann", `{"type":"preview","game":"g","version":1,"edits":` + edits + "}")
@@ -836,50 +782,50 @@ test "a preview's JSON is a subscriber's state and get_plays' list, with `was` b
 
 // ## Taking changes back
 
-fn undo(version: Size) -> Text { `{"type":"undo","game":"g","version":` + "{version}}" }
-
 test "an undo takes back a whole revision once, and further ones go back to the start"
     with scenarios {
   with_rally(
     () => {
       (board, entries) = (board_for(), entries_for("ann"))
-      expect send("ann", revise(5, both_corrections())) == ok(6)
-      expect send("ann", undo(6)) == ok(7) and send("bo", undo(6)) == repeated(7)
-      expect send("ann", revise(5, both_corrections())) == repeated(6)
+      expect send("ann", submit(5, :revise(both_corrections()))) == ok(6)
+      expect send("ann", submit(6, :undo)) == ok(7) and send("bo", submit(6, :undo)) == repeated(7)
+      expect send("ann", submit(5, :revise(both_corrections()))) == repeated(6)
       expect board_for() == Board { ..board, version: 7 } and entries_for("ann") == entries
     },
     after_restart: () => {
       sign_in("cy")
-      expect send("cy", undo(7)) == ok(8) and entries_for("cy").size == 4
+      expect send("cy", submit(7, :undo)) == ok(8) and entries_for("cy").size == 4
       expect board_for("tv").outline() == "v8, 2 runs, 0 out, bases - 4 3, 5 up, 0 flagged"
 
-      for version in 8..12 { expect send("cy", undo(version)) == ok(version + 1) }
-      expect send("cy", undo(12)) == refusal("nothing_to_undo")
+      for version in 8..12 { expect send("cy", submit(version, :undo)) == ok(version + 1) }
+      expect send("cy", submit(12, :undo)) == refusal("nothing_to_undo")
       expect board_for("tv").version == 12 and entries_for("cy") == []
 
-      expect send("cy", undo(6)) == repeated(7)
-      for version in [5, 13] { expect send("cy", undo(version)) == refusal("stale") }
-      expect send("cy", for_game("h", undo(0))) == refusal("no_such_game")
+      expect send("cy", submit(6, :undo)) == repeated(7)
+      for version in [5, 13] {
+        expect send("cy", submit(version, :undo)) == refusal("stale")
+      }
+
+      expect send("cy", for_game("h", submit(0, :undo))) == refusal("no_such_game")
     },
   )
 }
 
 // The game is at version 7. Its second play was corrected, and then its third was removed.
 fn undo_a_removal_and_a_correction(scorer: Str) {
-  flags = `[{"number":3,"problem":"base_empty"},{"number":4,"problem":"base_empty"},`
-    + `{"number":5,"problem":"base_empty"}]`
-  expect send(scorer, undo(7)) == ok(8).replace("[]", flags)
+  flags = [3, 4, 5].map(number => Flag { number, problem: :base_empty })
+  expect send(scorer, submit(7, :undo)) == ok(8, flags)
   expect entries_for(scorer).size == 5
-  expect send(scorer, by_itself(8, mend_third_play())) == ok(9)
-  expect send(scorer, undo(9)) == ok(10).replace("[]", flags)
-  expect send(scorer, undo(10)) == ok(11)
+  expect send(scorer, submit(8, :correct(3, mended_single()))) == ok(9)
+  expect send(scorer, submit(9, :undo)) == ok(10, flags)
+  expect send(scorer, submit(10, :undo)) == ok(11)
   expect board_for().outline() == "v11, 3 runs, 1 out, bases - 4 -, 6 up, 0 flagged"
 }
 
 test "an undo brings back flagged plays, whoever made the change" with scenarios {
   with_rally(() => {
-    _ = send("ann", by_itself(5, to_fielders_choice()))
-    _ = send("ann", by_itself(6, remove(3)))
+    _ = send("ann", submit(5, :correct(2, fielders_choice())))
+    _ = send("ann", submit(6, :remove(3)))
     undo_a_removal_and_a_correction("bo")
   })
 }
@@ -896,7 +842,7 @@ test "an undo takes back changes that an older server saved" with scenarios {
   with_server(
     () => follow_and_restart("first", () => {
       sign_in("bo")
-      expect send("bo", revise(6, [remove(3)])).contains(`"version":7,"is_repeat":true`)
+      expect send("bo", submit(6, :revise([remove(3)]))).contains(`"version":7,"is_repeat":true`)
       undo_a_removal_and_a_correction("bo")
     }),
     files: older_data,
@@ -907,20 +853,21 @@ test "edits and undos all count toward the limit on changes" with scenarios {
   with_rally(
     () => {
       for version in 5..54 {
-        expect send("ann", revise(version, fouls(100))) == ok(version + 1)
+        expect send("ann", submit(version, :revise(fouls(100)))) == ok(version + 1)
       }
 
-      for request in [revise(54, fouls(96)), preview(54, fouls(96))] {
+      for request in [submit(54, :revise(fouls(96))), preview(54, fouls(96))] {
         expect send("ann", request) == refusal("too_many_changes")
       }
 
-      expect send("ann", revise(54, fouls(94))) == ok(55) and entries_for("ann").size == 4_999
-      expect send("ann", undo(55)) == ok(56) and entries_for("ann").size == 4_905
-      expect send("ann", undo(56)) == refusal("too_many_changes")
+      expect send("ann", submit(54, :revise(fouls(94)))) == ok(55)
+        and entries_for("ann").size == 4_999
+      expect send("ann", submit(55, :undo)) == ok(56) and entries_for("ann").size == 4_905
+      expect send("ann", submit(56, :undo)) == refusal("too_many_changes")
     },
     after_restart: () => {
       sign_in("cy")
-      expect send("cy", undo(56)) == refusal("too_many_changes")
+      expect send("cy", submit(56, :undo)) == refusal("too_many_changes")
     },
   )
 }
@@ -946,14 +893,14 @@ test "the play that reaches the limit ends the half, and the team's next starts 
     with scenarios {
   with_one_run_left(() => {
     _ = send("phone", subscribe)
-    expect send("ann", play_request(4, sacrifice())) == ok(5)
+    expect send("ann", submit(4, :append(sacrifice()))) == ok(5)
     expect receive("phone") == delta(
       `"version":5,"half":"bottom","batter":{"slot":1,"name":"Foxes 1"},"runners":{},`
         + `"line_score":{"away":[3],"home":[]},"score":{"away":3,"home":0}`
     )
 
     for event in [Event.ball, :end_half] {
-      expect send("ann", play_request(5, top(1, 6, event))) == impossible("half_over")
+      expect send("ann", submit(5, :append(top(1, 6, event)))) == impossible("half_over")
     }
 
     enter_all([:out, :out, :out])
@@ -969,16 +916,16 @@ test "the limit outlasts a restart, and a batter whose turn it cuts short leads 
   with_one_run_left(
     () => {
       double = top(1, 5, :double, Moves { third: :home })
-      expect send("ann", play_request(4, double)) == impossible("base_taken")
+      expect send("ann", submit(4, :append(double))) == impossible("base_taken")
     },
     after_restart: () => {
       sign_in("cy")
-      expect send("cy", play_request(4, top(1, 5, :ball, Moves { third: :home }))) == ok(5)
+      expect send("cy", submit(4, :append(top(1, 5, :ball, Moves { third: :home })))) == ok(5)
       expect board_for("tv").summary() == "live, bottom 1, 0 out, 0-0, Foxes 1 up"
       expect board_for("tv").score == PerSide<Int> { away: 3, home: 0 }
 
       for slot in 1..=3 {
-        expect send("cy", play_request(4 + slot, bottom(1, slot, :out))) == ok(5 + slot)
+        expect send("cy", submit(4 + slot, :append(bottom(1, slot, :out)))) == ok(5 + slot)
       }
 
       expect board_for("tv").summary() == "live, top 2, 0 out, 0-0, Owls 5 up"
@@ -988,7 +935,7 @@ test "the limit outlasts a restart, and a batter whose turn it cuts short leads 
 
 test "the home team has the limit too, and a game that ends there shows its half" with scenarios {
   with_one_run_left(() => {
-    expect send("ann", play_request(4, sacrifice())) == ok(5)
+    expect send("ann", submit(4, :append(sacrifice()))) == ok(5)
     enter_all([:home_run, :home_run, :home_run])
     expect board_for().summary() == "live, top 2, 0 out, 0-0, Owls 6 up"
     expect board_for().line_score == LineScore { away: [3], home: [3] }
@@ -1000,11 +947,12 @@ test "the home team has the limit too, and a game that ends there shows its half
 test "a correction that takes away the last run reopens the half, until it's undone"
     with scenarios {
   with_one_run_left(() => {
-    expect send("ann", play_request(4, sacrifice())) == ok(5)
+    expect send("ann", submit(4, :append(sacrifice()))) == ok(5)
     enter(:single)
-    expect correct_play(5, top(1, 5, :out)) == [Flag { number: 6, problem: :half_unfinished }]
+    expect flags_after(:correct(5, top(1, 5, :out)))
+      == [Flag { number: 6, problem: :half_unfinished }]
     expect board_for().score == PerSide<Int> { away: 2, home: 0 }
-    expect send("ann", undo(7)) == ok(8)
+    expect send("ann", submit(7, :undo)) == ok(8)
     expect board_for().score == PerSide<Int> { away: 3, home: 0 }
   })
 }
@@ -1012,18 +960,18 @@ test "a correction that takes away the last run reopens the half, until it's und
 test "a revision that reaches the limit sooner flags the rest of the half, as its preview shows"
     with scenarios {
   with_one_run_left(() => {
-    expect send("ann", play_request(4, sacrifice())) == ok(5)
+    expect send("ann", submit(4, :append(sacrifice()))) == ok(5)
     edits = [correct(4, top(1, 4, :triple, Moves { first: :home, second: :home }))]
     shown = previewed(5, edits)
     expect shown.state.summary() == "live, bottom 1, 0 out, 0-0, Foxes 1 up"
     expect shown.state.score == PerSide<Int> { away: 3, home: 0 }
     expect shown.entries().map(entry => entry.flag) == [none, none, none, none, :half_over]
 
-    expect send("ann", revise(5, edits))
-      == ok(6).replace("[]", `[{"number":5,"problem":"half_over"}]`)
+    expect send("ann", submit(5, :revise(edits)))
+      == ok(6, [Flag { number: 5, problem: :half_over }])
     expect board_for() == shown.state
     for slot in 1..=3 {
-      _ = send("ann", play_request(5 + slot, bottom(1, slot, :out)))
+      _ = send("ann", submit(5 + slot, :append(bottom(1, slot, :out))))
     }
 
     expect board_for().summary() == "live, top 2, 0 out, 0-0, Owls 5 up"
@@ -1037,7 +985,7 @@ test "a play is listed with only the runs that count, which a correction can cha
     expect entries_for("ann").map(entry => entry.runs) == [0, 0, 1, 1, 1]
     expect board_for().line_score.away == [3] and board_for().score.away == 3
 
-    expect correct_play(4, top(1, 4, :double, Moves { first: :third, second: :out })) == []
+    expect flags_after(:correct(4, top(1, 4, :double, Moves { first: :third, second: :out }))) == []
     expect entries_for("ann").map(entry => entry.runs) == [0, 0, 1, 0, 2]
     expect board_for().line_score.away == [3] and board_for().score.away == 3
   })
@@ -1086,7 +1034,7 @@ test "a limit is a whole number from 1 to 99" with scenarios {
 }
 
 fn bat_on_after_the_sacrifice(scorer: Str) {
-  expect send(scorer, play_request(4, sacrifice())) == ok(5)
+  expect send(scorer, submit(4, :append(sacrifice()))) == ok(5)
   expect board_for().summary() == "live, top 1, 1 out, 0-0, Owls 6 up"
   expect board_for().outline() == "v5, 3 runs, 1 out, bases - 4 -, 6 up, 0 flagged"
 }
@@ -1122,7 +1070,7 @@ test "a game that an older server saved has no limit" with scenarios {
 
 test "when both scorers send a play at once, it counts once" with scenarios {
   with_game(() => {
-    request = play_request(0, top(1, 1, :home_run))
+    request = submit(0, :append(top(1, 1, :home_run)))
     replies = simulate(only: [], () => tasks.map(["ann", "bo"], scorer => send(scorer, request)))
     expect replies.sorted() == [ok(1), repeated(1)]
     expect send("phone", subscribe).contains(`"score":{"away":1,"home":0}`)
@@ -1134,8 +1082,8 @@ test "when they disagree, one is recorded and the other is told" with scenarios 
     (hit, miss) = simulate(
       only: [],
       () => tasks.all(
-        () => send("ann", play_request(0, top(1, 1, :home_run))),
-        () => send("bo", play_request(0, top(1, 1, :out))),
+        () => send("ann", submit(0, :append(top(1, 1, :home_run)))),
+        () => send("bo", submit(0, :append(top(1, 1, :out)))),
       ),
     )
     expect [hit, miss].sorted() == [refusal("stale"), ok(1)]
@@ -1172,13 +1120,12 @@ fn Step.request(self) -> Text {
   :write(version, change) = self else return get_plays
   foul = top(1, 1, :foul)
   match change {
-    :add_ball => play_request(version, top(1, 1, :ball))
-    :add_foul => play_request(version, foul)
-    :make_first_a_foul =>
-      json.encode(Request.correct(PlayAt { game: "g", version, number: 1, play: foul }))
-    :remove_first => json.encode(Request.remove(WhichPlay { game: "g", version, number: 1 }))
-    :swap_first_for_two => revise(version, [remove(1), append(foul), insert(1, foul)])
-    :undo => undo(version)
+    :add_ball => submit(version, :append(top(1, 1, :ball)))
+    :add_foul => submit(version, :append(foul))
+    :make_first_a_foul => submit(version, :correct(1, foul))
+    :remove_first => submit(version, :remove(1))
+    :swap_first_for_two => submit(version, :revise([remove(1), append(foul), insert(1, foul)]))
+    :undo => submit(version, :undo)
   }
 }
 
@@ -1239,12 +1186,12 @@ test "a subscriber that stops reading holds nobody up, and then skips ahead" wit
     team = Team { name: "Giants", lineup: List.filled<Name>(40, "n".repeat(64)) }
     teams = Teams { away: team, home: team }
     sign_in("ann")
-    expect send("ann", json.encode(Request.new_game(NewGame { game: "g", teams }))) == ok(0)
+    expect send("ann", new_game_between(teams)) == ok(0)
     for subscriber in ["stalled", "reading"] { _ = send(subscriber, subscribe) }
 
     for version in 0..40 {
       substitution = Substitution { team: :away, slot: 1, player: "sub {version + 1}" }
-      expect send("ann", play_request(version, top(1, 1, :substitution(substitution))))
+      expect send("ann", submit(version, :append(top(1, 1, :substitution(substitution)))))
         == ok(version + 1)
       expect receive("reading").contains(`"version":` + "{version + 1},")
     }
@@ -1271,8 +1218,8 @@ test "a subscriber hears of a play only once a slow disk has it, and misses none
   with_game(() => {
     _ = send("phone", subscribe)
     set_disk_fault(:slow(5s))
-    _ = write_bytes("ann", play_request(0, top(1, 1, :ball)) + "\n", 1s)
-    _ = write_bytes("bo", play_request(1, top(1, 1, :strike)) + "\n", 1s)
+    _ = write_bytes("ann", submit(0, :append(top(1, 1, :ball))) + "\n", 1s)
+    _ = write_bytes("bo", submit(1, :append(top(1, 1, :strike))) + "\n", 1s)
     expect receive("phone") == ""
 
     wait(20s)
@@ -1285,9 +1232,9 @@ test "nobody is shown a game or a list of plays that isn't on disk yet" with sce
   with_game(() => {
     (change, question) = each(
       (for_game("h", new_game), for_game("h", subscribe)),
-      (play_request(0, top(1, 1, :ball)), subscribe),
-      (play_request(0, top(1, 1, :ball)), get_plays),
-      (play_request(0, top(1, 1, :ball)), preview(1, [append(top(1, 1, :ball))])),
+      (submit(0, :append(top(1, 1, :ball))), subscribe),
+      (submit(0, :append(top(1, 1, :ball))), get_plays),
+      (submit(0, :append(top(1, 1, :ball))), preview(1, [append(top(1, 1, :ball))])),
     )
     set_disk_fault(:slow(1m))
     expect send("ann", change) == ""
@@ -1298,7 +1245,7 @@ test "nobody is shown a game or a list of plays that isn't on disk yet" with sce
 test "a scorer isn't told that nothing was done when a change may have been saved" with scenarios {
   with_game(() => {
     _ = send("phone", subscribe)
-    request = play_request(0, top(1, 1, :home_run))
+    request = submit(0, :append(top(1, 1, :home_run)))
     set_disk_fault(:error)
     expect write_bytes("ann", "{request}\n", 2m).bytes().utf8_lossy()
       == refusal("outcome_unknown") + "\n"
@@ -1313,7 +1260,7 @@ test "a subscriber that's partway through a request still gets its changes" with
   with_game(() => {
     _ = send("phone", subscribe)
     _ = write_bytes("phone", subscribe[..10], 1s)
-    expect send("ann", play_request(0, top(1, 1, :end_game))) == ok(1)
+    expect send("ann", submit(0, :append(top(1, 1, :end_game)))) == ok(1)
     expect receive("phone") == delta(`"version":1,"is_final":true`)
     expect send("phone", subscribe[10..]).starts_with(`{"type":"state"`)
   })
@@ -1329,7 +1276,7 @@ fn expect_to_be_sent_away(connection: Str, limit: Duration) {
 test "a scorer whose line stops partway is told after 30 seconds, and the play doesn't count"
     with scenarios {
   with_game(() => {
-    request = play_request(0, top(1, 1, :home_run))
+    request = submit(0, :append(top(1, 1, :home_run)))
     _ = write_bytes("ann", request[..request.size / 2], 0s)
     expect_to_be_sent_away("ann", 30s)
     expect board_for().version == 0
@@ -1387,7 +1334,7 @@ test "a scorer and a subscriber may be silent for two minutes between lines" wit
       expect silence.bytes().is_empty() and not silence.is_closed()
     }
 
-    expect send("ann", play_request(0, top(1, 1, :end_game))) == ok(1)
+    expect send("ann", submit(0, :append(top(1, 1, :end_game)))) == ok(1)
     expect receive("phone") == delta(`"version":1,"is_final":true`)
   })
 }
@@ -1435,7 +1382,7 @@ test "a flood delays no delta for a subscriber who only listens" with scenarios 
   with_flood(() => {
     expect is_answered_at_once("phone", subscribe)
     for version in 0..20 {
-      expect is_answered_at_once("ann", play_request(version, top(1, 1, :foul)))
+      expect is_answered_at_once("ann", submit(version, :append(top(1, 1, :foul))))
       expect write_bytes("phone", "", 10ms).bytes().contains(`"version":` + "{version + 1}")
     }
   })
@@ -1477,16 +1424,11 @@ test "a shutdown doesn't wait for subscribers" with scenarios {
 test "whatever fails, a change that anyone was told of is kept, and a retry counts once"
     with scenarios {
   with_game(() => {
-    expect send("ann", play_request(0, top(1, 1, :triple))) == ok(1)
+    expect send("ann", submit(0, :append(top(1, 1, :triple)))) == ok(1)
     _ = send("phone", subscribe)
     request = each(
-      play_request(1, top(1, 2, :single, Moves { third: :home })),
-      json.encode(Request.correct(PlayAt {
-        game: "g",
-        version: 1,
-        number: 1,
-        play: top(1, 1, :home_run),
-      })),
+      submit(1, :append(top(1, 2, :single, Moves { third: :home }))),
+      submit(1, :correct(1, top(1, 1, :home_run))),
     )
     (reply, pushed) = simulate(() => tasks.all(() => send("ann", request), () => receive("phone")))
 
@@ -1511,16 +1453,16 @@ test "whatever fails, a revision or an undo is seen and kept whole or not at all
       append(top(1, 1, :triple)),
       append(top(1, 2, :single, Moves { third: :home })),
     ]
-    expect send("ann", revise(0, triple_and_run)) == ok(1)
+    expect send("ann", submit(0, :revise(triple_and_run))) == ok(1)
     var followed = Fields()
     overwrite(edit followed, send("phone", subscribe))
     before = "v1, 1 runs, 0 out, bases 2 - -, 3 up, 0 flagged"
     (request, after) = each(
       (
-        revise(1, [correct(1, top(1, 1, :out)), remove(2), append(top(1, 2, :double))]),
+        submit(1, :revise([correct(1, top(1, 1, :out)), remove(2), append(top(1, 2, :double))])),
         "v2, 0 runs, 1 out, bases - 2 -, 3 up, 0 flagged",
       ),
-      (undo(1), "v2, 0 runs, 0 out, bases - - -, 1 up, 0 flagged"),
+      (submit(1, :undo), "v2, 0 runs, 0 out, bases - - -, 1 up, 0 flagged"),
     )
     (reply, pushed) = simulate(() => tasks.all(() => send("ann", request), () => receive("phone")))
 
@@ -1544,7 +1486,7 @@ test "whatever fails, a subscriber that's still connected ends up with the curre
     with scenarios {
   with_game(() => {
     _ = send("phone", subscribe)
-    _ = simulate(() => send("ann", play_request(0, top(1, 1, :home_run))))
+    _ = simulate(() => send("ann", submit(0, :append(top(1, 1, :home_run)))))
 
     wait(1m)
     pushed = write_bytes("phone", "", 1s)

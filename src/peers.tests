@@ -12,10 +12,12 @@ import ./protocol {
 }
 import ./runners { Moves }
 import ./samples { Fields, append, bottom, correct, overwrite, owls_and_foxes, remove, top }
+import ./scenes/helpers/messages {
+  get_plays, new_game_between, sign_in_request, submit, subscribe, token,
+}
 import ./talk
 
 const port = 8090
-const token = "0123456789abcdef"
 
 fn server_settings() -> FakeEnv {
   FakeEnv {
@@ -49,41 +51,31 @@ fn story() -> List<Change> {
   ]
 }
 
-fn say(after_ms: Int, request: Request) -> Step {
-  test_peers.send(after_ms, json.encode(request) + "\n")
-}
+fn say(after_ms: Int, request: Str) -> Step { test_peers.send(after_ms, "{request}\n") }
 
-fn submit(after_ms: Int, version: Size) -> Step {
-  game = "g"
-  say(after_ms, match story()[version] {
-    :append(play) => :play(NewPlay { game, version, play })
-    :correct(number, play) => :correct(PlayAt { game, version, number, play })
-    :insert(number, play) => :insert(PlayAt { game, version, number, play })
-    :remove(number) => :remove(WhichPlay { game, version, number })
-    :revise(edits) => :revise(Revision { game, version, edits })
-    :undo => :undo(WhichVersion { game, version })
-  })
+fn tell_story(after_ms: Int, version: Size) -> Step {
+  say(after_ms, submit(version, story()[version]))
 }
 
 fn join_as_scorer(after_ms: Int) -> List<Step> {
-  [Step { after_ms, action: :dial(port) }, say(0, :sign_in(SignIn { token }))]
+  [Step { after_ms, action: :dial(port) }, say(0, sign_in_request)]
 }
 
 fn join_as_subscriber(after_ms: Int) -> List<Step> {
-  [Step { after_ms, action: :dial(port) }, say(0, :subscribe(WhichGame { game: "g" }))]
+  [Step { after_ms, action: :dial(port) }, say(0, subscribe)]
 }
 
 // A change is made each second. Ann's tablet drops out before she has her reply to the sixth, and
 // Bo goes on from there. She comes back, sends that one again, and makes the last six.
 fn scorers() -> List<Client> {
   ann = join_as_scorer(500)
-    + [say(0, :new_game(NewGame { game: "g", teams: owls_and_foxes() }))]
-    + List.filled_by(6, version => submit(1000, version))
+    + [say(0, new_game_between(owls_and_foxes()))]
+    + List.filled_by(6, version => tell_story(1000, version))
     + [Step { action: :reset }]
     + join_as_scorer(3500)
-    + [submit(0, 5)]
-    + List.filled_by(6, i => submit(1000, 9 + i))
-  bo = join_as_scorer(5600) + List.filled_by(4, i => submit(1000, 5 + i))
+    + [tell_story(0, 5)]
+    + List.filled_by(6, i => tell_story(1000, 9 + i))
+  bo = join_as_scorer(5600) + List.filled_by(4, i => tell_story(1000, 5 + i))
   [Client { name: "ann", steps: ann }, Client { name: "bo", steps: bo }]
 }
 
@@ -143,7 +135,7 @@ fn from_address(address: Str, steps: [Step]) -> Client {
 }
 
 fn guess(after_ms: Int) -> List<Step> {
-  [Step { after_ms, action: :dial(port) }, say(0, :sign_in(SignIn { token: "guess" }))]
+  [Step { after_ms, action: :dial(port) }, say(0, sign_in_request.replace(token, "guess"))]
 }
 
 // Each is on a new connection, and they come too fast for the throttle to forgive any.
@@ -190,7 +182,7 @@ test "one address can't keep other guests out, and together they can't keep scor
 }
 
 test "guests who are waiting their turns can't keep scorers out" {
-  long_lines = (`{"type":"get_plays","game":"g"}`.pad_start(5000) + "\n").repeat(20)
+  long_lines = (get_plays.pad_start(5000) + "\n").repeat(20)
   crowd = List.filled_by(10, n => Client {
     name: "stranger {n}",
     steps: [Step { after_ms: 1000, action: :dial(port) }, test_peers.send(0, long_lines)],

@@ -1,7 +1,8 @@
 // The claim on Message.line holds whatever the names are, so these pin the ones that clients use.
 import ./plays { Event, Substitution }
 import ./runners { Destination, Moves }
-import ./samples { bottom }
+import ./samples { bottom, remove }
+import ./scenes/helpers/messages { preview, submit }
 
 fn decode_play(fields: Str) -> Play {
   json.decode_strict<Play>(`{"inning":2,"half":"bottom","batter":3,` + fields + "}")
@@ -41,6 +42,20 @@ test "runners and where they go have the names that README.md gives" {
 
   put_out = `"event":"out","runners":{"first":"forced_out","second":"out"}`
   expect decode_play(put_out).runners == Moves { first: :forced_out, second: :out }
+}
+
+test "requests have the names that README.md gives" {
+  ball = bottom(2, 3, :ball)
+  play = `"play":{"inning":2,"half":"bottom","batter":3,"event":"ball","runners":{}}`
+  at = `"game":"g","version":7`
+  edits = `"edits":[{"type":"remove","number":4}]`
+  expect submit(7, :append(ball)) == `{"type":"play",` + "{at},{play}}"
+  expect submit(7, :correct(4, ball)) == `{"type":"correct",` + at + `,"number":4,` + "{play}}"
+  expect submit(7, :insert(4, ball)) == `{"type":"insert",` + at + `,"number":4,` + "{play}}"
+  expect submit(7, :remove(4)) == `{"type":"remove",` + at + `,"number":4}`
+  expect submit(7, :revise([remove(4)])) == `{"type":"revise",` + "{at},{edits}}"
+  expect preview(7, [remove(4)]) == `{"type":"preview",` + "{at},{edits}}"
+  expect submit(7, :undo) == `{"type":"undo",` + "{at}}"
 }
 
 test "problems keep their names" {

@@ -3,15 +3,13 @@ import concurrency_check
 import json
 import tasks
 import server/scenarios {
-  checkpoint, count_writes_containing, kill, power_loss, send_sigterm, server_log, set_disk_fault,
-  start, wait, write_bytes, write_bytes_until,
+  checkpoint, count_writes_containing, send_sigterm, server_log, set_disk_fault, wait, write_bytes,
+  write_bytes_until,
 }
 import ./board { Board, Player, Runners }
-import ./plays { Event, Half, Play, PlayNumber, Substitution }
-import ./protocol {
-  Flag, Message, NewGame, NewPlay, PlayAt, Preview, Request, Revision, WhichGame, WhichPlay,
-  WhichVersion,
-}
+import ./game { Change }
+import ./plays { Event, Half, Play, Substitution }
+import ./protocol { Flag, Message, Preview }
 import ./revision { Edit }
 import ./runners { Moves }
 import ./samples { Fields, append, bottom, correct, insert, overwrite, remove, top }
@@ -19,45 +17,16 @@ import ./scenes/helpers/messages {
   at_edit, delta, for_game, foxes, get_plays, impossible, new_game, new_game_between, ok, owls,
   preview, refusal, repeated, sign_in_request, submit, subscribe, token,
 }
-import ./game { Change }
+import ./scenes/helpers/server {
+  Stop, receive, restart, send, sign_in, with_game, with_scorers, with_server,
+}
 import ./scoresheet { Entry, LineScore }
 import ./situation { RunLimit }
 import ./teams { Name, PerSide, Side, Team, Teams }
 
-fn with_server(scene: fn(), files: [(Str, [u8])] = []) {
-  settings: [Str] = ["--listen", "127.0.0.1:8090", "SCORER_TOKENS=ann:{token}"]
-  scenarios.run(main, settings: settings, files: files, scene)
-}
-
-// Sends a line on the named connection, which stays open, and returns what arrives in answer.
-fn send(connection: Str, line: Str) -> Text {
-  write_bytes(connection, "{line}\n", 10s).bytes().utf8_lossy().trim_end()
-}
-
-fn receive(connection: Str) -> Text {
-  write_bytes(connection, "", 1s).bytes().utf8_lossy().trim_end()
-}
-
-fn sign_in(connection: Str) {
-  expect send(connection, sign_in_request) == `{"type":"signed_in"}`
-}
-
-// Starts the server with a new game, and the scorers "ann" and "bo" signed in.
-fn with_game(scene: fn()) {
-  with_server(() => {
-    for scorer in ["ann", "bo"] { sign_in(scorer) }
-    expect send("ann", new_game) == ok(0)
-    scene()
-  })
-}
-
 test "a game outlasts a power failure, and its name can't be given to another" with scenarios {
-  with_server(() => {
-    sign_in("ann")
-    expect send("ann", new_game) == ok(0)
-    power_loss()
-    start([])
-    sign_in("bo")
+  with_game(() => {
+    restart(:power_loss)
     expect send("bo", new_game.replace("Owls", "Bats")) == refusal("game_exists")
     expect send("bo", new_game) == repeated(0)
   })
@@ -120,19 +89,12 @@ test "plays are listed with their runs and outs, however the server was stopped"
     home_run = `{"inning":1,"half":"top","batter":1,"event":"home_run"`
     expect send("ann", `{"type":"play","game":"g","version":0,"play":` + home_run + "}}") == ok(1)
 
-    match each(0..3) {
-      0 => kill()
-      1 => power_loss()
-      else => send_sigterm()
-    }
-
-    start([])
-    sign_in("cy")
-    expect send("cy", get_plays)
+    restart(each(Stop.all))
+    expect send("ann", get_plays)
       == `{"type":"plays","game":"g","version":1,"plays":[{"play":`
         + home_run
         + `,"runners":{}},"runs":1,"outs":0}]}`
-    expect send("cy", submit(1, :append(top(1, 2, :out)))) == ok(2)
+    expect send("ann", submit(1, :append(top(1, 2, :out)))) == ok(2)
   })
 }
 
@@ -148,25 +110,16 @@ test "every game resumes with its corrections, flags and repeats" with scenarios
     ]
     for change in changes { _ = send("ann", change) }
     expect send("ann", for_game("h", new_game)) == for_game("h", ok(0))
-    send_sigterm()
 
-    start([])
-    sign_in("cy")
-    expect send("cy", for_game("h", changes[0])) == for_game("h", ok(1))
-    expect send("cy", for_game("i", new_game)) == for_game("i", ok(0))
-    before = all_games("cy")
-    match each(0..3) {
-      0 => kill()
-      1 => power_loss()
-      else => send_sigterm()
-    }
-
-    start([])
-    sign_in("di")
-    expect all_games("di") == before
+    restart(:sigterm)
+    expect send("ann", for_game("h", changes[0])) == for_game("h", ok(1))
+    expect send("ann", for_game("i", new_game)) == for_game("i", ok(0))
+    before = all_games("ann")
+    restart(each(Stop.all))
+    expect all_games("bo") == before
     flags = [Flag { number: 3, problem: :base_empty }]
-    expect send("di", new_game) == repeated(0, flags)
-    for version, change in changes { expect send("di", change) == repeated(version + 1, flags) }
+    expect send("bo", new_game) == repeated(0, flags)
+    for version, change in changes { expect send("bo", change) == repeated(version + 1, flags) }
   })
 }
 
@@ -290,15 +243,20 @@ test "a correction reaches subscribers, and the scorer is told what it flagged" 
 // as a new one, and so must one after a restart. The scene goes on `after_restart`, and then that's
 // checked again.
 fn with_nine_a_side(scene: fn(), after_restart: fn() = nothing_more, run_limit: RunLimit? = none) {
-  with_server(() => {
-    sign_in("ann")
-    expect send("ann", nine_a_side(run_limit)) == ok(0)
+  with_game(() => {
     follow_and_restart("first", scene)
     follow_and_restart("second", after_restart)
-  })
+  }, nine_a_side(run_limit))
 }
 
 fn nothing_more() {}
+
+// Goes on with the game in a data folder that an older server left, and then makes those checks.
+fn with_older_data(folder: [(Str, [u8])], scene: fn()) {
+  paths = folder.map(((name, _)) => "data/{name}")
+  files = List.filled_by(folder.size, index => (paths[index][..], folder[index].1))
+  with_scorers(() => follow_and_restart("first", scene), files)
+}
 
 // A restart closes every connection, so each stage needs names of its own.
 fn follow_and_restart(stage: Str, scene: fn()) {
@@ -309,8 +267,7 @@ fn follow_and_restart(stage: Str, scene: fn()) {
   for line in receive("{stage} follower").lines() { overwrite(edit followed, line) }
   current = board_for("{stage} latecomer")
   expect json.decode<Board>(json.encode(followed)) == current
-  send_sigterm()
-  start([])
+  restart(:sigterm)
   expect board_for("after the {stage} restart") == current
 }
 
@@ -457,16 +414,15 @@ test "a runner's turn is over, and another slot's is only a gap" with scenarios 
 }
 
 test "a short lineup's batter may come up while still on base" with scenarios {
-  with_server(() => {
-    sign_in("ann")
-    expect send("ann", new_game.replace(`,"Di"`, "").replace(`,"Zoe"`, "")) == ok(0)
+  three_a_side = new_game.replace(`,"Di"`, "").replace(`,"Zoe"`, "")
+  with_game(() => {
     follow_and_restart("first", () => {
       enter_all([:walk, :walk, :walk])
       expect board_for().outline() == "v3, 0 runs, 0 out, bases 3 2 1, 1 up, 0 flagged"
       expect send("ann", submit(3, :append(top(1, 1, :ball)))) == ok(4)
       expect board_for().count.balls == 1
     })
-  })
+  }, three_a_side)
 }
 
 // Slot 1 triples and holds on a fielder's choice. Then the triple is corrected to an out.
@@ -580,7 +536,6 @@ fn with_rally(scene: fn(), after_restart: fn() = nothing_more) {
     enter_four_hits()
     enter(:out, Moves { third: :home })
     expect board_for().outline() == "v5, 3 runs, 1 out, bases - 4 -, 6 up, 0 flagged"
-    sign_in("bo")
     scene()
   }, after_restart)
 }
@@ -793,20 +748,22 @@ test "an undo takes back a whole revision once, and further ones go back to the 
       expect board_for() == Board { ..board, version: 7 } and entries_for("ann") == entries
     },
     after_restart: () => {
-      sign_in("cy")
-      expect send("cy", submit(7, :undo)) == ok(8) and entries_for("cy").size == 4
+      expect send("ann", submit(7, :undo)) == ok(8) and entries_for("ann").size == 4
       expect board_for("tv").outline() == "v8, 2 runs, 0 out, bases - 4 3, 5 up, 0 flagged"
 
-      for version in 8..12 { expect send("cy", submit(version, :undo)) == ok(version + 1) }
-      expect send("cy", submit(12, :undo)) == refusal("nothing_to_undo")
-      expect board_for("tv").version == 12 and entries_for("cy") == []
-
-      expect send("cy", submit(6, :undo)) == repeated(7)
-      for version in [5, 13] {
-        expect send("cy", submit(version, :undo)) == refusal("stale")
+      for version in 8..12 {
+        expect send("ann", submit(version, :undo)) == ok(version + 1)
       }
 
-      expect send("cy", for_game("h", submit(0, :undo))) == refusal("no_such_game")
+      expect send("ann", submit(12, :undo)) == refusal("nothing_to_undo")
+      expect board_for("tv").version == 12 and entries_for("ann") == []
+
+      expect send("ann", submit(6, :undo)) == repeated(7)
+      for version in [5, 13] {
+        expect send("ann", submit(version, :undo)) == refusal("stale")
+      }
+
+      expect send("ann", for_game("h", submit(0, :undo))) == refusal("no_such_game")
     },
   )
 }
@@ -831,22 +788,13 @@ test "an undo brings back flagged plays, whoever made the change" with scenarios
 }
 
 // The last server without `undo` left this data folder, with that same game at version 7.
-const older_log: [u8] = embed "saved_before_undo/state_machine.0"
-const older_snapshot: [u8] = embed "saved_before_undo/state_machine.1"
+const saved_before_undo = embed "saved_before_undo/"
 
 test "an undo takes back changes that an older server saved" with scenarios {
-  older_data: [(Str, [u8])] = [
-    ("data/state_machine.0", older_log),
-    ("data/state_machine.1", older_snapshot),
-  ]
-  with_server(
-    () => follow_and_restart("first", () => {
-      sign_in("bo")
-      expect send("bo", submit(6, :revise([remove(3)]))).contains(`"version":7,"is_repeat":true`)
-      undo_a_removal_and_a_correction("bo")
-    }),
-    files: older_data,
-  )
+  with_older_data(saved_before_undo, () => {
+    expect send("bo", submit(6, :revise([remove(3)]))).contains(`"version":7,"is_repeat":true`)
+    undo_a_removal_and_a_correction("bo")
+  })
 }
 
 test "edits and undos all count toward the limit on changes" with scenarios {
@@ -866,8 +814,7 @@ test "edits and undos all count toward the limit on changes" with scenarios {
       expect send("ann", submit(56, :undo)) == refusal("too_many_changes")
     },
     after_restart: () => {
-      sign_in("cy")
-      expect send("cy", submit(56, :undo)) == refusal("too_many_changes")
+      expect send("ann", submit(56, :undo)) == refusal("too_many_changes")
     },
   )
 }
@@ -919,13 +866,12 @@ test "the limit outlasts a restart, and a batter whose turn it cuts short leads 
       expect send("ann", submit(4, :append(double))) == impossible("base_taken")
     },
     after_restart: () => {
-      sign_in("cy")
-      expect send("cy", submit(4, :append(top(1, 5, :ball, Moves { third: :home })))) == ok(5)
+      expect send("ann", submit(4, :append(top(1, 5, :ball, Moves { third: :home })))) == ok(5)
       expect board_for("tv").summary() == "live, bottom 1, 0 out, 0-0, Foxes 1 up"
       expect board_for("tv").score == PerSide<Int> { away: 3, home: 0 }
 
       for slot in 1..=3 {
-        expect send("cy", submit(4 + slot, :append(bottom(1, slot, :out)))) == ok(5 + slot)
+        expect send("ann", submit(4 + slot, :append(bottom(1, slot, :out)))) == ok(5 + slot)
       }
 
       expect board_for("tv").summary() == "live, top 2, 0 out, 0-0, Owls 5 up"
@@ -993,18 +939,10 @@ test "a play is listed with only the runs that count, which a correction can cha
 
 test "a new game is a repeat only with the same limit, however the server was stopped"
     with scenarios {
-  with_server(() => {
-    sign_in("ann")
+  with_scorers(() => {
     expect send("ann", new_game_with_limit("3")) == ok(0)
     expect send("ann", for_game("h", new_game)) == for_game("h", ok(0))
-    match each(0..3) {
-      0 => kill()
-      1 => power_loss()
-      else => send_sigterm()
-    }
-
-    start([])
-    sign_in("bo")
+    restart(each(Stop.all))
     expect send("bo", new_game_with_limit("3")) == repeated(0)
     expect send("bo", for_game("h", new_game_with_limit("null"))) == for_game("h", repeated(0))
     others = [
@@ -1047,23 +985,14 @@ test "a team bats on in a game with no limit" with scenarios {
 }
 
 // The last server without `run_limit` left this data folder, with that same game at version 4.
-const unlimited_log: [u8] = embed "saved_before_run_limit/state_machine.0"
-const unlimited_snapshot: [u8] = embed "saved_before_run_limit/state_machine.1"
+const saved_before_run_limit = embed "saved_before_run_limit/"
 
 test "a game that an older server saved has no limit" with scenarios {
-  older_data: [(Str, [u8])] = [
-    ("data/state_machine.0", unlimited_log),
-    ("data/state_machine.1", unlimited_snapshot),
-  ]
-  with_server(
-    () => follow_and_restart("first", () => {
-      sign_in("bo")
-      expect send("bo", nine_a_side(none)) == repeated(0)
-      expect send("bo", nine_a_side(3)) == refusal("game_exists")
-      bat_on_after_the_sacrifice("bo")
-    }),
-    files: older_data,
-  )
+  with_older_data(saved_before_run_limit, () => {
+    expect send("bo", nine_a_side(none)) == repeated(0)
+    expect send("bo", nine_a_side(3)) == refusal("game_exists")
+    bat_on_after_the_sacrifice("bo")
+  })
 }
 
 // ## Scorers whose messages cross
@@ -1093,8 +1022,7 @@ test "when they disagree, one is recorded and the other is told" with scenarios 
 
 test "when they start a game with different limits, one is recorded and the other is told"
     with scenarios {
-  with_server(() => {
-    for scorer in ["ann", "bo"] { sign_in(scorer) }
+  with_scorers(() => {
     (one, two) = simulate(
       only: [],
       () => tasks.all(
@@ -1181,25 +1109,25 @@ test "racing scorers get the replies of some order of their requests" (ann: Step
 // ## Slow clients and failures
 
 test "a subscriber that stops reading holds nobody up, and then skips ahead" with scenarios {
-  with_server(() => {
-    // With teams this large, a dozen substitutions fill the subscriber's socket.
-    team = Team { name: "Giants", lineup: List.filled<Name>(40, "n".repeat(64)) }
-    teams = Teams { away: team, home: team }
-    sign_in("ann")
-    expect send("ann", new_game_between(teams)) == ok(0)
-    for subscriber in ["stalled", "reading"] { _ = send(subscriber, subscribe) }
+  // With teams this large, a dozen substitutions fill the subscriber's socket.
+  team = Team { name: "Giants", lineup: List.filled<Name>(40, "n".repeat(64)) }
+  with_game(
+    () => {
+      for subscriber in ["stalled", "reading"] { _ = send(subscriber, subscribe) }
 
-    for version in 0..40 {
-      substitution = Substitution { team: :away, slot: 1, player: "sub {version + 1}" }
-      expect send("ann", submit(version, :append(top(1, 1, :substitution(substitution)))))
-        == ok(version + 1)
-      expect receive("reading").contains(`"version":` + "{version + 1},")
-    }
+      for version in 0..40 {
+        substitution = Substitution { team: :away, slot: 1, player: "sub {version + 1}" }
+        expect send("ann", submit(version, :append(top(1, 1, :substitution(substitution)))))
+          == ok(version + 1)
+        expect receive("reading").contains(`"version":` + "{version + 1},")
+      }
 
-    deltas = receive("stalled").lines().map(line => copy line)
-    expect deltas.size < 20
-    expect deltas.last() is some(last) and last.contains(`"batter":{"slot":1,"name":"sub 40"}`)
-  })
+      deltas = receive("stalled").lines().map(line => copy line)
+      expect deltas.size < 20
+      expect deltas.last() is some(last) and last.contains(`"batter":{"slot":1,"name":"sub 40"}`)
+    },
+    new_game_between(Teams { away: team, home: team }),
+  )
 }
 
 test "a client that reads nothing for a minute while output is waiting is dropped" with scenarios {
@@ -1432,10 +1360,8 @@ test "whatever fails, a change that anyone was told of is kept, and a retry coun
     )
     (reply, pushed) = simulate(() => tasks.all(() => send("ann", request), () => receive("phone")))
 
-    power_loss()
-    start([])
-    sign_in("cy")
-    retry = send("cy", request)
+    restart(:power_loss)
+    retry = send("ann", request)
     if reply == ok(2) or pushed.contains("delta") {
       expect retry == repeated(2)
     } else {
@@ -1472,12 +1398,10 @@ test "whatever fails, a revision or an undo is seen and kept whole or not at all
       expect json.decode<Board>(json.encode(followed)).outline() == after
     }
 
-    power_loss()
-    start([])
+    restart(:power_loss)
     kept = board_for().outline()
     expect kept == after or (kept == before and reply != ok(2) and not is_shown)
-    sign_in("cy")
-    expect send("cy", request) == if kept == after { repeated(2) } else { ok(2) }
+    expect send("ann", request) == if kept == after { repeated(2) } else { ok(2) }
     expect board_for().outline() == after
   })
 }

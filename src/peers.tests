@@ -7,9 +7,7 @@ import server/fakes
 import ./board { Board }
 import ./game { Change, Game }
 import ./main
-import ./protocol {
-  Message, NewGame, NewPlay, PlayAt, Request, Revision, SignIn, WhichGame, WhichPlay, WhichVersion,
-}
+import ./protocol { Message }
 import ./runners { Moves }
 import ./samples { Fields, append, bottom, correct, overwrite, owls_and_foxes, remove, top }
 import ./scenes/helpers/messages {

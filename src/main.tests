@@ -8,7 +8,7 @@ import server/scenarios {
 }
 import ./board { Board, Player, Runners }
 import ./game { Change }
-import ./plays { Event, Half, Play, Substitution }
+import ./plays { Event, Half, Play }
 import ./protocol { Flag, Message, Preview }
 import ./revision { Edit }
 import ./runners { Moves }
@@ -17,12 +17,16 @@ import ./scenes/helpers/messages {
   at_edit, delta, for_game, foxes, get_plays, impossible, new_game, new_game_between, ok, owls,
   preview, refusal, repeated, sign_in_request, submit, subscribe, token,
 }
+import ./scenes/helpers/scoring {
+  enter, enter_all, flags_after, follow_and_restart, listed_plays, nine_a_side, nine_players,
+  nothing_more, outline, previewed, scoreboard, substitute, summary, with_nine_a_side,
+  with_older_data,
+}
 import ./scenes/helpers/server {
   Stop, receive, restart, send, sign_in, with_game, with_scorers, with_server,
 }
 import ./scoresheet { Entry, LineScore }
-import ./situation { RunLimit }
-import ./teams { Name, PerSide, Side, Team, Teams }
+import ./teams { Name, PerSide, Team, Teams }
 
 test "a game outlasts a power failure, and its name can't be given to another" with scenarios {
   with_game(() => {
@@ -101,10 +105,9 @@ test "plays are listed with their runs and outs, however the server was stopped"
 // The first stop leaves a snapshot, so after a crash the games come from both that and the log.
 test "every game resumes with its corrections, flags and repeats" with scenarios {
   with_game(() => {
-    substitute = Substitution { team: :away, slot: 1, player: "Kit" }
     changes = [
       submit(0, :append(top(1, 1, :triple))),
-      submit(1, :append(top(1, 2, :substitution(substitute)))),
+      submit(1, :append(top(1, 2, substitute(:away, 1, "Kit")))),
       submit(2, :append(top(1, 2, :ball, Moves { third: :home }))),
       submit(3, :correct(1, top(1, 1, :double))),
     ]
@@ -161,8 +164,7 @@ test "a subscriber gets the whole state, and then only what changes" with scenar
     _ = send("ann", submit(1, :append(top(1, 2, :ball))))
     expect receive("phone") == delta(`"version":2,"count":{"balls":1,"strikes":0}`)
 
-    pinch_runner = Substitution { team: :away, slot: 1, player: "Kit" }
-    _ = send("ann", submit(2, :append(top(1, 2, :substitution(pinch_runner)))))
+    _ = send("ann", submit(2, :append(top(1, 2, substitute(:away, 1, "Kit")))))
     expect receive("phone").contains(`"runners":{"second":{"slot":1,"name":"Kit"}}`)
 
     _ = send("ann", submit(3, :append(top(1, 2, :home_run))))
@@ -195,6 +197,14 @@ test "a subscriber hears only of the game that it last subscribed to" with scena
 
     expect send("ann", submit(0, :append(top(1, 1, :ball)))) == ok(1)
     expect receive("phone") == ""
+  })
+}
+
+test "subscribing to the same game again sends its whole state as it is now" with scenarios {
+  with_game(() => {
+    _ = send("phone", subscribe)
+    enter(:home_run)
+    expect send("phone", subscribe).lines().last() == send("latecomer", subscribe)
   })
 }
 
@@ -239,85 +249,15 @@ test "a correction reaches subscribers, and the scorer is told what it flagged" 
 
 // ## Games with nine a side
 
-// Scores a new game. Then a subscriber who has followed it from the start must have the same state
-// as a new one, and so must one after a restart. The scene goes on `after_restart`, and then that's
-// checked again.
-fn with_nine_a_side(scene: fn(), after_restart: fn() = nothing_more, run_limit: RunLimit? = none) {
-  with_game(() => {
-    follow_and_restart("first", scene)
-    follow_and_restart("second", after_restart)
-  }, nine_a_side(run_limit))
-}
-
-fn nothing_more() {}
-
-// Goes on with the game in a data folder that an older server left, and then makes those checks.
-fn with_older_data(folder: [(Str, [u8])], scene: fn()) {
-  paths = folder.map(((name, _)) => "data/{name}")
-  files = List.filled_by(folder.size, index => (paths[index][..], folder[index].1))
-  with_scorers(() => follow_and_restart("first", scene), files)
-}
-
-// A restart closes every connection, so each stage needs names of its own.
-fn follow_and_restart(stage: Str, scene: fn()) {
-  var followed = Fields()
-  overwrite(edit followed, send("{stage} follower", subscribe))
-  scene()
-
-  for line in receive("{stage} follower").lines() { overwrite(edit followed, line) }
-  current = board_for("{stage} latecomer")
-  expect json.decode<Board>(json.encode(followed)) == current
-  restart(:sigterm)
-  expect board_for("after the {stage} restart") == current
-}
-
-fn nine_a_side(run_limit: RunLimit?) -> Text {
-  new_game_between(Teams { away: nine_players("Owls"), home: nine_players("Foxes") }, run_limit)
-}
-
-fn nine_players(name: Name) -> Team {
-  Team { name, lineup: List.filled_by<Name>(9, index => "{name} {index + 1}") }
-}
-
-// Subscribes afresh, and passes over any deltas from the subscription before.
-fn board_for(connection: Str = "scoreboard") -> Board {
-  reply = send(connection, subscribe).lines().last() else panic("a request gets a reply")
-  :state(whole) = json.decode<Message>(reply) else panic("the game exists")
-  whole.state
-}
-
-// Adds a play for the batter who's due up, in the half that's due.
-fn enter(event: Event, runners: Moves = Moves {}) {
-  now = board_for()
-  play = Play { inning: now.inning, half: now.half, batter: now.batter.slot, event, runners }
-  expect send("ann", submit(now.version, :append(play))) == ok(now.version + 1)
-}
-
-fn enter_all(events: [Event]) {
-  for event in events { enter(event) }
-}
-
-// Makes a change to the game as it stands, and returns the game's flags.
-fn flags_after(change: Change) -> List<Flag> {
-  reply = send("ann", submit(board_for().version, change))
-  :ok(confirmation) = json.decode<Message>(reply) else panic("the change is accepted")
-  confirmation.flags
-}
-
-fn Board.summary(self) -> Text {
-  stage = if @is_final { "final" } else { "live" }
-  "{stage}, {@half.name} {@inning}, {@outs} out, {@count.balls}-{@count.strikes}, {@batter.name} up"
-}
-
 fn seven_innings() -> List<Event> { [Event.home_run] + List.filled(42, Event.out) }
 
 test "a game that ends on a third out shows that half-inning" with scenarios {
   with_nine_a_side(() => {
     enter_all(seven_innings())
-    expect board_for().summary() == "live, top 8, 0 out, 0-0, Owls 5 up"
+    expect summary(scoreboard()) == "live, top 8, 0 out, 0-0, Owls 5 up"
     enter(:end_game)
-    shown = board_for()
-    expect shown.summary() == "final, bottom 7, 3 out, 0-0, Foxes 4 up"
+    shown = scoreboard()
+    expect summary(shown) == "final, bottom 7, 3 out, 0-0, Foxes 4 up"
     expect shown.runners == Runners {}
     expect shown.line_score
       == LineScore { away: [1, 0, 0, 0, 0, 0, 0], home: [0, 0, 0, 0, 0, 0, 0] }
@@ -328,16 +268,15 @@ test "a game whose ending is removed is back in the half that's due" with scenar
   with_nine_a_side(() => {
     enter_all(seven_innings() + [Event.end_game])
     expect flags_after(:remove(44)) == []
-    expect board_for().summary() == "live, top 8, 0 out, 0-0, Owls 5 up"
+    expect summary(scoreboard()) == "live, top 8, 0 out, 0-0, Owls 5 up"
   })
 }
 
 test "a finished game doesn't show a half that had only a substitution" with scenarios {
   with_nine_a_side(() => {
-    kit = Substitution { team: :home, slot: 1, player: "Kit" }
-    enter_all([:single, :out, :end_half, :substitution(kit), :end_game])
-    shown = board_for()
-    expect shown.summary() == "final, top 1, 1 out, 0-0, Owls 3 up"
+    enter_all([:single, :out, :end_half, substitute(:home, 1, "Kit"), :end_game])
+    shown = scoreboard()
+    expect summary(shown) == "final, top 1, 1 out, 0-0, Owls 3 up"
     expect shown.runners == Runners {} and shown.line_score == LineScore { away: [0], home: [] }
     expect shown.teams.home.lineup[0] == "Kit"
   })
@@ -347,22 +286,22 @@ test "a finished game shows the outs that its last half has after a correction" 
   with_nine_a_side(() => {
     enter_all([:out, :out, :out, :end_game])
     expect flags_after(:remove(3)) == [Flag { number: 3, problem: :half_unfinished }]
-    expect board_for().summary() == "final, top 1, 2 out, 0-0, Owls 3 up"
+    expect summary(scoreboard()) == "final, top 1, 2 out, 0-0, Owls 3 up"
   })
 }
 
 test "a game that ends in the middle of a half keeps its count and its runners" with scenarios {
   with_nine_a_side(() => {
     enter_all([:out, :out, :out, :single, :ball, :end_game])
-    expect board_for().summary() == "final, bottom 1, 0 out, 1-0, Foxes 2 up"
-    expect board_for().runners == Runners { first: Player { slot: 1, name: "Foxes 1" } }
+    expect summary(scoreboard()) == "final, bottom 1, 0 out, 1-0, Foxes 2 up"
+    expect scoreboard().runners == Runners { first: Player { slot: 1, name: "Foxes 1" } }
   })
 }
 
 test "a game that ends before anyone bats shows its start" with scenarios {
   with_nine_a_side(() => {
     enter(:end_game)
-    expect board_for().summary() == "final, top 1, 0 out, 0-0, Owls 1 up"
+    expect summary(scoreboard()) == "final, top 1, 0 out, 0-0, Owls 1 up"
   })
 }
 
@@ -373,9 +312,9 @@ test "a leadoff home run still counts when a correction ends that batter's turn 
     enter(:advance, Moves { first: :out })
     enter_all([:out, :out, :out, :home_run])
     expect flags_after(:correct(4, top(1, 4, :out))) == [Flag { number: 8, problem: :turn_missing }]
-    expect json.decode<Message>(send("ann", get_plays)) is :plays(list) and list.plays[7].runs == 1
-    expect board_for().line_score.away == [0, 1]
-    expect board_for().summary() == "live, top 2, 0 out, 0-0, Owls 5 up"
+    expect listed_plays()[7].runs == 1
+    expect scoreboard().line_score.away == [0, 1]
+    expect summary(scoreboard()) == "live, top 2, 0 out, 0-0, Owls 5 up"
   })
 }
 
@@ -396,12 +335,11 @@ test "a home run adds nothing once a revision has put its batter on base" with s
     ]
     expect send("ann", submit(1, :revise(singles)))
       == ok(2, [Flag { number: 3, problem: :turn_over }])
-    expect entries_for("ann")[2].runs == 0
-      and board_for().score == PerSide<Int> { away: 0, home: 0 }
-    expect board_for().outline() == "v2, 0 runs, 0 out, bases 2 1 -, 3 up, 1 flagged"
+    expect listed_plays()[2].runs == 0 and scoreboard().score == PerSide<Int> { away: 0, home: 0 }
+    expect outline(scoreboard()) == "v2, 0 runs, 0 out, bases 2 1 -, 3 up, 1 flagged"
 
     expect flags_after(:correct(3, top(1, 3, :home_run))) == []
-    expect entries_for("ann")[2].runs == 3 and board_for().batter.slot == 4
+    expect listed_plays()[2].runs == 3 and scoreboard().batter.slot == 4
   })
 }
 
@@ -416,11 +354,11 @@ test "a runner's turn is over, and another slot's is only a gap" with scenarios 
 test "a short lineup's batter may come up while still on base" with scenarios {
   three_a_side = new_game.replace(`,"Di"`, "").replace(`,"Zoe"`, "")
   with_game(() => {
-    follow_and_restart("first", () => {
+    follow_and_restart(() => {
       enter_all([:walk, :walk, :walk])
-      expect board_for().outline() == "v3, 0 runs, 0 out, bases 3 2 1, 1 up, 0 flagged"
+      expect outline(scoreboard()) == "v3, 0 runs, 0 out, bases 3 2 1, 1 up, 0 flagged"
       expect send("ann", submit(3, :append(top(1, 1, :ball)))) == ok(4)
-      expect board_for().count.balls == 1
+      expect scoreboard().count.balls == 1
     })
   }, three_a_side)
 }
@@ -434,8 +372,8 @@ fn take_the_runner_off_a_fielders_choice() {
 test "a fielder's choice is flagged when a correction empties the bases" with scenarios {
   with_nine_a_side(() => {
     take_the_runner_off_a_fielders_choice()
-    expect board_for().summary() == "live, top 1, 1 out, 0-0, Owls 2 up"
-    expect board_for().runners == Runners {}
+    expect summary(scoreboard()) == "live, top 1, 1 out, 0-0, Owls 2 up"
+    expect scoreboard().runners == Runners {}
   })
 }
 
@@ -443,8 +381,8 @@ test "a fielder's choice counts again when its runner is put back" with scenario
   with_nine_a_side(() => {
     take_the_runner_off_a_fielders_choice()
     expect flags_after(:correct(1, top(1, 1, :triple))) == []
-    expect board_for().summary() == "live, top 1, 0 out, 0-0, Owls 3 up"
-    expect board_for().runners == Runners {
+    expect summary(scoreboard()) == "live, top 1, 0 out, 0-0, Owls 3 up"
+    expect scoreboard().runners == Runners {
       first: Player { slot: 2, name: "Owls 2" },
       third: Player { slot: 1, name: "Owls 1" },
     }
@@ -454,25 +392,23 @@ test "a fielder's choice counts again when its runner is put back" with scenario
 test "a fielder's choice is refused with nobody on base" with scenarios {
   with_nine_a_side(() => {
     expect send("ann", submit(0, :append(top(1, 1, :fielders_choice)))) == impossible("base_empty")
-    expect board_for().version == 0
+    expect scoreboard().version == 0
   })
 }
 
 // ## Flagged substitutions and endings
 
-fn kit_for(team: Side) -> Event { :substitution(Substitution { team, slot: 1, player: "Kit" }) }
-
 test "a substitution takes effect though a correction ends its half before it" with scenarios {
   with_nine_a_side(() => {
-    enter_all([:out, :out, :single, kit_for(:home)])
+    enter_all([:out, :out, :single, substitute(:home, 1, "Kit")])
     expect flags_after(:correct(3, top(1, 3, :out))) == [Flag { number: 4, problem: :half_over }]
-    expect board_for().summary() == "live, bottom 1, 0 out, 0-0, Kit up"
-    expect board_for().batter.slot == 1 and board_for().flagged_plays == 1
+    expect summary(scoreboard()) == "live, bottom 1, 0 out, 0-0, Kit up"
+    expect scoreboard().batter.slot == 1 and scoreboard().flagged_plays == 1
 
     expect flags_after(:remove(4)) == []
-    expect board_for().batter == Player { slot: 1, name: "Foxes 1" }
+    expect scoreboard().batter == Player { slot: 1, name: "Foxes 1" }
     expect send("ann", submit(6, :undo)) == ok(7, [Flag { number: 4, problem: :half_over }])
-    expect board_for().batter == Player { slot: 1, name: "Kit" }
+    expect scoreboard().batter == Player { slot: 1, name: "Kit" }
   })
 }
 
@@ -480,30 +416,30 @@ test "a game stays finished though a correction ends the half before its ending"
   with_nine_a_side(() => {
     enter_all([:out, :out, :single, :end_game])
     expect flags_after(:correct(3, top(1, 3, :out))) == [Flag { number: 4, problem: :half_over }]
-    shown = board_for()
-    expect shown.summary() == "final, top 1, 3 out, 0-0, Owls 4 up"
+    shown = scoreboard()
+    expect summary(shown) == "final, top 1, 3 out, 0-0, Owls 4 up"
     expect shown.runners == Runners {} and shown.line_score == LineScore { away: [0], home: [] }
     expect send("ann", submit(5, :append(bottom(1, 1, :ball)))) == impossible("game_over")
 
     expect flags_after(:correct(4, bottom(1, 1, :end_game))) == []
-    expect board_for() == Board { ..shown, version: 6, flagged_plays: 0 }
+    expect scoreboard() == Board { ..shown, version: 6, flagged_plays: 0 }
   })
 }
 
 test "a substitution takes effect after its turn is over, but can't be written there"
     with scenarios {
   with_nine_a_side(() => {
-    enter_all([:strike, :strike, :ball, kit_for(:away)])
+    enter_all([:strike, :strike, :ball, substitute(:away, 1, "Kit")])
     expect flags_after(:correct(3, top(1, 1, :strike))) == [Flag { number: 4, problem: :turn_over }]
-    shown = board_for()
+    shown = scoreboard()
     expect shown.teams.away.lineup[0] == "Kit"
-    expect shown.summary() == "live, top 1, 1 out, 0-0, Owls 2 up"
+    expect summary(shown) == "live, top 1, 1 out, 0-0, Owls 2 up"
 
-    for event in [kit_for(:home), :end_game] {
+    for event in [substitute(:home, 1, "Kit"), :end_game] {
       expect send("ann", submit(5, :append(top(1, 1, event)))) == impossible("turn_over")
     }
 
-    expect board_for() == shown and shown.teams.home == nine_players("Foxes")
+    expect scoreboard() == shown and shown.teams.home == nine_players("Foxes")
   })
 }
 
@@ -511,13 +447,13 @@ test "a substitution takes effect whatever runners it names, unless the game has
     with scenarios {
   with_nine_a_side(() => {
     enter(:single)
-    enter(kit_for(:home), Moves { first: :first })
+    enter(substitute(:home, 1, "Kit"), Moves { first: :first })
     expect flags_after(:correct(1, top(1, 1, :out))) == [Flag { number: 2, problem: :base_empty }]
-    expect board_for().teams.home.lineup[0] == "Kit"
+    expect scoreboard().teams.home.lineup[0] == "Kit"
 
     expect flags_after(:insert(2, top(1, 2, :end_game)))
       == [Flag { number: 3, problem: :game_over }]
-    expect board_for().teams.home == nine_players("Foxes")
+    expect scoreboard().teams.home == nine_players("Foxes")
   })
 }
 
@@ -535,17 +471,9 @@ fn with_rally(scene: fn(), after_restart: fn() = nothing_more) {
   with_nine_a_side(() => {
     enter_four_hits()
     enter(:out, Moves { third: :home })
-    expect board_for().outline() == "v5, 3 runs, 1 out, bases - 4 -, 6 up, 0 flagged"
+    expect outline(scoreboard()) == "v5, 3 runs, 1 out, bases - 4 -, 6 up, 0 flagged"
     scene()
   }, after_restart)
-}
-
-fn Board.outline(self) -> Text {
-  bases = [@runners.first, @runners.second, @runners.third].map(
-    runner => runner.map(on_base => "{on_base.slot}") else "-"
-  )
-  "v{@version}, {@score.away} runs, {@outs} out, bases {bases.join(" ")}, {@batter.slot} up, "
-    + "{@flagged_plays} flagged"
 }
 
 // This takes the lead runner off, so the third play no longer fits until it's mended.
@@ -643,7 +571,7 @@ test "the same edits in the same order are a repeat, and so is one edit by itsel
     expect send("ann", submit(6, :append(ball))) == ok(7)
     expect send("bo", submit(6, :revise([append(ball)]))) == repeated(7)
     expect send("bo", submit(6, :revise([insert(6, ball)]))) == refusal("stale")
-    expect board_for().count.balls == 1
+    expect scoreboard().count.balls == 1
 
     for index, alone in [insert(6, ball), correct(6, top(1, 6, :foul)), remove(6)] {
       expect send("ann", submit(7 + index, :revise([alone]))) == ok(8 + index)
@@ -655,12 +583,6 @@ test "the same edits in the same order are a repeat, and so is one edit by itsel
   })
 }
 
-fn previewed(version: Size, edits: [Edit]) -> Preview {
-  :preview(shown) =
-    json.decode<Message>(send("ann", preview(version, edits))) else panic("the edits are accepted")
-  shown
-}
-
 fn Preview.entries(self) -> List<Entry> {
   @plays.map(listed => Entry {
     play: listed.play,
@@ -670,27 +592,22 @@ fn Preview.entries(self) -> List<Entry> {
   })
 }
 
-fn entries_for(scorer: Str) -> List<Entry> {
-  :plays(list) = json.decode<Message>(send(scorer, get_plays)) else panic("the game exists")
-  list.plays
-}
-
 test "a preview shows what a revision would flag, and changes nothing" with scenarios {
   with_rally(() => {
     before = send("ann", get_plays)
     _ = send("phone", subscribe)
     half_done = previewed(5, [correct(2, fielders_choice())])
-    expect half_done.state.outline() == "v6, 0 runs, 1 out, bases 2 - -, 3 up, 3 flagged"
+    expect outline(half_done.state) == "v6, 0 runs, 1 out, bases 2 - -, 3 up, 3 flagged"
     expect half_done.entries().map(entry => entry.flag)
       == [none, none, :base_empty, :base_empty, :base_empty]
     expect half_done.plays.map(listed => listed.was) == [1, 2, 3, 4, 5]
 
     done = previewed(5, both_corrections())
-    expect done.state.outline() == "v6, 2 runs, 2 out, bases - 4 -, 6 up, 0 flagged"
+    expect outline(done.state) == "v6, 2 runs, 2 out, bases - 4 -, 6 up, 0 flagged"
     expect send("ann", get_plays) == before and receive("phone") == ""
 
     expect send("ann", submit(5, :revise(both_corrections()))) == ok(6)
-    expect board_for() == done.state
+    expect scoreboard() == done.state
   })
 }
 
@@ -708,10 +625,10 @@ test "a preview lists the plays that the revision then leaves, with their old nu
     expect shown.entries().map(entry => entry.play.event)
       == [:single, :ball, :strike, :single, :single, :double, :foul, :out]
     expect shown.plays.map(listed => listed.was) == [1, none, none, 2, 3, 4, none, none]
-    expect shown.state.outline() == "v6, 2 runs, 1 out, bases - 4 3, 6 up, 0 flagged"
+    expect outline(shown.state) == "v6, 2 runs, 1 out, bases - 4 3, 6 up, 0 flagged"
 
     expect send("ann", submit(5, :revise(edits))) == ok(6)
-    expect board_for() == shown.state and entries_for("ann") == shown.entries()
+    expect scoreboard() == shown.state and listed_plays() == shown.entries()
   })
 }
 
@@ -741,22 +658,22 @@ test "an undo takes back a whole revision once, and further ones go back to the 
     with scenarios {
   with_rally(
     () => {
-      (board, entries) = (board_for(), entries_for("ann"))
+      (board, entries) = (scoreboard(), listed_plays())
       expect send("ann", submit(5, :revise(both_corrections()))) == ok(6)
       expect send("ann", submit(6, :undo)) == ok(7) and send("bo", submit(6, :undo)) == repeated(7)
       expect send("ann", submit(5, :revise(both_corrections()))) == repeated(6)
-      expect board_for() == Board { ..board, version: 7 } and entries_for("ann") == entries
+      expect scoreboard() == Board { ..board, version: 7 } and listed_plays() == entries
     },
     after_restart: () => {
-      expect send("ann", submit(7, :undo)) == ok(8) and entries_for("ann").size == 4
-      expect board_for("tv").outline() == "v8, 2 runs, 0 out, bases - 4 3, 5 up, 0 flagged"
+      expect send("ann", submit(7, :undo)) == ok(8) and listed_plays().size == 4
+      expect outline(scoreboard()) == "v8, 2 runs, 0 out, bases - 4 3, 5 up, 0 flagged"
 
       for version in 8..12 {
         expect send("ann", submit(version, :undo)) == ok(version + 1)
       }
 
       expect send("ann", submit(12, :undo)) == refusal("nothing_to_undo")
-      expect board_for("tv").version == 12 and entries_for("ann") == []
+      expect scoreboard().version == 12 and listed_plays() == []
 
       expect send("ann", submit(6, :undo)) == repeated(7)
       for version in [5, 13] {
@@ -772,11 +689,11 @@ test "an undo takes back a whole revision once, and further ones go back to the 
 fn undo_a_removal_and_a_correction(scorer: Str) {
   flags = [3, 4, 5].map(number => Flag { number, problem: :base_empty })
   expect send(scorer, submit(7, :undo)) == ok(8, flags)
-  expect entries_for(scorer).size == 5
+  expect listed_plays().size == 5
   expect send(scorer, submit(8, :correct(3, mended_single()))) == ok(9)
   expect send(scorer, submit(9, :undo)) == ok(10, flags)
   expect send(scorer, submit(10, :undo)) == ok(11)
-  expect board_for().outline() == "v11, 3 runs, 1 out, bases - 4 -, 6 up, 0 flagged"
+  expect outline(scoreboard()) == "v11, 3 runs, 1 out, bases - 4 -, 6 up, 0 flagged"
 }
 
 test "an undo brings back flagged plays, whoever made the change" with scenarios {
@@ -808,9 +725,8 @@ test "edits and undos all count toward the limit on changes" with scenarios {
         expect send("ann", request) == refusal("too_many_changes")
       }
 
-      expect send("ann", submit(54, :revise(fouls(94)))) == ok(55)
-        and entries_for("ann").size == 4_999
-      expect send("ann", submit(55, :undo)) == ok(56) and entries_for("ann").size == 4_905
+      expect send("ann", submit(54, :revise(fouls(94)))) == ok(55) and listed_plays().size == 4_999
+      expect send("ann", submit(55, :undo)) == ok(56) and listed_plays().size == 4_905
       expect send("ann", submit(56, :undo)) == refusal("too_many_changes")
     },
     after_restart: () => {
@@ -825,7 +741,7 @@ test "edits and undos all count toward the limit on changes" with scenarios {
 fn with_one_run_left(scene: fn(), after_restart: fn() = nothing_more) {
   with_nine_a_side(() => {
     enter_four_hits()
-    expect board_for().outline() == "v4, 2 runs, 0 out, bases - 4 3, 5 up, 0 flagged"
+    expect outline(scoreboard()) == "v4, 2 runs, 0 out, bases - 4 3, 5 up, 0 flagged"
     scene()
   }, after_restart, run_limit: 3)
 }
@@ -851,10 +767,10 @@ test "the play that reaches the limit ends the half, and the team's next starts 
     }
 
     enter_all([:out, :out, :out])
-    expect board_for().summary() == "live, top 2, 0 out, 0-0, Owls 6 up"
+    expect summary(scoreboard()) == "live, top 2, 0 out, 0-0, Owls 6 up"
     enter(:home_run)
-    expect board_for().line_score.away == [3, 1]
-    expect board_for().summary() == "live, top 2, 0 out, 0-0, Owls 7 up"
+    expect scoreboard().line_score.away == [3, 1]
+    expect summary(scoreboard()) == "live, top 2, 0 out, 0-0, Owls 7 up"
   })
 }
 
@@ -867,14 +783,14 @@ test "the limit outlasts a restart, and a batter whose turn it cuts short leads 
     },
     after_restart: () => {
       expect send("ann", submit(4, :append(top(1, 5, :ball, Moves { third: :home })))) == ok(5)
-      expect board_for("tv").summary() == "live, bottom 1, 0 out, 0-0, Foxes 1 up"
-      expect board_for("tv").score == PerSide<Int> { away: 3, home: 0 }
+      expect summary(scoreboard()) == "live, bottom 1, 0 out, 0-0, Foxes 1 up"
+      expect scoreboard().score == PerSide<Int> { away: 3, home: 0 }
 
       for slot in 1..=3 {
         expect send("ann", submit(4 + slot, :append(bottom(1, slot, :out)))) == ok(5 + slot)
       }
 
-      expect board_for("tv").summary() == "live, top 2, 0 out, 0-0, Owls 5 up"
+      expect summary(scoreboard()) == "live, top 2, 0 out, 0-0, Owls 5 up"
     },
   )
 }
@@ -883,10 +799,10 @@ test "the home team has the limit too, and a game that ends there shows its half
   with_one_run_left(() => {
     expect send("ann", submit(4, :append(sacrifice()))) == ok(5)
     enter_all([:home_run, :home_run, :home_run])
-    expect board_for().summary() == "live, top 2, 0 out, 0-0, Owls 6 up"
-    expect board_for().line_score == LineScore { away: [3], home: [3] }
+    expect summary(scoreboard()) == "live, top 2, 0 out, 0-0, Owls 6 up"
+    expect scoreboard().line_score == LineScore { away: [3], home: [3] }
     enter(:end_game)
-    expect board_for().summary() == "final, bottom 1, 0 out, 0-0, Foxes 4 up"
+    expect summary(scoreboard()) == "final, bottom 1, 0 out, 0-0, Foxes 4 up"
   })
 }
 
@@ -897,9 +813,9 @@ test "a correction that takes away the last run reopens the half, until it's und
     enter(:single)
     expect flags_after(:correct(5, top(1, 5, :out)))
       == [Flag { number: 6, problem: :half_unfinished }]
-    expect board_for().score == PerSide<Int> { away: 2, home: 0 }
+    expect scoreboard().score == PerSide<Int> { away: 2, home: 0 }
     expect send("ann", submit(7, :undo)) == ok(8)
-    expect board_for().score == PerSide<Int> { away: 3, home: 0 }
+    expect scoreboard().score == PerSide<Int> { away: 3, home: 0 }
   })
 }
 
@@ -909,18 +825,18 @@ test "a revision that reaches the limit sooner flags the rest of the half, as it
     expect send("ann", submit(4, :append(sacrifice()))) == ok(5)
     edits = [correct(4, top(1, 4, :triple, Moves { first: :home, second: :home }))]
     shown = previewed(5, edits)
-    expect shown.state.summary() == "live, bottom 1, 0 out, 0-0, Foxes 1 up"
+    expect summary(shown.state) == "live, bottom 1, 0 out, 0-0, Foxes 1 up"
     expect shown.state.score == PerSide<Int> { away: 3, home: 0 }
     expect shown.entries().map(entry => entry.flag) == [none, none, none, none, :half_over]
 
     expect send("ann", submit(5, :revise(edits)))
       == ok(6, [Flag { number: 5, problem: :half_over }])
-    expect board_for() == shown.state
+    expect scoreboard() == shown.state
     for slot in 1..=3 {
       _ = send("ann", submit(5 + slot, :append(bottom(1, slot, :out))))
     }
 
-    expect board_for().summary() == "live, top 2, 0 out, 0-0, Owls 5 up"
+    expect summary(scoreboard()) == "live, top 2, 0 out, 0-0, Owls 5 up"
   })
 }
 
@@ -928,12 +844,12 @@ test "a play is listed with only the runs that count, which a correction can cha
     with scenarios {
   with_one_run_left(() => {
     enter(:home_run)
-    expect entries_for("ann").map(entry => entry.runs) == [0, 0, 1, 1, 1]
-    expect board_for().line_score.away == [3] and board_for().score.away == 3
+    expect listed_plays().map(entry => entry.runs) == [0, 0, 1, 1, 1]
+    expect scoreboard().line_score.away == [3] and scoreboard().score.away == 3
 
     expect flags_after(:correct(4, top(1, 4, :double, Moves { first: :third, second: :out }))) == []
-    expect entries_for("ann").map(entry => entry.runs) == [0, 0, 1, 0, 2]
-    expect board_for().line_score.away == [3] and board_for().score.away == 3
+    expect listed_plays().map(entry => entry.runs) == [0, 0, 1, 0, 2]
+    expect scoreboard().line_score.away == [3] and scoreboard().score.away == 3
   })
 }
 
@@ -973,8 +889,8 @@ test "a limit is a whole number from 1 to 99" with scenarios {
 
 fn bat_on_after_the_sacrifice(scorer: Str) {
   expect send(scorer, submit(4, :append(sacrifice()))) == ok(5)
-  expect board_for().summary() == "live, top 1, 1 out, 0-0, Owls 6 up"
-  expect board_for().outline() == "v5, 3 runs, 1 out, bases - 4 -, 6 up, 0 flagged"
+  expect summary(scoreboard()) == "live, top 1, 1 out, 0-0, Owls 6 up"
+  expect outline(scoreboard()) == "v5, 3 runs, 1 out, bases - 4 -, 6 up, 0 flagged"
 }
 
 test "a team bats on in a game with no limit" with scenarios {
@@ -1032,7 +948,7 @@ test "when they start a game with different limits, one is recorded and the othe
     )
     expect [one, two].sorted() == [refusal("game_exists"), ok(0)]
     enter(:home_run)
-    expect board_for().half == if one == ok(0) { Half.bottom } else { Half.top }
+    expect scoreboard().half == if one == ok(0) { Half.bottom } else { Half.top }
   })
 }
 
@@ -1116,9 +1032,8 @@ test "a subscriber that stops reading holds nobody up, and then skips ahead" wit
       for subscriber in ["stalled", "reading"] { _ = send(subscriber, subscribe) }
 
       for version in 0..40 {
-        substitution = Substitution { team: :away, slot: 1, player: "sub {version + 1}" }
-        expect send("ann", submit(version, :append(top(1, 1, :substitution(substitution)))))
-          == ok(version + 1)
+        substitution = substitute(:away, 1, "sub {version + 1}")
+        expect send("ann", submit(version, :append(top(1, 1, substitution)))) == ok(version + 1)
         expect receive("reading").contains(`"version":` + "{version + 1},")
       }
 
@@ -1207,7 +1122,7 @@ test "a scorer whose line stops partway is told after 30 seconds, and the play d
     request = submit(0, :append(top(1, 1, :home_run)))
     _ = write_bytes("ann", request[..request.size / 2], 0s)
     expect_to_be_sent_away("ann", 30s)
-    expect board_for().version == 0
+    expect scoreboard().version == 0
   })
 }
 
@@ -1395,14 +1310,14 @@ test "whatever fails, a revision or an undo is seen and kept whole or not at all
     is_shown = pushed.contains("delta")
     for line in pushed.lines().filter(line => line.contains("delta")) {
       overwrite(edit followed, line)
-      expect json.decode<Board>(json.encode(followed)).outline() == after
+      expect outline(json.decode<Board>(json.encode(followed))) == after
     }
 
     restart(:power_loss)
-    kept = board_for().outline()
+    kept = outline(scoreboard())
     expect kept == after or (kept == before and reply != ok(2) and not is_shown)
     expect send("ann", request) == if kept == after { repeated(2) } else { ok(2) }
-    expect board_for().outline() == after
+    expect outline(scoreboard()) == after
   })
 }
 

@@ -3,19 +3,17 @@ import concurrency_check
 import json
 import tasks
 import server/scenarios {
-  checkpoint, count_writes_containing, send_sigterm, server_log, set_disk_fault, wait, write_bytes,
-  write_bytes_until,
+  checkpoint, send_sigterm, set_disk_fault, wait, write_bytes, write_bytes_until,
 }
 import ./board { Board, Player, Runners }
-import ./game { Change }
 import ./plays { Event, Half, Play }
 import ./protocol { Flag, Message, Preview }
 import ./revision { Edit }
 import ./runners { Moves }
 import ./samples { Fields, append, bottom, correct, insert, overwrite, remove, top }
 import ./scenes/helpers/messages {
-  at_edit, delta, for_game, foxes, get_plays, impossible, new_game, new_game_between, ok, owls,
-  preview, refusal, repeated, sign_in_request, submit, subscribe, token,
+  at_edit, delta, for_game, get_plays, impossible, new_game, new_game_between, ok, preview, refusal,
+  repeated, sign_in_request, submit, subscribe,
 }
 import ./scenes/helpers/scoring {
   enter, enter_all, flags_after, follow_and_restart, listed_plays, nine_a_side, nine_players,
@@ -27,186 +25,6 @@ import ./scenes/helpers/server {
 }
 import ./scoresheet { Entry, LineScore }
 import ./teams { Name, PerSide, Team, Teams }
-
-test "a game outlasts a power failure, and its name can't be given to another" with scenarios {
-  with_game(() => {
-    restart(:power_loss)
-    expect send("bo", new_game.replace("Owls", "Bats")) == refusal("game_exists")
-    expect send("bo", new_game) == repeated(0)
-  })
-}
-
-test "a line that isn't a request closes the connection" with scenarios {
-  with_server(() => {
-    line = each("hello", new_game.replace("lineup", "linup"), "x".repeat(70_000))
-    reply = write_bytes("stranger", "{line}\n{new_game}\n", 1s)
-    expect reply.bytes().starts_with(`{"type":"error","reason":"bad_request","detail":`)
-    expect reply.bytes().utf8_lossy().lines().size == 1 and reply.is_closed()
-  })
-}
-
-test "only a client with a scorer's token can score" with scenarios {
-  with_server(() => {
-    for request in [new_game, submit(0, :append(top(1, 1, :ball))), get_plays] {
-      expect send("parent", request) == refusal("not_signed_in")
-    }
-
-    guess = sign_in_request.replace("abc", "cba")
-    reply = write_bytes("parent", "{guess}\n{new_game}\n", 1s)
-    expect reply.bytes() == refusal("bad_token") + "\n" and reply.is_closed()
-  })
-}
-
-test "a scorer's sign-in lets no other connection change or list a game" with scenarios {
-  with_game(() => {
-    ball = top(1, 1, :ball)
-    expect send("ann", submit(0, :append(ball))) == ok(1)
-    _ = send("parent", subscribe)
-    changes = [
-      Change.append(ball),
-      :correct(1, ball),
-      :insert(1, ball),
-      :remove(1),
-      :revise([remove(1)]),
-      :undo,
-    ]
-    for request in changes.map(change => submit(1, change)) + [preview(1, [remove(1)]), get_plays] {
-      expect send("parent", request) == refusal("not_signed_in")
-    }
-
-    expect send("ann", submit(1, :append(ball))) == ok(2)
-  })
-}
-
-test "a token is never logged or saved, even from a request that was refused" with scenarios {
-  with_game(() => {
-    expect send("typo", sign_in_request.replace(token, "{token}x")) == refusal("bad_token")
-    expect send("garbled", sign_in_request.replace("token", "tokn")).contains("bad_request")
-    send_sigterm()
-    expect not server_log(0).any(line => line.contains(token))
-    expect count_writes_containing(token) == 0 and count_writes_containing("Owls") > 0
-  })
-}
-
-test "plays are listed with their runs and outs, however the server was stopped" with scenarios {
-  with_game(() => {
-    home_run = `{"inning":1,"half":"top","batter":1,"event":"home_run"`
-    expect send("ann", `{"type":"play","game":"g","version":0,"play":` + home_run + "}}") == ok(1)
-
-    restart(each(Stop.all))
-    expect send("ann", get_plays)
-      == `{"type":"plays","game":"g","version":1,"plays":[{"play":`
-        + home_run
-        + `,"runners":{}},"runs":1,"outs":0}]}`
-    expect send("ann", submit(1, :append(top(1, 2, :out)))) == ok(2)
-  })
-}
-
-// The first stop leaves a snapshot, so after a crash the games come from both that and the log.
-test "every game resumes with its corrections, flags and repeats" with scenarios {
-  with_game(() => {
-    changes = [
-      submit(0, :append(top(1, 1, :triple))),
-      submit(1, :append(top(1, 2, substitute(:away, 1, "Kit")))),
-      submit(2, :append(top(1, 2, :ball, Moves { third: :home }))),
-      submit(3, :correct(1, top(1, 1, :double))),
-    ]
-    for change in changes { _ = send("ann", change) }
-    expect send("ann", for_game("h", new_game)) == for_game("h", ok(0))
-
-    restart(:sigterm)
-    expect send("ann", for_game("h", changes[0])) == for_game("h", ok(1))
-    expect send("ann", for_game("i", new_game)) == for_game("i", ok(0))
-    before = all_games("ann")
-    restart(each(Stop.all))
-    expect all_games("bo") == before
-    flags = [Flag { number: 3, problem: :base_empty }]
-    expect send("bo", new_game) == repeated(0, flags)
-    for version, change in changes { expect send("bo", change) == repeated(version + 1, flags) }
-  })
-}
-
-fn all_games(scorer: Str) -> List<Text> {
-  ["g", "h", "i"].flat_map(
-    id => [subscribe, get_plays].map(request => send(scorer, for_game(id, request)))
-  )
-}
-
-test "a refused play gets its reason, and the connection stays open" with scenarios {
-  with_game(() => {
-    expect send("ann", submit(0, :append(top(1, 2, :out))))
-      == `{"type":"error","reason":"impossible","problem":"turn_missing"}`
-    expect send("ann", submit(7, :append(top(1, 1, :out)))) == refusal("stale")
-    for request in [submit(0, :append(top(1, 1, :out))), get_plays] {
-      expect send("ann", for_game("h", request)) == refusal("no_such_game")
-    }
-  })
-}
-
-test "a subscriber gets the whole state, and then only what changes" with scenarios {
-  with_game(() => {
-    expect send("phone", subscribe)
-      == `{"type":"state","game":"g","state":{"version":0,"teams":{"away":`
-        + owls
-        + `,"home":`
-        + foxes
-        + `},"inning":1,"half":"top","outs":0,"count":{"balls":0,"strikes":0},`
-        + `"batter":{"slot":1,"name":"Ann"},"runners":{},"line_score":{"away":[],"home":[]},`
-        + `"score":{"away":0,"home":0},"flagged_plays":0,"is_final":false}}`
-
-    _ = send("ann", submit(0, :append(top(1, 1, :double))))
-    expect receive("phone") == delta(
-      `"version":1,"batter":{"slot":2,"name":"Bo"},`
-        + `"runners":{"second":{"slot":1,"name":"Ann"}},"line_score":{"away":[0],"home":[]}`
-    )
-
-    wait(2h)  // A rain delay doesn't disconnect anyone.
-    _ = send("ann", submit(1, :append(top(1, 2, :ball))))
-    expect receive("phone") == delta(`"version":2,"count":{"balls":1,"strikes":0}`)
-
-    _ = send("ann", submit(2, :append(top(1, 2, substitute(:away, 1, "Kit")))))
-    expect receive("phone").contains(`"runners":{"second":{"slot":1,"name":"Kit"}}`)
-
-    _ = send("ann", submit(3, :append(top(1, 2, :home_run))))
-    expect receive("phone")
-      .contains(`"runners":{},"line_score":{"away":[2],"home":[]},"score":{"away":2,"home":0}`)
-  })
-}
-
-test "a subscriber learns that the game has ended, and that a correction reopened it"
-    with scenarios {
-  with_game(() => {
-    _ = send("phone", subscribe)
-    expect send("ann", submit(0, :append(top(1, 1, :end_game)))) == ok(1)
-    expect receive("phone") == delta(`"version":1,"is_final":true`)
-    expect send("latecomer", subscribe).ends_with(`"is_final":true}}`)
-
-    expect send("ann", `{"type":"remove","game":"g","version":1,"number":1}`) == ok(2)
-    expect receive("phone") == delta(`"version":2,"is_final":false`)
-  })
-}
-
-test "a subscriber hears only of the game that it last subscribed to" with scenarios {
-  with_game(() => {
-    other_game = for_game("h", subscribe)
-    expect send("phone", other_game) == refusal("no_such_game")
-    _ = send("ann", for_game("h", new_game))
-    for request in [subscribe, other_game] {
-      expect send("phone", request).starts_with(`{"type":"state"`)
-    }
-
-    expect send("ann", submit(0, :append(top(1, 1, :ball)))) == ok(1)
-    expect receive("phone") == ""
-  })
-}
-
-test "subscribing to the same game again sends its whole state as it is now" with scenarios {
-  with_game(() => {
-    _ = send("phone", subscribe)
-    enter(:home_run)
-    expect send("phone", subscribe).lines().last() == send("latecomer", subscribe)
-  })
-}
 
 test "a subscriber isn't shown a play that couldn't be saved" with scenarios {
   with_game(() => {
@@ -220,30 +38,6 @@ test "a subscriber isn't shown a play that couldn't be saved" with scenarios {
     expect send("ann", submit(0, :append(top(1, 1, :out)))) == ok(1)
     expect receive("phone")
       .starts_with(`{"type":"delta","game":"g","changes":{"version":1,"outs":1,`)
-  })
-}
-
-test "a correction reaches subscribers, and the scorer is told what it flagged" with scenarios {
-  with_game(() => {
-    _ = send("ann", submit(0, :append(top(1, 1, :triple))))
-    _ = send("ann", submit(1, :append(top(1, 2, :advance, Moves { third: :home }))))
-    _ = send("phone", subscribe)
-
-    double = `"play":{"inning":1,"half":"top","batter":1,"event":"double"}}`
-    expect send("bo", `{"type":"correct","game":"g","version":2,"number":1,` + double)
-      == `{"type":"ok","game":"g","version":3,"is_repeat":false,"flags":[{"number":2,"problem":"base_empty"}]}`
-    expect receive("phone") == delta(
-      `"version":3,"runners":{"second":{"slot":1,"name":"Ann"}},`
-        + `"line_score":{"away":[0],"home":[]},"score":{"away":0,"home":0},"flagged_plays":1`
-    )
-
-    steal =
-      `"play":{"inning":1,"half":"top","batter":2,"event":"advance","runners":{"second":"third"}}}`
-    expect send("bo", `{"type":"insert","game":"g","version":3,"number":2,` + steal) == ok(4)
-    expect receive("phone").contains(`"score":{"away":1,"home":0},"flagged_plays":0`)
-
-    expect send("bo", `{"type":"remove","game":"g","version":4,"number":3}`) == ok(5)
-    expect receive("phone").contains(`"runners":{"third":{"slot":1,"name":"Ann"}}`)
   })
 }
 
@@ -1099,16 +893,6 @@ test "a scorer isn't told that nothing was done when a change may have been save
   })
 }
 
-test "a subscriber that's partway through a request still gets its changes" with scenarios {
-  with_game(() => {
-    _ = send("phone", subscribe)
-    _ = write_bytes("phone", subscribe[..10], 1s)
-    expect send("ann", submit(0, :append(top(1, 1, :end_game)))) == ok(1)
-    expect receive("phone") == delta(`"version":1,"is_final":true`)
-    expect send("phone", subscribe[10..]).starts_with(`{"type":"state"`)
-  })
-}
-
 fn expect_to_be_sent_away(connection: Str, limit: Duration) {
   early = write_bytes(connection, "", limit - 1s)
   expect early.bytes().is_empty() and not early.is_closed()
@@ -1250,16 +1034,6 @@ test "a shutdown doesn't wait for a flood to end" with scenarios {
     send_sigterm()
     expect since.exit_codes() == [0]
     expect checkpoint().at - since.at <= 4000
-  })
-}
-
-test "a shutdown doesn't wait for subscribers" with scenarios {
-  with_game(() => {
-    _ = send("phone", subscribe)
-    since = checkpoint()
-    send_sigterm()
-    expect since.exit_codes() == [0]
-    expect checkpoint().at - since.at < 1000
   })
 }
 

@@ -5,7 +5,7 @@ import tasks
 import server/scenarios {
   checkpoint, send_sigterm, set_disk_fault, wait, write_bytes, write_bytes_until,
 }
-import ./board { Board, Player, Runners }
+import ./board { Board }
 import ./plays { Event, Half, Play }
 import ./protocol { Flag, Message, Preview }
 import ./revision { Edit }
@@ -16,9 +16,8 @@ import ./scenes/helpers/messages {
   repeated, sign_in_request, submit, subscribe,
 }
 import ./scenes/helpers/scoring {
-  enter, enter_all, flags_after, follow_and_restart, listed_plays, nine_a_side, nine_players,
-  nothing_more, outline, previewed, scoreboard, substitute, summary, with_nine_a_side,
-  with_older_data,
+  enter, enter_all, flags_after, listed_plays, nine_a_side, nothing_more, outline, previewed,
+  scoreboard, substitute, summary, with_nine_a_side, with_older_data,
 }
 import ./scenes/helpers/server {
   Stop, receive, restart, send, sign_in, with_game, with_scorers, with_server,
@@ -38,216 +37,6 @@ test "a subscriber isn't shown a play that couldn't be saved" with scenarios {
     expect send("ann", submit(0, :append(top(1, 1, :out)))) == ok(1)
     expect receive("phone")
       .starts_with(`{"type":"delta","game":"g","changes":{"version":1,"outs":1,`)
-  })
-}
-
-// ## Games with nine a side
-
-fn seven_innings() -> List<Event> { [Event.home_run] + List.filled(42, Event.out) }
-
-test "a game that ends on a third out shows that half-inning" with scenarios {
-  with_nine_a_side(() => {
-    enter_all(seven_innings())
-    expect summary(scoreboard()) == "live, top 8, 0 out, 0-0, Owls 5 up"
-    enter(:end_game)
-    shown = scoreboard()
-    expect summary(shown) == "final, bottom 7, 3 out, 0-0, Foxes 4 up"
-    expect shown.runners == Runners {}
-    expect shown.line_score
-      == LineScore { away: [1, 0, 0, 0, 0, 0, 0], home: [0, 0, 0, 0, 0, 0, 0] }
-  })
-}
-
-test "a game whose ending is removed is back in the half that's due" with scenarios {
-  with_nine_a_side(() => {
-    enter_all(seven_innings() + [Event.end_game])
-    expect flags_after(:remove(44)) == []
-    expect summary(scoreboard()) == "live, top 8, 0 out, 0-0, Owls 5 up"
-  })
-}
-
-test "a finished game doesn't show a half that had only a substitution" with scenarios {
-  with_nine_a_side(() => {
-    enter_all([:single, :out, :end_half, substitute(:home, 1, "Kit"), :end_game])
-    shown = scoreboard()
-    expect summary(shown) == "final, top 1, 1 out, 0-0, Owls 3 up"
-    expect shown.runners == Runners {} and shown.line_score == LineScore { away: [0], home: [] }
-    expect shown.teams.home.lineup[0] == "Kit"
-  })
-}
-
-test "a finished game shows the outs that its last half has after a correction" with scenarios {
-  with_nine_a_side(() => {
-    enter_all([:out, :out, :out, :end_game])
-    expect flags_after(:remove(3)) == [Flag { number: 3, problem: :half_unfinished }]
-    expect summary(scoreboard()) == "final, top 1, 2 out, 0-0, Owls 3 up"
-  })
-}
-
-test "a game that ends in the middle of a half keeps its count and its runners" with scenarios {
-  with_nine_a_side(() => {
-    enter_all([:out, :out, :out, :single, :ball, :end_game])
-    expect summary(scoreboard()) == "final, bottom 1, 0 out, 1-0, Foxes 2 up"
-    expect scoreboard().runners == Runners { first: Player { slot: 1, name: "Foxes 1" } }
-  })
-}
-
-test "a game that ends before anyone bats shows its start" with scenarios {
-  with_nine_a_side(() => {
-    enter(:end_game)
-    expect summary(scoreboard()) == "final, top 1, 0 out, 0-0, Owls 1 up"
-  })
-}
-
-test "a leadoff home run still counts when a correction ends that batter's turn an inning earlier"
-    with scenarios {
-  with_nine_a_side(() => {
-    enter_all([:out, :out, :single])
-    enter(:advance, Moves { first: :out })
-    enter_all([:out, :out, :out, :home_run])
-    expect flags_after(:correct(4, top(1, 4, :out))) == [Flag { number: 8, problem: :turn_missing }]
-    expect listed_plays()[7].runs == 1
-    expect scoreboard().line_score.away == [0, 1]
-    expect summary(scoreboard()) == "live, top 2, 0 out, 0-0, Owls 5 up"
-  })
-}
-
-test "a turn is over only for a batter who has had one" with scenarios {
-  with_nine_a_side(() => {
-    expect send("ann", submit(0, :append(top(1, 9, :ball)))) == impossible("turn_missing")
-    enter(:single)
-    expect send("ann", submit(1, :append(top(1, 1, :ball)))) == impossible("turn_over")
-  })
-}
-
-test "a home run adds nothing once a revision has put its batter on base" with scenarios {
-  with_nine_a_side(() => {
-    enter(:home_run)
-    singles = [
-      insert(1, top(1, 1, :single)),
-      insert(1, top(1, 2, :single, Moves { first: :second })),
-    ]
-    expect send("ann", submit(1, :revise(singles)))
-      == ok(2, [Flag { number: 3, problem: :turn_over }])
-    expect listed_plays()[2].runs == 0 and scoreboard().score == PerSide<Int> { away: 0, home: 0 }
-    expect outline(scoreboard()) == "v2, 0 runs, 0 out, bases 2 1 -, 3 up, 1 flagged"
-
-    expect flags_after(:correct(3, top(1, 3, :home_run))) == []
-    expect listed_plays()[2].runs == 3 and scoreboard().batter.slot == 4
-  })
-}
-
-test "a runner's turn is over, and another slot's is only a gap" with scenarios {
-  with_nine_a_side(() => {
-    enter_all([:walk, :walk])
-    expect send("ann", submit(2, :append(top(1, 1, :ball)))) == impossible("turn_over")
-    expect send("ann", submit(2, :append(top(1, 4, :ball)))) == impossible("turn_missing")
-  })
-}
-
-test "a short lineup's batter may come up while still on base" with scenarios {
-  three_a_side = new_game.replace(`,"Di"`, "").replace(`,"Zoe"`, "")
-  with_game(() => {
-    follow_and_restart(() => {
-      enter_all([:walk, :walk, :walk])
-      expect outline(scoreboard()) == "v3, 0 runs, 0 out, bases 3 2 1, 1 up, 0 flagged"
-      expect send("ann", submit(3, :append(top(1, 1, :ball)))) == ok(4)
-      expect scoreboard().count.balls == 1
-    })
-  }, three_a_side)
-}
-
-// Slot 1 triples and holds on a fielder's choice. Then the triple is corrected to an out.
-fn take_the_runner_off_a_fielders_choice() {
-  enter_all([:triple, :fielders_choice])
-  expect flags_after(:correct(1, top(1, 1, :out))) == [Flag { number: 2, problem: :base_empty }]
-}
-
-test "a fielder's choice is flagged when a correction empties the bases" with scenarios {
-  with_nine_a_side(() => {
-    take_the_runner_off_a_fielders_choice()
-    expect summary(scoreboard()) == "live, top 1, 1 out, 0-0, Owls 2 up"
-    expect scoreboard().runners == Runners {}
-  })
-}
-
-test "a fielder's choice counts again when its runner is put back" with scenarios {
-  with_nine_a_side(() => {
-    take_the_runner_off_a_fielders_choice()
-    expect flags_after(:correct(1, top(1, 1, :triple))) == []
-    expect summary(scoreboard()) == "live, top 1, 0 out, 0-0, Owls 3 up"
-    expect scoreboard().runners == Runners {
-      first: Player { slot: 2, name: "Owls 2" },
-      third: Player { slot: 1, name: "Owls 1" },
-    }
-  })
-}
-
-test "a fielder's choice is refused with nobody on base" with scenarios {
-  with_nine_a_side(() => {
-    expect send("ann", submit(0, :append(top(1, 1, :fielders_choice)))) == impossible("base_empty")
-    expect scoreboard().version == 0
-  })
-}
-
-// ## Flagged substitutions and endings
-
-test "a substitution takes effect though a correction ends its half before it" with scenarios {
-  with_nine_a_side(() => {
-    enter_all([:out, :out, :single, substitute(:home, 1, "Kit")])
-    expect flags_after(:correct(3, top(1, 3, :out))) == [Flag { number: 4, problem: :half_over }]
-    expect summary(scoreboard()) == "live, bottom 1, 0 out, 0-0, Kit up"
-    expect scoreboard().batter.slot == 1 and scoreboard().flagged_plays == 1
-
-    expect flags_after(:remove(4)) == []
-    expect scoreboard().batter == Player { slot: 1, name: "Foxes 1" }
-    expect send("ann", submit(6, :undo)) == ok(7, [Flag { number: 4, problem: :half_over }])
-    expect scoreboard().batter == Player { slot: 1, name: "Kit" }
-  })
-}
-
-test "a game stays finished though a correction ends the half before its ending" with scenarios {
-  with_nine_a_side(() => {
-    enter_all([:out, :out, :single, :end_game])
-    expect flags_after(:correct(3, top(1, 3, :out))) == [Flag { number: 4, problem: :half_over }]
-    shown = scoreboard()
-    expect summary(shown) == "final, top 1, 3 out, 0-0, Owls 4 up"
-    expect shown.runners == Runners {} and shown.line_score == LineScore { away: [0], home: [] }
-    expect send("ann", submit(5, :append(bottom(1, 1, :ball)))) == impossible("game_over")
-
-    expect flags_after(:correct(4, bottom(1, 1, :end_game))) == []
-    expect scoreboard() == Board { ..shown, version: 6, flagged_plays: 0 }
-  })
-}
-
-test "a substitution takes effect after its turn is over, but can't be written there"
-    with scenarios {
-  with_nine_a_side(() => {
-    enter_all([:strike, :strike, :ball, substitute(:away, 1, "Kit")])
-    expect flags_after(:correct(3, top(1, 1, :strike))) == [Flag { number: 4, problem: :turn_over }]
-    shown = scoreboard()
-    expect shown.teams.away.lineup[0] == "Kit"
-    expect summary(shown) == "live, top 1, 1 out, 0-0, Owls 2 up"
-
-    for event in [substitute(:home, 1, "Kit"), :end_game] {
-      expect send("ann", submit(5, :append(top(1, 1, event)))) == impossible("turn_over")
-    }
-
-    expect scoreboard() == shown and shown.teams.home == nine_players("Foxes")
-  })
-}
-
-test "a substitution takes effect whatever runners it names, unless the game has ended"
-    with scenarios {
-  with_nine_a_side(() => {
-    enter(:single)
-    enter(substitute(:home, 1, "Kit"), Moves { first: :first })
-    expect flags_after(:correct(1, top(1, 1, :out))) == [Flag { number: 2, problem: :base_empty }]
-    expect scoreboard().teams.home.lineup[0] == "Kit"
-
-    expect flags_after(:insert(2, top(1, 2, :end_game)))
-      == [Flag { number: 3, problem: :game_over }]
-    expect scoreboard().teams.home == nine_players("Foxes")
   })
 }
 

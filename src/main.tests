@@ -7,22 +7,24 @@ import server/scenarios {
 }
 import ./board { Board }
 import ./plays { Event, Half, Play }
-import ./protocol { Flag, Message, Preview }
-import ./revision { Edit }
+import ./protocol { Flag, Message }
 import ./runners { Moves }
 import ./samples { Fields, append, bottom, correct, insert, overwrite, remove, top }
 import ./scenes/helpers/messages {
   at_edit, delta, for_game, get_plays, impossible, new_game, new_game_between, ok, preview, refusal,
   repeated, sign_in_request, submit, subscribe,
 }
+import ./scenes/helpers/rally {
+  both_corrections, enter_four_hits, fielders_choice, fouls, mended_single, with_rally,
+}
 import ./scenes/helpers/scoring {
-  enter, enter_all, flags_after, listed_plays, nine_a_side, nothing_more, outline, previewed,
-  scoreboard, substitute, summary, with_nine_a_side, with_older_data,
+  enter, enter_all, entries_in, flags_after, listed_plays, nine_a_side, nothing_more, outline,
+  previewed, scoreboard, substitute, summary, with_nine_a_side, with_older_data,
 }
 import ./scenes/helpers/server {
   Stop, receive, restart, send, sign_in, with_game, with_scorers, with_server,
 }
-import ./scoresheet { Entry, LineScore }
+import ./scoresheet { LineScore }
 import ./teams { Name, PerSide, Team, Teams }
 
 test "a subscriber isn't shown a play that couldn't be saved" with scenarios {
@@ -37,201 +39,6 @@ test "a subscriber isn't shown a play that couldn't be saved" with scenarios {
     expect send("ann", submit(0, :append(top(1, 1, :out)))) == ok(1)
     expect receive("phone")
       .starts_with(`{"type":"delta","game":"g","changes":{"version":1,"outs":1,`)
-  })
-}
-
-// ## Several edits at once
-
-fn enter_four_hits() {
-  enter(:single)
-  enter(:single, Moves { first: :second })
-  enter(:single, Moves { first: :second, second: :home })
-  enter(:double, Moves { first: :third, second: :home })
-}
-
-// Five plays score three runs. The second should have been a fielder's choice.
-fn with_rally(scene: fn(), after_restart: fn() = nothing_more) {
-  with_nine_a_side(() => {
-    enter_four_hits()
-    enter(:out, Moves { third: :home })
-    expect outline(scoreboard()) == "v5, 3 runs, 1 out, bases - 4 -, 6 up, 0 flagged"
-    scene()
-  }, after_restart)
-}
-
-// This takes the lead runner off, so the third play no longer fits until it's mended.
-fn fielders_choice() -> Play { top(1, 2, :fielders_choice, Moves { first: :forced_out }) }
-fn mended_single() -> Play { top(1, 3, :single, Moves { first: :second }) }
-
-fn both_corrections() -> List<Edit> { [correct(3, mended_single()), correct(2, fielders_choice())] }
-
-test "a revision is judged by its result, and subscribers go straight to that" with scenarios {
-  with_rally(() => {
-    _ = send("phone", subscribe)
-    expect send("ann", submit(5, :correct(3, mended_single()))) == impossible("base_taken")
-    expect send("ann", submit(5, :revise(both_corrections()))) == ok(6)
-    expect receive("phone") == delta(
-      `"version":6,"outs":2,"line_score":{"away":[2],"home":[]},"score":{"away":2,"home":0}`
-    )
-  })
-}
-
-test "a revision keeps and flags the plays that it didn't write" with scenarios {
-  with_rally(() => {
-    flags = [3, 4].map(number => Flag { number, problem: :base_empty })
-    expect send("ann", submit(5, :revise([remove(5), correct(2, fielders_choice())])))
-      == ok(6, flags)
-  })
-}
-
-test "a refused revision or preview names the edit at fault, and changes nothing" with scenarios {
-  with_rally(() => {
-    before = send("ann", get_plays)
-    refusals: List<(List<Edit>, Text)> = [
-      ([correct(2, fielders_choice()), remove(6)], at_edit(2, refusal("no_such_play"))),
-      ([remove(3), correct(3, mended_single())], at_edit(2, refusal("edits_clash"))),
-      (
-        [append(top(1, 6, :ball)), correct(2, fielders_choice())],
-        at_edit(1, impossible("turn_missing")),
-      ),
-      (
-        [append(top(1, 9, :ball)), correct(1, top(1, 1, :fielders_choice))],
-        at_edit(2, impossible("base_empty")),
-      ),
-      (
-        [correct(3, mended_single()), insert(7, top(1, 6, :ball))],
-        at_edit(2, refusal("no_such_play")),
-      ),
-      ([correct(3, mended_single())], at_edit(1, impossible("base_taken"))),
-      ([remove(6)], at_edit(1, refusal("no_such_play"))),
-    ]
-    for (edits, expected) in refusals {
-      for request in [submit(5, :revise(edits)), preview(5, edits)] {
-        expect send("ann", request) == expected
-      }
-
-      for request in [submit(4, :revise(edits)), preview(4, edits), preview(6, edits)] {
-        expect send("ann", request) == refusal("stale")
-        expect send("ann", for_game("h", request)) == refusal("no_such_game")
-      }
-    }
-
-    expect send("ann", submit(5, :remove(6))) == refusal("no_such_play")
-    expect send("ann", get_plays) == before
-  })
-}
-
-test "a revision has 1 to 100 edits, each of which is just an edit" with scenarios {
-  with_rally(() => {
-    one = submit(5, :revise([remove(3)]))
-    requests = [
-      one.replace(json.encode([remove(3)]), "[]"),
-      one.replace(json.encode([remove(3)]), json.encode(fouls(101))),
-      one.replace(`"remove","number":3`, `"undo"`),
-      one.replace(`"number":3`, `"number":0`),
-      one.replace(`"number":3`, `"number":3,"version":5`),
-    ]
-    previews = requests.map(request => request.replace(`"revise"`, `"preview"`))
-    for index, request in requests + previews {
-      sign_in("scorer {index}")
-      expect send("scorer {index}", request).starts_with(`{"type":"error","reason":"bad_request"`)
-    }
-
-    expect send("ann", submit(5, :revise(fouls(100)))) == ok(6)
-  })
-}
-
-fn fouls(count: Size) -> List<Edit> { List.filled(count, append(top(1, 6, :foul))) }
-
-test "the same edits in the same order are a repeat, and so is one edit by itself" with scenarios {
-  with_rally(() => {
-    expect send("ann", submit(5, :revise(both_corrections()))) == ok(6)
-    expect send("bo", submit(5, :revise(both_corrections()))) == repeated(6)
-    expect send("bo", submit(5, :revise(both_corrections().reversed()))) == refusal("stale")
-    expect send("bo", preview(5, both_corrections())) == refusal("stale")
-
-    ball = top(1, 6, :ball)
-    expect send("ann", submit(6, :append(ball))) == ok(7)
-    expect send("bo", submit(6, :revise([append(ball)]))) == repeated(7)
-    expect send("bo", submit(6, :revise([insert(6, ball)]))) == refusal("stale")
-    expect scoreboard().count.balls == 1
-
-    for index, alone in [insert(6, ball), correct(6, top(1, 6, :foul)), remove(6)] {
-      expect send("ann", submit(7 + index, :revise([alone]))) == ok(8 + index)
-
-      // An edit is a request without its game and its version.
-      request = `{"game":"g","version":` + "{7 + index}," + json.encode(alone)[1..]
-      expect send("bo", request) == repeated(8 + index)
-    }
-  })
-}
-
-fn Preview.entries(self) -> List<Entry> {
-  @plays.map(listed => Entry {
-    play: listed.play,
-    runs: listed.runs,
-    outs: listed.outs,
-    flag: listed.flag,
-  })
-}
-
-test "a preview shows what a revision would flag, and changes nothing" with scenarios {
-  with_rally(() => {
-    before = send("ann", get_plays)
-    _ = send("phone", subscribe)
-    half_done = previewed(5, [correct(2, fielders_choice())])
-    expect outline(half_done.state) == "v6, 0 runs, 1 out, bases 2 - -, 3 up, 3 flagged"
-    expect half_done.entries().map(entry => entry.flag)
-      == [none, none, :base_empty, :base_empty, :base_empty]
-    expect half_done.plays.map(listed => listed.was) == [1, 2, 3, 4, 5]
-
-    done = previewed(5, both_corrections())
-    expect outline(done.state) == "v6, 2 runs, 2 out, bases - 4 -, 6 up, 0 flagged"
-    expect send("ann", get_plays) == before and receive("phone") == ""
-
-    expect send("ann", submit(5, :revise(both_corrections()))) == ok(6)
-    expect scoreboard() == done.state
-  })
-}
-
-test "a preview lists the plays that the revision then leaves, with their old numbers"
-    with scenarios {
-  with_rally(() => {
-    edits = [
-      remove(5),
-      insert(2, top(1, 2, :ball)),
-      append(top(1, 5, :out)),
-      insert(5, top(1, 5, :foul)),
-      insert(2, top(1, 2, :strike)),
-    ]
-    shown = previewed(5, edits)
-    expect shown.entries().map(entry => entry.play.event)
-      == [:single, :ball, :strike, :single, :single, :double, :foul, :out]
-    expect shown.plays.map(listed => listed.was) == [1, none, none, 2, 3, 4, none, none]
-    expect outline(shown.state) == "v6, 2 runs, 1 out, bases - 4 3, 6 up, 0 flagged"
-
-    expect send("ann", submit(5, :revise(edits))) == ok(6)
-    expect scoreboard() == shown.state and listed_plays() == shown.entries()
-  })
-}
-
-test "a preview's JSON is a subscriber's state and get_plays' list, with `was` beside each play"
-    with scenarios {
-  with_game(() => {
-    expect send("ann", submit(0, :append(top(1, 1, :ball)))) == ok(1)
-    edits =
-      `[{"type":"insert","number":1,"play":{"inning":1,"half":"top","batter":1,"event":"out"}}]`
-    shown = send("ann", `{"type":"preview","game":"g","version":1,"edits":` + edits + "}")
-    _ = send("ann", `{"type":"revise","game":"g","version":1,"edits":` + edits + "}")
-
-    box = `{"play":{"inning":1,"half":"top","batter":1,`
-    expect shown
-      == send("phone", subscribe).replace(`"type":"state"`, `"type":"preview"`).trim_suffix("}")
-        + `,"plays":[`
-        + box
-        + `"event":"out","runners":{}},"runs":0,"outs":1},`
-        + box
-        + `"event":"ball","runners":{}},"runs":0,"outs":0,"flag":"turn_over","was":1}]}`
   })
 }
 
@@ -410,7 +217,7 @@ test "a revision that reaches the limit sooner flags the rest of the half, as it
     shown = previewed(5, edits)
     expect summary(shown.state) == "live, bottom 1, 0 out, 0-0, Foxes 1 up"
     expect shown.state.score == PerSide<Int> { away: 3, home: 0 }
-    expect shown.entries().map(entry => entry.flag) == [none, none, none, none, :half_over]
+    expect entries_in(shown).map(entry => entry.flag) == [none, none, none, none, :half_over]
 
     expect send("ann", submit(5, :revise(edits)))
       == ok(6, [Flag { number: 5, problem: :half_over }])

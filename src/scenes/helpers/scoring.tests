@@ -107,6 +107,16 @@ pub fn previewed(version: Size, edits: Edits) -> Preview {
   shown
 }
 
+// A preview's plays, as `get_plays` would list them.
+pub fn entries_in(shown: Preview) -> List<Entry> {
+  shown.plays.map(listed => Entry {
+    play: listed.play,
+    runs: listed.runs,
+    outs: listed.outs,
+    flag: listed.flag,
+  })
+}
+
 // Where the game stands, and who's up.
 pub fn summary(board: Board) -> Text {
   stage = if board.is_final { "final" } else { "live" }

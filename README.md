@@ -140,4 +140,4 @@ That the saved games answer a query with the kind of result that it asked for is
 - **revision** makes several edits to a list of plays, **game** makes and undoes scorers' changes, and **tournament** keeps the games on disk. Their lemmas are in src/proofs/.
 - **board** and **subscription** work out what a subscriber is sent.
 - **protocol** and **rejection** define the messages, and **talk** handles a connection. **guests** keeps connections and time free for scorers.
-- src/saved_before_undo/ and src/saved_before_run_limit/ are data folders that older builds wrote, for tests. Don't write them again with a newer one.
+- src/scenes/saved_before_undo/ and src/scenes/saved_before_run_limit/ are data folders that older builds wrote, for tests. Don't write them again with a newer one.

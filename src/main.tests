@@ -6,26 +6,17 @@ import server/scenarios {
   checkpoint, send_sigterm, set_disk_fault, wait, write_bytes, write_bytes_until,
 }
 import ./board { Board }
-import ./plays { Event, Half, Play }
-import ./protocol { Flag, Message }
+import ./plays { Event }
+import ./protocol { Message }
 import ./runners { Moves }
-import ./samples { Fields, append, bottom, correct, insert, overwrite, remove, top }
+import ./samples { Fields, append, correct, insert, overwrite, remove, top }
 import ./scenes/helpers/messages {
-  at_edit, delta, for_game, get_plays, impossible, new_game, new_game_between, ok, preview, refusal,
-  repeated, sign_in_request, submit, subscribe,
+  at_edit, delta, for_game, get_plays, new_game, new_game_between, ok, preview, refusal, repeated,
+  sign_in_request, submit, subscribe,
 }
-import ./scenes/helpers/rally {
-  both_corrections, enter_four_hits, fielders_choice, fouls, mended_single, with_rally,
-}
-import ./scenes/helpers/scoring {
-  enter, enter_all, entries_in, flags_after, listed_plays, nine_a_side, nothing_more, outline,
-  previewed, scoreboard, substitute, summary, with_nine_a_side, with_older_data,
-}
-import ./scenes/helpers/server {
-  Stop, receive, restart, send, sign_in, with_game, with_scorers, with_server,
-}
-import ./scoresheet { LineScore }
-import ./teams { Name, PerSide, Team, Teams }
+import ./scenes/helpers/scoring { enter, outline, scoreboard, substitute }
+import ./scenes/helpers/server { receive, restart, send, sign_in, with_game, with_server }
+import ./teams { Name, Team, Teams }
 
 test "a subscriber isn't shown a play that couldn't be saved" with scenarios {
   with_game(() => {
@@ -39,265 +30,6 @@ test "a subscriber isn't shown a play that couldn't be saved" with scenarios {
     expect send("ann", submit(0, :append(top(1, 1, :out)))) == ok(1)
     expect receive("phone")
       .starts_with(`{"type":"delta","game":"g","changes":{"version":1,"outs":1,`)
-  })
-}
-
-// ## Taking changes back
-
-test "an undo takes back a whole revision once, and further ones go back to the start"
-    with scenarios {
-  with_rally(
-    () => {
-      (board, entries) = (scoreboard(), listed_plays())
-      expect send("ann", submit(5, :revise(both_corrections()))) == ok(6)
-      expect send("ann", submit(6, :undo)) == ok(7) and send("bo", submit(6, :undo)) == repeated(7)
-      expect send("ann", submit(5, :revise(both_corrections()))) == repeated(6)
-      expect scoreboard() == Board { ..board, version: 7 } and listed_plays() == entries
-    },
-    after_restart: () => {
-      expect send("ann", submit(7, :undo)) == ok(8) and listed_plays().size == 4
-      expect outline(scoreboard()) == "v8, 2 runs, 0 out, bases - 4 3, 5 up, 0 flagged"
-
-      for version in 8..12 {
-        expect send("ann", submit(version, :undo)) == ok(version + 1)
-      }
-
-      expect send("ann", submit(12, :undo)) == refusal("nothing_to_undo")
-      expect scoreboard().version == 12 and listed_plays() == []
-
-      expect send("ann", submit(6, :undo)) == repeated(7)
-      for version in [5, 13] {
-        expect send("ann", submit(version, :undo)) == refusal("stale")
-      }
-
-      expect send("ann", for_game("h", submit(0, :undo))) == refusal("no_such_game")
-    },
-  )
-}
-
-// The game is at version 7. Its second play was corrected, and then its third was removed.
-fn undo_a_removal_and_a_correction(scorer: Str) {
-  flags = [3, 4, 5].map(number => Flag { number, problem: :base_empty })
-  expect send(scorer, submit(7, :undo)) == ok(8, flags)
-  expect listed_plays().size == 5
-  expect send(scorer, submit(8, :correct(3, mended_single()))) == ok(9)
-  expect send(scorer, submit(9, :undo)) == ok(10, flags)
-  expect send(scorer, submit(10, :undo)) == ok(11)
-  expect outline(scoreboard()) == "v11, 3 runs, 1 out, bases - 4 -, 6 up, 0 flagged"
-}
-
-test "an undo brings back flagged plays, whoever made the change" with scenarios {
-  with_rally(() => {
-    _ = send("ann", submit(5, :correct(2, fielders_choice())))
-    _ = send("ann", submit(6, :remove(3)))
-    undo_a_removal_and_a_correction("bo")
-  })
-}
-
-// The last server without `undo` left this data folder, with that same game at version 7.
-const saved_before_undo = embed "saved_before_undo/"
-
-test "an undo takes back changes that an older server saved" with scenarios {
-  with_older_data(saved_before_undo, () => {
-    expect send("bo", submit(6, :revise([remove(3)]))).contains(`"version":7,"is_repeat":true`)
-    undo_a_removal_and_a_correction("bo")
-  })
-}
-
-test "edits and undos all count toward the limit on changes" with scenarios {
-  with_rally(
-    () => {
-      for version in 5..54 {
-        expect send("ann", submit(version, :revise(fouls(100)))) == ok(version + 1)
-      }
-
-      for request in [submit(54, :revise(fouls(96))), preview(54, fouls(96))] {
-        expect send("ann", request) == refusal("too_many_changes")
-      }
-
-      expect send("ann", submit(54, :revise(fouls(94)))) == ok(55) and listed_plays().size == 4_999
-      expect send("ann", submit(55, :undo)) == ok(56) and listed_plays().size == 4_905
-      expect send("ann", submit(56, :undo)) == refusal("too_many_changes")
-    },
-    after_restart: () => {
-      expect send("ann", submit(56, :undo)) == refusal("too_many_changes")
-    },
-  )
-}
-
-// ## A run limit
-
-// The away team is one run short of a limit of 3.
-fn with_one_run_left(scene: fn(), after_restart: fn() = nothing_more) {
-  with_nine_a_side(() => {
-    enter_four_hits()
-    expect outline(scoreboard()) == "v4, 2 runs, 0 out, bases - 4 3, 5 up, 0 flagged"
-    scene()
-  }, after_restart, run_limit: 3)
-}
-
-fn sacrifice() -> Play { top(1, 5, :out, Moves { third: :home }) }
-
-fn new_game_with_limit(limit: Str) -> Text {
-  new_game.trim_suffix("}") + `,"run_limit":` + limit + "}"
-}
-
-test "the play that reaches the limit ends the half, and the team's next starts from nothing"
-    with scenarios {
-  with_one_run_left(() => {
-    _ = send("phone", subscribe)
-    expect send("ann", submit(4, :append(sacrifice()))) == ok(5)
-    expect receive("phone") == delta(
-      `"version":5,"half":"bottom","batter":{"slot":1,"name":"Foxes 1"},"runners":{},`
-        + `"line_score":{"away":[3],"home":[]},"score":{"away":3,"home":0}`
-    )
-
-    for event in [Event.ball, :end_half] {
-      expect send("ann", submit(5, :append(top(1, 6, event)))) == impossible("half_over")
-    }
-
-    enter_all([:out, :out, :out])
-    expect summary(scoreboard()) == "live, top 2, 0 out, 0-0, Owls 6 up"
-    enter(:home_run)
-    expect scoreboard().line_score.away == [3, 1]
-    expect summary(scoreboard()) == "live, top 2, 0 out, 0-0, Owls 7 up"
-  })
-}
-
-test "the limit outlasts a restart, and a batter whose turn it cuts short leads off again"
-    with scenarios {
-  with_one_run_left(
-    () => {
-      double = top(1, 5, :double, Moves { third: :home })
-      expect send("ann", submit(4, :append(double))) == impossible("base_taken")
-    },
-    after_restart: () => {
-      expect send("ann", submit(4, :append(top(1, 5, :ball, Moves { third: :home })))) == ok(5)
-      expect summary(scoreboard()) == "live, bottom 1, 0 out, 0-0, Foxes 1 up"
-      expect scoreboard().score == PerSide<Int> { away: 3, home: 0 }
-
-      for slot in 1..=3 {
-        expect send("ann", submit(4 + slot, :append(bottom(1, slot, :out)))) == ok(5 + slot)
-      }
-
-      expect summary(scoreboard()) == "live, top 2, 0 out, 0-0, Owls 5 up"
-    },
-  )
-}
-
-test "the home team has the limit too, and a game that ends there shows its half" with scenarios {
-  with_one_run_left(() => {
-    expect send("ann", submit(4, :append(sacrifice()))) == ok(5)
-    enter_all([:home_run, :home_run, :home_run])
-    expect summary(scoreboard()) == "live, top 2, 0 out, 0-0, Owls 6 up"
-    expect scoreboard().line_score == LineScore { away: [3], home: [3] }
-    enter(:end_game)
-    expect summary(scoreboard()) == "final, bottom 1, 0 out, 0-0, Foxes 4 up"
-  })
-}
-
-test "a correction that takes away the last run reopens the half, until it's undone"
-    with scenarios {
-  with_one_run_left(() => {
-    expect send("ann", submit(4, :append(sacrifice()))) == ok(5)
-    enter(:single)
-    expect flags_after(:correct(5, top(1, 5, :out)))
-      == [Flag { number: 6, problem: :half_unfinished }]
-    expect scoreboard().score == PerSide<Int> { away: 2, home: 0 }
-    expect send("ann", submit(7, :undo)) == ok(8)
-    expect scoreboard().score == PerSide<Int> { away: 3, home: 0 }
-  })
-}
-
-test "a revision that reaches the limit sooner flags the rest of the half, as its preview shows"
-    with scenarios {
-  with_one_run_left(() => {
-    expect send("ann", submit(4, :append(sacrifice()))) == ok(5)
-    edits = [correct(4, top(1, 4, :triple, Moves { first: :home, second: :home }))]
-    shown = previewed(5, edits)
-    expect summary(shown.state) == "live, bottom 1, 0 out, 0-0, Foxes 1 up"
-    expect shown.state.score == PerSide<Int> { away: 3, home: 0 }
-    expect entries_in(shown).map(entry => entry.flag) == [none, none, none, none, :half_over]
-
-    expect send("ann", submit(5, :revise(edits)))
-      == ok(6, [Flag { number: 5, problem: :half_over }])
-    expect scoreboard() == shown.state
-    for slot in 1..=3 {
-      _ = send("ann", submit(5 + slot, :append(bottom(1, slot, :out))))
-    }
-
-    expect summary(scoreboard()) == "live, top 2, 0 out, 0-0, Owls 5 up"
-  })
-}
-
-test "a play is listed with only the runs that count, which a correction can change"
-    with scenarios {
-  with_one_run_left(() => {
-    enter(:home_run)
-    expect listed_plays().map(entry => entry.runs) == [0, 0, 1, 1, 1]
-    expect scoreboard().line_score.away == [3] and scoreboard().score.away == 3
-
-    expect flags_after(:correct(4, top(1, 4, :double, Moves { first: :third, second: :out }))) == []
-    expect listed_plays().map(entry => entry.runs) == [0, 0, 1, 0, 2]
-    expect scoreboard().line_score.away == [3] and scoreboard().score.away == 3
-  })
-}
-
-test "a new game is a repeat only with the same limit, however the server was stopped"
-    with scenarios {
-  with_scorers(() => {
-    expect send("ann", new_game_with_limit("3")) == ok(0)
-    expect send("ann", for_game("h", new_game)) == for_game("h", ok(0))
-    restart(each(Stop.all))
-    expect send("bo", new_game_with_limit("3")) == repeated(0)
-    expect send("bo", for_game("h", new_game_with_limit("null"))) == for_game("h", repeated(0))
-    others = [
-      new_game_with_limit("4"),
-      new_game,
-      new_game_with_limit("3").replace("Owls", "Bats"),
-      for_game("h", new_game_with_limit("3")),
-    ]
-    for request in others { expect send("bo", request) == refusal("game_exists") }
-  })
-}
-
-test "a limit is a whole number from 1 to 99" with scenarios {
-  with_server(() => {
-    for limit in ["1", "99"] {
-      sign_in(limit)
-      expect send(limit, for_game(limit, new_game_with_limit(limit))) == for_game(limit, ok(0))
-    }
-
-    expect send("1", new_game_with_limit("3")) == ok(0)
-    for limit in ["0", "100", "2.5", "-1", `"3"`] {
-      sign_in(limit)
-      expect send(limit, new_game_with_limit(limit))
-        .starts_with(`{"type":"error","reason":"bad_request"`)
-    }
-  })
-}
-
-fn bat_on_after_the_sacrifice(scorer: Str) {
-  expect send(scorer, submit(4, :append(sacrifice()))) == ok(5)
-  expect summary(scoreboard()) == "live, top 1, 1 out, 0-0, Owls 6 up"
-  expect outline(scoreboard()) == "v5, 3 runs, 1 out, bases - 4 -, 6 up, 0 flagged"
-}
-
-test "a team bats on in a game with no limit" with scenarios {
-  with_nine_a_side(() => {
-    enter_four_hits()
-    bat_on_after_the_sacrifice("ann")
-  })
-}
-
-// The last server without `run_limit` left this data folder, with that same game at version 4.
-const saved_before_run_limit = embed "saved_before_run_limit/"
-
-test "a game that an older server saved has no limit" with scenarios {
-  with_older_data(saved_before_run_limit, () => {
-    expect send("bo", nine_a_side(none)) == repeated(0)
-    expect send("bo", nine_a_side(3)) == refusal("game_exists")
-    bat_on_after_the_sacrifice("bo")
   })
 }
 
@@ -323,22 +55,6 @@ test "when they disagree, one is recorded and the other is told" with scenarios 
     )
     expect [hit, miss].sorted() == [refusal("stale"), ok(1)]
     expect send("phone", subscribe).contains(if hit == ok(1) { `"outs":0` } else { `"outs":1` })
-  })
-}
-
-test "when they start a game with different limits, one is recorded and the other is told"
-    with scenarios {
-  with_scorers(() => {
-    (one, two) = simulate(
-      only: [],
-      () => tasks.all(
-        () => send("ann", new_game_with_limit("1")),
-        () => send("bo", new_game_with_limit("2")),
-      ),
-    )
-    expect [one, two].sorted() == [refusal("game_exists"), ok(0)]
-    enter(:home_run)
-    expect scoreboard().half == if one == ok(0) { Half.bottom } else { Half.top }
   })
 }
 

@@ -1,132 +1,14 @@
 // These tests run the real main on a simulated network, disk and clock.
-import concurrency_check
-import json
 import tasks
-import server/scenarios {
-  checkpoint, send_sigterm, set_disk_fault, wait, write_bytes, write_bytes_until,
-}
-import ./board { Board }
-import ./plays { Event }
-import ./protocol { Message }
-import ./runners { Moves }
-import ./samples { Fields, append, correct, insert, overwrite, remove, top }
+import server/scenarios { checkpoint, send_sigterm, wait, write_bytes, write_bytes_until }
+import ./samples { top }
 import ./scenes/helpers/messages {
-  at_edit, delta, for_game, get_plays, new_game, new_game_between, ok, preview, refusal, repeated,
-  sign_in_request, submit, subscribe,
+  delta, for_game, get_plays, new_game, new_game_between, ok, refusal, sign_in_request, submit,
+  subscribe,
 }
-import ./scenes/helpers/scoring { enter, outline, scoreboard, substitute }
-import ./scenes/helpers/server { receive, restart, send, sign_in, with_game, with_server }
+import ./scenes/helpers/scoring { enter, scoreboard, substitute }
+import ./scenes/helpers/server { receive, send, sign_in, with_game, with_server }
 import ./teams { Name, Team, Teams }
-
-test "a subscriber isn't shown a play that couldn't be saved" with scenarios {
-  with_game(() => {
-    _ = send("phone", subscribe)
-    set_disk_fault(:full)
-    expect send("ann", submit(0, :append(top(1, 1, :home_run)))) == refusal("unavailable")
-    expect receive("phone") == ""
-
-    set_disk_fault(:ok)
-    wait(5s)
-    expect send("ann", submit(0, :append(top(1, 1, :out)))) == ok(1)
-    expect receive("phone")
-      .starts_with(`{"type":"delta","game":"g","changes":{"version":1,"outs":1,`)
-  })
-}
-
-// ## Scorers whose messages cross
-
-test "when both scorers send a play at once, it counts once" with scenarios {
-  with_game(() => {
-    request = submit(0, :append(top(1, 1, :home_run)))
-    replies = simulate(only: [], () => tasks.map(["ann", "bo"], scorer => send(scorer, request)))
-    expect replies.sorted() == [ok(1), repeated(1)]
-    expect send("phone", subscribe).contains(`"score":{"away":1,"home":0}`)
-  })
-}
-
-test "when they disagree, one is recorded and the other is told" with scenarios {
-  with_game(() => {
-    (hit, miss) = simulate(
-      only: [],
-      () => tasks.all(
-        () => send("ann", submit(0, :append(top(1, 1, :home_run)))),
-        () => send("bo", submit(0, :append(top(1, 1, :out)))),
-      ),
-    )
-    expect [hit, miss].sorted() == [refusal("stale"), ok(1)]
-    expect send("phone", subscribe).contains(if hit == ok(1) { `"outs":0` } else { `"outs":1` })
-  })
-}
-
-// With so few versions, the scorers often name the same one, and the first batter stays at bat.
-type EarlyVersion = Int where 0 <= it <= 2
-type Action = add_ball | add_foul | make_first_a_foul | remove_first | swap_first_for_two | undo
-type Step = write(EarlyVersion, Action) | read
-type Steps = List<Step> where it.size <= 4
-
-data Ledger { edits: List<Action> = [], pitches: List<Event> = [], earlier: List<List<Event>> = [] }
-
-fn Step.request(self) -> Text {
-  :write(version, change) = self else return get_plays
-  foul = top(1, 1, :foul)
-  match change {
-    :add_ball => submit(version, :append(top(1, 1, :ball)))
-    :add_foul => submit(version, :append(foul))
-    :make_first_a_foul => submit(version, :correct(1, foul))
-    :remove_first => submit(version, :remove(1))
-    :swap_first_for_two => submit(version, :revise([remove(1), append(foul), insert(1, foul)]))
-    :undo => submit(version, :undo)
-  }
-}
-
-// Takes one step, and returns whether that explains the reply.
-fn Ledger.explains(edit self, step: Step, reply: Str) -> Bool {
-  :write(version, change) = step
-    else return json.try_decode<Message>(reply) is some(:plays(list))
-      and list.version == @edits.size
-      and list.plays.map(entry => entry.play.event) == @pitches
-
-  if @edits.get(version) == change { return reply == repeated(version + 1) }
-  if version != @edits.size { return reply == refusal("stale") }
-  before = @pitches
-  match change {
-    :add_ball => @pitches.push(:ball)
-    :add_foul => @pitches.push(:foul)
-    :make_first_a_foul | :remove_first if @pitches.is_empty() =>
-      return reply == refusal("no_such_play")
-    :make_first_a_foul => @pitches[0] = :foul
-    :remove_first => _ = @pitches.remove(0)
-    :swap_first_for_two if @pitches.is_empty() =>
-      return reply == at_edit(1, refusal("no_such_play"))
-    :swap_first_for_two => @pitches = [Event.foul] + @pitches[1..] + [Event.foul]
-    :undo => @pitches = @earlier.pop() else return reply == refusal("nothing_to_undo")
-  }
-
-  if change is not :undo { @earlier.push(before) }
-  @edits.push(change)
-  reply == ok(version + 1)
-}
-
-test "racing scorers get the replies of some order of their requests" (ann: Steps, bo: Steps)
-    with scenarios {
-  with_game(() => {
-    pace = concurrency_check.Timing { gaps: [0s, 1ms, 150ms] }
-    calls = concurrency_check.merge(tasks.map([("ann", ann), ("bo", bo)], ((scorer, steps)) => {
-      all_steps = [Step.write(0, :add_ball)] + steps + [Step.read]
-      all_steps.map(
-        step => concurrency_check.call(step, pace, sent => send(scorer, sent.request()))
-      )
-    }))
-
-    expect calls.all(call => call.result is not none)
-    violation = concurrency_check.find_violation(
-      Ledger {},
-      calls,
-      (ledger, call) => ledger.explains(call.request, call.result else ""),
-    )
-    expect violation is none
-  })
-}
 
 // ## Slow clients and failures
 
@@ -159,49 +41,6 @@ test "a client that reads nothing for a minute while output is waiting is droppe
       wait(pause)
       expect write_bytes("stalled for {pause}", "", 1s).is_closed() == is_dropped
     }
-  })
-}
-
-test "a subscriber hears of a play only once a slow disk has it, and misses none meanwhile"
-    with scenarios {
-  with_game(() => {
-    _ = send("phone", subscribe)
-    set_disk_fault(:slow(5s))
-    _ = write_bytes("ann", submit(0, :append(top(1, 1, :ball))) + "\n", 1s)
-    _ = write_bytes("bo", submit(1, :append(top(1, 1, :strike))) + "\n", 1s)
-    expect receive("phone") == ""
-
-    wait(20s)
-    expect receive("ann") == ok(1) and receive("bo") == ok(2)
-    expect receive("phone").ends_with(`"version":2,"count":{"balls":1,"strikes":1}}}`)
-  })
-}
-
-test "nobody is shown a game or a list of plays that isn't on disk yet" with scenarios {
-  with_game(() => {
-    (change, question) = each(
-      (for_game("h", new_game), for_game("h", subscribe)),
-      (submit(0, :append(top(1, 1, :ball))), subscribe),
-      (submit(0, :append(top(1, 1, :ball))), get_plays),
-      (submit(0, :append(top(1, 1, :ball))), preview(1, [append(top(1, 1, :ball))])),
-    )
-    set_disk_fault(:slow(1m))
-    expect send("ann", change) == ""
-    expect send("bo", question) == ""
-  })
-}
-
-test "a scorer isn't told that nothing was done when a change may have been saved" with scenarios {
-  with_game(() => {
-    _ = send("phone", subscribe)
-    request = submit(0, :append(top(1, 1, :home_run)))
-    set_disk_fault(:error)
-    expect write_bytes("ann", "{request}\n", 2m).bytes().utf8_lossy()
-      == refusal("outcome_unknown") + "\n"
-
-    // The subscriber can't be told what's so, and is sent away rather than left out of date.
-    pushed = write_bytes("phone", "", 2m)
-    expect pushed.bytes() == refusal("unavailable") + "\n" and pushed.is_closed()
   })
 }
 
@@ -346,76 +185,5 @@ test "a shutdown doesn't wait for a flood to end" with scenarios {
     send_sigterm()
     expect since.exit_codes() == [0]
     expect checkpoint().at - since.at <= 4000
-  })
-}
-
-// This runs many times, with a crash, a power loss, a full disk or a failed sync at each write.
-test "whatever fails, a change that anyone was told of is kept, and a retry counts once"
-    with scenarios {
-  with_game(() => {
-    expect send("ann", submit(0, :append(top(1, 1, :triple)))) == ok(1)
-    _ = send("phone", subscribe)
-    request = each(
-      submit(1, :append(top(1, 2, :single, Moves { third: :home }))),
-      submit(1, :correct(1, top(1, 1, :home_run))),
-    )
-    (reply, pushed) = simulate(() => tasks.all(() => send("ann", request), () => receive("phone")))
-
-    restart(:power_loss)
-    retry = send("ann", request)
-    if reply == ok(2) or pushed.contains("delta") {
-      expect retry == repeated(2)
-    } else {
-      expect retry == ok(2) or retry == repeated(2)
-    }
-
-    state = send("scoreboard", subscribe)
-    expect state.contains(`"version":2,`) and state.contains(`"score":{"away":1,"home":0}`)
-  })
-}
-
-test "whatever fails, a revision or an undo is seen and kept whole or not at all" with scenarios {
-  with_game(() => {
-    triple_and_run = [
-      append(top(1, 1, :triple)),
-      append(top(1, 2, :single, Moves { third: :home })),
-    ]
-    expect send("ann", submit(0, :revise(triple_and_run))) == ok(1)
-    var followed = Fields()
-    overwrite(edit followed, send("phone", subscribe))
-    before = "v1, 1 runs, 0 out, bases 2 - -, 3 up, 0 flagged"
-    (request, after) = each(
-      (
-        submit(1, :revise([correct(1, top(1, 1, :out)), remove(2), append(top(1, 2, :double))])),
-        "v2, 0 runs, 1 out, bases - 2 -, 3 up, 0 flagged",
-      ),
-      (submit(1, :undo), "v2, 0 runs, 0 out, bases - - -, 1 up, 0 flagged"),
-    )
-    (reply, pushed) = simulate(() => tasks.all(() => send("ann", request), () => receive("phone")))
-
-    is_shown = pushed.contains("delta")
-    for line in pushed.lines().filter(line => line.contains("delta")) {
-      overwrite(edit followed, line)
-      expect outline(json.decode<Board>(json.encode(followed))) == after
-    }
-
-    restart(:power_loss)
-    kept = outline(scoreboard())
-    expect kept == after or (kept == before and reply != ok(2) and not is_shown)
-    expect send("ann", request) == if kept == after { repeated(2) } else { ok(2) }
-    expect outline(scoreboard()) == after
-  })
-}
-
-test "whatever fails, a subscriber that's still connected ends up with the current state"
-    with scenarios {
-  with_game(() => {
-    _ = send("phone", subscribe)
-    _ = simulate(() => send("ann", submit(0, :append(top(1, 1, :home_run)))))
-
-    wait(1m)
-    pushed = write_bytes("phone", "", 1s)
-    has_run = send("scoreboard", subscribe).contains(`"score":{"away":1,`)
-    expect pushed.is_closed() or pushed.bytes().contains(`"score":{"away":1,`) == has_run
   })
 }

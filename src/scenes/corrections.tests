@@ -1,8 +1,10 @@
 // Correcting, inserting and removing one play.
 import server/scenarios
+import /src/protocol { Flag }
 import /src/runners { Moves }
-import /src/samples { top }
-import ./helpers/messages { delta, ok, submit, subscribe }
+import /src/samples { correct, top }
+import ./helpers/messages { at_edit, delta, impossible, ok, submit, subscribe }
+import ./helpers/scoring { enter, flags_after, scoreboard, with_nine_a_side }
 import ./helpers/server { receive, send, with_game }
 
 with scenarios
@@ -28,5 +30,23 @@ test "a correction reaches subscribers, and the scorer is told what it flagged" 
 
     expect send("bo", `{"type":"remove","game":"g","version":4,"number":3}`) == ok(5)
     expect receive("phone").contains(`"runners":{"third":{"slot":1,"name":"Ann"}}`)
+  })
+}
+
+test "a correction that leaves its play the same is still a change, and still has to fit" {
+  with_nine_a_side(() => {
+    run = top(1, 2, :advance, Moves { third: :home })
+    enter(:triple)
+    enter(run.event, run.runners)
+    _ = send("phone", subscribe)
+    expect send("ann", submit(2, :correct(1, top(1, 1, :triple)))) == ok(3)
+    expect receive("phone") == delta(`"version":3`)
+
+    expect flags_after(:correct(1, top(1, 1, :double)))
+      == [Flag { number: 2, problem: :base_empty }]
+    expect send("ann", submit(4, :correct(2, run))) == impossible("base_empty")
+    expect send("ann", submit(4, :revise([correct(2, run)])))
+      == at_edit(1, impossible("base_empty"))
+    expect scoreboard().version == 4
   })
 }

@@ -1,6 +1,7 @@
 // Games with a run limit, and games without.
 import tasks
 import server/scenarios
+import /src/board { Runners }
 import /src/plays { Event, Half, Play }
 import /src/protocol { Flag }
 import /src/runners { Moves }
@@ -124,6 +125,27 @@ test "a play is listed with only the runs that count, which a correction can cha
     expect listed_plays().map(entry => entry.runs) == [0, 0, 1, 0, 2]
     expect scoreboard().line_score.away == [3] and scoreboard().score.away == 3
   })
+}
+
+test "a game stays finished though a revision reaches the limit before its ending" {
+  flags = [Flag { number: 2, problem: :half_over }]
+  with_nine_a_side(
+    () => {
+      enter_all([:triple, :end_game])
+      edits = [correct(1, top(1, 1, :home_run))]
+      shown = previewed(2, edits)
+      expect shown.plays.map(listed => (listed.runs, listed.flag, listed.was))
+        == [(1, none, 1), (0, :half_over, 2)]
+      expect summary(shown.state) == "final, top 1, 0 out, 0-0, Owls 2 up"
+      expect shown.state.runners == Runners {} and shown.state.batter.slot == 2
+      expect shown.state.line_score == LineScore { away: [1], home: [] }
+
+      expect send("ann", submit(2, :revise(edits))) == ok(3, flags)
+      expect scoreboard() == shown.state
+    },
+    after_restart: () => { expect send("ann", nine_a_side(1)) == repeated(0, flags) },
+    run_limit: 1,
+  )
 }
 
 // ## Setting a limit

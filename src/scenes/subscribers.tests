@@ -1,9 +1,11 @@
 // What a subscriber is sent.
 import server/scenarios { wait, write_bytes }
 import /src/samples { top }
-import ./helpers/messages { delta, for_game, foxes, new_game, ok, owls, refusal, submit, subscribe }
-import ./helpers/scoring { enter, substitute }
-import ./helpers/server { receive, send, with_game }
+import ./helpers/messages {
+  delta, for_game, foxes, get_plays, new_game, ok, owls, refusal, submit, subscribe,
+}
+import ./helpers/scoring { enter, substitute, with_nine_a_side }
+import ./helpers/server { receive, send, sign_in, with_game }
 
 with scenarios
 
@@ -78,5 +80,20 @@ test "a subscriber that's partway through a request still gets its changes" {
     expect send("ann", submit(0, :append(top(1, 1, :end_game)))) == ok(1)
     expect receive("phone") == delta(`"version":1,"is_final":true`)
     expect send("phone", subscribe[10..]).starts_with(`{"type":"state"`)
+  })
+}
+
+test "a subscription outlasts refused requests and a sign-in, and a reply comes before its delta" {
+  with_nine_a_side(() => {
+    _ = send("tablet", subscribe)
+    expect send("tablet", for_game("h", subscribe)) == refusal("no_such_game")
+    expect send("tablet", get_plays) == refusal("not_signed_in")
+    enter(:ball)
+    expect receive("tablet")
+      == delta(`"version":1,"count":{"balls":1,"strikes":0},"line_score":{"away":[0],"home":[]}`)
+
+    sign_in("tablet")
+    expect send("tablet", submit(1, :append(top(1, 1, :ball))))
+      == ok(2) + "\n" + delta(`"version":2,"count":{"balls":2,"strikes":0}`)
   })
 }

@@ -6,7 +6,8 @@ import /src/runners { Moves }
 import /src/samples { top }
 import ./helpers/messages { impossible, ok, submit }
 import ./helpers/scoring {
-  enter, enter_all, flags_after, nine_players, scoreboard, substitute, summary, with_nine_a_side,
+  enter, enter_all, flags_after, nine_players, outline, scoreboard, substitute, summary,
+  with_nine_a_side,
 }
 import ./helpers/server { send }
 
@@ -52,5 +53,40 @@ test "a substitution takes effect whatever runners it names, unless the game has
     expect flags_after(:insert(2, top(1, 2, :end_game)))
       == [Flag { number: 3, problem: :game_over }]
     expect scoreboard().teams.home == nine_players("Foxes")
+  })
+}
+
+test "a flagged substitute takes over a base, and is back there when the next one is undone" {
+  with_nine_a_side(() => {
+    enter_all([:single, :strike, :strike, :ball, substitute(:away, 1, "Kit")])
+    flags = [Flag { number: 5, problem: :turn_over }]
+    expect flags_after(:correct(4, top(1, 2, :strike))) == flags
+    expect outline(scoreboard()) == "v6, 0 runs, 1 out, bases 1 - -, 3 up, 1 flagged"
+    expect scoreboard().runners.first == Player { slot: 1, name: "Kit" }
+
+    expect flags_after(:append(top(1, 3, substitute(:away, 1, "Lee")))) == flags
+    expect scoreboard().runners.first == Player { slot: 1, name: "Lee" }
+    expect send("ann", submit(7, :undo)) == ok(8, flags)
+    expect scoreboard().runners.first == Player { slot: 1, name: "Kit" }
+  })
+}
+
+test "a slot that doesn't exist is named before a gap, but after a substitution's other problems" {
+  with_nine_a_side(() => {
+    enter(:single)
+    before = scoreboard()
+    tenth = substitute(:home, 10, "Kit")
+    refusals = [
+      (top(1, 2, tenth), "no_such_slot"),
+      (top(1, 4, tenth), "no_such_slot"),
+      (top(1, 1, tenth), "turn_over"),
+      (top(1, 2, tenth, Moves { first: :second }), "dead_ball"),
+      (top(1, 2, tenth, Moves { third: :third }), "base_empty"),
+    ]
+    for (play, problem) in refusals {
+      expect send("ann", submit(1, :append(play))) == impossible(problem)
+    }
+
+    expect scoreboard() == before and before.version == 1
   })
 }

@@ -17,6 +17,9 @@ import ./teams { Teams }
 
 const max_changes = 5_000  // A nine-inning game takes about 400.
 
+// The first four cases are each one `Edit` in another shape. They stay because changes have been
+// saved that way since before there were revisions. Only `edits`, and `as_edits` for the claims,
+// look inside them, and everything else sees a revision of one edit.
 pub type Change =
   | append(Play)
   | correct(PlayNumber, Play)
@@ -118,8 +121,6 @@ pub fn Game.submit(edit self, version: Size, change: Change) -> Receipt {
   claim if (old self).follows_its_changes() { @follows_its_changes() }
 
   edits = change.edits()
-  proof as_a_revision(@plays, change)
-  proof fits_as_a_revision(self, change)
   if version < @version() and @changes[version].edits() == edits { return :repeat }
   if version != @version() { fail Rejection { reason: :stale } }
   if @changes.sum(made => made.cost()) + change.cost() > max_changes {
@@ -129,9 +130,8 @@ pub fn Game.submit(edit self, version: Size, change: Change) -> Receipt {
   match change {
     :undo => @undo()
     :revise(_) => @revise(edits)
-    :append(_) | :correct(_, _) | :insert(_, _) | :remove(_) => @revise(edits) catch why {
-      fail Rejection { ..why, edit_number: none }
-    }
+    // This scorer sent no list of edits, so there's no position in one to blame.
+    else => @revise(edits) catch why { fail Rejection { ..why, edit_number: none } }
   }
 
   @changes.push(change)
@@ -191,7 +191,6 @@ fn Game.undo(edit self) {
     invariant were_possible(kept[..done])
     invariant plays_of(as_lines(rows)) == plays_made_by(kept[..done])
 
-    proof as_a_revision(plays_made_by(kept[..done]), change)
     proof earlier_were_possible(kept, done + 1)
     proof revision.only_plays_matter(as_lines(rows), change.as_edits())
     revision.apply(edit rows, change.edits())
@@ -240,14 +239,8 @@ spec fn Change.counts_as(self) -> Int {
 }
 
 spec fn Game.has_place_for(self, change: Change) -> Bool {
-  match change {
-    :append(play) => @can_follow(@plays, @plays.size, play)
-    :correct(number, play) => number <= @plays.size and @can_follow(@plays, number - 1, play)
-    :insert(number, play) => @can_follow(@plays, number - 1, play)
-    :remove(number) => number <= @plays.size
-    :revise(edits) => @has_place_for_edits(edits)
-    :undo => not in_force(@changes).is_empty() and were_possible(in_force(@changes + [:undo]))
-  }
+  if change is not :undo { return @has_place_for_edits(change.as_edits()) }
+  not in_force(@changes).is_empty() and were_possible(in_force(@changes + [:undo]))
 }
 
 spec fn Game.has_place_for_edits(self, edits: [Edit]) -> Bool {
@@ -293,18 +286,7 @@ spec fn Game.blames(self, why: Rejection, edits: [Edit]) -> Bool {
 
 // Whether that change was made at that version. A revision of one edit is the same as that edit.
 pub spec fn Game.has_made(self, version: Int, change: Change) -> Bool {
-  @changes.get(version) is some(made) and simplest(made) == simplest(change)
-}
-
-spec fn simplest(change: Change) -> Change {
-  :revise(edits) = change else return change
-  if edits.size != 1 { return change }
-  match edits[0] {
-    :play(added) => :append(added.play)
-    :correct(at) => :correct(at.number, at.play)
-    :insert(at) => :insert(at.number, at.play)
-    :remove(at) => :remove(at.number)
-  }
+  @changes.get(version) is some(made) and made.as_edits() == change.as_edits()
 }
 
 // The scoresheet follows from the plays, so this leaves nothing open.
@@ -324,15 +306,7 @@ spec fn Game.plays_after(self, change: Change) -> [Play] {
 }
 
 spec fn corrected(plays: [Play], change: Change) -> [Play] {
-  match change {
-    :append(play) => plays + [play]
-    :correct(number, play) if number <= plays.size => plays[..number - 1] + [play] + plays[number..]
-    :insert(number, play) if number <= plays.size + 1 =>
-      plays[..number - 1] + [play] + plays[number - 1..]
-    :remove(number) if number <= plays.size => plays[..number - 1] + plays[number..]
-    :revise(edits) => plays_of(laid_out(numbered(plays), edits))
-    else => plays
-  }
+  plays_of(laid_out(numbered(plays), change.as_edits()))
 }
 
 // The changes that aren't undos and haven't been taken back.
@@ -369,6 +343,41 @@ spec fn Change.as_edits(self) -> [Edit] {
 
 pub spec fn Game.follows_its_changes(self) -> Bool {
   were_possible(in_force(@changes)) and @plays == plays_made_by(in_force(@changes))
+}
+
+// What the terms above come to for a single edit, said without laying out a revision.
+pub proof fn one_edit_alone(game: Game, change: Change, alone: Edit) {
+  spec plays = game.plays
+
+  require change.as_edits() == [alone]
+
+  claim game.has_place_for(change) == match alone {
+    :play(added) => game.can_follow(plays, plays.size, added.play)
+    :correct(at) => at.number <= plays.size and game.can_follow(plays, at.number - 1, at.play)
+    :insert(at) => game.can_follow(plays, at.number - 1, at.play)
+    :remove(at) => at.number <= plays.size
+  }
+
+  claim if are_sound([alone], plays.size) {
+    game.plays_after(change) == match alone {
+      :play(added) => plays + [added.play]
+      :correct(at) => plays[..at.number - 1] + [at.play] + plays[at.number..]
+      :insert(at) => plays[..at.number - 1] + [at.play] + plays[at.number - 1..]
+      :remove(at) => plays[..at.number - 1] + plays[at.number..]
+    }
+  }
+
+  revision.one_edit(plays, alone)
+  spec index = match alone {
+    :play(_) => plays.size
+    :correct(at) | :insert(at) => at.number - 1
+    :remove(at) => at.number - 1
+  }
+
+  if are_sound([alone], plays.size) {
+    prove game.is_misfit(laid_out(numbered(plays), [alone]), index)
+      == not game.has_place_for(change)
+  }
 }
 
 // After a change and its undo, the game is as it was. So the next undo goes further back.

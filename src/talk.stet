@@ -168,9 +168,8 @@ fn Session.respond(
       connection.idle_timeout = forever  // A rain delay shouldn't sign a scorer out.
       :signed_in
     }
-    :new_game(NewGame { game, teams, run_limit: none }) => @execute(:create(game, teams))
-    :new_game(NewGame { game, teams, run_limit: some(limit) }) =>
-      @execute(:create_with_limit(game, teams, limit))
+    :new_game(NewGame { game, teams, run_limit }) =>
+      @execute(Command.new_game(game, teams, run_limit))
     :play(NewPlay { game, version, play }) => @execute(:submit(game, version, :append(play)))
     :correct(PlayAt { game, version, number, play }) =>
       @execute(:submit(game, version, :correct(number, play)))
@@ -224,9 +223,7 @@ spec fn has_signed_in(tokens: config.Tokens) -> Bool {
 
 spec fn asks_for(request: Request, command: Command) -> Bool {
   match request {
-    :new_game(asked) if asked.run_limit is some(limit) =>
-      command == :create_with_limit(asked.game, asked.teams, limit)
-    :new_game(asked) => command == :create(asked.game, asked.teams)
+    :new_game(asked) => command.intent() == :create(asked.game, asked.teams, asked.run_limit)
     :play(asked) => command == :submit(asked.game, asked.version, :append(asked.play))
     :correct(asked) =>
       command == :submit(asked.game, asked.version, :correct(asked.number, asked.play))

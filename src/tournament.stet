@@ -36,12 +36,21 @@ pub Tournament is state_machine.InRows {
   }
 }
 
+// There are two ways to create a game because logs had `create` before there were run limits, so it
+// has to keep its form. `Command.new_game` chooses between them. Only `Tournament.execute`, and
+// `intent` for the claims, tell them apart.
 pub type Command =
   | create(GameId, Teams)
   | submit(GameId, version: Size, Change)
-  | create_with_limit(GameId, Teams, RunLimit)  // Older logs have `create`, so that can't change.
+  | create_with_limit(GameId, Teams, RunLimit)
 
 pub Command is Bytes
+
+pub fn Command.new_game(take id: GameId, take teams: Teams, run_limit: RunLimit?) -> Command {
+  claim result.intent() == :create(old id, old teams, run_limit)
+
+  if run_limit is some(limit) { :create_with_limit(id, teams, limit) } else { :create(id, teams) }
+}
 
 pub data Query { game: GameId, wants: Wanted }
 pub type Wanted = board | plays | preview(version: Size, Edits)
@@ -53,7 +62,8 @@ pub shared port Games =
 // ## Rules
 
 fn Tournament.execute(edit self, command: Command) -> Confirmation {
-  spec named = command.game()
+  spec intent = command.intent()
+  spec named = intent.game()
   spec earlier = (old @games).get(named)
 
   // A command touches only the game that it names, and a refusal or a repeat touches nothing.
@@ -62,17 +72,17 @@ fn Tournament.execute(edit self, command: Command) -> Confirmation {
 
   // The scorer is told `ok` only if the game has that change at that version.
   claim if succeeds {
-    @games.get(named) is some(now) and confirms(result, command, now)
+    @games.get(named) is some(now) and confirms(result, intent, now)
   }
 
   claim if succeeds and not result.is_repeat {
-    @games.get(named) is some(now) and command.leads_from(earlier, now)
+    @games.get(named) is some(now) and intent.leads_from(earlier, now)
   }
 
-  claim if (old self).has_place_for(command) { succeeds and not result.is_repeat }
+  claim if (old self).has_place_for(intent) { succeeds and not result.is_repeat }
 
   // A change that was already made is confirmed again, so it's safe to send it twice.
-  claim if earlier is some(found) and command.is_in(found) { succeeds and result.is_repeat }
+  claim if earlier is some(found) and intent.is_in(found) { succeeds and result.is_repeat }
 
   match command {
     :create(id, teams) => @create(id, teams, none)
@@ -214,9 +224,20 @@ pub fn on_change(id: GameId) -> tasks.Notify { state_machine.on_change(id) }
 
 // ## Terms for claims
 
-spec fn Command.game(self) -> GameId {
+// What a command asks for, whichever way it's saved.
+pub spec type Intent = create(GameId, Teams, run_limit: Int?) | submit(GameId, version: Int, Change)
+
+pub spec fn Command.intent(self) -> Intent {
   match self {
-    :create(id, _) | :create_with_limit(id, _, _) | :submit(id, _, _) => id
+    :create(id, teams) => :create(id, teams, none)
+    :create_with_limit(id, teams, limit) => :create(id, teams, limit)
+    :submit(id, version, change) => :submit(id, version, change)
+  }
+}
+
+spec fn Intent.game(self) -> GameId {
+  match self {
+    :create(id, _, _) | :submit(id, _, _) => id
   }
 }
 
@@ -224,34 +245,32 @@ spec fn Tournament.differs_only_in(self, id: GameId, before: Tournament) -> Bool
   every other: GameId { other == id or @games.get(other) == before.games.get(other) }
 }
 
-spec fn Tournament.has_place_for(self, command: Command) -> Bool {
-  match command {
-    :create(id, _) | :create_with_limit(id, _, _) => not @games.has(id) and @games.size < 10_000
+spec fn Tournament.has_place_for(self, intent: Intent) -> Bool {
+  match intent {
+    :create(id, _, _) => not @games.has(id) and @games.size < 10_000
     :submit(id, version, change) => @games.get(id) is some(found) and found.accepts(version, change)
   }
 }
 
-spec fn Command.is_in(self, found: Game) -> Bool {
+spec fn Intent.is_in(self, found: Game) -> Bool {
   match self {
-    :create(_, teams) => found.starters == teams and found.run_limit is none
-    :create_with_limit(_, teams, limit) => found.starters == teams and found.run_limit == limit
+    :create(_, teams, limit) => found.starters == teams and found.run_limit == limit
     :submit(_, version, change) => found.has_made(version, change)
   }
 }
 
-spec fn Command.leads_from(self, earlier: Game?, now: Game) -> Bool {
+spec fn Intent.leads_from(self, earlier: Game?, now: Game) -> Bool {
   match self {
-    :create(_, _) | :create_with_limit(_, _, _) =>
-      earlier is none and now.plays.is_empty() and now.changes.is_empty()
+    :create(_, _, _) => earlier is none and now.plays.is_empty() and now.changes.is_empty()
     :submit(_, version, change) =>
       earlier is some(before) and version == before.changes.size and now.is_after(before, change)
   }
 }
 
-spec fn confirms(answer: Confirmation, command: Command, now: Game) -> Bool {
-  produced = if command is :submit(_, version, _) { version + 1 } else { 0 }
-  command.is_in(now)
-    and answer.game == command.game()
+spec fn confirms(answer: Confirmation, intent: Intent, now: Game) -> Bool {
+  produced = if intent is :submit(_, version, _) { version + 1 } else { 0 }
+  intent.is_in(now)
+    and answer.game == intent.game()
     and answer.version == produced
     and lists_flags(answer.flags, now.sheet.entries)
 }

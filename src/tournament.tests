@@ -5,8 +5,7 @@ import ./samples { append, owls_and_foxes, top }
 type Id = a | b | c
 
 type Step =
-  | create
-  | create_with_limit(RunLimit)
+  | create(RunLimit?)
   | add_ball
   | add_end
   | end_at_the_start
@@ -17,8 +16,7 @@ type Step =
 fn Tournament.command_for(self, id: Id, step: Step) -> Command {
   version = @games.get(id.name)?.version() else 0
   match step {
-    :create => :create(id.name, owls_and_foxes())
-    :create_with_limit(limit) => :create_with_limit(id.name, owls_and_foxes(), limit)
+    :create(run_limit) => Command.new_game(id.name, owls_and_foxes(), run_limit)
     :add_ball => :submit(id.name, version, :append(top(1, 1, :ball)))
     :add_end => :submit(id.name, version, :append(top(1, 1, :end_game)))
     :end_at_the_start => :submit(id.name, version, :insert(1, top(1, 1, :end_game)))
@@ -30,7 +28,7 @@ fn Tournament.command_for(self, id: Id, step: Step) -> Command {
 
 test "a snapshot taken after any command brings back every game" (steps: List<(Id, Step)>) {
   var live = Tournament {}
-  for (id, step) in [(Id.a, Step.create), (Id.b, Step.create)] + steps {
+  for (id, step) in [(Id.a, Step.create(none)), (Id.b, Step.create(none))] + steps {
     _ = live.execute(live.command_for(id, step)) catch _ {}
 
     var restored = Tournament {}

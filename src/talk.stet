@@ -3,12 +3,11 @@
 import error
 import json
 import net
-import rate_limit
 import tasks
 import server/auth_throttle
 import server/config
 import server/listener
-import ./guests { Guests, Seat, Turns }
+import ./guests { Guest }
 import ./protocol { Message, NewGame, NewPlay, PlayAt, Request, Revision, WhichPlay, WhichVersion }
 import ./rejection { Reason, Rejection }
 import ./subscription { Subscription }
@@ -26,12 +25,8 @@ pub const options: listener.Options = listener.Options {
 }
 
 // What the server knows about one client.
-type Session {
-  is_scorer: Bool = false,
-  seat: Seat? = none,
-  subscription: Subscription? = none,
-  prompt_replies: Size = guests.prompt_replies,  // how many it has left
-}
+type Session { role: Role, subscription: Subscription? = none }
+type Role = guest(Guest) | scorer
 
 pub fn handle_connection(edit connection: listener.Connection, tokens: config.Tokens) {
   // Nothing is changed or listed until this connection has shown a scorer's token.
@@ -58,14 +53,14 @@ pub fn handle_connection(edit connection: listener.Connection, tokens: config.To
   // `tokens` holds only hashes, and a connection can't read the tokens themselves.
   claim never uses settings
 
-  var session = Session {}
+  var session = Session { role: :guest(Guest()) }
   loop {
     // Only a valid token makes a session a scorer's.
-    invariant if session.is_scorer { has_signed_in(tokens) }
+    invariant if session.role is :scorer { has_signed_in(tokens) }
 
     line = session.next_line(edit connection) catch e {
       if e is listener.EndReason(reason) {
-        if reason is :too_long { session.wait_if_guest(edit connection) }
+        if reason is :too_long { session.pace_line(edit connection, max_line_size + 1) }
         fail reason
       }
 
@@ -73,7 +68,7 @@ pub fn handle_connection(edit connection: listener.Connection, tokens: config.To
       return connection.send(error_message(:unavailable).line())
     }
 
-    if line.size > guests.max_prompt_line_size { session.wait_if_guest(edit connection) }
+    session.pace_line(edit connection, line.size)
     reply = session.respond(edit connection, tokens, line) catch e {
       match e {
         json.Error(mistake) => error_message(:bad_request, mistake.public_message())
@@ -90,31 +85,18 @@ pub fn handle_connection(edit connection: listener.Connection, tokens: config.To
       return connection.send(reply.line())
     }
 
-    // A guest's request changes nothing, so `server_full` can take the place of its reply.
-    if not session.keep_place() { fail listener.EndReason.full }
-
-    // This wait follows the work, so that a client who has just signed in never has it.
-    if session.prompt_replies > 0 {
-      session.prompt_replies -= 1
-    } else {
-      session.wait_if_guest(edit connection)
+    // This follows the work, so that a client who has just signed in needs no seat and never waits.
+    if edit session.role is :guest(guest) {
+      guest.seat_or_turn_away()
+      guest.pace_reply(edit connection)
     }
 
     connection.send(reply.line())
   }
 }
 
-// Returns whether the client may stay. A guest needs a seat, and gives it up by signing in.
-fn Session.keep_place(edit self) -> Bool {
-  if @is_scorer { @seat = none } else if @seat is none { @seat = Guests.admit() }
-  @is_scorer or @seat is not none
-}
-
-// Only a guest with a seat waits, or those in line could fill the connections that scorers need.
-fn Session.wait_if_guest(edit self, edit connection: listener.Connection) {
-  if @is_scorer or not @keep_place() { return }
-  connection.flush()
-  rate_limit.wait_for_turn(Turns) catch _ { fail listener.EndReason.draining }
+fn Session.pace_line(edit self, edit connection: listener.Connection, size: Size) {
+  if edit @role is :guest(guest) { guest.pace_line(edit connection, size) }
 }
 
 fn Session.next_line(edit self, edit connection: listener.Connection) -> List<u8> {
@@ -160,7 +142,7 @@ fn Session.respond(
     }
     :sign_in(request) => {
       match auth_throttle.verify_token_text(connection.socket, request.token, tokens) {
-        :valid(_) => @is_scorer = true
+        :valid(_) => @role = :scorer
         :invalid => fail Rejection { reason: :bad_token }
         :try_later => fail Rejection { reason: :unavailable }
       }
@@ -196,7 +178,7 @@ fn Session.execute(self, take command: Command) -> Message {
 }
 
 fn Session.check_is_scorer(self) {
-  if not @is_scorer { fail Rejection { reason: :not_signed_in } }
+  if @role is not :scorer { fail Rejection { reason: :not_signed_in } }
 }
 
 fn error_message(reason: Reason, take detail: Text? = none) -> Message {

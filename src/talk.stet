@@ -58,32 +58,14 @@ pub fn handle_connection(edit connection: listener.Connection, tokens: config.To
     // Only a valid token makes a session a scorer's.
     invariant if session.role is :scorer { has_signed_in(tokens) }
 
-    line = session.next_line(edit connection) catch e {
-      if e is listener.EndReason(reason) {
-        if reason is :too_long { session.pace_line(edit connection, max_line_size + 1) }
-        fail reason
-      }
-
-      // Closing tells the subscriber that its state may be out of date.
+    line = session.send_deltas_until_request(edit connection) catch Rejection(_) | error.Error(_) {
+      // The subscriber's game can't be read. Closing tells it that its state may be out of date.
       return connection.send(error_message(:unavailable).line())
     }
 
     session.pace_line(edit connection, line.size)
-    reply = session.respond(edit connection, tokens, line) catch e {
-      match e {
-        json.Error(mistake) => error_message(:bad_request, mistake.public_message())
-        Rejection(why) => :error(why)
-        error.Error(failure) => {
-          Log.line("can't reach the saved games: {failure}")
-          error_message(if failure.had_no_effect() { :unavailable } else { :outcome_unknown })
-        }
-      }
-    }
-
-    // Such a client may be speaking some other protocol, or guessing at tokens.
-    if reply is :error(Rejection { reason: :bad_request | :bad_token, .. }) {
-      return connection.send(reply.line())
-    }
+    reply = session.respond(edit connection, tokens, line)
+    if ends_connection(reply) { return connection.send(reply.line()) }
 
     // This follows the work, so that a client who has just signed in needs no seat and never waits.
     if edit session.role is :guest(guest) {
@@ -95,21 +77,32 @@ pub fn handle_connection(edit connection: listener.Connection, tokens: config.To
   }
 }
 
-fn Session.pace_line(edit self, edit connection: listener.Connection, size: Size) {
-  if edit @role is :guest(guest) { guest.pace_line(edit connection, size) }
-}
+// ## Waiting for a request
 
-fn Session.next_line(edit self, edit connection: listener.Connection) -> List<u8> {
+// Returns the request's line. A client that hasn't subscribed is sent nothing meanwhile.
+fn Session.send_deltas_until_request(edit self, edit connection: listener.Connection) -> List<u8> {
   // A delta is made from the board that was last read, which is that of the subscriber's game.
   claim before Subscription.catch_up(following, board) {
     last tournament.current_board(id) returned found and id == following.game and found == board
   }
 
-  edit subscription = @subscription else {
-    connection.mark_idle()  // A shutdown doesn't wait for a connection that is between requests.
-    return connection.read_line(max_line_size)
-  }
+  {
+    if edit @subscription is some(subscription) {
+      return follow_until_line(edit subscription, edit connection)
+    }
 
+    connection.mark_idle()  // A shutdown doesn't wait for a connection that is between requests.
+    connection.read_line(max_line_size)
+  } catch listener.EndReason(:too_long) {
+    @pace_line(edit connection, max_line_size + 1)  // or a flood of such lines would go unchecked
+    fail listener.EndReason.too_long
+  }
+}
+
+fn follow_until_line(
+  edit subscription: Subscription,
+  edit connection: listener.Connection,
+) -> List<u8> {
   changed = tournament.on_change(subscription.game)
   loop {
     // The watch begins before the look-up, so a change during that or the send isn't missed.
@@ -122,6 +115,13 @@ fn Session.next_line(edit self, edit connection: listener.Connection) -> List<u8
   }
 }
 
+fn Session.pace_line(edit self, edit connection: listener.Connection, size: Size) {
+  if edit @role is :guest(guest) { guest.pace_line(edit connection, size) }
+}
+
+// ## Answering it
+
+// Carries the request out, or says why it wasn't.
 fn Session.respond(
   edit self,
   edit connection: listener.Connection,
@@ -129,11 +129,29 @@ fn Session.respond(
   line: [u8],
 ) -> Message {
   // A scorer is told `ok` only if the saved games said so.
-  claim if succeeds and result is :ok(confirmation) {
+  claim if result is :ok(confirmation) {
     last tournament.execute returned answer and answer == confirmation
   }
 
-  match json.decode_strict<Request>(line) {
+  @carry_out(edit connection, tokens, json.decode_strict<Request>(line)) catch e {
+    match e {
+      json.Error(mistake) => error_message(:bad_request, mistake.public_message())
+      Rejection(why) => :error(why)
+      error.Error(failure) => {
+        Log.line("can't reach the saved games: {failure}")
+        error_message(if failure.had_no_effect() { :unavailable } else { :outcome_unknown })
+      }
+    }
+  }
+}
+
+fn Session.carry_out(
+  edit self,
+  edit connection: listener.Connection,
+  tokens: config.Tokens,
+  take asked: Request,
+) -> Message {
+  match take asked {
     :subscribe(request) => {
       subscription = Subscription(request.game, tournament.current_board(request.game))
       @subscription = subscription
@@ -183,6 +201,13 @@ fn Session.check_is_scorer(self) {
 
 fn error_message(reason: Reason, take detail: Text? = none) -> Message {
   :error(Rejection { reason, detail })
+}
+
+// ## Ending the connection
+
+// Such a client may be speaking some other protocol, or guessing at tokens.
+fn ends_connection(reply: Message) -> Bool {
+  reply is :error(Rejection { reason: :bad_request | :bad_token, .. })
 }
 
 // The listener calls this whenever a connection ends, unless handle_connection returned normally.

@@ -2,11 +2,11 @@
 must only panic explicitly
 
 import json { Json }
-import ./plays { Half, Inning, Play, half_number, last_inning }
+import ./plays { Event, Half, Inning, Play, half_number, last_inning }
 import ./problem { Problem }
 import ./rulebook { Standing, State, standing_after }
 import ./situation { Outs, RunLimit, Situation }
-import ./teams { Name, PerSide, Side, Slot, Teams }
+import ./teams { Name, PerSide, Side, Slot, Teams, player_in }
 
 // A play, and what it's credited with. A flagged play has nothing, unless its flag is a gap.
 pub data Entry is Json { play: Play, runs: Size, outs: Outs, flag: Problem? }
@@ -267,34 +267,44 @@ fn Scoresheet.add(edit self, play: Play) {
           and not @situation.is_final))
   }
 
-  // A substitution or an ending happened, even if a correction means that it no longer fits here.
-  if play.event is :substitution(change) and not @situation.is_final {
-    edit lineup = @teams.of(change.team).lineup
-    if change.slot <= lineup.size { lineup[change.slot - 1] = change.player }
-  }
+  entry = {
+    outcome = @situation.after(@teams, play, @runs_left(play))
+    @situation = outcome.next
 
-  outcome = @situation.after(@teams, play, @runs_left(play)) catch problem {
-    if play.event is :end_game { @situation.end_game() }
-    @entries.push(Entry { play, runs: 0, outs: 0, flag: problem })
-    return
-  }
+    // A half that nobody batted in, such as a winning home team's last, gets no 0.
+    if play.event is not :substitution(_) | :end_game {
+      edit innings = @line_score.of(play.half.batting)
+      innings.grow_to(play.inning, 0)
+      innings[play.inning - 1] += outcome.runs
+    }
 
-  @situation = outcome.next
-  @entries.push(Entry { play, runs: outcome.runs, outs: outcome.outs, flag: outcome.gap })
-
-  // A half that was never played, such as a winning home team's last, gets no 0 in the line score.
-  if play.event is not :substitution(_) | :end_game {
-    edit innings = @line_score.of(play.half.batting)
-    innings.grow_to(play.inning, 0)
-    innings[play.inning - 1] += outcome.runs
+    Entry { play, runs: outcome.runs, outs: outcome.outs, flag: outcome.gap }
+  } catch problem {
+    Entry { play, runs: 0, outs: 0, flag: problem }
   }
 
   // These facts make the proofs of the score much quicker.
-  prove outcome.runs <= 4
+  prove entry.runs <= 4
   prove @line_score.away.sum()
-    == (old @line_score).away.sum() + if play.half is :top { outcome.runs } else { 0 }
+    == (old @line_score).away.sum() + if play.half is :top { entry.runs } else { 0 }
   prove @line_score.home.sum()
-    == (old @line_score).home.sum() + if play.half is :bottom { outcome.runs } else { 0 }
+    == (old @line_score).home.sum() + if play.half is :bottom { entry.runs } else { 0 }
+
+  if entry.flag != :game_over { substitute_or_end(edit @teams, edit @situation, play.event) }
+  @entries.push(entry)
+}
+
+// A substitution or an ending happened, even if a correction means that it no longer fits where it
+// is. So this doesn't depend on whether its play is possible.
+fn substitute_or_end(edit teams: Teams, edit situation: Situation, event: Event) {
+  match event {
+    :substitution(change) => {
+      edit player = player_in(edit teams, change.team, change.slot) else return
+      player = change.player
+    }
+    :end_game => situation.end_game()
+    else => {}
+  }
 }
 
 // How many more runs the limit allows in that play's half-inning, which may have no column yet.

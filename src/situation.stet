@@ -6,7 +6,7 @@ import ./plays { Event, Half, Inning, Play, half_number, last_inning }
 import ./problem { Problem }
 import ./rulebook { State }
 import ./runners { Bases, Destination, Moves }
-import ./teams { PerSide, Side, Slot, Team, Teams }
+import ./teams { PerSide, Side, Slot, Team, Teams, player_in }
 
 pub data Count is Json { balls: Int, strikes: Int } where 0 <= balls <= 3 and 0 <= strikes <= 2
 
@@ -66,7 +66,8 @@ pub spec fn Situation.state(self) -> State {
 pub data Outcome { next: Situation, runs: Size, outs: Size, gap: Problem? }
 
 // Fails if the play isn't possible in this situation. `runs_left` is how many more runs the game's
-// limit allows in the play's half-inning, if it has a limit.
+// limit allows in the play's half-inning, if it has a limit. A substitution or an ending is only
+// judged here. The scoresheet makes it, since it takes effect even if this fails.
 pub fn Situation.after(self, teams: Teams, play: Play, runs_left: Size? = none) -> Outcome {
   spec now = half_number(@inning, @half)
   spec played_in = half_number(play.inning, play.half)
@@ -101,7 +102,8 @@ pub fn Situation.after(self, teams: Teams, play: Play, runs_left: Size? = none) 
   claim if succeeds { result.outs == @state().moves_on(play).outs() }
   claim if succeeds { result.gap == @state().gap_before(play) }
   claim if succeeds {
-    result.next.state() == @state().after(teams, play, runs_left)
+    @state().after(teams, play, runs_left)
+      == State { ..result.next.state(), is_final: result.next.is_final or play.event is :end_game }
   }
 
   // Whatever the rulebook says, a scorer is never stuck. The next pitch can always be entered.
@@ -182,13 +184,12 @@ pub fn Situation.after(self, teams: Teams, play: Play, runs_left: Size? = none) 
     next.due_up.of(play.half.batting) = teams.of(play.half.batting).slot_after(play.batter)
   }
 
-  if play.event is :substitution(change) and change.slot > teams.of(change.team).lineup.size {
+  if play.event is :substitution(change) and player_in(teams, change.team, change.slot) is none {
     fail Problem.no_such_slot
   }
 
   // The limit comes in only now, so it has no say in whether the play is possible.
   runs = min(advance.runs, runs_left else advance.runs)
-  if play.event is :end_game { next.end_game() }
   if play.event is :end_half or next.outs == 3 or runs == runs_left { next.change_sides() }
   Outcome { next, runs, outs: advance.outs, gap: half_gap else turn_gap }
 }

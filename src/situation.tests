@@ -143,7 +143,10 @@ test "a play is refused once its turn, its half or the game is over" {
   teams = owls_and_foxes()
   expect after_events([:out]).after(teams, top(1, 1, :ball)) fails :turn_over
   expect after_events([:end_half]).after(teams, top(1, 1, :ball)) fails :half_over
-  expect after_events([:end_game]).then(:ball) fails :game_over
+
+  var ended = Situation()
+  ended.end_game()
+  expect ended.then(:ball) fails :game_over
   expect after_events(List.filled(2 * 99 * 3, Event.out)).then(:ball) fails :game_over
 }
 

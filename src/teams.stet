@@ -28,3 +28,8 @@ pub fn PerSide.of(self, side: Side) -> edit T {
 }
 
 pub type Teams = PerSide<Team>
+
+// The player in that slot, unless the lineup is shorter.
+pub fn player_in(teams: Teams, side: Side, slot: Slot) -> edit Name? {
+  teams.of(side).lineup.get(slot - 1)
+}

@@ -39,29 +39,6 @@ pub fn Situation.ended_in(self, inning: Inning, half: Half, outs: Outs) -> Situa
   Situation { inning, half, outs, is_final: true, due_up: @due_up }
 }
 
-// Whether every slot that this names is in its team's lineup.
-pub spec fn Situation.fits(self, teams: Teams) -> Bool {
-  @due_up.away <= teams.away.lineup.size
-    and @due_up.home <= teams.home.lineup.size
-    and @bases.are_within(teams.of(@half.batting).lineup.size)
-}
-
-// This situation in the rulebook's terms.
-pub spec fn Situation.state(self) -> State {
-  State {
-    inning: @inning,
-    half: @half,
-    outs: @outs,
-    balls: @count.balls,
-    strikes: @count.strikes,
-    bases: @bases,
-    away_batter: @due_up.away,
-    home_batter: @due_up.home,
-    last_batter: @last_batter,
-    is_final: @is_final,
-  }
-}
-
 // What a possible play leads to, and the runs and outs that it's credited with.
 pub data Outcome { next: Situation, runs: Size, outs: Size, gap: Problem? }
 
@@ -69,94 +46,33 @@ pub data Outcome { next: Situation, runs: Size, outs: Size, gap: Problem? }
 // limit allows in the play's half-inning, if it has a limit. A substitution or an ending is only
 // judged here. The scoresheet makes it, since it takes effect even if this fails.
 pub fn Situation.after(self, teams: Teams, play: Play, runs_left: Size? = none) -> Outcome {
-  spec now = half_number(@inning, @half)
-  spec played_in = half_number(play.inning, play.half)
-  spec outs_before = if played_in == now { @outs } else { 0 }
-  spec bases_before = if played_in == now { @bases } else { Bases {} }
-
-  // The game never goes back to an earlier half, and a half's outs add up to three at most.
-  claim if succeeds { now <= played_in and outs_before + result.outs <= 3 }
-  claim if succeeds {
-    if half_number(result.next.inning, result.next.half) == played_in {
-      result.next.outs == outs_before + result.outs
-    } else {
-      half_number(result.next.inning, result.next.half) == played_in + 1 and result.next.outs == 0
-    }
-  }
-
-  // Every run and every out is the batter, or a runner who was on base.
-  claim if succeeds { play.runners.are_from(bases_before) }
-  claim if succeeds { result.runs + result.outs <= bases_before.size() + 1 }
-  claim if succeeds and play.event is :substitution(_) | :end_game { result.runs == 0 }
-
-  claim if succeeds and @fits(teams) { result.next.fits(teams) }
-
-  // A play is refused just when the rulebook finds a problem with it, and that is the reason given.
+  // By the rulebook, a play is refused just for a problem that it has, and otherwise does this.
   claim if fails problem { @state().has_problem(teams, play, problem) }
-  claim every problem: Problem {
-    if succeeds { not @state().has_problem(teams, play, problem) }
-  }
-
-  // Its runs are the players who reached home, up to the limit, and its outs are those put out.
-  claim if succeeds { result.runs == @state().runs_on(play, runs_left) }
-  claim if succeeds { result.outs == @state().moves_on(play).outs() }
-  claim if succeeds { result.gap == @state().gap_before(play) }
   claim if succeeds {
-    @state().after(teams, play, runs_left)
-      == State { ..result.next.state(), is_final: result.next.is_final or play.event is :end_game }
+    every problem: Problem { not @state().has_problem(teams, play, problem) }
   }
 
-  // Whatever the rulebook says, a scorer is never stuck. The next pitch can always be entered.
-  spec is_plain = played_in == now and play.batter == @batter() and play.runners == Moves {}
-  claim if is_plain and @fits(teams) and not @is_final and @outs < 3 {
-    succeeds or play.event is not :ball | :strike | :foul | :walk | :home_run | :out | :end_game
-  }
-
-  // No team bats on with three outs, and none loses its place in the order while it's in the field.
-  claim if succeeds { result.next.outs < 3 or result.next.is_final }
-  spec fielding = if play.half is :top { Side.home } else { Side.away }
-  claim if succeeds { result.next.due_up.of(fielding) == @due_up.of(fielding) }
-
-  // The only runs that the scorer needn't name are a home run's, and one that's forced in.
-  spec unnamed_runs = match play.event {
-    :home_run => @bases.size() + 1
-    :walk | :hit_by_pitch if @bases.size() == 3 => 1
-    :ball if @count.balls == 3 and @bases.size() == 3 => 1
-    else => 0
-  }
-
-  claim if succeeds and is_plain {
-    result.runs == min(unnamed_runs, runs_left else unnamed_runs)
-  }
-
-  // Whatever the scorer names, a dead ball puts nobody out, and scores only a run that's forced in.
-  spec is_dead = play.event is :foul | :hit_by_pitch | :substitution(_) | :end_half | :end_game
-  spec forced_in = if play.event is :hit_by_pitch and bases_before.size() == 3 { 1 } else { 0 }
-  claim if succeeds and is_dead {
-    result.outs == 0 and result.runs == min(forced_in, runs_left else forced_in)
-  }
-
-  // Whatever becomes of the batter, a hit leaves nobody on a base that it went beyond.
+  claim if succeeds { result.is_credited_by_rulebook(@state(), play, runs_left) }
   claim if succeeds {
-    match play.event {
-      :double => result.next.bases.first is none
-      :triple => result.next.bases.first is none and result.next.bases.second is none
-      :home_run => result.next.bases == Bases {}
-      else => true
-    }
+    result.state_once_made(play) == @state().after(teams, play, runs_left)
   }
 
-  // A fielder's choice never counts with nobody on base to play on.
-  claim if succeeds and play.event is :fielders_choice { bases_before.size() > 0 }
+  // Whatever the rulebook says, a scorer is never stuck, and a runner never bats out of turn.
+  claim if @fits(teams) and @is_always_possible(play) { succeeds }
+  claim if @fits(teams) and @puts_runner_at_bat(play) { fails :turn_over | :game_over }
+  claim if fails problem and @is_due_up(play) { problem is not :turn_over }
 
-  // Whatever the rulebook says, a runner never bats out of turn. One who's due up may still bat.
-  spec is_due_up = play.batter == @due_up.of(play.half.batting)
-  spec is_running = [bases_before.first, bases_before.second, bases_before.third].has(play.batter)
-  claim if is_running and not is_due_up and @fits(teams) {
-    fails problem and problem is :turn_over | :game_over
+  // Whatever the rulebook says, these hold of any play that counts.
+  claim if succeeds { result.stops_at_three_outs(self, play) }
+  claim if succeeds { result.needs_no_missing_runner(@bases_for(play), play) }
+  claim if succeeds { result.scores_only_what_is_due(self, play, runs_left) }
+  claim if succeeds {
+    result.respects_dead_ball(@bases_for(play), play.event, runs_left)
   }
 
-  claim if fails problem and is_due_up { problem is not :turn_over }
+  claim if succeeds { result.leaves_nobody_behind(play.event) }
+  claim if succeeds { result.keeps_fielders_place(self, play.half) }
+  claim if succeeds and @fits(teams) { result.next.fits(teams) }
 
   if @is_final { fail Problem.game_over }
 
@@ -287,4 +203,138 @@ fn can_batter_go(now: Situation, event: Event, earned: Destination?, to: Destina
   earned_base =
     result.base else return event is :strike and (now.bases.first is none or now.outs == 2)
   to is :out or (to.base is some(base) and base > earned_base)
+}
+
+// ## Terms for claims
+
+// Whether every slot that this names is in its team's lineup.
+pub spec fn Situation.fits(self, teams: Teams) -> Bool {
+  @due_up.away <= teams.away.lineup.size
+    and @due_up.home <= teams.home.lineup.size
+    and @bases.are_within(teams.of(@half.batting).lineup.size)
+}
+
+// This situation in the rulebook's terms.
+pub spec fn Situation.state(self) -> State {
+  State {
+    inning: @inning,
+    half: @half,
+    outs: @outs,
+    balls: @count.balls,
+    strikes: @count.strikes,
+    bases: @bases,
+    away_batter: @due_up.away,
+    home_batter: @due_up.home,
+    last_batter: @last_batter,
+    is_final: @is_final,
+  }
+}
+
+// Its runs are the players who reached home, up to the limit, and its outs are those put out.
+spec fn Outcome.is_credited_by_rulebook(self, before: State, play: Play, runs_left: Size?) -> Bool {
+  @runs == before.runs_on(play, runs_left)
+    and @outs == before.moves_on(play).outs()
+    and @gap == before.gap_before(play)
+}
+
+// The state that follows, once the scoresheet has made any ending.
+spec fn Outcome.state_once_made(self, play: Play) -> State {
+  State { ..@next.state(), is_final: @next.is_final or play.event is :end_game }
+}
+
+// ## Terms that don't rest on the rulebook
+
+spec fn Situation.is_in_half_of(self, play: Play) -> Bool {
+  half_number(play.inning, play.half) == half_number(@inning, @half)
+}
+
+spec fn Situation.bases_for(self, play: Play) -> Bases {
+  if @is_in_half_of(play) { @bases } else { Bases {} }
+}
+
+spec fn Situation.is_due_up(self, play: Play) -> Bool {
+  play.batter == @due_up.of(play.half.batting)
+}
+
+// Whether it's for the batter who's up, and names no runners.
+spec fn Situation.is_plain(self, play: Play) -> Bool {
+  @is_in_half_of(play) and play.batter == @batter() and play.runners == Moves {}
+}
+
+// The next pitch can always be entered.
+spec fn Situation.is_always_possible(self, play: Play) -> Bool {
+  @is_plain(play)
+    and not @is_final
+    and @outs < 3
+    and play.event is :ball | :strike | :foul | :walk | :home_run | :out | :end_game
+}
+
+// A runner who's due up, as in a short lineup, may still bat.
+spec fn Situation.puts_runner_at_bat(self, play: Play) -> Bool {
+  Bases { first, second, third } = @bases_for(play)
+  [first, second, third].has(play.batter) and not @is_due_up(play)
+}
+
+// The game never goes back to an earlier half, a half's outs add up to three at most, and no team
+// bats on with three.
+spec fn Outcome.stops_at_three_outs(self, before: Situation, play: Play) -> Bool {
+  played_in = half_number(play.inning, play.half)
+  left_in = half_number(@next.inning, @next.half)
+  total = @outs + if before.is_in_half_of(play) { before.outs } else { 0 }
+  half_number(before.inning, before.half) <= played_in
+    and total <= 3
+    and (@next.outs < 3 or @next.is_final)
+    and if left_in == played_in {
+      @next.outs == total
+    } else {
+      left_in == played_in + 1 and @next.outs == 0
+    }
+}
+
+// Every run and every out is the batter, or a runner who was on base. A fielder's choice has a
+// runner to play on.
+spec fn Outcome.needs_no_missing_runner(self, bases: Bases, play: Play) -> Bool {
+  play.runners.are_from(bases)
+    and @runs + @outs <= bases.size() + 1
+    and (play.event is not :fielders_choice or bases.size() > 0)
+}
+
+// The only runs that the scorer needn't name are a home run's, and one that's forced in.
+spec fn Outcome.scores_only_what_is_due(
+  self,
+  before: Situation,
+  play: Play,
+  runs_left: Size?,
+) -> Bool {
+  due = match play.event {
+    :home_run => before.bases.size() + 1
+    :walk | :hit_by_pitch if before.bases.size() == 3 => 1
+    :ball if before.count.balls == 3 and before.bases.size() == 3 => 1
+    else => 0
+  }
+
+  not before.is_plain(play) or @runs == min(due, runs_left else due)
+}
+
+// Whatever the scorer names, a dead ball puts nobody out, and scores only a run that's forced in.
+spec fn Outcome.respects_dead_ball(self, bases: Bases, event: Event, runs_left: Size?) -> Bool {
+  if event is not :foul | :hit_by_pitch | :substitution(_) | :end_half | :end_game { return true }
+  forced_in = if event is :hit_by_pitch and bases.size() == 3 { 1 } else { 0 }
+  @outs == 0 and @runs == min(forced_in, runs_left else forced_in)
+}
+
+// Whatever becomes of the batter, a hit leaves nobody on a base that it went beyond.
+spec fn Outcome.leaves_nobody_behind(self, event: Event) -> Bool {
+  match event {
+    :double => @next.bases.first is none
+    :triple => @next.bases.first is none and @next.bases.second is none
+    :home_run => @next.bases == Bases {}
+    else => true
+  }
+}
+
+// No team loses its place in the order while it's in the field.
+spec fn Outcome.keeps_fielders_place(self, before: Situation, half: Half) -> Bool {
+  fielding = if half is :top { Side.home } else { Side.away }
+  @next.due_up.of(fielding) == before.due_up.of(fielding)
 }

@@ -77,102 +77,6 @@ pub type Scoresheet {
   claim max(@line_score.away.sum(), @line_score.home.sum()) <= 4 * @entries.size
   claim @situation.fits(@teams)
 
-pub spec fn column(line_score: LineScore, inning: Int, half: Half) -> Int {
-  (if half is :top { line_score.away.get(inning - 1) } else { line_score.home.get(inning - 1) })
-    else 0
-}
-
-pub spec fn runs_in(entries: [Entry], half: Half) -> Int {
-  entries.sum(entry => if entry.play.half == half { entry.runs } else { 0 })
-}
-
-spec fn runs_in_inning(entries: [Entry], inning: Int, half: Half) -> Int {
-  entries.sum(entry => if entry.play.inning == inning and entry.play.half == half {
-    entry.runs
-  } else {
-    0
-  })
-}
-
-spec fn last_inning_batted(entries: [Entry], half: Half) -> Int {
-  last = entries.last() else return 0
-  before = last_inning_batted(entries[..entries.size - 1], half)
-  counts = last.flag is none | some(:half_unfinished | :turn_missing)
-  if counts and last.play.half == half and last.play.event is not :substitution(_) | :end_game {
-    max(before, last.play.inning)
-  } else {
-    before
-  }
-}
-
-pub spec fn outs_in(entries: [Entry], number: Int) -> Int {
-  entries.sum(entry => if half_number(entry.play.inning, entry.play.half) == number {
-    entry.outs
-  } else {
-    0
-  })
-}
-
-// Whether a play that counts has that slot at bat in that half-inning.
-spec fn has_batted(entries: [Entry], slot: Int, number: Int) -> Bool {
-  entries.any(
-    entry => entry.play.batter == slot
-      and half_number(entry.play.inning, entry.play.half) == number
-      and entry.flag is none | some(:half_unfinished | :turn_missing)
-  )
-}
-
-spec fn has_ending(entries: [Entry]) -> Bool { entries.any(entry => entry.play.event is :end_game) }
-
-// The last substitute for that slot, of those who came in before the game was over.
-spec fn last_substitute(entries: [Entry], side: Side, slot: Int) -> Name? {
-  last = entries.last() else return none
-  if last.play.event is :substitution(change)
-      and change.team == side
-      and change.slot == slot
-      and last.flag != :game_over {
-    return change.player
-  }
-
-  last_substitute(entries[..entries.size - 1], side, slot)
-}
-
-// Whether each slot has its last substitute, or else its starter.
-spec fn Scoresheet.has_substitutes_for(self, starters: Teams) -> Bool {
-  every side: Side, slot: Slot {
-    @teams.of(side).lineup.get(slot - 1)
-      == if starters.of(side).lineup.get(slot - 1) is some(starter) {
-        last_substitute(@entries, side, slot) else starter
-      } else {
-        none
-      }
-  }
-}
-
-pub spec fn Scoresheet.standing(self) -> Standing {
-  Standing {
-    teams: @teams,
-    run_limit: @run_limit,
-    state: @situation.state(),
-    runs: column(@line_score, @situation.inning, @situation.half),
-  }
-}
-
-// Whether this says just what the rulebook does about its play, when that comes after `before`.
-pub spec fn Entry.is_right(self, before: Standing) -> Bool {
-  moves = before.state.moves_on(@play)
-  if before.allows(@play) {
-    @runs == before.state.runs_on(@play, before.runs_left(@play))
-      and @outs == moves.outs()
-      and @flag == before.state.gap_before(@play)
-  } else {
-    @runs == 0
-      and @outs == 0
-      and @flag is some(problem)
-      and before.state.has_problem(before.teams, @play, problem)
-  }
-}
-
 pub fn replay(starters: Teams, run_limit: RunLimit?, plays: [Play]) -> Scoresheet {
   claim result.run_limit == run_limit
 
@@ -208,64 +112,19 @@ pub fn replay(starters: Teams, run_limit: RunLimit?, plays: [Play]) -> Scoreshee
 }
 
 fn Scoresheet.add(edit self, play: Play) {
+  spec before = old self
   claim @entries.last() is some(entry) and entry.play == play and @entries == old @entries + [entry]
-  claim @entries.last() is some(entry) and entry.is_right(old @standing())
-  claim @standing() == (old @standing()).after(play)
 
-  // A play that isn't possible is credited with nothing, and leaves the game as it was, apart from
-  // a substitution's lineup and an ending's `is_final`.
-  claim if @entries.last() is some(entry) and entry.flag is some(problem) and not problem.is_gap() {
-    entry.runs == 0
-      and entry.outs == 0
-      and self == match play.event {
-        :substitution(_) => Scoresheet { ..old self, entries: @entries, teams: @teams }
-        :end_game => Scoresheet { ..old self, entries: @entries, situation: @situation }
-        else => Scoresheet { ..old self, entries: @entries }
-      }
-      and @situation.state() == State { ..(old @situation).state(), is_final: @situation.is_final }
-  }
+  // By the rulebook, this is what the play is credited with, and where it leaves the game.
+  claim @entries.last() is some(entry) and entry.is_right(before.standing())
+  claim @standing() == before.standing().after(play)
+  claim @entries.last() is some(entry) and @credits_every_run(before, entry)
 
-  // Whatever the rulebook says, a play is `game_over` just when the game ended before it.
-  claim (@entries.last()?.flag == :game_over) == old @situation.is_final
-
-  // Until then a substitution changes its slot, flagged or not. Nothing else changes a lineup.
-  claim every side: Side, slot: Slot {
-    @teams.of(side).lineup.get(slot - 1) == match play.event {
-      :substitution(change)
-        if change.team == side
-          and change.slot == slot
-          and slot <= (old @teams).of(side).lineup.size
-          and not old @situation.is_final => some(change.player)
-      else => (old @teams).of(side).lineup.get(slot - 1)
-    }
-  }
-
-  // A play that moves a runner from an empty base is always flagged as impossible.
-  claim if not play.runners.are_from(old @situation.bases) {
-    @entries.last()?.flag is some(problem) and not problem.is_gap()
-  }
-
-  // Whatever the rulebook says, a turn is over only for a batter who has batted in that same half.
-  claim if @entries.last()?.flag == :turn_over {
-    has_batted(old @entries, play.batter, half_number(play.inning, play.half))
-  }
-
-  // Whatever the rulebook says, no play counts in a half that had already reached the limit.
-  spec played_in = half_number(play.inning, play.half)
-  claim if @run_limit == column(old @line_score, play.inning, play.half) {
-    @entries.last()?.flag is some(:half_over | :game_over)
-  }
-
-  // Short of the limit, or with none, every run counts, and only outs or the scorer end a half.
-  claim if @entries.last() is some(entry)
-      and entry.flag is none | some(:half_unfinished | :turn_missing)
-      and @run_limit != column(@line_score, play.inning, play.half) {
-    entry.runs == (old @situation).state().moves_on(play).count_to(:home)
-      and (play.event is :end_half | :end_game
-        or outs_in(@entries, played_in) == 3
-        or (half_number(@situation.inning, @situation.half) == played_in
-          and not @situation.is_final))
-  }
+  // Whatever the rulebook says, these hold too.
+  claim @entries.last() is some(entry) and entry.has_fitting_flag(before)
+  claim @entries.last() is some(entry) and (entry.counts() or @has_skipped(before, entry))
+  claim @entries.last() is some(entry) and @ends_no_half_early(entry)
+  claim @changes_only_substituted_slot(before, play.event)
 
   entry = {
     outcome = @situation.after(@teams, play, @runs_left(play))
@@ -333,4 +192,171 @@ pub fn Scoresheet.shown_situation(self) -> Situation {
   })
 
   @situation.ended_in(inning, half, outs)
+}
+
+// ## Terms for claims
+
+pub spec fn Scoresheet.standing(self) -> Standing {
+  Standing {
+    teams: @teams,
+    run_limit: @run_limit,
+    state: @situation.state(),
+    runs: column(@line_score, @situation.inning, @situation.half),
+  }
+}
+
+// Whether this says just what the rulebook does about its play, when that comes after `before`.
+pub spec fn Entry.is_right(self, before: Standing) -> Bool {
+  moves = before.state.moves_on(@play)
+  if before.allows(@play) {
+    @runs == before.state.runs_on(@play, before.runs_left(@play))
+      and @outs == moves.outs()
+      and @flag == before.state.gap_before(@play)
+  } else {
+    @runs == 0
+      and @outs == 0
+      and @flag is some(problem)
+      and before.state.has_problem(before.teams, @play, problem)
+  }
+}
+
+// Short of the limit, or with none, a play that counts has a run for everyone who reached home.
+spec fn Scoresheet.credits_every_run(self, before: Scoresheet, entry: Entry) -> Bool {
+  if not entry.counts() or @is_at_limit(entry.play) { return true }
+  entry.runs == before.situation.state().moves_on(entry.play).count_to(:home)
+}
+
+// ## Terms that don't rest on the rulebook
+
+// Whether the play counts, which it does unless it's flagged as impossible.
+spec fn Entry.counts(self) -> Bool { @flag?.is_gap() else true }
+
+// Whether that play's half-inning has as many runs as the limit allows.
+spec fn Scoresheet.is_at_limit(self, play: Play) -> Bool {
+  @run_limit == column(@line_score, play.inning, play.half)
+}
+
+spec fn Entry.has_fitting_flag(self, before: Scoresheet) -> Bool {
+  played_in = half_number(@play.inning, @play.half)
+
+  // A play is `game_over` just when the game ended before it.
+  (@flag == :game_over) == before.situation.is_final
+    // One that moves a runner from an empty base never counts.
+    and (@play.runners.are_from(before.situation.bases) or not @counts())
+    // A turn is over only for a batter who has batted in that same half.
+    and (@flag != :turn_over or has_batted(before.entries, @play.batter, played_in))
+    // No play counts in a half that had already reached the limit.
+    and (not before.is_at_limit(@play) or @flag is some(:half_over | :game_over))
+}
+
+// Whether the play was credited with nothing, and left the game as it was, apart from a
+// substitution's lineup and an ending's `is_final`.
+spec fn Scoresheet.has_skipped(self, before: Scoresheet, entry: Entry) -> Bool {
+  entry.runs == 0
+    and entry.outs == 0
+    and self == match entry.play.event {
+      :substitution(_) => Scoresheet { ..before, entries: @entries, teams: @teams }
+      :end_game => Scoresheet { ..before, entries: @entries, situation: @situation }
+      else => Scoresheet { ..before, entries: @entries }
+    }
+    and @situation.state() == State { ..before.situation.state(), is_final: @situation.is_final }
+}
+
+// Short of the limit, or with none, only the third out or the scorer ends a half.
+spec fn Scoresheet.ends_no_half_early(self, entry: Entry) -> Bool {
+  if not entry.counts() or @is_at_limit(entry.play) { return true }
+  played_in = half_number(entry.play.inning, entry.play.half)
+  entry.play.event is :end_half | :end_game
+    or outs_in(@entries, played_in) == 3
+    or (half_number(@situation.inning, @situation.half) == played_in and not @situation.is_final)
+}
+
+// Until the game ends, a substitution changes its slot, flagged or not. Nothing else changes a
+// lineup.
+spec fn Scoresheet.changes_only_substituted_slot(self, before: Scoresheet, event: Event) -> Bool {
+  every side: Side, slot: Slot {
+    @teams.of(side).lineup.get(slot - 1) == match event {
+      :substitution(change)
+        if change.team == side
+          and change.slot == slot
+          and slot <= before.teams.of(side).lineup.size
+          and not before.situation.is_final => some(change.player)
+      else => before.teams.of(side).lineup.get(slot - 1)
+    }
+  }
+}
+
+// ## Terms for a list of entries
+
+pub spec fn column(line_score: LineScore, inning: Int, half: Half) -> Int {
+  (if half is :top { line_score.away.get(inning - 1) } else { line_score.home.get(inning - 1) })
+    else 0
+}
+
+pub spec fn runs_in(entries: [Entry], half: Half) -> Int {
+  entries.sum(entry => if entry.play.half == half { entry.runs } else { 0 })
+}
+
+spec fn runs_in_inning(entries: [Entry], inning: Int, half: Half) -> Int {
+  entries.sum(entry => if entry.play.inning == inning and entry.play.half == half {
+    entry.runs
+  } else {
+    0
+  })
+}
+
+spec fn last_inning_batted(entries: [Entry], half: Half) -> Int {
+  last = entries.last() else return 0
+  before = last_inning_batted(entries[..entries.size - 1], half)
+  if last.counts()
+      and last.play.half == half
+      and last.play.event is not :substitution(_) | :end_game {
+    max(before, last.play.inning)
+  } else {
+    before
+  }
+}
+
+pub spec fn outs_in(entries: [Entry], number: Int) -> Int {
+  entries.sum(entry => if half_number(entry.play.inning, entry.play.half) == number {
+    entry.outs
+  } else {
+    0
+  })
+}
+
+// Whether a play that counts has that slot at bat in that half-inning.
+spec fn has_batted(entries: [Entry], slot: Int, number: Int) -> Bool {
+  entries.any(
+    entry => entry.play.batter == slot
+      and half_number(entry.play.inning, entry.play.half) == number
+      and entry.counts()
+  )
+}
+
+spec fn has_ending(entries: [Entry]) -> Bool { entries.any(entry => entry.play.event is :end_game) }
+
+// The last substitute for that slot, of those who came in before the game was over.
+spec fn last_substitute(entries: [Entry], side: Side, slot: Int) -> Name? {
+  last = entries.last() else return none
+  if last.play.event is :substitution(change)
+      and change.team == side
+      and change.slot == slot
+      and last.flag != :game_over {
+    return change.player
+  }
+
+  last_substitute(entries[..entries.size - 1], side, slot)
+}
+
+// Whether each slot has its last substitute, or else its starter.
+spec fn Scoresheet.has_substitutes_for(self, starters: Teams) -> Bool {
+  every side: Side, slot: Slot {
+    @teams.of(side).lineup.get(slot - 1)
+      == if starters.of(side).lineup.get(slot - 1) is some(starter) {
+        last_substitute(@entries, side, slot) else starter
+      } else {
+        none
+      }
+  }
 }

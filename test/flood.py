@@ -9,14 +9,17 @@ import socket
 import sys
 import time
 
-from harness import PORT, TOKEN, Client, new_game, requests_without_a_token, scorer, start_server, state_of
+from harness import (
+    LONGEST_LINEUP, LONGEST_PLAY, NINE_PLAYERS, PORT, TOKEN, Client, leadoff_play, new_game,
+    requests_without_a_token, scorer, start_server, state_of,
+)
 
 IS_SLOW = "--slow" in sys.argv
 WAVES = 6
 CONNECTIONS_PER_WAVE = 100
 WAVE_SECONDS = 10 if IS_SLOW else 0.5
 PROMPT_SECONDS = 2
-FOUL = {"inning": 1, "half": "top", "batter": 1, "event": "foul"}
+FOUL = leadoff_play("foul")
 
 
 def flood(lines, per_wave):
@@ -61,9 +64,10 @@ def answer_promptly(client, expected, **request):
     return seconds
 
 
-def scoring_goes_on_during(name, lines, per_wave=CONNECTIONS_PER_WAVE):
+def scoring_goes_on_during(name, lines, largest, per_wave=CONNECTIONS_PER_WAVE):
+    """Scores a new game during the flood, while tablets join and subscribe to the largest game."""
     ann = scorer()
-    new_game(ann, name, [f"Player {n}" for n in range(1, 10)])
+    new_game(ann, name, NINE_PLAYERS)
     subscriber = Client()
     state = subscriber.ask(type="subscribe", game=name)["state"]
     stranger = multiprocessing.Process(target=flood, args=(lines, per_wave), daemon=True)
@@ -75,7 +79,7 @@ def scoring_goes_on_during(name, lines, per_wave=CONNECTIONS_PER_WAVE):
         slowest = max(
             slowest,
             answer_promptly(None, "signed_in", type="sign_in", token=TOKEN),
-            answer_promptly(tablet, "state", type="subscribe", game="largest"),
+            answer_promptly(tablet, "state", type="subscribe", game=largest),
             answer_promptly(tablet, "signed_in", type="sign_in", token=TOKEN),
             answer_promptly(ann, "ok", type="play", game=name, version=version, play=FOUL),
         )
@@ -92,25 +96,24 @@ def as_lines(*requests):
     return b"".join(json.dumps(request).encode() + b"\n" for request in requests)
 
 
-def make_the_largest_game():
+def make_the_largest_game(game):
     """Returns the longest revision, with each type last so that it's slowest to read."""
-    name = "\x01" * 64  # This is the longest that a name can be in JSON.
-    play = {**FOUL, "event": {"substitution": {"team": "home", "slot": 40, "player": name}}}
-    edits = [{"play": play, "type": "play"}] * 100
+    edits = [{"play": LONGEST_PLAY, "type": "play"}] * 100
     ann = scorer()
-    new_game(ann, "largest", [name] * 40)
+    new_game(ann, game, LONGEST_LINEUP)
     for version in range(50):
-        assert ann.ask(type="revise", game="largest", version=version, edits=edits)["type"] == "ok"
-    return {"game": "largest", "version": 50, "edits": edits, "type": "revise"}
+        assert ann.ask(type="revise", game=game, version=version, edits=edits)["type"] == "ok"
+    return {"game": game, "version": 50, "edits": edits, "type": "revise"}
 
 
 def no_flood_holds_up_a_scorer():
-    longest_request = as_lines(make_the_largest_game())
-    largest_reply = as_lines({"type": "subscribe", "game": "largest"})
+    largest = "largest"
+    longest_request = as_lines(make_the_largest_game(largest))
+    largest_reply = as_lines({"type": "subscribe", "game": largest})
     floods = {
         "get_plays": as_lines({"type": "get_plays", "game": "get_plays"}),
         "subscribe": as_lines({"type": "subscribe", "game": "subscribe"}),
-        "every request": as_lines(*requests_without_a_token("largest")),
+        "every request": as_lines(*requests_without_a_token(largest)),
         "the largest reply": largest_reply,
         "the longest request": longest_request,
         "a wrong token": as_lines({"type": "sign_in", "token": "guess"}),
@@ -118,11 +121,11 @@ def no_flood_holds_up_a_scorer():
         "a line that's too long": b"x" * 70_000 + b"\n",
     }
     for name, lines in floods.items():
-        scoring_goes_on_during(name, lines)
+        scoring_goes_on_during(name, lines, largest)
 
     if IS_SLOW:  # These have as many connections as ten minutes of such a flood would open.
-        scoring_goes_on_during("a crowd's largest reply", largest_reply, 10 * CONNECTIONS_PER_WAVE)
-        scoring_goes_on_during("a crowd's longest request", longest_request, 10 * CONNECTIONS_PER_WAVE)
+        scoring_goes_on_during("a crowd's largest reply", largest_reply, largest, 10 * CONNECTIONS_PER_WAVE)
+        scoring_goes_on_during("a crowd's longest request", longest_request, largest, 10 * CONNECTIONS_PER_WAVE)
 
 
 if __name__ == "__main__":

@@ -8,6 +8,17 @@ import time
 PORT = int(os.environ["PORT"])
 TOKEN = "0123456789abcdef"
 
+NINE_PLAYERS = [f"Player {n}" for n in range(1, 10)]
+LONGEST_NAME = "\x01" * 64  # This is the longest that a name can be in JSON.
+LONGEST_LINEUP = [LONGEST_NAME] * 40
+
+
+def leadoff_play(event):
+    return {"inning": 1, "half": "top", "batter": 1, "event": event}
+
+
+LONGEST_PLAY = leadoff_play({"substitution": {"team": "home", "slot": 40, "player": LONGEST_NAME}})
+
 
 def start_server(set_limits=None):
     command = [os.environ["PROGRAM"], "--listen", f"127.0.0.1:{PORT}"]
@@ -57,7 +68,7 @@ def requests_without_a_token(game):
     """Returns one of each kind that leaves a stranger connected."""
     team = {"name": "Late", "lineup": ["Ann"]}
     change = {"game": game, "version": 0}
-    play = {"inning": 1, "half": "top", "batter": 1, "event": "ball"}
+    play = leadoff_play("ball")
     return [
         {"type": "subscribe", "game": game},
         {"type": "subscribe", "game": "unheard of"},
@@ -73,8 +84,8 @@ def requests_without_a_token(game):
     ]
 
 
-def timed(step):
+def timed(step, *arguments):
     began = time.monotonic()
-    result = step()
+    result = step(*arguments)
     print(f"{step.__name__}: {time.monotonic() - began:.1f} s")
     return result

@@ -1,14 +1,19 @@
 # Play-by-play score server
-A TCP server for an amateur baseball tournament. Scorers push plays, and subscribers get a game's whole state and then only its changes. When a scorer corrects an earlier play, the game is replayed from the start, and later plays that are no longer possible are flagged. A scorer can make several edits as one change, preview them first, and take changes back. A game can have a run limit for each half-inning. Every game resumes after a restart.
+This is a TCP server that keeps the scores at an amateur baseball tournament. Scorers send it each play from their tablets. Scoreboards, phones and stream overlays subscribe to a game, and get its whole state and then only what changes.
 
-## Running it
+Scorers make mistakes, so they can correct any earlier play. The server then replays the game from the start, and flags each later play that's no longer possible. Two scorers can share a game, and every game resumes after a restart.
+
+## Scoring a first game
+Build the server and start it. This lets in one scorer, called ann, and keeps the games in the folder `data`.
+
     stet build
     SCORER_TOKENS=ann:0123456789abcdef tmp/main --listen 127.0.0.1:9000 --data data
 
-`SCORER_TOKENS` has a `name:token` pair for each scorer, with commas between them. Make each token from 16 random bytes. There's no TLS, so on a public network put the server behind a proxy that adds it. Stop the server with SIGTERM before you upgrade it, since a new build won't run the log that another left in a crash. The new build replays saved games by its own rules, which can change their flags, scores and lineups, and finishes one that has a flagged `end_game`. A build from before `run_limit` can't open a data folder that this one has saved, even if no game has a limit, so copy the folder first if you may need to go back.
+Connect from a second terminal, with any program that sends lines over TCP, such as `nc 127.0.0.1 9000`. This command needs only bash, and Ctrl-D ends it:
 
-## The protocol
-Each message is one line of JSON, and each request gets one reply. Here a scorer who also subscribes enters a triple and a run, and then decides that the triple was a double:
+    bash -c 'exec 3<>/dev/tcp/127.0.0.1/9000; cat <&3 & cat >&3; kill $!'
+
+Paste each line below that's marked `>`, without the mark, and send the first within a minute. The server answers with the lines marked `<`. They sign in, start a game, enter a triple and a run, subscribe, and then correct the triple to a double. That leaves nobody on third, so the run is flagged and comes off the score.
 
     > {"type":"sign_in","token":"0123456789abcdef"}
     < {"type":"signed_in"}
@@ -24,6 +29,9 @@ Each message is one line of JSON, and each request gets one reply. Here a scorer
     < {"type":"ok","game":"g","version":3,"is_repeat":false,"flags":[{"number":2,"problem":"base_empty"}]}
     < {"type":"delta","game":"g","changes":{"version":3,"count":{"balls":0,"strikes":0},"runners":{"second":{"slot":1,"name":"Ann"}},"line_score":{"away":[0],"home":[]},"score":{"away":0,"home":0},"flagged_plays":1}}
 
+## The protocol
+Each message is one line of JSON, and each request gets one reply.
+
 | Request | Its other fields | What it does |
 |-|-|-|
 | `subscribe` | `game` | Sends the `state`, and then a `delta` whenever it changes |
@@ -38,10 +46,36 @@ Each message is one line of JSON, and each request gets one reply. Here a scorer
 | `undo` | `game`, `version` | Takes back the latest change that isn't an undo and hasn't been taken back |
 | `get_plays` | `game` | Sends the `version` and the `plays` in order, each with its `runs`, `outs` and any `flag` |
 
-**Subscribers** apply a delta by replacing each field of the state that's in `changes`. One that falls behind gets a single delta for several versions. After a disconnection, subscribe again.
+An error looks like `{"type":"error","reason":"impossible","problem":"base_empty"}`. The reasons are listed in src/rejection.stet, and src/problem.stet explains each problem that a play can be refused or flagged for. The server closes the connection after `bad_request` or `bad_token`.
 
-**Scorers** name the `version` of the game that they last saw, and wait for each reply before they send the next change. A change is on disk before it's confirmed. If that same change was already made at that version, by the backup scorer or by a try whose reply was lost, the reply is `ok` with `is_repeat`. If another was made, it's the error `stale`, so look at the plays before you try again. A play's `number` is its position in the list, from 1.
+### Following a game
+A subscriber applies a delta by replacing each field of the state that's in `changes`. One that falls behind gets a single delta for several versions. A connection follows only the last game that it subscribed to, so subscribe again after a disconnection.
 
+### Sending a change
+Each change names the `version` of the game that its scorer last saw. Wait for the reply before you send the next. A change is on disk before it's confirmed.
+
+If that same change was already made at that version, by the backup scorer or by a try whose reply was lost, the reply is `ok` with `is_repeat`. If another was made, it's the error `stale`, so look at the plays before you try again. Likewise, sending `new_game` again is a repeat if it has the same teams and the same run limit, or none both times. Otherwise it's `game_exists`.
+
+### Plays
+A play gives its `inning`, its `half` (`top` or `bottom`), the lineup slot of the `batter` who was up, and an `event`:
+- A pitch is `ball`, `strike` or `foul`. Ball four is a walk, and strike three is an out.
+- A turn at bat also ends with `single`, `double`, `triple`, `home_run`, `walk`, `hit_by_pitch`, `reached_on_error`, `fielders_choice` or `out`.
+- `advance` moves only runners, as in a steal.
+- `{"substitution":{"team":"home","slot":2,"player":"Kit"}}` replaces a player, even one who's at bat or on base.
+- `end_half` ends a half-inning early, as at a time limit, and `end_game` ends the game.
+
+Its `runners` say where the runner from `first`, `second` or `third` went, and where the `batter` went if the event doesn't say it all. Each goes to `first`, `second`, `third` or `home`, or is `out` or `forced_out`. A runner who isn't named stays, unless a walk or a hit batter forces a move, or it's a home run. Use `forced_out` for a runner who was still forced to run, and for a batter who never reached first, even if they were tagged, since no run counts when that's the third out.
+
+When a half ends partway through a batter's turn, that batter leads off the team's next half with a new count.
+
+### Corrections and flags
+A play's `number` is its position in the list, from 1. A play that you add, insert or correct is refused if it would be flagged itself, so mend flags from the earliest on, or all in one revision. Any other play that no longer fits is kept and flagged.
+- The flags `turn_missing` and `half_unfinished` only mark a gap before the play, which still counts in full.
+- A play with any other flag is impossible, and is skipped whole, with its outs as well as its runs. Later plays still count if they're possible, though the next batter's or the next half's first may be flagged as a gap.
+- An impossible substitution still changes the lineup at its place in the list, and an impossible `end_game` still ends the game, unless the flag is `game_over`. They do nothing else.
+- A flagged play counts again as soon as a correction makes it possible. So correct or remove it, and don't enter it a second time.
+
+### Revisions, previews and undo
 **A revision's** `edits` are `play`, `correct`, `insert` and `remove` requests without their `game` and `version`, such as `{"type":"remove","number":3}`.
 - Every `number` is a position in the list as it stood at `version`. Inserts at one number go in the order given, before the play that had that number, even if it's corrected or removed. A `play` is an insert at the number after the last.
 - Only the result is judged, and no play that the revision writes may be flagged in it. The version rises by one, and subscribers go straight to the result.
@@ -52,39 +86,45 @@ Each message is one line of JSON, and each request gets one reply. Here a scorer
 
 **An undo** is a new change, which puts the plays back as they were, flagged ones too, whoever made the change. Another goes further back, until the error `nothing_to_undo`. There's no redo, and a late copy of a change that was taken back is still a repeat.
 
-**A play** gives its `inning`, its `half` (`top` or `bottom`), the lineup slot of the `batter` who was up, and an `event`:
-- A pitch is `ball`, `strike` or `foul`. Ball four is a walk, and strike three is an out.
-- A turn at bat also ends with `single`, `double`, `triple`, `home_run`, `walk`, `hit_by_pitch`, `reached_on_error`, `fielders_choice` or `out`.
-- `advance` moves only runners, as in a steal.
-- `{"substitution":{"team":"home","slot":2,"player":"Kit"}}` replaces a player, even one who's at bat or on base.
-- `end_half` ends a half-inning early, as at a time limit, and `end_game` ends the game.
-
-Its `runners` say where the runner from `first`, `second` or `third` went, and where the `batter` went if the event doesn't say it all. Each goes to `first`, `second`, `third` or `home`, or is `out` or `forced_out`. A runner who isn't named stays, unless a walk or a hit batter forces a move, or it's a home run. Use `forced_out` for a runner who was still forced to run, and for a batter who never reached first, even if they were tagged, since no run counts when that's the third out.
-
-**A flagged substitution or `end_game`** still takes effect at its place in the list, unless it's `game_over`. It changes the lineup or ends the game, and nothing else, except that one whose flag only marks a gap counts in full, like any other play. It keeps its flag until you correct or remove it, and writing one that would be flagged is refused.
-
-**A run limit** is a whole number from 1 to 99. It applies to both teams in every inning, and can't be changed. A game without `run_limit` has none, and nor has one that an older server saved.
+### Run limits
+A game's `run_limit` is a whole number from 1 to 99, and applies to both teams in every inning. A game without one has no limit.
 - The play that brings a team to the limit ends the half, with no outs added. So don't send `end_half` after it, which is `half_over` like any later play for that half.
 - That play has to be possible just as it would with no limit, so name where every runner went. Its `runs`, the line score and the score count only the runs up to the limit.
-- If it ended the batter's turn, the next slot leads off the team's next half. If not, the same batter does, with a new count.
-- Sending `new_game` again with another limit, or without the game's, is `game_exists`.
 
-**A finished game** shows the last half-inning in its line score. Enter `end_game` in the half that's due, even if nobody has batted in it. The state then goes back to that last half, with the outs that its plays add up to, no count, no runners, and the batter who would be next for its team. A game that ends in the middle of a half, or before anyone has batted, stays as it stood.
+### Ending a game
+Enter `end_game` in the half that's due, even if nobody has batted in it. The state then goes back to the last half in the line score, with the outs that its plays add up to, no count, no runners, and the batter who would be next for its team. A game that ends in the middle of a half, or before anyone has batted, stays as it stood.
 
-**Errors** look like `{"type":"error","reason":"impossible","problem":"base_empty"}`. src/rejection.stet lists the reasons, and src/problem.stet explains each problem that a play can be refused or flagged for.
-
-## Limits to know about
-- **A client that's too slow to send gets the error `unavailable`, and is closed.** A line has to be finished within 30 seconds of its first byte, and one that isn't is never carried out. Until a client has signed in or subscribed, it may be silent for a minute at most. After that, it may be silent between lines for as long as it likes.
-- **A client that floods without signing in is slowed down.** Until a connection signs in, it gets its first 5 replies at once. Each later reply waits for a turn, and so does any line of over 4 KB. All such connections share 500 turns a second, in the order that they asked, so the wait is only noticeable during a flood. No request is dropped. A subscriber who only listens, a scorer who has signed in and a valid `sign_in` of up to 4 KB never wait for a turn. Opening connections isn't limited, so a stranger who opens thousands a second can still delay a new one.
-- **A data file that's cut short after a crash can lose confirmed plays.** The server takes the missing end for a write that the crash interrupted, and starts without it. Only a line in the server's log says so. A crash alone loses nothing that was confirmed.
-- **The server can't tell a backup's late copy of a pitch from the next pitch, except by the version that it names.** If a tablet takes its version from the latest delta, a ball that both scorers enter counts twice. So send each pitch with the version from before it was thrown, or have only one scorer enter pitches at a time. If one does count twice, `remove` the copy.
+## Limits and warnings
+### For scorers
+- **The server can't tell a backup's late copy of a pitch from the next pitch, except by the version that it names.** If a tablet takes its version from the latest delta, a ball that both scorers enter counts twice. So send each pitch with the version from before it was thrown, or have only one scorer enter pitches at a time. If one does count twice, `remove` the copy. An `undo` that both send in that way takes back two changes.
 - **When a correction makes a tag the third out, a run ahead of that tag stands with no flag.** The play doesn't say which came first. So after a correction that adds an out, use `get_plays` to see whether the play that now ends that half has `runs`. If the tag came first, `correct` that play so that it doesn't send the runner home.
+- **A mistake in `new_game` can't be mended.** Its teams and its run limit can't be corrected, an undo never takes it back, and a game is never deleted. Start again under another id.
+- **A game takes 5,000 changes, and then can't be corrected or even ended.** A real game takes about 400. Each edit counts as one, and so does an undo. A change that's taken back still counts.
+- **Sizes are limited** to 10,000 games, 99 innings, 40 players in a lineup, 64 bytes for a name or a game's id, and 64 KB for a request.
+
+### For connections
+- **A client that's too slow to send gets the error `unavailable`, and is closed.** A line has to be finished within 30 seconds of its first byte, and one that isn't is never carried out. Until a client has signed in or subscribed, it may be silent for a minute at most. After that, it may be silent between lines for as long as it likes.
+- **A client that reads nothing for a minute while output is waiting is dropped.** A subscriber is also closed, after the error `unavailable`, if the server can't read its game.
+- **A client that floods without signing in is slowed down.** Until a connection signs in, it gets its first 5 replies at once. Each later reply waits for a turn, and so does any line of over 4 KB. All such connections share 500 turns a second, in the order that they asked, so the wait is only noticeable during a flood. No request is dropped. A subscriber who only listens, a scorer who has signed in and a valid `sign_in` of up to 4 KB never wait for a turn. Opening connections isn't limited, so a stranger who opens thousands a second can still delay a new one.
 - **A nearly full server may turn away a scorer who shares an Internet address with the crowd,** as on a ballpark's Wi-Fi. Scorers and subscribers use the same port. A scorer can sign in before the crowd arrives and stay connected, or connect from another network, such as mobile data. Whoever runs the server can make more room by giving it more open files and memory.
 
+### For whoever runs the server
+- **Give each scorer a token made from 16 random bytes,** such as `openssl rand -hex 16` prints. `SCORER_TOKENS` has a `name:token` pair for each, with commas between them. Anyone with a token may score any game. Anyone at all may subscribe, which shows the players' names.
+- **There's no TLS,** so on a public network put the server behind a proxy that adds it.
+- **A public address is held off after many wrong tokens.** A local or private address, such as a proxy's, never is.
+- **A data file that's cut short after a crash can lose confirmed plays.** The server takes the missing end for a write that the crash interrupted, and starts without it. Only a line in the server's log says so. A crash alone loses nothing that was confirmed.
+
+## Upgrading
+- Stop the server with SIGTERM first, since a new build won't run the log that another left in a crash.
+- The new build replays saved games by its own rules, which can change their flags, scores and lineups, and finishes one that has a flagged `end_game`.
+- A game that was saved before there were run limits has none. A build from that time can't open a data folder that this one has saved, even if no game has a limit, so copy the folder first if you may need to go back.
+
 ## What's proved
+Stet's prover checks these for every input.
+
 **The game.** "The rulebook" is src/rulebook.stet and the terms at the end of src/runners.stet, which state the rules of baseball apart from the code. The proofs show that the two agree, and not that the rulebook is right.
 - A game's state always equals a replay of its current plays from the start, and a correction or a revision makes exactly the edits that it names. A revision keeps every play that it doesn't correct or remove. Replaying drops and rewrites no play.
-- A play is flagged just when the rulebook finds a problem with it, and the flag names a problem that it has. A play whose flag only marks a gap before it (`turn_missing` or `half_unfinished`) still counts, runs and all. Any other flagged play changes nothing but the lineup if it's a substitution, or `is_final` if it's an `end_game`.
+- A play is flagged just when the rulebook finds a problem with it, and the flag names a problem that it has. A play that's flagged as a gap still counts. Any other flagged play changes nothing but the lineup if it's a substitution, or `is_final` if it's an `end_game`.
 - A play's `runs` are the players who reached home on it, up to what the run limit leaves for its half, and its `outs` are those who were put out. So short of the limit, or with none, every run counts.
 - The inning, outs, count, batter, runners, lineups and `is_final` in a game's state are those that the rulebook gives for the game's plays, except that a finished game goes back to its last half as described above. Its version and its number of flagged plays are the game's.
 - Each team's score is the sum of the runs credited to its plays, and each run is in its own inning's column.
@@ -121,23 +161,27 @@ These hold whatever the rulebook says:
 - Every message reads back from its JSON unchanged.
 
 ## What's only tested
-- That the rulebook is baseball, by example plays, and which problem is named when a play has several.
-- That a game which an older server saved has no run limit.
-- That a subscriber's first state is that of the game that it named, that a delta is sent after every change, and that subscribers stay right while clients stall, drop out and rejoin.
-- That a snapshot has every game, that confirmed changes survive a kill, a power failure and a failing disk, that a revision or an undo survives them whole or not at all, and that nobody is shown a change before it's on disk.
-- That racing scorers get the replies of some order of their requests.
-- That a scorer's token is accepted, that a wrong one isn't, and that none is logged or saved.
-- That clients without a token leave connections free for scorers, that a public address is held off after many wrong tokens, and that a client which reads nothing for a minute is dropped. A local or private address, such as a proxy's, is never held off.
-- That strangers' floods are slowed as described, and hold up no sign-in, play or new subscriber for 2 seconds. The built server is flooded from 600 connections by test/flood.py, and from up to 6,000 by slow/flood.sh, which takes ten minutes and isn't in the gate.
-- That a client which is too slow to send is told so at the time limit, and that its unfinished request isn't carried out.
-- The protocol's names and limits, and the reasons for a refusal other than `stale`, `too_many_changes` and those of a revision's edits.
-- The largest game, revision, run limit and tournament, and 300 subscribers, on the built server.
+Tests check these, on examples and on generated inputs and faults.
+- The rulebook is baseball, and the right problem is named when a play has several.
+- A game that an older server saved has no run limit.
+- A subscriber's first state is that of the game that it named, a delta is sent after every change, and subscribers stay right while clients stall, drop out and rejoin.
+- A snapshot has every game, and confirmed changes survive a kill, a power failure and a failing disk. A revision or an undo survives them whole or not at all, and nobody is shown a change before it's on disk.
+- Racing scorers get the replies of some order of their requests.
+- A scorer's token is accepted, a wrong one isn't, and none is logged or saved. An address that keeps guessing is held off.
+- Clients without a token leave connections free for scorers. Their floods are slowed, and hold up no sign-in, play or new subscriber for 2 seconds. The built server is flooded from 600 connections by test/flood.py, and from up to 6,000 by slow/flood.sh, which takes ten minutes and is run by hand.
+- A client that's too slow to read is dropped. One that's too slow to send is told so at the time limit, and its unfinished request isn't carried out.
+- The protocol has the names and limits above, and each refusal has the right reason. Only `stale`, `too_many_changes` and the reasons for a revision's edits are proved.
+- The built server handles the largest game, revision, run limit and tournament, and 300 subscribers.
 
-That the saved games answer a query with the kind of result that it asked for is checked on every call.
+One rule is checked on every call instead: the saved games answer a query with the kind of result that it asked for.
 
 ## The code
-- **plays**, **teams** and **problem** are the vocabulary. **runners** and **situation** apply one play, and **scoresheet** replays a list of them. **rulebook** says what they should do, for their claims.
+These modules are in src/:
+- **plays**, **teams** and **problem** are the vocabulary. **runners** and **situation** apply one play. **scoresheet** replays a list of them, and makes their substitutions and endings. **rulebook** says what they should do, for their claims.
 - **revision** makes several edits to a list of plays, **game** makes and undoes scorers' changes, and **tournament** keeps the games on disk. Their lemmas are in src/proofs/.
 - **board** and **subscription** work out what a subscriber is sent.
 - **protocol** and **rejection** define the messages, and **talk** handles a connection. **guests** keeps connections and time free for scorers.
-- src/scenes/saved_before_undo/ and src/scenes/saved_before_run_limit/ are data folders that older builds wrote, for tests. Don't write them again with a newer one.
+
+A module's own tests are beside it. The tests in src/scenes/ run the whole server on a simulated network and disk, with a file for each subject, and src/peers.tests does so with scripted clients. The scripts in test/ and slow/ run the built server.
+
+To check a change, run `stet prove --thorough`, and then `stet test --thorough --scripts`.

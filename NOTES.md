@@ -21,32 +21,23 @@ None.
 15. **While the server has room, strangers' requests don't hold up a scorer's sign-in.**
 
 ## Other rules that a user would notice
-- A play that a scorer adds, inserts or corrects is refused if it would be flagged itself, so mend flags from the earliest on, or all in one revision. A correction that leaves its play the same still has to fit.
-- A play that's flagged as impossible is skipped whole, except as rule 5 says, and later ones still count if they're possible. The next batter's first play, or the next half's, may then get a flag too (`turn_missing` or `half_unfinished`), which only marks the gap.
-- A flagged play counts again as soon as a correction makes it possible. So correct or remove it, and don't enter it a second time.
+- A correction that leaves its play the same is still a change, and still has to fit.
 - On a play that makes the third out, a run is refused or flagged unless someone behind that runner was tagged `out`. Then the scorer's word that the runner got home first is taken.
 - The ball is dead on a foul, a hit batter, a substitution and an ending. Nobody is put out, and only a hit batter and the runners who are forced along move.
 - A batter who's tagged `out` after a hit had reached the base that the hit earned, so no runner can be left behind that base.
 - After a correction, a move from a base applies to whoever is on that base now.
 - A batter may run on a third strike only if first base is open or there are two outs.
-- A batter whose turn is cut short by the end of a half leads off the team's next, with a new count.
-- A play that goes past the run limit is credited only with the runs that reach it, so rule 4 still holds. The rest count if a correction makes room for them. The play keeps all of its outs.
+- A play that goes past the run limit keeps all of its outs, and its other runs count if a correction makes room for them.
 - A `run_limit` of `null` is no limit, and one with a point, even `3.0`, is a `bad_request`.
 - A half-inning enters the line score at its first play other than a substitution or `end_game`.
 - Only `end_game` ends a game, or the end of the 99th inning, even by the run limit. A later play is then `game_over`. There's no automatic walk-off.
 - The batter that a finished game shows is the one who's due up for that team after every play that counts, including an `end_game` that's flagged as a gap. One that's flagged as impossible moves neither the half nor the batter.
 - Substitutions aren't checked against re-entry rules, and a batter who's due up may still be on base, as in a short lineup.
 - A lineup can't grow and a team can't be renamed, so a player who arrives late can only replace another. A runner can't be placed on base in extra innings, and a team can't bat out of order.
-- Anyone with a token may score any game. Anyone at all may subscribe, which shows the players' names.
 - When two scorers disagree, the one whose message arrives first wins. Neither is the primary.
+- The change that reaches a game's limit on changes can't be undone.
 - A repeat's reply has the version that the change first produced, and the game's flags as they are now. That's so even if the change has been taken back.
 - Edits are a repeat only if they're written alike. A `play` and an `insert` after the last play do the same thing, but whichever comes second for a version is `stale`.
 - An edit's `number` below 1, or a `game` or a `version` inside an edit, is a `bad_request`.
-- An undo never takes back `new_game`.
-- Sending `new_game` again is a repeat only with the same teams and the same run limit, or none both times. A game is never deleted.
-- A connection follows one game, the last that it subscribed to.
-- The server closes a connection after `bad_request` or `bad_token`, and a subscriber's after `unavailable` if it can't read the game. It also drops a client that reads nothing for a minute while output is waiting.
 - Clients that haven't signed in may hold four fifths of the connections that the machine has room for. Beyond that, any request but a `sign_in` that succeeds gets `server_full`, unless it's a `bad_request` or a `bad_token`, and the connection is closed. So a scorer should sign in before subscribing.
 - A connection's first 5 replies are counted over its whole life, so a scoreboard that keeps switching games on one connection takes turns with any flood. It's sent no delta while it waits.
-- The limits are 10,000 games, 5,000 changes to a game, 40 players in a lineup, 64 bytes for a name or a game's id, and 64 KB for a request.
-- Each edit counts as one of a game's changes, and so does an undo. A change that's taken back still counts, so the one that reaches the limit can't be undone.
